@@ -1,0 +1,46 @@
+// All that a match is worked out from: the caps, and everyone's rankings.
+
+pub data Hospital {
+  region: Text,
+  capacity: Size,
+  ranks: Map<Text, Size>,  // By doctor, and 0 is the best. It accepts nobody else.
+}
+
+// A couple applies as one. Both lists begin with the most wanted.
+pub type Applicant =
+  | single(doctor: Text, hospitals: List<Text>)
+  | couple(first: Text, second: Text, pairs: List<(Text, Text)>)
+
+pub data Market {
+  region_caps: Map<Text, Size>,  // A region that isn't here has no cap.
+  hospitals: Map<Text, Hospital>,
+  applicants: List<Applicant>,
+}
+
+// One doctor at one hospital. `applicant` is a position in the market's applicants.
+pub data Posting { applicant: Size, doctor: Text, hospital: Text, region: Text, rank: Size }
+
+pub fn Applicant.choice_count(self) -> Size {
+  match self {
+    :single(_, hospitals) => hospitals.size
+    :couple(_, _, pairs) => pairs.size
+  }
+}
+
+// Returns none if the hospital didn't rank the doctor, or has left the match.
+fn Market.posting(self, applicant: Size, doctor: Str, hospital: Str) -> Posting? {
+  found = try @hospitals.get(hospital)
+  Posting { applicant, doctor, hospital, region: found.region, rank: try found.ranks.get(doctor) }
+}
+
+// The one or two postings that an entry of an applicant's list asks for. Returns none if there's
+// no such entry, or a hospital in it would never accept its doctor.
+pub fn Market.postings(self, applicant: Size, choice: Size) -> List<Posting>? {
+  match try @applicants.get(applicant) {
+    :single(doctor, hospitals) => [try @posting(applicant, doctor, try hospitals.get(choice))]
+    :couple(first, second, pairs) => {
+      pair = try pairs.get(choice)
+      [try @posting(applicant, first, pair.0), try @posting(applicant, second, pair.1)]
+    }
+  }
+}
