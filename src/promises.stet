@@ -27,3 +27,40 @@ pub spec fn is_within_caps(market: Market, placed: [Posting]) -> Bool {
   })
     and every id, cap in market.region_caps { placed.count(posting => posting.region == id) <= cap }
 }
+
+// The choice is above what the applicant holds, or is anywhere on its list if it holds nothing.
+pub spec fn prefers(market: Market, placed: [Posting], applicant: Size, choice: Size) -> Bool {
+  own = placed.filter(posting => posting.applicant == applicant)
+  every at in 0..=choice {
+    not (market.postings(applicant, at) is some(wanted) and wanted == own)
+  }
+}
+
+// How many of a hospital's doctors it ranks below everyone in `wanted` who would work there.
+pub spec fn outranked(others: [Posting], wanted: [Posting], hospital: Str) -> Int {
+  others.count(other => {
+    other.hospital == hospital
+      and wanted.all(new => new.hospital != hospital or new.rank < other.rank)
+  })
+}
+
+// Each newcomer may replace one outranked doctor. These are the newcomers who can't, and so add to
+// the intake of their hospital and its region.
+pub spec fn additions(others: [Posting], wanted: [Posting]) -> [Posting] {
+  first = wanted.first() else return []
+  for_first: [Posting] = if outranked(others, wanted, first.hospital) >= 1 { [] } else { [first] }
+  second = wanted.get(1) else return for_first
+  needed = if second.hospital == first.hospital { 2 } else { 1 }
+  for_first + if outranked(others, wanted, second.hospital) >= needed { [] } else { [second] }
+}
+
+// The applicant could give up what it holds and take this choice, with every cap still kept.
+pub spec fn would_accept(market: Market, placed: [Posting], applicant: Size, choice: Size) -> Bool {
+  others = placed.filter(posting => posting.applicant != applicant)
+  market.postings(applicant, choice) is some(wanted)
+    and is_within_caps(market, others + additions(others, wanted))
+}
+
+pub spec fn is_justified(market: Market, placed: [Posting], applicant: Size, choice: Size) -> Bool {
+  prefers(market, placed, applicant, choice) and would_accept(market, placed, applicant, choice)
+}

@@ -1,4 +1,5 @@
 // Markets for the other tests. Lists are written as words, with the most wanted first.
+import random
 import ./market { Applicant, Hospital, Market }
 
 pub fn hospital(id: Str, region: Str, capacity: Size, ranking: Str) -> (Text, Hospital) {
@@ -25,4 +26,37 @@ pub fn market_of(
   applicants: [Applicant],
 ) -> Market {
   Market { region_caps: Map.of_pairs(caps), hospitals: Map.of_pairs(hospitals), applicants }
+}
+
+// Up to four hospitals in two regions, and up to five applicants, so that they compete.
+pub fn small_market(seed: Int, has_couples: Bool = true, has_caps: Bool = true) -> Market {
+  var rng = random.new(seed), market = market_of([], [], []), doctors = List<Text>()
+  ids = List.filled_by(2 + rng.below(3), at => "h{at}")
+  pairs = ids.flat_map(left => ids.map(right => "{left}+{right}"))
+  for at in 0..1 + rng.below(5) {
+    doctors.push("d{at}")
+    if has_couples and rng.below(3) == 0 {
+      doctors.push("p{at}")
+      market.applicants.push(couple("d{at}", "p{at}", most_of(edit rng, pairs)))
+    } else {
+      market.applicants.push(single("d{at}", most_of(edit rng, ids)))
+    }
+  }
+
+  for id in ids {
+    (region, capacity) = ("r{rng.below(2)}", rng.below(4))
+    market.hospitals[id] = hospital(id, region, capacity, most_of(edit rng, doctors)).1
+  }
+
+  for region in ["r0", "r1"] {
+    if has_caps and rng.below(3) > 0 { market.region_caps[region] = rng.below(5) }
+  }
+
+  market
+}
+
+fn most_of(edit rng: random.Rng, words: [Text]) -> Text {
+  var kept = words.filter(_ => rng.below(5) > 0)
+  rng.shuffle(edit kept)
+  kept.join(" ")
 }
