@@ -4,15 +4,15 @@ import ./samples { couple, hospital, market_of, single, small_market }
 
 fn in_order(market: Market) -> List<Size> { List.filled_by(market.applicants.size, at => at) }
 
-fn after_rounds(market: Market, rounds: Int) -> Text {
+fn after_a_round(market: Market) -> Text {
   var board = Board(market)
-  for _ in 0..rounds { board.run_round(in_order(market)) }
+  board.run_round(in_order(market), :refused)
   placement.place(market, board.picks())
     .map(posting => "{posting.doctor}:{posting.hospital}")
     .join(" ")
 }
 
-test "when one partner is displaced both are withdrawn, and the next round fills the post they left" {
+test "when one partner is displaced both are withdrawn, and the post they left is filled" {
   market = market_of(
     [],
     [
@@ -22,8 +22,7 @@ test "when one partner is displaced both are withdrawn, and the next round fills
     ],
     [couple("ann", "bo", "royal+mercy hill+hill"), single("cy", "mercy"), single("di", "royal")],
   )
-  expect after_rounds(market, 1) == "ann:hill bo:hill di:royal"
-  expect after_rounds(market, 2) == "ann:hill bo:hill cy:mercy di:royal"
+  expect after_a_round(market) == "ann:hill bo:hill cy:mercy di:royal"
 }
 
 test "a region's cap sends the lowest-ranked doctor to a rural post" {
@@ -32,7 +31,7 @@ test "a region's cap sends the lowest-ranked doctor to a rural post" {
     [hospital("royal", "city", 3, "cy bo ann"), hospital("hill", "rural", 3, "ann bo cy")],
     ["ann", "bo", "cy"].map(doctor => single(doctor, "gone royal hill")),
   )
-  expect after_rounds(market, 1) == "ann:hill bo:royal cy:royal"
+  expect after_a_round(market) == "ann:hill bo:royal cy:royal"
 }
 
 test "a couple that replaces a couple displaces nobody else" {
@@ -41,14 +40,36 @@ test "a couple that replaces a couple displaces nobody else" {
     [hospital("royal", "city", 3, "ann bo eve cy di")],
     [single("eve", "royal"), couple("cy", "di", "royal+royal"), couple("ann", "bo", "royal+royal")],
   )
-  expect after_rounds(market, 1) == "eve:royal ann:royal bo:royal"
+  expect after_a_round(market) == "eve:royal ann:royal bo:royal"
+}
+
+test "of two stable results, a round gives the one that the doctors prefer" {
+  market = market_of(
+    [],
+    [hospital("royal", "city", 1, "bo ann"), hospital("hill", "rural", 1, "ann bo")],
+    [single("ann", "royal hill"), single("bo", "hill royal")],
+  )
+  expect after_a_round(market) == "ann:royal bo:hill"
+}
+
+test "a place that a couple leaves in a full region goes to another of its hospitals" {
+  market = market_of(
+    [("city", 1)],
+    [
+      hospital("royal", "city", 1, "ann"),
+      hospital("mercy", "city", 1, "cy"),
+      hospital("hill", "rural", 1, "di bo"),
+    ],
+    [couple("ann", "bo", "royal+hill"), single("cy", "mercy"), single("di", "hill")],
+  )
+  expect after_a_round(market) == "cy:mercy di:hill"
 }
 
 test "without couples or regional caps, one round is stable" {
   for seed in 0..2_000 {
     market = small_market(seed, has_couples: false, has_caps: false)
     var board = Board(market)
-    board.run_round(in_order(market))
+    board.run_round(in_order(market), :refused)
     expect complaints.find(market, placement.place(market, board.picks())).is_empty()
   }
 }
@@ -60,7 +81,7 @@ test "every round keeps the caps, and one that starts with no complaints changes
     for _ in 0..5 {
       before = board.picks()
       is_stable = complaints.find(market, placement.place(market, before)).is_empty()
-      board.run_round(in_order(market))
+      board.run_round(in_order(market), :allowed)
       if is_stable { expect board.picks() == before }
     }
   }
