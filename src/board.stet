@@ -83,6 +83,21 @@ pub fn Board.picks(self) -> List<Size?> {
   )
 }
 
+// How many applicants would be accepted somewhere that they prefer.
+pub fn Board.complainant_count(self, transfers: Transfers) -> Int {
+  var count = 0
+  for applicant in 0..@held.size {
+    for choice in 0..@preferred_count(applicant) {
+      if @answer(applicant, choice, transfers) is not none {
+        count += 1
+        break
+      }
+    }
+  }
+
+  count
+}
+
 fn Board.preferred_count(self, applicant: Size) -> Size {
   @held[applicant] else @lists[applicant].size
 }

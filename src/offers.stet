@@ -2,27 +2,52 @@
 // is checked before anyone sees it.
 part board
 
+import random
 import ./market { Market }
 
-// Offers that keep giving an applicant the same choice are in a loop, so a round limits how often
-// it does that. The loop is cut where someone would trade up if possible, since they then keep a
-// post.
-const max_repeats_to_trade_up = 4
+// Offers that keep giving an applicant the same choice are in a loop, which a round cuts here.
 const max_repeats = 30
 
+// How often in a round a couple may leave one pair for a better one. That cuts most loops sooner,
+// and at a point where the couple still has posts.
+const max_moves_up = 2
+
+// Where most applicants are couples, each move sets off more than one other. So after this many
+// steps a round leaves emptied posts for the next one.
+const max_steps_per_round = 300_000_000
+
+// Returns an order for the applicants, and draws the order in which a region's hospitals are asked
+// to use a place that has come free.
+pub fn Board.draw_lots(edit self, edit lottery: random.Rng) -> List<Size> {
+  for edit region in @regions { lottery.shuffle(edit region.hospitals) }
+  var order = List<Size>.filled_by(@lists.size, applicant => applicant)
+  lottery.shuffle(edit order)
+  order
+}
+
 // Each applicant in turn takes the best choice that will have it, and all that follows from that
-// is settled before the next one's turn.
-pub fn Board.run_round(edit self, order: [Size], transfers: Transfers) {
-  var round = Round {}
+// is settled before the next one's turn. Returns its steps, which are the list entries it read.
+pub fn Board.run_round(
+  edit self,
+  order: [Size],
+  transfers: Transfers,
+  max_steps: Int = max_steps_per_round,
+) -> ignorable Int {
+  var round = Round { max_steps }
   for applicant in order {
     @has_applied[applicant] = true
     round.apply(edit self, applicant, transfers)
     round.settle(edit self)
   }
+
+  round.steps
 }
 
 type Round {
+  max_steps: Int,
+  steps: Int = 0,
   acceptances: Map<(Size, Size), Int> = Map(),  // by applicant and choice
+  moves_up: Map<Size, Int> = Map(),             // by couple
   displaced: List<Size> = [],
   hospitals_to_fill: List<Size> = [],
   regions_to_fill: List<Size> = [],
@@ -50,6 +75,7 @@ fn Round.settle(edit self, edit board: Board) {
 // The applicant goes down its list, as far as what it holds, until it's accepted.
 fn Round.apply(edit self, edit board: Board, applicant: Size, transfers: Transfers) {
   for choice in 0..board.preferred_count(applicant) {
+    @steps += 1
     if @offer(board, applicant, choice, transfers) is some(replacements) {
       return @accept(edit board, applicant, choice, replacements)
     }
@@ -59,13 +85,16 @@ fn Round.apply(edit self, edit board: Board, applicant: Size, transfers: Transfe
 // The hospital calls the best candidate that it would take and who would come. It leaves out those
 // who haven't applied yet, or the result would favor the hospitals' wishes over the doctors'.
 fn Round.recruit(edit self, edit board: Board, hospital: Size) {
-  best = board.hospitals[hospital].candidates.first_where(candidate => {
+  if @steps >= @max_steps { return }
+  candidates = board.hospitals[hospital].candidates
+  best = candidates.find_where(candidate => {
     board.has_applied[candidate.applicant]
       and candidate.choice < board.preferred_count(candidate.applicant)
       and @offer(board, candidate.applicant, candidate.choice, :refused) is not none
   })
 
-  applicant = best?.applicant else return
+  @steps += best else candidates.size
+  applicant = candidates[best else return].applicant
   @hospitals_to_fill.push_unique(hospital)
   @apply(edit board, applicant, :refused)
 }
@@ -78,8 +107,12 @@ fn Round.offer(
   transfers: Transfers,
 ) -> Replacements? {
   replacements = try board.answer(applicant, choice, transfers)
-  limit = if board.held[applicant] is none { max_repeats } else { max_repeats_to_trade_up }
-  if (@acceptances.get((applicant, choice)) else 0) < limit { replacements } else { none }
+  if @acceptances.get((applicant, choice)) == some(max_repeats) { return none }
+  if board.held[applicant] is not none and @moves_up.get(applicant) == some(max_moves_up) {
+    return none
+  }
+
+  replacements
 }
 
 fn Round.accept(
@@ -91,6 +124,7 @@ fn Round.accept(
 ) {
   wanted = copy board.lists[applicant][choice].posts
   var vacated = board.withdraw(applicant)
+  if vacated.size == 2 { @moves_up.increment(applicant) }
   for loser in board.losers(wanted, replacements) {
     vacated.append(board.withdraw(loser))
     @displaced.push(loser)
