@@ -36,6 +36,26 @@ fn Market.posting(self, applicant: Size, doctor: Str, hospital: Str) -> Posting?
 // The one or two postings that an entry of an applicant's list asks for. Returns none if there's
 // no such entry, or a hospital in it would never accept its doctor.
 pub fn Market.postings(self, applicant: Size, choice: Size) -> List<Posting>? {
+  // The stability check and its definition both call this, so neither would notice a lost entry.
+  claim if @applicants.get(applicant) is some(:single(doctor, hospitals))
+      and choice < hospitals.size {
+    (result is not none) == @has_ranked(hospitals[choice], doctor)
+      and if result is some(wanted) {
+        wanted is [only] and only.doctor == doctor and only.hospital == hospitals[choice]
+      }
+  }
+
+  claim if @applicants.get(applicant) is some(:couple(first, second, pairs))
+      and choice < pairs.size {
+    (result is not none)
+        == (@has_ranked(pairs[choice].0, first) and @has_ranked(pairs[choice].1, second))
+      and if result is some(wanted) {
+        wanted is [one, other]
+          and (one.doctor, other.doctor) == (first, second)
+          and (one.hospital, other.hospital) == pairs[choice]
+      }
+  }
+
   match try @applicants.get(applicant) {
     :single(doctor, hospitals) => [try @posting(applicant, doctor, try hospitals.get(choice))]
     :couple(first, second, pairs) => {
@@ -43,4 +63,8 @@ pub fn Market.postings(self, applicant: Size, choice: Size) -> List<Posting>? {
       [try @posting(applicant, first, pair.0), try @posting(applicant, second, pair.1)]
     }
   }
+}
+
+spec fn Market.has_ranked(self, hospital: Str, doctor: Str) -> Bool {
+  @hospitals.get(hospital) is some(found) and found.ranks.has(doctor)
 }

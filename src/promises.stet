@@ -64,3 +64,24 @@ pub spec fn would_accept(market: Market, placed: [Posting], applicant: Size, cho
 pub spec fn is_justified(market: Market, placed: [Posting], applicant: Size, choice: Size) -> Bool {
   prefers(market, placed, applicant, choice) and would_accept(market, placed, applicant, choice)
 }
+
+// The harm that stability is there to prevent, put without the terms above: a single doctor has no
+// post, while a hospital on their list has taken someone whom it ranked lower.
+pub proof fn being_passed_over_is_justified(
+  market: Market,
+  placed: [Posting],
+  applicant: Size,
+  choice: Size,
+  wanted: Posting,
+  taken: Posting,
+) {
+  require is_within_caps(market, placed)
+  require every posting in placed { posting.applicant != applicant }
+  require market.postings(applicant, choice) is some([only]) and only == wanted
+  require placed.has(taken), taken.hospital == wanted.hospital, wanted.rank < taken.rank
+  claim is_justified(market, placed, applicant, choice)
+
+  prove placed.filter(posting => posting.applicant != applicant) == placed
+  prove outranked(placed, [wanted], wanted.hospital) >= 1
+  prove placed + additions(placed, [wanted]) == placed
+}

@@ -1,0 +1,57 @@
+// The result of a match. The search proposes, and the checks decide what may be said about it.
+import ./complaints { Complaint }
+import ./market { Market, Posting }
+import ./placement
+import ./promises { is_from_own_list, is_justified, is_ranked, is_within_caps }
+import ./search { Proposal }
+
+pub type Outcome {
+  pub readonly placed: List<Posting>,
+  pub readonly complaints: List<Complaint>,
+  pub readonly orders_tried: Int,
+}
+
+pub fn Outcome.is_stable(self) -> Bool { @complaints.is_empty() }
+
+pub fn decide(market: Market, seed: Int) -> Outcome {
+  judge(market, search.propose(market, seed)) catch _ {
+    panic("the offers keep to the lists and the caps")
+  }
+}
+
+// This is the only way to make an Outcome.
+fn judge(market: Market, proposal: Proposal) -> Outcome {
+  claim if succeeds { is_within_caps(market, result.placed) }
+  claim if succeeds {
+    every posting in result.placed {
+      is_ranked(market, posting) and posting.applicant < market.applicants.size
+    }
+  }
+
+  claim if succeeds {
+    every at, applicant in market.applicants {
+      is_from_own_list(applicant, result.placed.filter(posting => posting.applicant == at))
+    }
+  }
+
+  claim if succeeds and result.is_stable() {
+    every at, applicant in market.applicants {
+      every choice in 0..applicant.choice_count() {
+        not is_justified(market, result.placed, at, choice)
+      }
+    }
+  }
+
+  claim if succeeds {
+    every complaint in result.complaints {
+      is_justified(market, result.placed, complaint.applicant, complaint.choice)
+    }
+  }
+
+  placed = placement.place(market, proposal.picks)
+  Outcome {
+    complaints: complaints.find(market, placed),
+    placed,
+    orders_tried: proposal.orders_tried,
+  }
+}
