@@ -1,7 +1,9 @@
 // Signing up and logging in. Anyone may have an account, but it has no part in a match until a
 // planner gives it one.
+import error
 import server/http { Anyone, NoLimit, Request, Response, SignedIn }
 import server/members
+import server/saved_state { Tx }
 import server/verbs { Verbs }
 import ./state { database }
 
@@ -26,4 +28,9 @@ fn log_in(_: Anyone<NoLimit>, request: Request) -> Response {
 
 fn log_out(caller: SignedIn<Text>, request: Request) -> Response {
   members.log_out(request, caller, database)
+}
+
+// The id of the account that a planner has named.
+pub fn id_of(tx: Tx, name: Str) -> Text {
+  error.check_field("account", tx.members.by_name(name), "hasn't signed up").id
 }

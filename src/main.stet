@@ -11,12 +11,14 @@ import server/http
 import server/members
 import server/saved_state
 import ./accounts
+import ./hospitals
 import ./matches
 import ./state { database, planner_role }
 
 fn add_routes(edit router: http.Router<Text>) {
   accounts.add_routes(edit router)
   matches.add_routes(edit router)
+  hospitals.add_routes(edit router)
   router.health("/healthz", () => true)
 }
 

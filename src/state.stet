@@ -1,8 +1,15 @@
-// The stored data, and the rules that every change to it has to follow.
+// The stored data. rules.stet has the rules that every change to it has to follow.
+part rules
+
+import error
 import server/saved_state { Tx }
 import server/store
 
 pub const planner_role = 1
+
+// The quotas for one match.
+const max_regions = 500
+const max_hospitals = 2_000
 
 // What a planner calls a match, a region, a hospital or a doctor. It appears in paths.
 pub type Code = Text
@@ -12,25 +19,42 @@ pub type Code = Text
 pub type Name = Text
   where not it.is_blank() and it.char_count() <= 100, "must be 1 to 100 characters"
 
+pub type Cap = Int where 0 <= it <= 1_000_000
+
 // A closed match is waiting for its result.
 pub type Stage = open | closed | published
 
 // One year's placement.
 pub data Match { name: Name, stage: Stage = :open }
 
-pub type State { pub matches: store.Table<Text, Match> = store.Table() }
+pub data Region { cap: Cap? }
+
+// `account` is the id of the account that acts for it.
+pub data Hospital { name: Name, region: Code, capacity: Cap, account: Text }
+
+// A match, and the code of a region, a hospital or a doctor in it.
+pub type InMatch = (Text, Text)
+
+pub data HospitalIndexes { region: store.Index<InMatch> }
+
+pub HospitalIndexes is store.Indexes<InMatch, Hospital> {
+  fn add_keys(edit self, key: InMatch, hospital: Hospital) { @region.add((key.0, hospital.region)) }
+}
+
+pub type State {
+  pub matches: store.Table<Text, Match> = store.Table(),
+  pub regions: store.Table<InMatch, Region> = store.Table(),
+  pub hospitals: store.Table<InMatch, Hospital, store.InMemory, HospitalIndexes> = store.Table(),
+}
+
 pub State is store.Tables
 
 pub const database = saved_state.Database<State>.new()
 
-pub State is saved_state.Stored {
-  keeps_members = true
+pub fn State.stage_of(self, match_id: Str) -> Stage? { @matches.get(match_id)?.stage }
 
-  fn rules(before: State, after: State, edit tx: Tx) {
-    State { matches } = after
-    is_planner = tx.role >= planner_role
-
-    opened_by_planner = matches.all_changes(before.matches, (_, _, _) => is_planner)
-    tx.guard_rule("only a planner opens a match", opened_by_planner)
+pub fn State.check_open(self, match_id: Str) {
+  if error.found(@stage_of(match_id)) != :open {
+    fail error.conflict("the match has closed", code: "closed")
   }
 }

@@ -10,8 +10,57 @@ fn is_allowed(before: State, account: Str, make_edit: fn(edit State)) -> Bool {
   tx.broken_rule is none
 }
 
-test "only a planner opens a match" {
-  account = each("planner", "ann", "")
-  allowed = is_allowed(State {}, account, state => state.matches.put("m", Match { name: "M" }))
-  expect allowed == (account == "planner")
+fn royal(region: Code = "city", capacity: Cap = 1) -> Hospital {
+  Hospital { name: "Royal", region, capacity, account: "officer" }
+}
+
+fn match_at(stage: Stage) -> State {
+  var state = State {}
+  state.matches.put("m", Match { name: "M", stage })
+  state.regions.put(("m", "city"), Region { cap: 1 })
+  state.hospitals.put(("m", "royal"), royal())
+  state
+}
+
+type Planning = add_match | raise_cap | add_posts
+
+fn plan(edit state: State, step: Planning) {
+  match step {
+    :add_match => state.matches.put("next", Match { name: "Next" })
+    :raise_cap => state.regions.put(("m", "city"), Region { cap: 2 })
+    :add_posts => state.hospitals.put(("m", "royal"), royal(capacity: 2))
+  }
+}
+
+test "only a planner sets up a match" {
+  (account, step) = (each("planner", "officer", "ann", ""), each(Planning.all))
+  expect is_allowed(match_at(:open), account, state => plan(edit state, step))
+    == (account == "planner")
+}
+
+test "not even a planner changes a match that has closed" {
+  (stage, step) = (each(Stage.closed, Stage.published), each(Planning.all))
+  expect is_allowed(match_at(stage), "planner", state => plan(edit state, step))
+    == (step == :add_match)
+}
+
+test "every hospital is in one of its match's regions" {
+  before = match_at(:open)
+  expect not is_allowed(before, "planner", state => state.regions.remove(("m", "city")))
+  expect not is_allowed(
+    before,
+    "planner",
+    state => state.hospitals.put(("m", "royal"), royal("moon")),
+  )
+}
+
+test "a match has quotas" {
+  (before, extra) = (match_at(:open), each(0, 1))
+  expect (extra == 0) == is_allowed(before, "planner", state => {
+    for at in 1..500 + extra { state.regions.put(("m", "{at}"), Region { cap: none }) }
+  })
+
+  expect (extra == 0) == is_allowed(before, "planner", state => {
+    for at in 1..2_000 + extra { state.hospitals.put(("m", "{at}"), royal()) }
+  })
 }

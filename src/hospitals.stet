@@ -1,0 +1,103 @@
+// The regions and hospitals of a match. Planners enter them, and everyone may see them.
+import error
+import json { Json }
+import server/http { Request, Response, SignedIn, Staff }
+import server/verbs { Verbs }
+import ./accounts
+import ./state { Cap, Code, database, Hospital, Name, Region }
+
+pub fn add_routes(edit router: http.Router<Text>) {
+  router.write("PUT /matches/:match_id/regions/:region", put_region)
+  router.write("DELETE /matches/:match_id/regions/:region", remove_region)
+  router.write("PUT /matches/:match_id/hospitals/:hospital", put_hospital)
+  router.write("DELETE /matches/:match_id/hospitals/:hospital", remove_hospital)
+  router.read("GET /matches/:match_id/hospitals", list)
+}
+
+data RegionEntry is Json { cap: Cap? }
+
+fn put_region(
+  planner: Staff<Text>,
+  request: Request,
+  match_id: Str,
+  region: Code,
+  entry: RegionEntry,
+) -> Response {
+  database.write(request, planner, (state, _) => {
+    state.check_open(match_id)
+    state.regions.put((match_id, region), Region { cap: entry.cap })
+    http.empty(204)
+  })
+}
+
+fn remove_region(planner: Staff<Text>, request: Request, match_id: Str, region: Str) -> Response {
+  database.write(request, planner, (state, _) => {
+    state.check_open(match_id)
+    if not state.regions.has((match_id, region)) { fail error.not_found() }
+    if state.hospitals.count_by(it => it.region, (match_id, region)) > 0 {
+      fail error.conflict("the region still has hospitals", code: "in_use")
+    }
+
+    state.regions.remove((match_id, region))
+    http.empty(204)
+  })
+}
+
+// `account` is the name that the hospital's officer logs in with.
+data HospitalEntry is Json { name: Name, region: Code, capacity: Cap, account: Name }
+
+fn put_hospital(
+  planner: Staff<Text>,
+  request: Request,
+  match_id: Str,
+  hospital: Code,
+  entry: HospitalEntry,
+) -> Response {
+  database.write(request, planner, (state, tx) => {
+    state.check_open(match_id)
+    _ = error.check_field(
+      "region",
+      state.regions.get((match_id, entry.region)),
+      "isn't in this match",
+    )
+    account = accounts.id_of(tx, entry.account)
+    row = Hospital { name: entry.name, region: entry.region, capacity: entry.capacity, account }
+    state.hospitals.put((match_id, hospital), row)
+    http.empty(204)
+  })
+}
+
+fn remove_hospital(
+  planner: Staff<Text>,
+  request: Request,
+  match_id: Str,
+  hospital: Str,
+) -> Response {
+  database.write(request, planner, (state, _) => {
+    state.check_open(match_id)
+    if not state.hospitals.has((match_id, hospital)) { fail error.not_found() }
+    state.hospitals.remove((match_id, hospital))
+    http.empty(204)
+  })
+}
+
+data ListedRegion { id: Text, cap: Int? }
+ListedRegion is Json { writes_null = true }
+
+data ListedHospital { id: Text, name: Text, region: Text, capacity: Int }
+data Listing is Json { regions: List<ListedRegion>, hospitals: List<ListedHospital> }
+
+fn list(_: SignedIn<Text>, request: Request, match_id: Str) -> Listing {
+  database.read(request, state => {
+    _ = error.found(state.stage_of(match_id))
+    regions = state.regions.all()
+      .under(match_id)
+      .to_list()
+      .map((((_, id), row)) => ListedRegion { id, cap: row.cap })
+    hospitals = state.hospitals.all().under(match_id).to_list().map((((_, id), row)) => {
+      ListedHospital { id, name: row.name, region: row.region, capacity: row.capacity }
+    })
+
+    Listing { regions, hospitals }
+  })
+}

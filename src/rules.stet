@@ -1,0 +1,71 @@
+// What every change has to obey, whichever route or job makes it. One that doesn't saves nothing.
+part of state
+
+pub State is saved_state.Stored {
+  keeps_members = true
+
+  fn rules(before: State, after: State, edit tx: Tx) {
+    // A new table won't compile until it's listed here, as a reminder to give it rules.
+    State { matches: _, regions: _, hospitals: _ } = after
+
+    planned = tx.keeps_rule(
+      "only a planner sets up a match",
+      tx.role >= planner_role or leaves_setup_alone(before, after),
+    )
+    proved require planned
+
+    located = tx.keeps_rule(
+      "every hospital is in one of its match's regions",
+      hospitals_have_regions(before, after),
+    )
+    proved require located
+
+    in_time = tx.keeps_rule(
+      "entries change only while their match is open",
+      changes_only_open_matches(before, after),
+    )
+    proved require in_time
+
+    // A request can break this one, and then gets 409 with the message.
+    tx.guard_rule(
+      "a match keeps to its quotas",
+      is_within_quotas(before, after),
+      message: "the match has as many of those as it can take",
+    )
+  }
+}
+
+fn leaves_setup_alone(before: State, after: State) -> Bool {
+  after.matches.all_changes(before.matches, (_, _, _) => false)
+    and after.regions.all_changes(before.regions, (_, _, _) => false)
+    and after.hospitals.all_changes(before.hospitals, (_, _, _) => false)
+}
+
+// Otherwise a hospital could escape its region's cap.
+fn hospitals_have_regions(before: State, after: State) -> Bool {
+  regions_exist = after.hospitals.all_changes(before.hospitals, (key, _, new) => {
+    after.regions.has((key.0, new?.region else return true))
+  })
+
+  regions_stay = after.regions.all_changes(before.regions, (key, _, new) => {
+    new is not none or after.hospitals.count_by(it => it.region, key) == 0
+  })
+
+  regions_exist and regions_stay
+}
+
+fn changes_only_open_matches(before: State, after: State) -> Bool {
+  after.regions.all_changes(before.regions, (key, _, _) => before.is_open(key.0))
+    and after.hospitals.all_changes(before.hospitals, (key, _, _) => before.is_open(key.0))
+}
+
+fn State.is_open(self, match_id: Str) -> Bool { @stage_of(match_id) == some(:open) }
+
+fn is_within_quotas(before: State, after: State) -> Bool {
+  State { regions, hospitals, .. } = after
+  regions.all_changes(before.regions, (key, _, _) => regions.count_under(key.0) <= max_regions)
+    and hospitals.all_changes(
+      before.hospitals,
+      (key, _, _) => hospitals.count_under(key.0) <= max_hospitals,
+    )
+}
