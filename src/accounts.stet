@@ -5,7 +5,7 @@ import server/http { Anyone, NoLimit, Request, Response, SignedIn }
 import server/members
 import server/saved_state { Tx }
 import server/verbs { Verbs }
-import ./state { database }
+import ./state { Account, database }
 
 pub fn add_routes(edit router: http.Router<Text>) {
   router.write("POST /logout", log_out)
@@ -30,7 +30,8 @@ fn log_out(caller: SignedIn<Text>, request: Request) -> Response {
   members.log_out(request, caller, database)
 }
 
-// The id of the account that a planner has named.
-pub fn id_of(tx: Tx, name: Str) -> Text {
-  error.check_field("account", tx.members.by_name(name), "hasn't signed up").id
+// The account that a planner has named.
+pub fn named(tx: Tx, name: Str) -> Account {
+  member = error.check_field("account", tx.members.by_name(name), "hasn't signed up")
+  Account { id: member.id, name: member.name }
 }

@@ -60,7 +60,7 @@ fn put_hospital(
       state.regions.get((match_id, entry.region)),
       "isn't in this match",
     )
-    account = accounts.id_of(tx, entry.account)
+    account = accounts.named(tx, entry.account)
     row = Hospital { name: entry.name, region: entry.region, capacity: entry.capacity, account }
     state.hospitals.put((match_id, hospital), row)
     http.empty(204)

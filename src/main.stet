@@ -11,14 +11,18 @@ import server/http
 import server/members
 import server/saved_state
 import ./accounts
+import ./doctors
 import ./hospitals
 import ./matches
+import ./roll
 import ./state { database, planner_role }
 
 fn add_routes(edit router: http.Router<Text>) {
   accounts.add_routes(edit router)
   matches.add_routes(edit router)
   hospitals.add_routes(edit router)
+  doctors.add_routes(edit router)
+  roll.add_routes(edit router)
   router.health("/healthz", () => true)
 }
 

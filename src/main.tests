@@ -55,6 +55,43 @@ fn put(client: TestClient, path: Str, body: Str) {
   expect client.put("/matches/2027/{path}", body).status() == 204
 }
 
+// Signs up an account, and enrolls it as the doctor with the same code.
+fn enroll(planner: TestClient, name: Str) -> TestClient {
+  client = sign_up(name)
+  put(planner, "doctors/{name}", doctor_entry("Dr {name}", name))
+  client
+}
+
+fn doctor_entry(name: Str, account: Str) -> Text {
+  json.object().put("name", name).put("account", account).finish()
+}
+
+data Cast {
+  planner: TestClient,
+  officer: TestClient,
+  ann: TestClient,
+  bo: TestClient,
+  cy: TestClient,
+}
+
+// An open match with three doctors. Two city hospitals share a cap of 2, and one is rural.
+fn set_up_match() -> Cast {
+  (planner, officer) = (log_in("planner"), sign_up("officer"))
+  _ = open_match(planner)
+  put(planner, "regions/city", `{"cap":2}`)
+  put(planner, "regions/rural", `{"cap":null}`)
+  put(planner, "hospitals/royal", hospital_entry("city", 1, "officer"))
+  put(planner, "hospitals/mercy", hospital_entry("city", 2, "officer"))
+  put(planner, "hospitals/hill", hospital_entry("rural", 1, "officer"))
+  Cast {
+    ann: enroll(planner, "ann"),
+    bo: enroll(planner, "bo"),
+    cy: enroll(planner, "cy"),
+    planner,
+    officer,
+  }
+}
+
 // ## Setting up
 
 test "a planner enters regions and hospitals, which everyone may see" with scenarios {
@@ -83,6 +120,22 @@ test "a planner enters regions and hospitals, which everyone may see" with scena
   })
 }
 
+test "planners and hospitals see who is enrolled, and doctors see only themselves" with scenarios {
+  with_server(() => {
+    Cast { planner, officer, ann, cy, .. } = set_up_match()
+    expect planner.delete("/matches/2027/doctors/cy").status() == 204
+
+    expect planner.get("/matches/2027/roll").text_at("doctors.1.account") == "bo"
+    expect officer.get("/matches/2027/hospitals/hill/applicants").json_at("doctors")
+      == `[{"id":"ann","name":"Dr ann"},{"id":"bo","name":"Dr bo"}]`
+    expect officer.get("/matches/2027/me").int_at("hospitals.size") == 3
+    expect ann.get("/matches/2027/me").int_at("doctors.size") == 1
+    expect cy.get("/matches/2027/me").body == `{"doctors":[],"hospitals":[]}`
+    expect ann.get("/matches/2027/roll").status() == 403
+    expect ann.get("/matches/2027/hospitals/hill/applicants").status() == 404
+  })
+}
+
 // ## Every route
 
 fn with_open_match(scenario: fn()) {
@@ -93,15 +146,16 @@ fn with_open_match(scenario: fn()) {
 }
 
 fn set_up_customer(name: Str) -> Customer {
-  (planner, member, spare) = (log_in("planner"), sign_up(name), log_in(name))
+  planner = log_in("planner")
+  (member, spare) = (enroll(planner, name), log_in(name))
   put(planner, "regions/{name}", `{"cap":2}`)
   put(planner, "hospitals/{name}", hospital_entry(name, 2, name))
   Customer {
     people: [member],
     staff: [planner],
     staff_only: [
-      "POST /matches", "/matches/:match_id/regions/:region",
-      "/matches/:match_id/hospitals/:hospital",
+      "POST /matches", "/matches/:match_id/roll", "/matches/:match_id/doctors/:doctor",
+      "/matches/:match_id/regions/:region", "/matches/:match_id/hospitals/:hospital",
     ],
     leavers: [(spare, spare.new_request("POST", "/logout", ""))],
   }
@@ -109,10 +163,12 @@ fn set_up_customer(name: Str) -> Customer {
 
 test "each route keeps accounts apart" with scenarios {
   set_time_limit(5m)
-  access_test.run(with_open_match, set_up_customer, [
+  exceptions: List<access_test.Exception> = [
     :shared("GET /matches"),
     :shared("GET /matches/:match_id/hospitals"),
-  ])
+    :shared_reply("GET /matches/:match_id/hospitals/:hospital/applicants"),  // every doctor
+  ]
+  access_test.run(with_open_match, set_up_customer, exceptions)
 }
 
 test "no sequence of requests breaks a rule" (seed: request_search.Seed) with scenarios {

@@ -6,7 +6,7 @@ pub State is saved_state.Stored {
 
   fn rules(before: State, after: State, edit tx: Tx) {
     // A new table won't compile until it's listed here, as a reminder to give it rules.
-    State { matches: _, regions: _, hospitals: _ } = after
+    State { matches: _, regions: _, hospitals: _, doctors: _ } = after
 
     planned = tx.keeps_rule(
       "only a planner sets up a match",
@@ -39,6 +39,7 @@ fn leaves_setup_alone(before: State, after: State) -> Bool {
   after.matches.all_changes(before.matches, (_, _, _) => false)
     and after.regions.all_changes(before.regions, (_, _, _) => false)
     and after.hospitals.all_changes(before.hospitals, (_, _, _) => false)
+    and after.doctors.all_changes(before.doctors, (_, _, _) => false)
 }
 
 // Otherwise a hospital could escape its region's cap.
@@ -57,13 +58,18 @@ fn hospitals_have_regions(before: State, after: State) -> Bool {
 fn changes_only_open_matches(before: State, after: State) -> Bool {
   after.regions.all_changes(before.regions, (key, _, _) => before.is_open(key.0))
     and after.hospitals.all_changes(before.hospitals, (key, _, _) => before.is_open(key.0))
+    and after.doctors.all_changes(before.doctors, (key, _, _) => before.is_open(key.0))
 }
 
 fn State.is_open(self, match_id: Str) -> Bool { @stage_of(match_id) == some(:open) }
 
 fn is_within_quotas(before: State, after: State) -> Bool {
-  State { regions, hospitals, .. } = after
+  State { regions, hospitals, doctors, .. } = after
   regions.all_changes(before.regions, (key, _, _) => regions.count_under(key.0) <= max_regions)
+    and doctors.all_changes(
+      before.doctors,
+      (key, _, _) => doctors.count_under(key.0) <= max_doctors,
+    )
     and hospitals.all_changes(
       before.hospitals,
       (key, _, _) => hospitals.count_under(key.0) <= max_hospitals,

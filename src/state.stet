@@ -10,6 +10,7 @@ pub const planner_role = 1
 // The quotas for one match.
 const max_regions = 500
 const max_hospitals = 2_000
+const max_doctors = 20_000
 
 // What a planner calls a match, a region, a hospital or a doctor. It appears in paths.
 pub type Code = Text
@@ -29,22 +30,35 @@ pub data Match { name: Name, stage: Stage = :open }
 
 pub data Region { cap: Cap? }
 
-// `account` is the id of the account that acts for it.
-pub data Hospital { name: Name, region: Code, capacity: Cap, account: Text }
+// Who acts for a hospital or a doctor. The name is only for show.
+pub data Account { id: Text, name: Text }
 
-// A match, and the code of a region, a hospital or a doctor in it.
+pub data Hospital { name: Name, region: Code, capacity: Cap, account: Account }
+pub data Doctor { name: Name, account: Account }
+
+// The id of a match, and that of something in it.
 pub type InMatch = (Text, Text)
 
-pub data HospitalIndexes { region: store.Index<InMatch> }
+pub data HospitalIndexes { region: store.Index<InMatch>, account: store.Index<InMatch> }
 
 pub HospitalIndexes is store.Indexes<InMatch, Hospital> {
-  fn add_keys(edit self, key: InMatch, hospital: Hospital) { @region.add((key.0, hospital.region)) }
+  fn add_keys(edit self, key: InMatch, hospital: Hospital) {
+    @region.add((key.0, hospital.region))
+    @account.add((key.0, hospital.account.id))
+  }
+}
+
+pub data DoctorIndexes { account: store.Index<InMatch> }
+
+pub DoctorIndexes is store.Indexes<InMatch, Doctor> {
+  fn add_keys(edit self, key: InMatch, doctor: Doctor) { @account.add((key.0, doctor.account.id)) }
 }
 
 pub type State {
   pub matches: store.Table<Text, Match> = store.Table(),
   pub regions: store.Table<InMatch, Region> = store.Table(),
   pub hospitals: store.Table<InMatch, Hospital, store.InMemory, HospitalIndexes> = store.Table(),
+  pub doctors: store.Table<InMatch, Doctor, store.InMemory, DoctorIndexes> = store.Table(),
 }
 
 pub State is store.Tables

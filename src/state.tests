@@ -10,8 +10,11 @@ fn is_allowed(before: State, account: Str, make_edit: fn(edit State)) -> Bool {
   tx.broken_rule is none
 }
 
+fn account_of(name: Str) -> Account { Account { id: name, name } }
+fn doctor(account: Str) -> Doctor { Doctor { name: "Doctor", account: account_of(account) } }
+
 fn royal(region: Code = "city", capacity: Cap = 1) -> Hospital {
-  Hospital { name: "Royal", region, capacity, account: "officer" }
+  Hospital { name: "Royal", region, capacity, account: account_of("officer") }
 }
 
 fn match_at(stage: Stage) -> State {
@@ -19,16 +22,19 @@ fn match_at(stage: Stage) -> State {
   state.matches.put("m", Match { name: "M", stage })
   state.regions.put(("m", "city"), Region { cap: 1 })
   state.hospitals.put(("m", "royal"), royal())
+  for name in ["ann", "bo"] { state.doctors.put(("m", name), doctor(name)) }
   state
 }
 
-type Planning = add_match | raise_cap | add_posts
+type Planning = add_match | raise_cap | add_posts | enroll | change_account
 
 fn plan(edit state: State, step: Planning) {
   match step {
     :add_match => state.matches.put("next", Match { name: "Next" })
     :raise_cap => state.regions.put(("m", "city"), Region { cap: 2 })
     :add_posts => state.hospitals.put(("m", "royal"), royal(capacity: 2))
+    :enroll => state.doctors.put(("m", "new"), doctor("ann"))
+    :change_account => state.doctors.put(("m", "bo"), doctor("ann"))
   }
 }
 
@@ -62,5 +68,11 @@ test "a match has quotas" {
 
   expect (extra == 0) == is_allowed(before, "planner", state => {
     for at in 1..2_000 + extra { state.hospitals.put(("m", "{at}"), royal()) }
+  })
+
+  expect (extra == 0) == is_allowed(before, "planner", state => {
+    for at in before.doctors.size()..20_000 + extra {
+      state.doctors.put(("m", "{at}"), doctor("ann"))
+    }
   })
 }

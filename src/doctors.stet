@@ -1,0 +1,60 @@
+// Enrolling the doctors of a match.
+import error
+import json { Json }
+import server/http { Request, Response, SignedIn, Staff }
+import server/verbs { Verbs }
+import ./access
+import ./accounts
+import ./state { Code, database, Doctor, Name }
+
+pub fn add_routes(edit router: http.Router<Text>) {
+  router.write("PUT /matches/:match_id/doctors/:doctor", enroll)
+  router.write("DELETE /matches/:match_id/doctors/:doctor", remove)
+  router.read("GET /matches/:match_id/hospitals/:hospital/applicants", list_applicants)
+}
+
+// `account` is the name that the doctor logs in with.
+data DoctorEntry is Json { name: Name, account: Name }
+
+fn enroll(
+  planner: Staff<Text>,
+  request: Request,
+  match_id: Str,
+  doctor: Code,
+  entry: DoctorEntry,
+) -> Response {
+  database.write(request, planner, (state, tx) => {
+    state.check_open(match_id)
+    account = accounts.named(tx, entry.account)
+    state.doctors.put((match_id, doctor), Doctor { name: entry.name, account })
+    http.empty(204)
+  })
+}
+
+fn remove(planner: Staff<Text>, request: Request, match_id: Str, doctor: Str) -> Response {
+  database.write(request, planner, (state, _) => {
+    state.check_open(match_id)
+    if not state.doctors.has((match_id, doctor)) { fail error.not_found() }
+    state.doctors.remove((match_id, doctor))
+    http.empty(204)
+  })
+}
+
+data ListedDoctor { id: Text, name: Text }
+data Applicants is Json { doctors: List<ListedDoctor> }
+
+// A hospital sees every doctor, since a list of those who ranked it would break their seal.
+fn list_applicants(
+  caller: SignedIn<Text>,
+  request: Request,
+  match_id: Str,
+  hospital: Str,
+) -> Applicants {
+  database.read(request, state => {
+    access.viewer_for(caller).check_hospital(state, (match_id, hospital))
+    rows = state.doctors.all().under(match_id)
+    Applicants {
+      doctors: rows.map(row => ListedDoctor { id: row.key().1, name: row.value().name }),
+    }
+  })
+}
