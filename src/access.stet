@@ -2,29 +2,51 @@
 // only planners may call.
 import error
 import server/http
+import server/private_rows { Private, Reader }
+import server/saved_state { Tx }
 import ./state { InMatch, State }
 
 // The account that's asking.
-pub check Viewer { account: Text }
+pub check Viewer { reader: Reader }
 
 pub fn viewer_for(caller: http.SignedIn<Text>) -> Viewer {
-  claim result.account == caller.id
+  claim result.reader.owner == caller.id
 
-  Viewer { account: caller.id }
+  Viewer { reader: private_rows.read_as(caller.id) }
+}
+
+// Use this inside a change, so that the proofs of the rules know who is acting.
+pub fn writer_for(tx: Tx) -> Viewer {
+  claim result.reader.owner == tx.user_id
+
+  Viewer { reader: private_rows.read_as(tx.user_id) }
 }
 
 // The doctors and the hospitals that the viewer acts for in a match.
 pub fn Viewer.doctors(self, state: State, match_id: Str) -> List<InMatch> {
-  state.doctors.all_with_key(it => it.account, (match_id, @account)).keys()
+  state.doctors.all_with_key(it => it.account, (match_id, @reader.owner)).keys()
 }
 
 pub fn Viewer.hospitals(self, state: State, match_id: Str) -> List<InMatch> {
-  state.hospitals.all_with_key(it => it.account, (match_id, @account)).keys()
+  state.hospitals.all_with_key(it => it.account, (match_id, @reader.owner)).keys()
 }
 
 // Someone else's hospital gets 404, as one that doesn't exist does.
 pub fn Viewer.check_hospital(self, state: State, hospital: InMatch) {
-  claim succeeds == (state.hospitals.row(hospital)?.account.id == some(@account))
+  claim succeeds == (state.hospitals.row(hospital)?.account.id == some(@reader.owner))
 
-  if state.hospitals.get(hospital)?.account.id != some(@account) { fail error.not_found() }
+  if state.hospitals.get(hospital)?.account.id != some(@reader.owner) { fail error.not_found() }
+}
+
+pub fn Viewer.check_doctor(self, state: State, doctor: InMatch) {
+  claim succeeds == (state.doctors.row(doctor)?.account.id == some(@reader.owner))
+
+  if state.doctors.get(doctor)?.account.id != some(@reader.owner) { fail error.not_found() }
+}
+
+// Opens a ranking for the account that sealed it.
+pub fn Viewer.unseal<T: Copy>(self, sealed: Private<T>) -> T {
+  claim succeeds == (sealed.owner == @reader.owner)
+
+  sealed.read(@reader) else fail error.not_found()
 }

@@ -26,6 +26,10 @@ fn enroll(
   database.write(request, planner, (state, tx) => {
     state.check_open(match_id)
     account = accounts.named(tx, entry.account)
+    if state.doctors.get((match_id, doctor))?.account.id != some(account.id) {
+      state.doctor_rankings.remove((match_id, doctor))
+    }
+
     state.doctors.put((match_id, doctor), Doctor { name: entry.name, account })
     http.empty(204)
   })
@@ -35,6 +39,7 @@ fn remove(planner: Staff<Text>, request: Request, match_id: Str, doctor: Str) ->
   database.write(request, planner, (state, _) => {
     state.check_open(match_id)
     if not state.doctors.has((match_id, doctor)) { fail error.not_found() }
+    state.doctor_rankings.remove((match_id, doctor))
     state.doctors.remove((match_id, doctor))
     http.empty(204)
   })

@@ -61,6 +61,10 @@ fn put_hospital(
       "isn't in this match",
     )
     account = accounts.named(tx, entry.account)
+    if state.hospitals.get((match_id, hospital))?.account.id != some(account.id) {
+      state.hospital_rankings.remove((match_id, hospital))
+    }
+
     row = Hospital { name: entry.name, region: entry.region, capacity: entry.capacity, account }
     state.hospitals.put((match_id, hospital), row)
     http.empty(204)
@@ -76,6 +80,7 @@ fn remove_hospital(
   database.write(request, planner, (state, _) => {
     state.check_open(match_id)
     if not state.hospitals.has((match_id, hospital)) { fail error.not_found() }
+    state.hospital_rankings.remove((match_id, hospital))
     state.hospitals.remove((match_id, hospital))
     http.empty(204)
   })

@@ -9,13 +9,19 @@ import server/auth
 import server/config
 import server/http
 import server/members
+import server/private_rows
 import server/saved_state
+import ./access
 import ./accounts
 import ./doctors
 import ./hospitals
 import ./matches
+import ./rankings
 import ./roll
 import ./state { database, planner_role }
+
+// These are the only ways to open a sealed ranking, and each has a claim about who may.
+claim never uses private_rows.read_as except [access.viewer_for, access.writer_for]
 
 fn add_routes(edit router: http.Router<Text>) {
   accounts.add_routes(edit router)
@@ -23,6 +29,7 @@ fn add_routes(edit router: http.Router<Text>) {
   hospitals.add_routes(edit router)
   doctors.add_routes(edit router)
   roll.add_routes(edit router)
+  rankings.add_routes(edit router)
   router.health("/healthz", () => true)
 }
 

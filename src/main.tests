@@ -3,6 +3,7 @@ import json
 import server/access_test { Customer }
 import server/request_search
 import server/scenarios { Reply, TestClient, anonymous, as_user, kill, start }
+import server/two_worlds
 
 fn with_server(scenario: fn()) {
   scenarios.run(
@@ -64,6 +65,11 @@ fn enroll(planner: TestClient, name: Str) -> TestClient {
 
 fn doctor_entry(name: Str, account: Str) -> Text {
   json.object().put("name", name).put("account", account).finish()
+}
+
+// The body of a ranking, from words with the most wanted first.
+fn ranking(field: Str, words: Str) -> Text {
+  json.object().put(field, words.words().map(word => copy word)).finish()
 }
 
 data Cast {
@@ -136,6 +142,63 @@ test "planners and hospitals see who is enrolled, and doctors see only themselve
   })
 }
 
+// ## Rankings
+
+test "a ranking can be replaced and read back, but only by its own account" with scenarios {
+  with_server(() => {
+    Cast { planner, officer, ann, bo, .. } = set_up_match()
+    for (owner, path, field, words) in [
+      (officer, "hospitals/royal/ranking", "doctors", "bo ann"),
+      (ann, "doctors/ann/ranking", "hospitals", "royal hill"),
+    ] {
+      url = "/matches/2027/{path}"
+      expect owner.get(url).status() == 404
+      put(owner, path, ranking(field, ""))
+      put(owner, path, ranking(field, words))
+      expect owner.put(url, ranking(field, "{words} {words}")).status() == 400
+      expect owner.put(url, ranking(field, "{words} unknown")).text_at("message")
+        == "{field}[2] isn't in this match"
+      for other in [planner, bo] {
+        expect other.get(url).status() == 404
+        expect other.put(url, ranking(field, "")).status() == 404
+      }
+
+      expect owner.get(url).body == ranking(field, words)
+    }
+
+    whole = planner.get("/matches/2027/roll")
+    expect whole.json_at("doctors.0.has_ranking") == "true"
+    expect whole.json_at("doctors.1.has_ranking") == "false"
+  })
+}
+
+test "a planner who takes over an entry doesn't get its ranking" with scenarios {
+  with_server(() => {
+    Cast { planner, officer, .. } = set_up_match()
+    url = "/matches/2027/hospitals/royal/ranking"
+    put(officer, "hospitals/royal/ranking", ranking("doctors", "ann"))
+    put(planner, "hospitals/royal", hospital_entry("city", 5, "officer"))
+    expect officer.get(url).status() == 200
+
+    put(planner, "hospitals/royal", hospital_entry("city", 5, "planner"))
+    expect planner.get(url).status() == 404
+    expect officer.get(url).status() == 404
+    expect officer.put(url, ranking("doctors", "ann")).status() == 404
+  })
+}
+
+test "no hospital or other doctor can tell that Ann has ranked, or what" with scenarios {
+  set_time_limit(5m)
+  two_worlds.run(with_server, worlds => {
+    Cast { officer, ann, bo, .. } = set_up_match()
+    _ = worlds.secretly(
+      owner: ann,
+      outsiders: [officer, bo],
+      () => ann.put("/matches/2027/doctors/ann/ranking", ranking("hospitals", "royal")),
+    )
+  })
+}
+
 // ## Every route
 
 fn with_open_match(scenario: fn()) {
@@ -150,6 +213,8 @@ fn set_up_customer(name: Str) -> Customer {
   (member, spare) = (enroll(planner, name), log_in(name))
   put(planner, "regions/{name}", `{"cap":2}`)
   put(planner, "hospitals/{name}", hospital_entry(name, 2, name))
+  put(member, "hospitals/{name}/ranking", ranking("doctors", name))
+  put(member, "doctors/{name}/ranking", ranking("hospitals", name))
   Customer {
     people: [member],
     staff: [planner],
@@ -167,6 +232,10 @@ test "each route keeps accounts apart" with scenarios {
     :shared("GET /matches"),
     :shared("GET /matches/:match_id/hospitals"),
     :shared_reply("GET /matches/:match_id/hospitals/:hospital/applicants"),  // every doctor
+
+    // A ranking names other customers. Who may seal one is proved, and has scenes above.
+    :shared("PUT /matches/:match_id/doctors/:doctor/ranking"),
+    :shared("PUT /matches/:match_id/hospitals/:hospital/ranking"),
   ]
   access_test.run(with_open_match, set_up_customer, exceptions)
 }

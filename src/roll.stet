@@ -12,8 +12,8 @@ pub fn add_routes(edit router: http.Router<Text>) {
 }
 
 data Roll is Json { doctors: List<DoctorLine>, hospitals: List<HospitalLine> }
-data DoctorLine { id: Text, name: Text, account: Text }
-data HospitalLine { id: Text, name: Text, account: Text }
+data DoctorLine { id: Text, name: Text, account: Text, has_ranking: Bool }
+data HospitalLine { id: Text, name: Text, account: Text, has_ranking: Bool }
 
 fn whole_roll(_: Staff<Text>, request: Request, match_id: Str) -> Roll {
   database.read(request, state => {
@@ -36,9 +36,17 @@ fn own_entries(caller: SignedIn<Text>, request: Request, match_id: Str) -> Roll 
 
 fn roll_of(state: State, doctors: [InMatch], hospitals: [InMatch]) -> Roll {
   Roll {
-    doctors: state.doctors.get_all(doctors)
-      .map(((key, row)) => DoctorLine { id: key.1, name: row.name, account: row.account.name }),
-    hospitals: state.hospitals.get_all(hospitals)
-      .map(((key, row)) => HospitalLine { id: key.1, name: row.name, account: row.account.name }),
+    doctors: state.doctors.get_all(doctors).map(((key, row)) => DoctorLine {
+      id: key.1,
+      name: row.name,
+      account: row.account.name,
+      has_ranking: state.doctor_rankings.has(key),
+    }),
+    hospitals: state.hospitals.get_all(hospitals).map(((key, row)) => HospitalLine {
+      id: key.1,
+      name: row.name,
+      account: row.account.name,
+      has_ranking: state.hospital_rankings.has(key),
+    }),
   }
 }

@@ -6,7 +6,14 @@ pub State is saved_state.Stored {
 
   fn rules(before: State, after: State, edit tx: Tx) {
     // A new table won't compile until it's listed here, as a reminder to give it rules.
-    State { matches: _, regions: _, hospitals: _, doctors: _ } = after
+    State {
+      matches: _,
+      regions: _,
+      hospitals: _,
+      doctors: _,
+      hospital_rankings: _,
+      doctor_rankings: _,
+    } = after
 
     planned = tx.keeps_rule(
       "only a planner sets up a match",
@@ -25,6 +32,13 @@ pub State is saved_state.Stored {
       changes_only_open_matches(before, after),
     )
     proved require in_time
+
+    sealed_by_owner = tx.keeps_rule(
+      "a ranking is sealed by its own account, and lasts as long as that acts for it",
+      hospitals_own_rankings(before, after, tx.user_id)
+        and doctors_own_rankings(before, after, tx.user_id),
+    )
+    proved require sealed_by_owner
 
     // A request can break this one, and then gets 409 with the message.
     tx.guard_rule(
@@ -59,9 +73,45 @@ fn changes_only_open_matches(before: State, after: State) -> Bool {
   after.regions.all_changes(before.regions, (key, _, _) => before.is_open(key.0))
     and after.hospitals.all_changes(before.hospitals, (key, _, _) => before.is_open(key.0))
     and after.doctors.all_changes(before.doctors, (key, _, _) => before.is_open(key.0))
+    and after.hospital_rankings.all_changes(
+      before.hospital_rankings,
+      (key, _, _) => before.is_open(key.0),
+    )
+    and after.doctor_rankings.all_changes(
+      before.doctor_rankings,
+      (key, _, _) => before.is_open(key.0),
+    )
 }
 
 fn State.is_open(self, match_id: Str) -> Bool { @stage_of(match_id) == some(:open) }
+
+fn hospitals_own_rankings(before: State, after: State, actor: Str) -> Bool {
+  by_owner = after.hospital_rankings.all_changes(before.hospital_rankings, (key, _, new) => {
+    account = after.hospitals.get(key)?.account.id
+    sealed = new else return account != before.hospitals.get(key)?.account.id
+    sealed.owner == actor and account == some(sealed.owner)
+  })
+
+  none_inherited = after.hospitals.all_changes(before.hospitals, (key, previous, new) => {
+    previous?.account.id == new?.account.id or not after.hospital_rankings.has(key)
+  })
+
+  by_owner and none_inherited
+}
+
+fn doctors_own_rankings(before: State, after: State, actor: Str) -> Bool {
+  by_owner = after.doctor_rankings.all_changes(before.doctor_rankings, (key, _, new) => {
+    account = after.doctors.get(key)?.account.id
+    sealed = new else return account != before.doctors.get(key)?.account.id
+    sealed.owner == actor and account == some(sealed.owner)
+  })
+
+  none_inherited = after.doctors.all_changes(before.doctors, (key, previous, new) => {
+    previous?.account.id == new?.account.id or not after.doctor_rankings.has(key)
+  })
+
+  by_owner and none_inherited
+}
 
 fn is_within_quotas(before: State, after: State) -> Bool {
   State { regions, hospitals, doctors, .. } = after

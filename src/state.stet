@@ -2,6 +2,7 @@
 part rules
 
 import error
+import server/private_rows { Private }
 import server/saved_state { Tx }
 import server/store
 
@@ -21,6 +22,14 @@ pub type Name = Text
   where not it.is_blank() and it.char_count() <= 100, "must be 1 to 100 characters"
 
 pub type Cap = Int where 0 <= it <= 1_000_000
+
+// Rankings begin with the most wanted, and have no ties.
+pub type DoctorList = List<Code> where has_no_repeats(it), "must not repeat a doctor"
+
+pub type HospitalList = List<Code>
+  where it.size <= 100 and has_no_repeats(it), "must have at most 100 hospitals, all different"
+
+fn has_no_repeats<T: Key + Copy>(items: [T]) -> Bool { Set.of(items).size == items.size }
 
 // A closed match is waiting for its result.
 pub type Stage = open | closed | published
@@ -59,6 +68,10 @@ pub type State {
   pub regions: store.Table<InMatch, Region> = store.Table(),
   pub hospitals: store.Table<InMatch, Hospital, store.InMemory, HospitalIndexes> = store.Table(),
   pub doctors: store.Table<InMatch, Doctor, store.InMemory, DoctorIndexes> = store.Table(),
+
+  // A ranking's owner is the account that sealed it.
+  pub hospital_rankings: store.Table<InMatch, Private<DoctorList>> = store.Table(),
+  pub doctor_rankings: store.Table<InMatch, Private<HospitalList>> = store.Table(),
 }
 
 pub State is store.Tables

@@ -76,3 +76,36 @@ test "a match has quotas" {
     }
   })
 }
+
+type Party = hospital | single
+
+fn Party.account(self) -> Str {
+  if self == :hospital { "officer" } else { "ann" }
+}
+
+fn seal(edit state: State, party: Party, owner: Str) {
+  match party {
+    :hospital => state.hospital_rankings.put(("m", "royal"), Private(owner, DoctorList([])))
+    :single => state.doctor_rankings.put(("m", "ann"), Private(owner, HospitalList([])))
+  }
+}
+
+test "a ranking is sealed only by its own account, for itself, while the match is open" {
+  (party, stage) = (each(Party.all), each(Stage.all))
+  (actor, owner) = (each("planner", "officer", "ann"), each("planner", "officer", "ann"))
+  expect is_allowed(match_at(stage), actor, state => seal(edit state, party, owner))
+    == (stage == :open and actor == party.account() and owner == actor)
+}
+
+test "a ranking isn't dropped while its account stays, or kept once that has gone" {
+  var before = match_at(:open)
+  for party in Party.all { seal(edit before, party, party.account()) }
+  expect not is_allowed(before, "planner", state => state.hospital_rankings.clear())
+  expect not is_allowed(before, "planner", state => state.doctor_rankings.clear())
+  expect not is_allowed(before, "planner", state => state.hospitals.remove(("m", "royal")))
+  expect not is_allowed(
+    before,
+    "planner",
+    state => state.doctors.put(("m", "ann"), doctor("planner")),
+  )
+}

@@ -1,0 +1,85 @@
+// Sealing the ranking of a hospital or a single doctor, and reading it back.
+import error
+import json { Json }
+import server/http { Request, Response, SignedIn }
+import server/private_rows { Private }
+import server/verbs { Verbs }
+import ./access
+import ./state { database, DoctorList, HospitalList }
+
+pub fn add_routes(edit router: http.Router<Text>) {
+  // There's room to rank every doctor.
+  router.with(http.Options { max_body: 1 << 20 }, group => {
+    group.write("PUT /matches/:match_id/hospitals/:hospital/ranking", seal_for_hospital)
+  })
+
+  router.read("GET /matches/:match_id/hospitals/:hospital/ranking", show_to_hospital)
+  router.write("PUT /matches/:match_id/doctors/:doctor/ranking", seal_for_doctor)
+  router.read("GET /matches/:match_id/doctors/:doctor/ranking", show_to_doctor)
+}
+
+data HospitalRanking is Json { doctors: DoctorList }
+
+fn seal_for_hospital(
+  caller: SignedIn<Text>,
+  request: Request,
+  match_id: Str,
+  hospital: Str,
+  ranking: HospitalRanking,
+) -> Response {
+  database.write(request, caller, (state, tx) => {
+    access.writer_for(tx).check_hospital(state, (match_id, hospital))
+    state.check_open(match_id)
+    for at, doctor in ranking.doctors {
+      error.check(state.doctors.has((match_id, doctor)), "doctors[{at}] isn't in this match")
+    }
+
+    state.hospital_rankings.put((match_id, hospital), Private(tx.user_id, ranking.doctors))
+    http.empty(204)
+  })
+}
+
+fn show_to_hospital(
+  caller: SignedIn<Text>,
+  request: Request,
+  match_id: Str,
+  hospital: Str,
+) -> HospitalRanking {
+  database.read(request, state => {
+    sealed = error.found(state.hospital_rankings.get((match_id, hospital)))
+    HospitalRanking { doctors: access.viewer_for(caller).unseal(sealed) }
+  })
+}
+
+data DoctorRanking is Json { hospitals: HospitalList }
+
+fn seal_for_doctor(
+  caller: SignedIn<Text>,
+  request: Request,
+  match_id: Str,
+  doctor: Str,
+  ranking: DoctorRanking,
+) -> Response {
+  database.write(request, caller, (state, tx) => {
+    access.writer_for(tx).check_doctor(state, (match_id, doctor))
+    state.check_open(match_id)
+    for at, hospital in ranking.hospitals {
+      error.check(state.hospitals.has((match_id, hospital)), "hospitals[{at}] isn't in this match")
+    }
+
+    state.doctor_rankings.put((match_id, doctor), Private(tx.user_id, ranking.hospitals))
+    http.empty(204)
+  })
+}
+
+fn show_to_doctor(
+  caller: SignedIn<Text>,
+  request: Request,
+  match_id: Str,
+  doctor: Str,
+) -> DoctorRanking {
+  database.read(request, state => {
+    sealed = error.found(state.doctor_rankings.get((match_id, doctor)))
+    DoctorRanking { hospitals: access.viewer_for(caller).unseal(sealed) }
+  })
+}
