@@ -4,7 +4,7 @@ import error
 import server/http
 import server/private_rows { Private, Reader }
 import server/saved_state { Tx }
-import ./state { InMatch, State }
+import ./state { couple_key, InMatch, PairList, State }
 
 // The account that's asking.
 pub check Viewer { reader: Reader }
@@ -49,4 +49,13 @@ pub fn Viewer.unseal<T: Copy>(self, sealed: Private<T>) -> T {
   claim succeeds == (sealed.owner == @reader.owner)
 
   sealed.read(@reader) else fail error.not_found()
+}
+
+// Opens a couple's ranking for either of them, whichever sealed it.
+pub fn Viewer.unseal_joint(self, state: State, doctor: InMatch, partner: Str) -> PairList {
+  claim if succeeds { state.doctors.row(doctor)?.account.id == some(@reader.owner) }
+
+  @check_doctor(state, doctor)
+  sealed = error.found(state.joint_rankings.get(couple_key(doctor, partner)))
+  sealed.read(private_rows.read_as(sealed.owner)) else panic("a row's owner can read it")
 }

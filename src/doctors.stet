@@ -5,7 +5,7 @@ import server/http { Request, Response, SignedIn, Staff }
 import server/verbs { Verbs }
 import ./access
 import ./accounts
-import ./state { Code, database, Doctor, Name }
+import ./state { Code, database, Doctor, InMatch, Name, State }
 
 pub fn add_routes(edit router: http.Router<Text>) {
   router.write("PUT /matches/:match_id/doctors/:doctor", enroll)
@@ -27,7 +27,7 @@ fn enroll(
     state.check_open(match_id)
     account = accounts.named(tx, entry.account)
     if state.doctors.get((match_id, doctor))?.account.id != some(account.id) {
-      state.doctor_rankings.remove((match_id, doctor))
+      clear_choices(edit state, (match_id, doctor))
     }
 
     state.doctors.put((match_id, doctor), Doctor { name: entry.name, account })
@@ -39,10 +39,21 @@ fn remove(planner: Staff<Text>, request: Request, match_id: Str, doctor: Str) ->
   database.write(request, planner, (state, _) => {
     state.check_open(match_id)
     if not state.doctors.has((match_id, doctor)) { fail error.not_found() }
-    state.doctor_rankings.remove((match_id, doctor))
+    clear_choices(edit state, (match_id, doctor))
     state.doctors.remove((match_id, doctor))
     http.empty(204)
   })
+}
+
+// Whoever acts for this doctor next inherits no ranking, and nobody's consent to be their partner.
+fn clear_choices(edit state: State, doctor: InMatch) {
+  state.doctor_rankings.remove(doctor)
+  state.drop_partner(doctor)
+  for other in state.partners.all_with_key(it => it.named, doctor).keys() {
+    invariant state.partners.row(doctor) is none
+
+    state.partners.remove(other)
+  }
 }
 
 data ListedDoctor { id: Text, name: Text }

@@ -13,6 +13,7 @@ import server/private_rows
 import server/saved_state
 import ./access
 import ./accounts
+import ./couples
 import ./doctors
 import ./hospitals
 import ./matches
@@ -21,7 +22,11 @@ import ./roll
 import ./state { database, planner_role }
 
 // These are the only ways to open a sealed ranking, and each has a claim about who may.
-claim never uses private_rows.read_as except [access.viewer_for, access.writer_for]
+claim never uses private_rows.read_as except [
+  access.viewer_for,
+  access.writer_for,
+  access.Viewer.unseal_joint,
+]
 
 fn add_routes(edit router: http.Router<Text>) {
   accounts.add_routes(edit router)
@@ -30,6 +35,7 @@ fn add_routes(edit router: http.Router<Text>) {
   doctors.add_routes(edit router)
   roll.add_routes(edit router)
   rankings.add_routes(edit router)
+  couples.add_routes(edit router)
   router.health("/healthz", () => true)
 }
 

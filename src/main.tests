@@ -72,6 +72,16 @@ fn ranking(field: Str, words: Str) -> Text {
   json.object().put(field, words.words().map(word => copy word)).finish()
 }
 
+// A pair is written as "royal+hill", with the caller's own hospital first.
+fn joint_ranking(words: Str) -> Text {
+  pairs = words.words().map(word => `{"own":"` + word.replace("+", `","partner":"`) + `"}`)
+  `{"pairs":[` + pairs.join(",") + `]}`
+}
+
+fn name_partner(client: TestClient, partner: Str) {
+  put(client, "doctors/{client.name}/partner", json.object().put("partner", partner).finish())
+}
+
 data Cast {
   planner: TestClient,
   officer: TestClient,
@@ -196,6 +206,65 @@ test "no hospital or other doctor can tell that Ann has ranked, or what" with sc
       outsiders: [officer, bo],
       () => ann.put("/matches/2027/doctors/ann/ranking", ranking("hospitals", "royal")),
     )
+    for outsider in [officer, bo] { _ = outsider.put(anns_pairs, joint_ranking("royal+hill")) }
+  })
+}
+
+// ## Couples
+
+const anns_pairs = "/matches/2027/doctors/ann/joint-ranking"
+const bos_pairs = "/matches/2027/doctors/bo/joint-ranking"
+
+test "a couple takes both partners' consent, and each sees the list from their own side"
+    with scenarios {
+  with_server(() => {
+    Cast { planner, ann, bo, cy, .. } = set_up_match()
+    expect ann.put("/matches/2027/doctors/ann/partner", `{"partner":"ann"}`).status() == 400
+    expect ann.put("/matches/2027/doctors/bo/partner", `{"partner":"ann"}`).status() == 404
+    name_partner(ann, "bo")
+    expect ann.put(anns_pairs, joint_ranking("royal+hill")).text_at("error") == "not_a_couple"
+
+    name_partner(bo, "ann")
+    name_partner(cy, "ann")
+    expect bo.put(bos_pairs, joint_ranking("royal+moon")).status() == 400
+    expect bo.put(bos_pairs, joint_ranking("royal+hill royal+hill")).status() == 400
+    expect bo.put(bos_pairs, joint_ranking("royal+hill mercy+mercy")).status() == 204
+    for other in [planner, cy] {
+      expect other.get(anns_pairs).status() == 404
+      expect other.put(anns_pairs, joint_ranking("")).status() == 404
+    }
+
+    // Neither of these parts the couple.
+    name_partner(ann, "bo")
+    expect cy.delete("/matches/2027/doctors/cy/partner").status() == 204
+    expect bo.get(bos_pairs).body == joint_ranking("royal+hill mercy+mercy")
+    expect ann.get(anns_pairs).body == joint_ranking("hill+royal mercy+mercy")
+    expect ann.get("/matches/2027/me").text_at("doctors.0.partner") == "bo"
+  })
+}
+
+type Parting = leaves | names_another | is_removed | gets_new_account
+
+test "however a couple parts, its joint ranking goes" with scenarios {
+  parting = each(Parting.all)
+  with_server(() => {
+    Cast { planner, ann, bo, cy, .. } = set_up_match()
+    name_partner(ann, "bo")
+    name_partner(bo, "ann")
+    expect ann.put(anns_pairs, joint_ranking("royal+hill")).status() == 204
+    match parting {
+      :leaves => expect bo.delete("/matches/2027/doctors/bo/partner").status() == 204
+      :names_another => name_partner(bo, "cy")
+      :is_removed => expect planner.delete("/matches/2027/doctors/bo").status() == 204
+      :gets_new_account => {
+        put(planner, "doctors/bo", doctor_entry("Dr bo", "cy"))
+        put(cy, "doctors/bo/partner", `{"partner":"ann"}`)  // Ann agreed to someone else.
+      }
+    }
+
+    expect ann.get(anns_pairs).status() == 404
+    expect ann.get("/matches/2027/me").json_at("doctors.0")
+      == `{"id":"ann","name":"Dr ann","account":"ann","has_ranking":false}`
   })
 }
 
@@ -215,8 +284,13 @@ fn set_up_customer(name: Str) -> Customer {
   put(planner, "hospitals/{name}", hospital_entry(name, 2, name))
   put(member, "hospitals/{name}/ranking", ranking("doctors", name))
   put(member, "doctors/{name}/ranking", ranking("hospitals", name))
+
+  partner = enroll(planner, "{name}-partner")
+  name_partner(member, partner.name)
+  name_partner(partner, name)
+  put(member, "doctors/{name}/joint-ranking", joint_ranking("{name}+{name}"))
   Customer {
-    people: [member],
+    people: [member, partner],
     staff: [planner],
     staff_only: [
       "POST /matches", "/matches/:match_id/roll", "/matches/:match_id/doctors/:doctor",
@@ -232,9 +306,11 @@ test "each route keeps accounts apart" with scenarios {
     :shared("GET /matches"),
     :shared("GET /matches/:match_id/hospitals"),
     :shared_reply("GET /matches/:match_id/hospitals/:hospital/applicants"),  // every doctor
+    :shared_input("PUT /matches/:match_id/doctors/:doctor/partner", "partner"),
 
     // A ranking names other customers. Who may seal one is proved, and has scenes above.
     :shared("PUT /matches/:match_id/doctors/:doctor/ranking"),
+    :shared("PUT /matches/:match_id/doctors/:doctor/joint-ranking"),
     :shared("PUT /matches/:match_id/hospitals/:hospital/ranking"),
   ]
   access_test.run(with_open_match, set_up_customer, exceptions)

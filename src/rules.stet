@@ -11,8 +11,10 @@ pub State is saved_state.Stored {
       regions: _,
       hospitals: _,
       doctors: _,
+      partners: _,
       hospital_rankings: _,
       doctor_rankings: _,
+      joint_rankings: _,
     } = after
 
     planned = tx.keeps_rule(
@@ -39,6 +41,16 @@ pub State is saved_state.Stored {
         and doctors_own_rankings(before, after, tx.user_id),
     )
     proved require sealed_by_owner
+
+    consented =
+      tx.keeps_rule("only a doctor names their partner", couples_consent(before, after, tx))
+    proved require consented
+
+    sealed_by_couple = tx.keeps_rule(
+      "a joint ranking is sealed by its couple, and lasts as long as they do",
+      couples_own_rankings(before, after, tx.user_id),
+    )
+    proved require sealed_by_couple
 
     // A request can break this one, and then gets 409 with the message.
     tx.guard_rule(
@@ -73,6 +85,11 @@ fn changes_only_open_matches(before: State, after: State) -> Bool {
   after.regions.all_changes(before.regions, (key, _, _) => before.is_open(key.0))
     and after.hospitals.all_changes(before.hospitals, (key, _, _) => before.is_open(key.0))
     and after.doctors.all_changes(before.doctors, (key, _, _) => before.is_open(key.0))
+    and after.partners.all_changes(before.partners, (key, _, _) => before.is_open(key.0))
+    and after.joint_rankings.all_changes(
+      before.joint_rankings,
+      (key, _, _) => before.is_open(key.0),
+    )
     and after.hospital_rankings.all_changes(
       before.hospital_rankings,
       (key, _, _) => before.is_open(key.0),
@@ -111,6 +128,40 @@ fn doctors_own_rankings(before: State, after: State, actor: Str) -> Bool {
   })
 
   by_owner and none_inherited
+}
+
+// A planner may part a couple, as by removing one of them, but can't make one.
+fn couples_consent(before: State, after: State, tx: Tx) -> Bool {
+  by_doctor = after.partners.all_changes(before.partners, (key, _, new) => {
+    after.acts_for(tx.user_id, key) or (new is none and tx.role >= planner_role)
+  })
+
+  none_inherited = after.doctors.all_changes(before.doctors, (key, previous, new) => {
+    previous?.account.id == new?.account.id or not after.partners.has(key)
+  })
+
+  by_doctor and none_inherited
+}
+
+fn couples_own_rankings(before: State, after: State, actor: Str) -> Bool {
+  by_couple = after.joint_rankings.all_changes(
+    before.joint_rankings,
+    ((match_id, first, second), _, new) => {
+      is_couple = after.partner_of((match_id, first)) == some(second)
+      if new is none { return not is_couple }
+      is_couple
+        and (after.acts_for(actor, (match_id, first)) or after.acts_for(actor, (match_id, second)))
+    },
+  )
+  ends_with_couple = after.partners.all_changes(before.partners, (key, _, _) => {
+    not after.joint_rankings.has(couple_key(key, before.partner_of(key) else return true))
+  })
+
+  by_couple and ends_with_couple
+}
+
+fn State.acts_for(self, actor: Str, doctor: InMatch) -> Bool {
+  @doctors.get(doctor) is some(row) and row.account.id == actor
 }
 
 fn is_within_quotas(before: State, after: State) -> Bool {

@@ -29,7 +29,10 @@ pub type DoctorList = List<Code> where has_no_repeats(it), "must not repeat a do
 pub type HospitalList = List<Code>
   where it.size <= 100 and has_no_repeats(it), "must have at most 100 hospitals, all different"
 
-fn has_no_repeats<T: Key + Copy>(items: [T]) -> Bool { Set.of(items).size == items.size }
+// Each pair begins with the hospital of the partner whose code is lower.
+pub type PairList = List<(Text, Text)>
+
+pub fn has_no_repeats<T: Key + Copy>(items: [T]) -> Bool { Set.of(items).size == items.size }
 
 // A closed match is waiting for its result.
 pub type Stage = open | closed | published
@@ -63,15 +66,32 @@ pub DoctorIndexes is store.Indexes<InMatch, Doctor> {
   fn add_keys(edit self, key: InMatch, doctor: Doctor) { @account.add((key.0, doctor.account.id)) }
 }
 
+pub data PartnerIndexes { named: store.Index<InMatch> }
+
+pub PartnerIndexes is store.Indexes<InMatch, Code> {
+  fn add_keys(edit self, key: InMatch, partner: Code) { @named.add((key.0, partner)) }
+}
+
+// A match, and the codes of two doctors with the lower first.
+pub type CoupleKey = (Text, Text, Text)
+
+pub fn couple_key(doctor: InMatch, partner: Str) -> CoupleKey {
+  if doctor.1 < partner { (doctor.0, doctor.1, partner) } else { (doctor.0, partner, doctor.1) }
+}
+
 pub type State {
   pub matches: store.Table<Text, Match> = store.Table(),
   pub regions: store.Table<InMatch, Region> = store.Table(),
   pub hospitals: store.Table<InMatch, Hospital, store.InMemory, HospitalIndexes> = store.Table(),
   pub doctors: store.Table<InMatch, Doctor, store.InMemory, DoctorIndexes> = store.Table(),
 
+  // Whom each doctor has named, whether or not they've been named in return.
+  pub partners: store.Table<InMatch, Code, store.InMemory, PartnerIndexes> = store.Table(),
+
   // A ranking's owner is the account that sealed it.
   pub hospital_rankings: store.Table<InMatch, Private<DoctorList>> = store.Table(),
   pub doctor_rankings: store.Table<InMatch, Private<HospitalList>> = store.Table(),
+  pub joint_rankings: store.Table<CoupleKey, Private<PairList>> = store.Table(),
 }
 
 pub State is store.Tables
@@ -84,4 +104,19 @@ pub fn State.check_open(self, match_id: Str) {
   if error.found(@stage_of(match_id)) != :open {
     fail error.conflict("the match has closed", code: "closed")
   }
+}
+
+// Returns none unless the two have named each other.
+pub fn State.partner_of(self, doctor: InMatch) -> Text? {
+  claim if result is some(partner) {
+    @partners.row(doctor) == some(partner) and @partners.row((doctor.0, partner)) == some(doctor.1)
+  }
+
+  named = try @partners.get(doctor)
+  if try @partners.get((doctor.0, named)) == doctor.1 { named } else { none }
+}
+
+pub fn State.drop_partner(edit self, doctor: InMatch) {
+  @joint_rankings.remove(couple_key(doctor, @partners.get(doctor) else return))
+  @partners.remove(doctor)
 }

@@ -22,7 +22,9 @@ fn match_at(stage: Stage) -> State {
   state.matches.put("m", Match { name: "M", stage })
   state.regions.put(("m", "city"), Region { cap: 1 })
   state.hospitals.put(("m", "royal"), royal())
-  for name in ["ann", "bo"] { state.doctors.put(("m", name), doctor(name)) }
+  for name in ["ann", "bo", "cy"] { state.doctors.put(("m", name), doctor(name)) }
+  state.partners.put(("m", "ann"), "bo")
+  state.partners.put(("m", "bo"), "ann")
   state
 }
 
@@ -34,7 +36,7 @@ fn plan(edit state: State, step: Planning) {
     :raise_cap => state.regions.put(("m", "city"), Region { cap: 2 })
     :add_posts => state.hospitals.put(("m", "royal"), royal(capacity: 2))
     :enroll => state.doctors.put(("m", "new"), doctor("ann"))
-    :change_account => state.doctors.put(("m", "bo"), doctor("ann"))
+    :change_account => state.doctors.put(("m", "cy"), doctor("ann"))
   }
 }
 
@@ -77,7 +79,7 @@ test "a match has quotas" {
   })
 }
 
-type Party = hospital | single
+type Party = hospital | single | couple
 
 fn Party.account(self) -> Str {
   if self == :hospital { "officer" } else { "ann" }
@@ -87,6 +89,7 @@ fn seal(edit state: State, party: Party, owner: Str) {
   match party {
     :hospital => state.hospital_rankings.put(("m", "royal"), Private(owner, DoctorList([])))
     :single => state.doctor_rankings.put(("m", "ann"), Private(owner, HospitalList([])))
+    :couple => state.joint_rankings.put(("m", "ann", "bo"), Private(owner, PairList()))
   }
 }
 
@@ -94,7 +97,7 @@ test "a ranking is sealed only by its own account, for itself, while the match i
   (party, stage) = (each(Party.all), each(Stage.all))
   (actor, owner) = (each("planner", "officer", "ann"), each("planner", "officer", "ann"))
   expect is_allowed(match_at(stage), actor, state => seal(edit state, party, owner))
-    == (stage == :open and actor == party.account() and owner == actor)
+    == (stage == :open and actor == party.account() and (owner == actor or party == :couple))
 }
 
 test "a ranking isn't dropped while its account stays, or kept once that has gone" {
@@ -102,10 +105,20 @@ test "a ranking isn't dropped while its account stays, or kept once that has gon
   for party in Party.all { seal(edit before, party, party.account()) }
   expect not is_allowed(before, "planner", state => state.hospital_rankings.clear())
   expect not is_allowed(before, "planner", state => state.doctor_rankings.clear())
+  expect not is_allowed(before, "planner", state => state.joint_rankings.clear())
+  expect not is_allowed(before, "planner", state => state.partners.clear())
   expect not is_allowed(before, "planner", state => state.hospitals.remove(("m", "royal")))
-  expect not is_allowed(
-    before,
-    "planner",
-    state => state.doctors.put(("m", "ann"), doctor("planner")),
-  )
+  expect not is_allowed(before, "planner", state => {
+    state.drop_partner(("m", "ann"))
+    state.doctors.put(("m", "ann"), doctor("planner"))
+  })
+}
+
+test "only a doctor names their partner, and only a couple has a joint ranking" {
+  (before, actor) = (match_at(:open), each("planner", "ann", "cy"))
+  expect is_allowed(before, actor, state => state.partners.put(("m", "cy"), "ann"))
+    == (actor == "cy")
+  expect not is_allowed(before, actor, state => {
+    state.joint_rankings.put(("m", "ann", "cy"), Private(actor, PairList()))
+  })
 }
