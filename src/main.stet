@@ -13,19 +13,23 @@ import server/private_rows
 import server/saved_state
 import ./access
 import ./accounts
+import ./closing
 import ./couples
 import ./doctors
 import ./hospitals
 import ./matches
 import ./rankings
+import ./results
 import ./roll
 import ./state { database, planner_role }
+import ./unsealing
 
 // These are the only ways to open a sealed ranking, and each has a claim about who may.
 claim never uses private_rows.read_as except [
   access.viewer_for,
   access.writer_for,
   access.Viewer.unseal_joint,
+  unsealing.market_for,
 ]
 
 fn add_routes(edit router: http.Router<Text>) {
@@ -36,6 +40,8 @@ fn add_routes(edit router: http.Router<Text>) {
   roll.add_routes(edit router)
   rankings.add_routes(edit router)
   couples.add_routes(edit router)
+  closing.add_routes(edit router)
+  results.add_routes(edit router)
   router.health("/healthz", () => true)
 }
 

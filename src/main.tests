@@ -1,8 +1,9 @@
 // These tests run the real server on a simulated network, disk and clock.
 import json
+import tasks
 import server/access_test { Customer }
 import server/request_search
-import server/scenarios { Reply, TestClient, anonymous, as_user, kill, start }
+import server/scenarios { Reply, TestClient, anonymous, as_user, becomes_true, kill, start, wait }
 import server/two_worlds
 
 fn with_server(scenario: fn()) {
@@ -268,6 +269,107 @@ test "however a couple parts, its joint ranking goes" with scenarios {
   })
 }
 
+// ## Closing
+
+// Cy displaces Ann from Royal, and the city's cap then rules out the couple's second pair, though
+// Mercy has two posts. So they get their third, and Bo's own ranking is ignored.
+fn set_up_rankings() -> Cast {
+  cast = set_up_match()
+  put(cast.officer, "hospitals/royal/ranking", ranking("doctors", "cy ann"))
+  put(cast.officer, "hospitals/mercy/ranking", ranking("doctors", "bo ann"))
+  put(cast.officer, "hospitals/hill/ranking", ranking("doctors", "ann bo cy"))
+  put(cast.cy, "doctors/cy/ranking", ranking("hospitals", "royal hill"))
+  put(cast.bo, "doctors/bo/ranking", ranking("hospitals", "mercy"))
+  name_partner(cast.ann, "bo")
+  name_partner(cast.bo, "ann")
+  put(cast.bo, "doctors/bo/joint-ranking", joint_ranking("hill+royal mercy+mercy hill+mercy"))
+  cast
+}
+
+fn close(planner: TestClient) -> Reply { planner.post("/matches/2027/close", "") }
+
+fn wait_for_result(planner: TestClient) {
+  expect becomes_true(20m, () => planner.get("/matches").text_at("matches.0.stage") == "published")
+}
+
+// Where Ann, Bo and Cy are each told that they're going.
+fn Cast.postings(self) -> Text {
+  [@ann, @bo, @cy]
+    .map(doctor => doctor.get("/matches/2027/doctors/{doctor.name}/posting").json_at("hospital"))
+    .join(" ")
+}
+
+test "closing freezes the entries, and then everyone gets their own postings" with scenarios {
+  with_server(() => {
+    cast = set_up_rankings()
+    Cast { planner, officer, ann, cy, .. } = cast
+    expect ann.get("/matches/2027/doctors/ann/posting").text_at("error") == "no_result"
+    expect close(ann).status() == 403
+    expect close(planner).status() == 202
+
+    late = [
+      close(planner),
+      planner.put("/matches/2027/regions/city", `{"cap":3}`),
+      planner.delete("/matches/2027/doctors/cy"),
+      officer.put("/matches/2027/hospitals/royal/ranking", ranking("doctors", "")),
+      cy.put("/matches/2027/doctors/cy/ranking", ranking("hospitals", "")),
+      ann.put(anns_pairs, joint_ranking("")),
+      ann.delete("/matches/2027/doctors/ann/partner"),
+    ]
+    expect late.all(reply => reply.text_at("error") == "closed")
+
+    wait_for_result(planner)
+    expect cast.postings() == `"mercy" "hill" "royal"`
+    expect officer.get("/matches/2027/hospitals/hill/postings").body == `{"doctors":["bo"]}`
+    expect cy.get("/matches/2027/doctors/ann/posting").status() == 404
+    expect cy.get("/matches/2027/hospitals/hill/postings").status() == 404
+  })
+}
+
+test "a parted couple's own rankings count again, and a removed hospital is skipped"
+    with scenarios {
+  with_server(() => {
+    cast = set_up_rankings()
+    expect cast.ann.delete("/matches/2027/doctors/ann/partner").status() == 204
+    expect cast.planner.delete("/matches/2027/hospitals/royal").status() == 204
+    _ = close(cast.planner)
+    wait_for_result(cast.planner)
+    expect cast.postings() == `null "mercy" "hill"`
+  })
+}
+
+test "a ranking that races two closings counts if it's accepted, and not otherwise" with scenarios {
+  with_server(() => {
+    cast = set_up_rankings()
+    statuses = simulate(only: [], () => tasks.map_index(3, at => {
+      if at > 0 { return close(cast.planner).status() }
+      cast.cy.put("/matches/2027/doctors/cy/ranking", ranking("hospitals", "")).status()
+    }))
+
+    expect statuses[1..].sorted() == [202, 409]
+
+    wait_for_result(cast.planner)
+    expect (statuses[0], cast.postings()) is (204, `"royal" "hill" null`)
+      | (409, `"mercy" "hill" "royal"`)
+  })
+}
+
+test "whatever fails, a match whose closing was accepted gets its result" with scenarios {
+  with_server(() => {
+    cast = set_up_rankings()
+    reply = simulate(() => {
+      sent = close(cast.planner)
+      wait(2s)
+      sent
+    })
+
+    if reply.end is not :status(202) { _ = close(cast.planner) }
+
+    wait_for_result(cast.planner)
+    expect cast.postings() == `"mercy" "hill" "royal"`
+  })
+}
+
 // ## Every route
 
 fn with_open_match(scenario: fn()) {
@@ -275,6 +377,21 @@ fn with_open_match(scenario: fn()) {
     _ = open_match(log_in("planner"))
     scenario()
   })
+}
+
+// Gives the customer a posting in an earlier match, so that results are tried too.
+fn publish_earlier_match(planner: TestClient, member: TestClient) {
+  (name, url) = (member.name, "/matches/earlier-{member.name}")
+  _ = open_match(planner, "earlier-{name}")
+  _ = planner.put("{url}/regions/{name}", `{"cap":1}`)
+  _ = planner.put("{url}/hospitals/{name}", hospital_entry(name, 1, name))
+  _ = planner.put("{url}/doctors/{name}", doctor_entry("Dr {name}", name))
+  _ = member.put("{url}/hospitals/{name}/ranking", ranking("doctors", name))
+  _ = member.put("{url}/doctors/{name}/ranking", ranking("hospitals", name))
+  expect planner.post("{url}/close", "").status() == 202
+  wait(5s)
+  expect member.get("{url}/doctors/{name}/posting").text_at("hospital") == name
+  expect member.get("{url}/hospitals/{name}/postings").text_at("doctors.0") == name
 }
 
 fn set_up_customer(name: Str) -> Customer {
@@ -289,11 +406,13 @@ fn set_up_customer(name: Str) -> Customer {
   name_partner(member, partner.name)
   name_partner(partner, name)
   put(member, "doctors/{name}/joint-ranking", joint_ranking("{name}+{name}"))
+  publish_earlier_match(planner, member)
   Customer {
     people: [member, partner],
     staff: [planner],
     staff_only: [
-      "POST /matches", "/matches/:match_id/roll", "/matches/:match_id/doctors/:doctor",
+      "POST /matches", "/matches/:match_id/roll",
+      "/matches/:match_id/close", "/matches/:match_id/doctors/:doctor",
       "/matches/:match_id/regions/:region", "/matches/:match_id/hospitals/:hospital",
     ],
     leavers: [(spare, spare.new_request("POST", "/logout", ""))],
@@ -317,5 +436,6 @@ test "each route keeps accounts apart" with scenarios {
 }
 
 test "no sequence of requests breaks a rule" (seed: request_search.Seed) with scenarios {
+  set_time_limit(5m)
   request_search.run(with_open_match, seed, set_up_customer)
 }

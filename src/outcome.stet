@@ -1,4 +1,5 @@
 // The result of a match. The search proposes, and the checks decide what may be said about it.
+import server/store
 import ./complaints { Complaint }
 import ./market { Market, Posting }
 import ./placement
@@ -10,6 +11,8 @@ pub type Outcome {
   pub readonly complaints: List<Complaint>,
   pub readonly orders_tried: Int,
 }
+
+pub Outcome is store.Row
 
 pub fn Outcome.is_stable(self) -> Bool { @complaints.is_empty() }
 

@@ -3,6 +3,7 @@ part of state
 
 pub State is saved_state.Stored {
   keeps_members = true
+  keeps_jobs = true
 
   fn rules(before: State, after: State, edit tx: Tx) {
     // A new table won't compile until it's listed here, as a reminder to give it rules.
@@ -15,10 +16,11 @@ pub State is saved_state.Stored {
       hospital_rankings: _,
       doctor_rankings: _,
       joint_rankings: _,
+      outcomes: _,
     } = after
 
     planned = tx.keeps_rule(
-      "only a planner sets up a match",
+      "only a planner sets up or closes a match",
       tx.role >= planner_role or leaves_setup_alone(before, after),
     )
     proved require planned
@@ -52,6 +54,10 @@ pub State is saved_state.Stored {
     )
     proved require sealed_by_couple
 
+    decided_once =
+      tx.keeps_rule("a match closes once, and then gets one result", moves_forward(before, after))
+    proved require decided_once
+
     // A request can break this one, and then gets 409 with the message.
     tx.guard_rule(
       "a match keeps to its quotas",
@@ -61,8 +67,9 @@ pub State is saved_state.Stored {
   }
 }
 
+// Publishing is left out, since a job does that.
 fn leaves_setup_alone(before: State, after: State) -> Bool {
-  after.matches.all_changes(before.matches, (_, _, _) => false)
+  after.matches.all_changes(before.matches, (_, _, new) => new?.stage == some(:published))
     and after.regions.all_changes(before.regions, (_, _, _) => false)
     and after.hospitals.all_changes(before.hospitals, (_, _, _) => false)
     and after.doctors.all_changes(before.doctors, (_, _, _) => false)
@@ -162,6 +169,22 @@ fn couples_own_rankings(before: State, after: State, actor: Str) -> Bool {
 
 fn State.acts_for(self, actor: Str, doctor: InMatch) -> Bool {
   @doctors.get(doctor) is some(row) and row.account.id == actor
+}
+
+fn moves_forward(before: State, after: State) -> Bool {
+  by_stages = after.matches.all_changes(before.matches, (id, previous, new) => {
+    match (previous?.stage, new?.stage) {
+      (none, some(:open)) | (some(:open), some(:open | :closed)) => true
+      (some(:closed), some(:published)) => after.outcomes.has(id)
+      else => false
+    }
+  })
+
+  one_outcome = after.outcomes.all_changes(before.outcomes, (id, previous, _) => {
+    previous is none and after.stage_of(id) == some(:published)
+  })
+
+  by_stages and one_outcome
 }
 
 fn is_within_quotas(before: State, after: State) -> Bool {

@@ -5,6 +5,7 @@ import error
 import server/private_rows { Private }
 import server/saved_state { Tx }
 import server/store
+import ./outcome { Outcome }
 
 pub const planner_role = 1
 
@@ -37,8 +38,8 @@ pub fn has_no_repeats<T: Key + Copy>(items: [T]) -> Bool { Set.of(items).size ==
 // A closed match is waiting for its result.
 pub type Stage = open | closed | published
 
-// One year's placement.
-pub data Match { name: Name, stage: Stage = :open }
+// One year's placement. The seed is drawn at closing, and saved so that a restart can't redraw it.
+pub data Match { name: Name, stage: Stage = :open, lottery_seed: Int? = none }
 
 pub data Region { cap: Cap? }
 
@@ -92,6 +93,8 @@ pub type State {
   pub hospital_rankings: store.Table<InMatch, Private<DoctorList>> = store.Table(),
   pub doctor_rankings: store.Table<InMatch, Private<HospitalList>> = store.Table(),
   pub joint_rankings: store.Table<CoupleKey, Private<PairList>> = store.Table(),
+
+  pub outcomes: store.Table<Text, Outcome> = store.Table(),  // by match
 }
 
 pub State is store.Tables

@@ -1,5 +1,7 @@
 // These tests break each rule in `State.rules` on purpose. The routes never do, so nothing else
 // would notice if a rule were weakened or removed.
+import ./outcome
+import ./samples
 
 // Whether the rules let an account make this edit. The account "planner" has that role.
 fn is_allowed(before: State, account: Str, make_edit: fn(edit State)) -> Bool {
@@ -121,4 +123,29 @@ test "only a doctor names their partner, and only a couple has a joint ranking" 
   expect not is_allowed(before, actor, state => {
     state.joint_rankings.put(("m", "ann", "cy"), Private(actor, PairList()))
   })
+}
+
+test "a match only moves forward, and is published together with its one result" {
+  (from, to, adds_result) = (each(Stage.all), each(Stage.all), each(false, true))
+  var before = match_at(from)
+  if from == :published {
+    before.outcomes.put("m", outcome.decide(samples.market_of([], [], []), 0))
+  }
+
+  one_placed = samples.market_of(
+    [],
+    [samples.hospital("royal", "city", 1, "cy")],
+    [samples.single("cy", "royal")],
+  )
+  allowed = is_allowed(before, "planner", state => {
+    state.matches.put("m", Match { name: "M", stage: to })
+    if adds_result { state.outcomes.put("m", outcome.decide(one_placed, 0)) }
+  })
+
+  expect allowed
+    == if adds_result {
+      (from, to) == (:closed, :published)
+    } else {
+      from == to or (from, to) == (:open, :closed)
+    }
 }

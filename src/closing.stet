@@ -1,0 +1,63 @@
+// Closing a match freezes its entries and saves a job, which works out the result and publishes it.
+import cores
+import error
+import json { Json }
+import tasks
+import server/http { Accepted, Reply, Request, Response, Staff }
+import server/jobs { Queue }
+import server/saved_state { Tx }
+import server/verbs { Verbs }
+import ./outcome { Outcome }
+import ./state { database, Stage, State }
+import ./unsealing
+
+// Each job holds the id of a closed match.
+data Closings {}
+Closings is jobs.Queue { name = "closings" }
+
+// The search limits its own work, and a closed match has to get its result in the end.
+const job_options = jobs.Options {
+  give_up: :not_ever,
+  max_concurrent: 1,
+  try_timeout: 2h,
+  limits: tasks.Limits { cpu: :total(2h) },
+}
+
+pub fn add_routes(edit router: http.Router<Text>) {
+  router.write("POST /matches/:match_id/close", close)
+  router.background(() => Closings {}.run(database, :exact, work_out, publish, job_options))
+}
+
+data Progress is Json { stage: Stage }
+
+fn close(planner: Staff<Text>, request: Request, match_id: Str) -> Response {
+  database.write(request, planner, (state, tx) => {
+    state.check_open(match_id)
+    seed = Random.below(1 << 52)
+    _ = state.matches.update(match_id, row => {
+      row.stage = :closed
+      row.lottery_seed = seed
+    })
+
+    Closings {}.add(edit tx, match_id, match_id)
+    Accepted(Progress { stage: :closed }).respond()
+  })
+}
+
+fn work_out(job: jobs.Job<Text>) -> Outcome {
+  state = database.state()
+  seed = state.matches.get(job.value)?.lottery_seed else panic("closing draws a seed")
+
+  // These are apart because work that reads the store can't move to a helper thread.
+  market = cores.compute(() => Frozen.of(unsealing.market_for(state, job.value)))
+    else fail error.stopped("the closing was interrupted")
+  cores.compute(() => outcome.decide(market, seed))
+    else fail error.stopped("the closing was interrupted")
+}
+
+fn publish(edit state: State, edit _tx: Tx, match_id: Text, decided: Outcome) {
+  require state.stage_of(match_id) == some(:closed)
+
+  state.outcomes.insert(match_id, decided)
+  _ = state.matches.update(match_id, row => { row.stage = :published })
+}

@@ -1,0 +1,55 @@
+// Reading a published result. Each doctor and hospital gets its own postings.
+import error
+import json { Json }
+import server/http { Request, SignedIn }
+import server/verbs { Verbs }
+import ./access
+import ./outcome { Outcome }
+import ./state { database, State }
+
+pub fn add_routes(edit router: http.Router<Text>) {
+  router.read("GET /matches/:match_id/doctors/:doctor/posting", show_to_doctor)
+  router.read("GET /matches/:match_id/hospitals/:hospital/postings", show_to_hospital)
+}
+
+fn read_outcome<R: Owned>(state: State, match_id: Str, look: fn(Outcome) -> R) -> R {
+  stage = error.found(state.stage_of(match_id))
+  state.outcomes.read(match_id, look)
+    else fail error.conflict("the match is {stage}, and has no result yet", code: "no_result")
+}
+
+data DoctorPosting { hospital: Text? }
+DoctorPosting is Json { writes_null = true }
+
+fn show_to_doctor(
+  caller: SignedIn<Text>,
+  request: Request,
+  match_id: Str,
+  doctor: Str,
+) -> DoctorPosting {
+  database.read(request, state => {
+    access.viewer_for(caller).check_doctor(state, (match_id, doctor))
+    read_outcome(state, match_id, decided => {
+      DoctorPosting {
+        hospital: decided.placed.first_where(posting => posting.doctor == doctor)?.hospital,
+      }
+    })
+  })
+}
+
+data HospitalPostings is Json { doctors: List<Text> }
+
+fn show_to_hospital(
+  caller: SignedIn<Text>,
+  request: Request,
+  match_id: Str,
+  hospital: Str,
+) -> HospitalPostings {
+  database.read(request, state => {
+    access.viewer_for(caller).check_hospital(state, (match_id, hospital))
+    read_outcome(state, match_id, decided => {
+      here = decided.placed.filter(posting => posting.hospital == hospital)
+      HospitalPostings { doctors: here.map(posting => posting.doctor).sorted() }
+    })
+  })
+}
