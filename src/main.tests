@@ -3,7 +3,9 @@ import json
 import tasks
 import server/access_test { Customer }
 import server/request_search
-import server/scenarios { Reply, TestClient, anonymous, as_user, becomes_true, kill, start, wait }
+import server/scenarios {
+  Reply, TestClient, anonymous, as_user, becomes_true, kill, power_loss, start, wait,
+}
 import server/two_worlds
 
 fn with_server(scenario: fn()) {
@@ -338,6 +340,55 @@ test "a parted couple's own rankings count again, and a removed hospital is skip
   })
 }
 
+test "planners get the placements, the vacancies and each region's intake" with scenarios {
+  with_server(() => {
+    Cast { planner, ann, .. } = set_up_rankings()
+    _ = enroll(planner, "di")
+    _ = close(planner)
+    wait_for_result(planner)
+    expect ann.get("/matches/2027/result").status() == 403
+
+    report = planner.get("/matches/2027/result")
+    expect report.json_at("stable") == "true" and report.json_at("complaints") == "[]"
+    expect report.json_at("placements")
+      == `[{"doctor":"ann","hospital":"mercy"},{"doctor":"bo","hospital":"hill"},`
+        + `{"doctor":"cy","hospital":"royal"}]`
+    expect report.json_at("unplaced") == `["di"]`
+    expect report.json_at("vacancies") == `[{"hospital":"mercy","region":"city","posts":1}]`
+    expect report.json_at("regions")
+      == `[{"id":"city","cap":2,"placed":2},{"id":"rural","cap":null,"placed":1}]`
+
+    power_loss()
+    start([])
+    expect planner.get("/matches/2027/result").body == report.body
+  })
+}
+
+test "offers that always loop end in a result that isn't called stable, with its complaint"
+    with scenarios {
+  with_server(() => {
+    Cast { planner, officer, ann, .. } = set_up_rankings()
+    put(officer, "hospitals/royal/ranking", ranking("doctors", "ann cy"))
+    put(officer, "hospitals/hill/ranking", ranking("doctors", "cy bo"))
+    put(ann, "doctors/ann/joint-ranking", joint_ranking("royal+hill"))
+    _ = close(planner)
+    wait_for_result(planner)
+
+    report = planner.get("/matches/2027/result")
+    expect report.json_at("stable") == "false" and report.int_at("orders_tried") == 20
+
+    // The loop has three states, and the lottery decides at which it's cut.
+    expect report.json_at("complaints") == match report.json_at("placements.0") {
+      `{"doctor":"cy","hospital":"hill"}` =>
+        `[{"wanted":[{"doctor":"cy","hospital":"royal"}],"ground":"vacancy"}]`
+      `{"doctor":"cy","hospital":"royal"}` =>
+        `[{"wanted":[{"doctor":"ann","hospital":"royal"},{"doctor":"bo","hospital":"hill"}],`
+          + `"ground":"vacancy"}]`
+      else => `[{"wanted":[{"doctor":"cy","hospital":"hill"}],"ground":"outranks"}]`
+    }
+  })
+}
+
 test "a ranking that races two closings counts if it's accepted, and not otherwise" with scenarios {
   with_server(() => {
     cast = set_up_rankings()
@@ -412,7 +463,8 @@ fn set_up_customer(name: Str) -> Customer {
     staff: [planner],
     staff_only: [
       "POST /matches", "/matches/:match_id/roll",
-      "/matches/:match_id/close", "/matches/:match_id/doctors/:doctor",
+      "/matches/:match_id/close",
+      "/matches/:match_id/result", "/matches/:match_id/doctors/:doctor",
       "/matches/:match_id/regions/:region", "/matches/:match_id/hospitals/:hospital",
     ],
     leavers: [(spare, spare.new_request("POST", "/logout", ""))],

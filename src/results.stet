@@ -1,13 +1,16 @@
-// Reading a published result. Each doctor and hospital gets its own postings.
+// Reading a published result. Planners get all of it, and each doctor and hospital its own
+// postings.
 import error
 import json { Json }
-import server/http { Request, SignedIn }
+import server/http { Request, SignedIn, Staff }
 import server/verbs { Verbs }
 import ./access
 import ./outcome { Outcome }
+import ./report { Report }
 import ./state { database, State }
 
 pub fn add_routes(edit router: http.Router<Text>) {
+  router.read("GET /matches/:match_id/result", show_to_planner)
   router.read("GET /matches/:match_id/doctors/:doctor/posting", show_to_doctor)
   router.read("GET /matches/:match_id/hospitals/:hospital/postings", show_to_hospital)
 }
@@ -16,6 +19,13 @@ fn read_outcome<R: Owned>(state: State, match_id: Str, look: fn(Outcome) -> R) -
   stage = error.found(state.stage_of(match_id))
   state.outcomes.read(match_id, look)
     else fail error.conflict("the match is {stage}, and has no result yet", code: "no_result")
+}
+
+fn show_to_planner(_: Staff<Text>, request: Request, match_id: Str) -> Report {
+  database.read(
+    request,
+    state => read_outcome(state, match_id, decided => Report(state, match_id, decided)),
+  )
 }
 
 data DoctorPosting { hospital: Text? }
