@@ -35,12 +35,13 @@ pub type Board {
 
 pub fn Board.new(market: Market) -> Board {
   var board = Board {}, numbers = Map<Text, (Size, Size)>()
-  for id, entries in market.hospitals.entry_list().group_by(entry => entry.value.region) {
-    var region = Region { cap: market.region_caps.get(id) }
-    for entry in entries {
-      numbers[entry.key] = (board.hospitals.size, board.regions.size)
+  summaries = market.hospitals.map((id, hospital) => (hospital.region, id, hospital.capacity))
+  for region_id, members in summaries.group_by(summary => summary.0) {
+    var region = Region { cap: market.region_caps.get(region_id) }
+    for (_, id, capacity) in members {
+      numbers[id] = (board.hospitals.size, board.regions.size)
       region.hospitals.push(board.hospitals.size)
-      board.hospitals.push(Hospital { capacity: entry.value.capacity })
+      board.hospitals.push(Hospital { capacity })
     }
 
     board.regions.push(region)

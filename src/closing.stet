@@ -56,8 +56,7 @@ fn work_out(job: jobs.Job<Text>) -> Outcome {
 }
 
 fn publish(edit state: State, edit _tx: Tx, match_id: Text, decided: Outcome) {
-  require state.stage_of(match_id) == some(:closed)
-
+  if state.stage_of(match_id) != some(:closed) { panic("only a closed match has a job") }
   state.outcomes.insert(match_id, decided)
   _ = state.matches.update(match_id, row => { row.stage = :published })
 }

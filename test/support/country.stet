@@ -1,0 +1,221 @@
+// Runs a country's match through the built server, kills it just after closing, and checks the
+// result against the rankings that were sent. It needs PROGRAM, PORT and URL, and an empty folder.
+import client
+import exec
+import json { Json }
+import random
+import settings
+import tasks
+import web
+
+pub data Scale {
+  doctors: Size,
+  regions: Size,
+  hospitals_listed: Size,
+  pairs_listed: Size,
+  ranks_everyone: Bool,
+}
+
+const capacity = 12
+
+fn Scale.hospitals(self) -> Size { @doctors / 10 }
+
+// A third of the regions are capped, at 9 doctors for every 12 posts.
+fn Scale.cap(self, region: Int) -> Int? {
+  if region % 3 == 0 { @hospitals() / @regions * 9 } else { none }
+}
+
+// One doctor or two, and for each choice a hospital for each of them. Every code here is a number.
+data Applicant { doctors: List<Text>, choices: List<List<Text>> }
+
+data Country { scale: Scale, applicants: List<Applicant>, rankings: List<List<Int>> }
+
+fn invent_country(scale: Scale) -> Country {
+  var rng = random.new(2027), applicants = List<Applicant>(), next = 0
+  var listed_by = List.filled(scale.hospitals(), Set<Int>())
+  while next < scale.doctors {
+    is_couple = next % 50 == 0
+    doctors: List<Int> = if is_couple { [next, next + 1] } else { [next] }
+    var choices = Set<List<Text>>()
+    while choices.size < if is_couple { scale.pairs_listed } else { scale.hospitals_listed } {
+      // Hospitals with low numbers are the popular ones.
+      choice = doctors.map(_ => min(rng.below(scale.hospitals()), rng.below(scale.hospitals())))
+      for at, hospital in choice { listed_by[hospital].add(doctors[at]) }
+      choices.add(codes(choice))
+    }
+
+    applicants.push(Applicant { doctors: codes(doctors), choices: choices.keys() })
+    next += doctors.size
+  }
+
+  var rankings = listed_by.map(doctors => if scale.ranks_everyone {
+    List<Int>.filled_by(scale.doctors, at => at)
+  } else {
+    doctors.keys()
+  })
+
+  for edit ranking in rankings { rng.shuffle(edit ranking) }
+  Country { scale, applicants, rankings }
+}
+
+fn codes(numbers: [Int]) -> List<Text> { numbers.map(number => "{number}") }
+fn number(code: Str) -> Int { code.to_int() else panic("every code is a number") }
+
+// ## Entering it
+
+data RegionEntry is Json { cap: Int? }
+data HospitalEntry is Json { name: Text, region: Text, capacity: Int, account: Text }
+data DoctorEntry is Json { name: Text, account: Text }
+data Pair is Json { own: Text, partner: Text }
+
+// One account acts for everyone, since sign-ups from one address are limited.
+const account = "ministry"
+
+fn put(api: web.Client, path: Url, body: Str) {
+  _ = api.request(path, web.Request { method: "PUT", body: :bytes("application/json", body) })
+}
+
+fn enter(api: web.Client, country: Country) {
+  scale = country.scale
+  tasks.each_index(scale.regions, max_tasks: 32, id => {
+    put(api, "/matches/m/regions/{id}", json.encode(RegionEntry { cap: scale.cap(id) }))
+  })
+
+  tasks.each_index(scale.doctors, max_tasks: 32, id => {
+    put(api, "/matches/m/doctors/{id}", json.encode(DoctorEntry { name: "Doctor {id}", account }))
+  })
+
+  tasks.each_index(scale.hospitals(), max_tasks: 8, id => {
+    entry = HospitalEntry {
+      name: "Hospital {id}",
+      region: "{id % scale.regions}",
+      capacity,
+      account,
+    }
+
+    put(api, "/matches/m/hospitals/{id}", json.encode(entry))
+    ranking = json.object().put("doctors", codes(country.rankings[id])).finish()
+    put(api, "/matches/m/hospitals/{id}/ranking", ranking)
+  })
+
+  tasks.each_index(country.applicants.size, max_tasks: 32, at => apply(api, country.applicants[at]))
+}
+
+fn apply(api: web.Client, applicant: Applicant) {
+  first = applicant.doctors[0]
+  second = applicant.doctors.get(1) else {
+    ranking = json.object().put("hospitals", applicant.choices.map(choice => choice[0])).finish()
+    return put(api, "/matches/m/doctors/{first}/ranking", ranking)
+  }
+
+  put(api, "/matches/m/doctors/{first}/partner", json.object().put("partner", second).finish())
+  put(api, "/matches/m/doctors/{second}/partner", json.object().put("partner", first).finish())
+  pairs = applicant.choices.map(choice => Pair { own: choice[0], partner: choice[1] })
+  put(api, "/matches/m/doctors/{first}/joint-ranking", json.object().put("pairs", pairs).finish())
+}
+
+// ## Checking the result
+
+data Placement { doctor: Text, hospital: Text }
+data Complaint { wanted: List<Placement>, ground: Text }
+
+data Report is Json {
+  stable: Bool,
+  placements: List<Placement>,
+  unplaced: List<Text>,
+  complaints: List<Complaint>,
+}
+
+fn check_caps(scale: Scale, report: Report) {
+  for _, here in report.placements.group_by(placement => placement.hospital) {
+    if here.size > capacity { panic("a hospital is over its cap") }
+  }
+
+  for region, here in report.placements.group_by(
+    placement => number(placement.hospital) % scale.regions
+  ) {
+    if scale.cap(region) is some(cap) and here.size > cap { panic("a region is over its cap") }
+  }
+}
+
+fn check_lists(country: Country, report: Report) {
+  posted = Map.of(report.placements, placement => (placement.doctor, placement.hospital))
+  if posted.size != report.placements.size { panic("a doctor has two posts") }
+  if posted.size + report.unplaced.size != country.scale.doctors { panic("a doctor is missing") }
+  for applicant in country.applicants {
+    given = applicant.doctors.filter_map(doctor => copy posted.get(doctor))
+    if not given.is_empty() and not applicant.choices.has(given) {
+      panic("a posting wasn't asked for")
+    }
+  }
+}
+
+// The rules would all hold of a search that did its job badly.
+fn check_quality(scale: Scale, report: Report) {
+  passed_over = report.complaints.count(complaint => complaint.ground != "move_within_region")
+  Console.print(
+    "{report.unplaced.size} unplaced, {report.complaints.size} complaints, {passed_over} passed over"
+  )
+  if report.stable != report.complaints.is_empty() { panic("the verdict is wrong") }
+  if report.unplaced.size > scale.doctors / 20 { panic("too many doctors have no post") }
+  if passed_over > scale.doctors / 1_000 { panic("too many doctors were passed over") }
+}
+
+// ## Running the server
+
+data Session is Json { token: Text }
+
+fn start() -> exec.Child {
+  program = settings.program("PROGRAM") else panic("PROGRAM isn't set")
+  options = exec.Start {
+    output: :pipe,
+    env: [
+      exec.Variable { name: "PLANNER_NAME", value: account },
+      exec.Variable { name: "PLANNER_PASSWORD", value: "a long password" },
+    ],
+    overrides: exec.any_environment(),
+  }
+
+  :started(server) = exec.start(program, options) else panic("the server didn't start")
+  if Exec.stream(server, :output)?.next() is none { panic("the server didn't start") }
+  server
+}
+
+fn wait_for_result(api: web.Client) -> Report {
+  deadline = Clock.monotonic() + 10m
+  while api.send("/matches/m/result", web.Request {}).status() == some(409) {
+    if Clock.monotonic() > deadline { panic("no result came") }
+    _ = tasks.sleep(200ms)
+  }
+
+  api.get_json<Report>("/matches/m/result")
+}
+
+pub fn run(scale: Scale) {
+  url = settings.url("URL") else panic("URL isn't set")
+  country = invent_country(scale)
+  var api = web.Client { site: web.site(url) }, server = start()
+  login = json.object().put("name", account).put("password", "a long password").finish()
+  api.auth = web.bearer_from_secret(api.post_json<Session>("/login", login).token, url)
+
+  _ = api.post("/matches", :json(`{"id":"m","name":"National"}`))
+  with Http = client.new_pool() { enter(api, country) }
+  _ = api.post("/matches/m/close", :empty)
+  _ = exec.stop(server, :kill, 0s)
+
+  killed_at = Clock.monotonic()
+  server = start()
+  report = wait_for_result(api)
+  Console.print("the result came {Clock.monotonic() - killed_at} after the kill")
+  check_caps(country.scale, report)
+  check_lists(country, report)
+  check_quality(country.scale, report)
+
+  _ = api.get("/matches/m/roll")
+  _ = api.get("/matches/m/me")
+  _ = api.get("/matches/m/hospitals")
+  for page in ["applicants", "ranking", "postings"] { _ = api.get("/matches/m/hospitals/0/{page}") }
+  for page in ["joint-ranking", "posting"] { _ = api.get("/matches/m/doctors/1/{page}") }
+
+  if exec.stop(server, :term, 30s) is not :exited(0) { panic("the server didn't stop cleanly") }
+}
