@@ -12,3 +12,16 @@
 4. A result is called stable only if no doctor or couple would be accepted, within the caps, somewhere that they prefer. Planners hear of everyone who would be.
 5. Nobody else reads or writes my ranking, not even a planner, and nobody makes me half of a couple without my consent.
 6. Once a match has closed, nothing that was entered can change. It gets one result, which never changes either.
+
+## Other rules
+- A complaint is justified if the doctor or couple could give up what they hold and take a choice that they ranked higher, with every cap kept. Each newcomer takes an empty post, or replaces one doctor at that hospital whom it ranks below all of its newcomers. The post of a replaced doctor's partner isn't counted as free.
+- Each complainant is listed once, with the best choice that would accept them. Planners learn that much of the rankings, and whatever the placements imply.
+- The search tries up to 20 orders, or fewer if it uses up a fixed amount of work. If none is stable, it publishes the result with the fewest complainants, counting first those who need no post of their own to make room.
+- A match closes when a planner closes it, and can't be reopened or deleted.
+- Until then a ranking can be replaced, and an empty one withdraws. Rankings have no ties or repeats, and name only those who are in the match. Anyone who is removed later is skipped.
+- A hospital that seals nothing accepts nobody. A doctor or a couple that seals nothing stays unplaced.
+- Two doctors are a couple while each names the other. Either may replace the joint ranking, which is deleted when they part. Their own rankings are kept, but don't count while they're a couple.
+- One account may act for several doctors or hospitals. Removing an entry, or giving it to another account, deletes its ranking and parts its couple.
+- Sealing isn't encryption. Whoever can read the data folder can read the rankings.
+- An account can't be deleted or renamed, and its password can't be reset. A planner can give its entries to a new one while the match is open.
+- Ids are 1 to 32 lower-case letters, digits or hyphens, names have up to 100 characters, and a cap is at most 1,000,000. A match has up to 500 regions, 2,000 hospitals and 20,000 doctors. A doctor ranks up to 100 hospitals, and a couple up to 200 pairs.

@@ -2,5 +2,84 @@
 
 An HTTP service that matches new doctors to hospitals from sealed rankings. It keeps couples' choices together and caps the intake of popular regions.
 
+At closing it runs rounds of provisional offers in an order drawn by lot, and withdraws both partners when either is displaced. If the offers loop, it tries a new order. A separate check then looks for justified complaints, and the result is called stable only if there are none.
+
+## Running it
+
     stet build
     PLANNER_NAME=ministry PLANNER_PASSWORD='a long password' tmp/main
+
+That adds a planner's account, and each start with a new name adds another. It listens on 127.0.0.1:8080 (`HOST`, `PORT`) and keeps its data in data/ (`DATA`). Here is a whole match, for one couple:
+
+    api() { curl -s -X "$2" "127.0.0.1:8080$3" ${1:+--oauth2-bearer "$1"} ${4:+--json "$4"}; }
+    token() { api "" POST "$1" '{"name":"'$2'","password":"a long password"}' | sed 's/.*"token":"\([^"]*\)".*/\1/'; }
+    planner=$(token /login ministry) officer=$(token /join officer) ann=$(token /join ann) bo=$(token /join bo)
+    m=/matches/2027
+
+    api $planner POST /matches '{"id":"2027","name":"First postings"}'
+    api $planner PUT $m/regions/city '{"cap":1}'
+    api $planner PUT $m/regions/rural '{"cap":null}'
+    api $planner PUT $m/hospitals/royal '{"name":"Royal","region":"city","capacity":2,"account":"officer"}'
+    api $planner PUT $m/hospitals/hill '{"name":"Hill","region":"rural","capacity":1,"account":"officer"}'
+    api $planner PUT $m/doctors/d1 '{"name":"Ann Lee","account":"ann"}'
+    api $planner PUT $m/doctors/d2 '{"name":"Bo Kim","account":"bo"}'
+
+    api $officer PUT $m/hospitals/royal/ranking '{"doctors":["d1","d2"]}'
+    api $officer PUT $m/hospitals/hill/ranking '{"doctors":["d2","d1"]}'
+    api $ann PUT $m/doctors/d1/partner '{"partner":"d2"}'
+    api $bo PUT $m/doctors/d2/partner '{"partner":"d1"}'
+    api $ann PUT $m/doctors/d1/joint-ranking '{"pairs":[{"own":"royal","partner":"royal"},{"own":"royal","partner":"hill"}]}'
+
+    api $planner POST $m/close; sleep 1
+    api $planner GET $m/result
+
+The city's cap rules out their first pair, so the result is:
+
+    {"stable":true,"orders_tried":1,
+     "placements":[{"doctor":"d1","hospital":"royal"},{"doctor":"d2","hospital":"hill"}],"unplaced":[],
+     "vacancies":[{"hospital":"royal","region":"city","posts":1}],
+     "regions":[{"id":"city","cap":1,"placed":1},{"id":"rural","cap":null,"placed":1}],"complaints":[]}
+
+## Routes
+
+`…` stands for `/matches/:match`. Rankings begin with the most wanted.
+
+| Who | Route | For |
+|-|-|-|
+| Anyone | `POST /join`, `POST /login`, `GET /healthz` | An account, and a bearer token |
+| Any account | `GET /matches` | Each match's stage: `open`, `closed` or `published` |
+| | `GET …/hospitals` | The regions and hospitals, with their caps |
+| | `GET …/me` | The doctors and hospitals that the account acts for |
+| | `POST /logout` | Ending a session |
+| A planner | `POST /matches`, `POST …/close` | Opening and closing a match |
+| | `PUT` or `DELETE` `…/regions/:id`, `…/hospitals/:id`, `…/doctors/:id` | Setting it up |
+| | `GET …/roll` | Who takes part, and who has sealed a ranking |
+| | `GET …/result` | Placements, vacancies and complaints |
+| A hospital | `GET …/hospitals/:id/applicants` | Every enrolled doctor |
+| | `PUT` or `GET` `…/hospitals/:id/ranking` | Its ranking |
+| | `GET …/hospitals/:id/postings` | Its new doctors |
+| A doctor | `PUT` or `GET` `…/doctors/:id/ranking` | A ranking such as `{"hospitals":["royal","hill"]}` |
+| | `PUT` or `DELETE` `…/doctors/:id/partner` | Joining or leaving a couple |
+| | `PUT` or `GET` `…/doctors/:id/joint-ranking` | The couple's pairs, from this doctor's side |
+| | `GET …/doctors/:id/posting` | Their hospital, or null |
+
+A complaint has the postings that are `wanted`, and a `ground`: `outranks`, `vacancy` or `move_within_region`. NOTES.md says exactly when one is justified.
+
+## What's proved, and what isn't
+
+**Checked on every closing.** The search itself isn't proved. Its answer is published only if it passes a check, and that check is proved to let nothing through unless:
+- Each couple has a pair from its own list or nothing, and each single doctor has a hospital from theirs or nothing.
+- Each hospital ranked the doctors that it gets.
+- No hospital or region is over its cap.
+
+**Proved:**
+- The stability check finds every doctor and couple that has a justified complaint, as src/promises.stet defines it, and nobody else. A result is called stable only if it finds none.
+- No route changes a match's entries once it has closed, or replaces its result.
+- Only a planner sets up or closes a match. A ranking is sealed, or a partner named, only by an account that acts for that hospital, doctor or couple. Planners are trusted to say which accounts those are.
+- A hospital's or a doctor's ranking is read back only by the account that sealed it, and a couple's only by one of the two. The only other code that can open one is the closing's.
+
+**Only tested:**
+- Gathering the stored caps and rankings for the search and the checks, and building the replies from the result, with the vacancies and each complaint's ground.
+- That the search finds a stable result if there is one. It did in each of 3,000 small matches, but it can miss one, and often none exists.
+- That a closed match gets its result despite crashes, disk faults and racing requests.
+- Size. A match of 10,000 doctors takes a few seconds (test/national.stet). The largest allowed, in which 2,000 hospitals each rank 20,000 doctors, took 40 seconds and 7.5 GB (slow/largest.stet). One in which most doctors are in couples takes minutes, and leaves many complaints.

@@ -1,4 +1,13 @@
-// A service that matches new doctors to hospitals. state.stet has the stored data.
+// A service that matches new doctors to hospitals. state.stet has the stored data, access.stet says
+// who acts for whom, and outcome.stet decides a match.
+//
+// What must never happen, and what stops it:
+// - A couple is split, someone gets a post that wasn't ranked, or a cap is passed. The only way to
+//   make an Outcome goes through the check in placement.stet.
+// - A result is wrongly called stable. That takes an empty answer from complaints.stet.
+// - Someone else reads a ranking. The claim below lists the ways to open one.
+// - Someone else writes a ranking or names a partner, or a closed match changes. rules.stet refuses
+//   those, whichever route tries.
 //
 // Its settings are HOST, PORT, HOSTS, DATA, PLANNER_NAME and PLANNER_PASSWORD.
 
@@ -24,7 +33,7 @@ import ./roll
 import ./state { database, planner_role }
 import ./unsealing
 
-// These are the only ways to open a sealed ranking, and each has a claim about who may.
+// These are the only ways to open a sealed ranking. Those in access.stet have claims about who may.
 claim never uses private_rows.read_as except [
   access.viewer_for,
   access.writer_for,
