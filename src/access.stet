@@ -54,6 +54,11 @@ pub fn Viewer.unseal<T: Copy>(self, sealed: Private<T>) -> T {
 // Opens a couple's ranking for either of them, whichever sealed it.
 pub fn Viewer.unseal_joint(self, state: State, doctor: InMatch, partner: Str) -> PairList {
   claim if succeeds { state.doctors.row(doctor)?.account.id == some(@reader.owner) }
+  claim if succeeds {
+    state.joint_rankings.row(couple_key(doctor, partner)) is some(theirs)
+      and theirs.read(private_rows.read_as(theirs.owner)) is some(pairs)
+      and pairs == result
+  }
 
   @check_doctor(state, doctor)
   sealed = error.found(state.joint_rankings.get(couple_key(doctor, partner)))

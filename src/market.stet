@@ -37,6 +37,7 @@ fn Market.posting(self, applicant: Size, doctor: Str, hospital: Str) -> Posting?
 // no such entry, or a hospital in it would never accept its doctor.
 pub fn Market.postings(self, applicant: Size, choice: Size) -> List<Posting>? {
   // The stability check and its definition both call this, so neither would notice a lost entry.
+  claim if result is not none { choice < @applicants[applicant].choice_count() }
   claim if @applicants.get(applicant) is some(:single(doctor, hospitals))
       and choice < hospitals.size {
     (result is not none) == @has_ranked(hospitals[choice], doctor)

@@ -77,6 +77,8 @@ pub PartnerIndexes is store.Indexes<InMatch, Code> {
 pub type CoupleKey = (Text, Text, Text)
 
 pub fn couple_key(doctor: InMatch, partner: Str) -> CoupleKey {
+  claim result == (doctor.0, doctor.1, partner) or result == (doctor.0, partner, doctor.1)
+
   if doctor.1 < partner { (doctor.0, doctor.1, partner) } else { (doctor.0, partner, doctor.1) }
 }
 
@@ -101,7 +103,12 @@ pub State is store.Tables
 
 pub const database = saved_state.Database<State>.new()
 
-pub fn State.stage_of(self, match_id: Str) -> Stage? { @matches.get(match_id)?.stage }
+pub fn State.stage_of(self, match_id: Str) -> Stage? {
+  // The rules and the routes both call this, so neither would notice a mistake in it.
+  claim result == @matches.row(match_id)?.stage
+
+  @matches.get(match_id)?.stage
+}
 
 pub fn State.check_open(self, match_id: Str) {
   if error.found(@stage_of(match_id)) != :open {
