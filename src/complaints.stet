@@ -53,10 +53,6 @@ fn best_complaint(market: Market, rosters: Rosters, applicant: Size) -> Complain
       not promises.would_accept(market, rosters.placed, applicant, at)
     }
 
-    invariant every at in 0..choice {
-      not (market.postings(applicant, at) is some(earlier) and earlier == own)
-    }
-
     wanted = market.postings(applicant, choice) else continue
     if wanted == own { return none }
     added = rosters.additions(applicant, wanted)

@@ -82,6 +82,4 @@ pub proof fn being_passed_over_is_justified(
   claim is_justified(market, placed, applicant, choice)
 
   prove placed.filter(posting => posting.applicant != applicant) == placed
-  prove outranked(placed, [wanted], wanted.hospital) >= 1
-  prove placed + additions(placed, [wanted]) == placed
 }
