@@ -55,9 +55,9 @@ fn best_complaint(market: Market, rosters: Rosters, applicant: Size) -> Complain
 
     wanted = market.postings(applicant, choice) else continue
     if wanted == own { return none }
-    added = rosters.additions(applicant, wanted)
-    if rosters.has_room(market, applicant, added) {
-      return Complaint { applicant, choice, ground: rosters.ground(market, own, added), wanted }
+    if rosters.has_room(market, applicant, rosters.additions(applicant, wanted)) {
+      ground = rosters.ground(market, applicant, wanted)
+      return Complaint { applicant, choice, wanted, ground }
     }
   }
 
@@ -163,12 +163,21 @@ fn Rosters.region_intake(self, id: Text, leaving: Size, added: [Posting]) -> Int
     + added.count(posting => posting.region == id)
 }
 
-fn Rosters.ground(self, market: Market, own: [Posting], added: [Posting]) -> Ground {
-  moves = added.filter(new => not own.has(new))
-  if moves.is_empty() { return :outranks }
-  is_region_full =
-    moves.any(new => market.region_caps.get(new.region) == some(group(@by_region, new.region).size))
-  if is_region_full { :move_within_region } else { :vacancy }
+fn Rosters.ground(self, market: Market, applicant: Size, wanted: [Posting]) -> Ground {
+  own = @of_applicant(applicant)
+  var ground = Ground.outranks
+  for new in wanted {
+    // A partner who stays where they are needs nobody's post.
+    arriving = wanted.count(other => other.hospital == new.hospital and not own.has(other))
+    if arriving <= @outranked(applicant, wanted, new.hospital) { continue }
+    if market.region_caps.get(new.region) == some(group(@by_region, new.region).size) {
+      return :move_within_region
+    }
+
+    ground = :vacancy
+  }
+
+  ground
 }
 
 // The caps of this posting's hospital and region hold.

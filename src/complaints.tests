@@ -64,11 +64,39 @@ test "a hospital doesn't give up a second doctor to make room in its region for 
   expect complaints_about(market, [none, 0, 0]) == ""
 }
 
+test "whichever partner stays, the one who joins them by replacing a doctor outranks" {
+  (city_cap, held) = (each(2, 3), each("royal+hill", "hill+royal"))
+  market = market_of(
+    [("city", city_cap)],
+    [hospital("royal", "city", 2, "ann bo cy"), hospital("hill", "rural", 1, "ann bo")],
+    [couple("ann", "bo", "royal+royal {held}"), single("cy", "royal")],
+  )
+  expect complaints_about(market, [1, 0]) == "ann:royal+bo:royal outranks"
+}
+
+test "a post that one partner would leave is empty for the other" {
+  city_cap = each(2, 3)
+  market = market_of(
+    [("city", city_cap)],
+    [hospital("royal", "city", 1, "ann bo"), hospital("mercy", "city", 1, "ann bo")],
+    [couple("ann", "bo", "royal+mercy mercy+royal")],
+  )
+  expect complaints_about(market, [1])
+    == "ann:royal+bo:mercy " + if city_cap == 2 { "move_within_region" } else { "vacancy" }
+}
+
 // ## A model
 // The proofs tie the check to promises.stet. This tests those definitions, by trying every way
 // that the hospitals could make room.
 
-fn model_accepts(market: Market, staying: [Posting], wanted: [Posting], next: Size = 0) -> Bool {
+// Whether there's a way in which only those in `may_add` take an empty post.
+fn model_accepts(
+  market: Market,
+  staying: [Posting],
+  wanted: [Posting],
+  may_add: [Posting],
+  next: Size = 0,
+) -> Bool {
   new = wanted.get(next) else {
     all = staying + wanted
     return all.all(one => {
@@ -79,13 +107,27 @@ fn model_accepts(market: Market, staying: [Posting], wanted: [Posting], next: Si
     })
   }
 
-  if model_accepts(market, staying, wanted, next + 1) { return true }
+  if may_add.has(new) and model_accepts(market, staying, wanted, may_add, next + 1) { return true }
   arriving = wanted.filter(other => other.hospital == new.hospital)
   staying.any(let_go => {
     let_go.hospital == new.hospital
       and arriving.all(other => other.rank < let_go.rank)
-      and model_accepts(market, staying.filter(other => other != let_go), wanted, next + 1)
+      and model_accepts(market, staying.filter(other => other != let_go), wanted, may_add, next + 1)
   })
+}
+
+// The first ground that's enough, as each lets more of the newcomers take an empty post.
+fn model_ground(market: Market, placed: [Posting], applicant: Size, wanted: [Posting]) -> Ground? {
+  staying = placed.filter(posting => posting.applicant != applicant)
+  unmoved = wanted.filter(new => placed.has(new))
+  with_room = wanted.filter(new => {
+    cap = market.region_caps.get(new.region) else return true
+    placed.count(posting => posting.region == new.region) < cap
+  })
+
+  if model_accepts(market, staying, wanted, unmoved) { return :outranks }
+  if model_accepts(market, staying, wanted, unmoved + with_room) { return :vacancy }
+  if model_accepts(market, staying, wanted, wanted) { :move_within_region } else { none }
 }
 
 fn random_picks(market: Market, seed: Int) -> List<Size?> {
@@ -98,23 +140,26 @@ fn random_picks(market: Market, seed: Int) -> List<Size?> {
   picks
 }
 
-test "the check finds the same complaints as the model" {
+test "the check finds the same complaints as the model, on the same grounds" {
+  var grounds_seen = Set<Ground>()
   for seed in 0..5_000 {
     market = small_market(seed)
     picks = random_picks(market, -seed)
     placed = placement.place(market, picks)
 
-    var expected = List<(Size, Size)>()
+    var expected = List<Complaint>()
     for at, applicant in market.applicants {
-      staying = placed.filter(posting => posting.applicant != at)
       for choice in 0..(picks[at] else applicant.choice_count()) {
-        if model_accepts(market, staying, market.postings(at, choice) else continue) {
-          expected.push((at, choice))
-          break
-        }
+        wanted = market.postings(at, choice) else continue
+        ground = model_ground(market, placed, at, wanted) else continue
+        expected.push(Complaint { applicant: at, choice, wanted, ground })
+        grounds_seen.add(ground)
+        break
       }
     }
 
-    expect find(market, placed).map(found => (found.applicant, found.choice)) == expected
+    expect find(market, placed) == expected
   }
+
+  expect grounds_seen.size == Ground.all.size
 }
