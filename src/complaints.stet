@@ -1,7 +1,7 @@
 // The stability check. It looks only at the rankings and the placements, and trusts nothing that
 // the rounds of offers worked out.
 import ./market { Market, Posting }
-import ./promises { is_justified, is_ranked, is_within_caps }
+import ./promises { are_the_complaints, is_justified, is_true_complaint, is_within_caps }
 
 // Why the hospitals would accept a complainant.
 pub type Ground =
@@ -14,21 +14,17 @@ pub data Complaint { applicant: Size, choice: Size, wanted: List<Posting>, groun
 // One complaint for each applicant who has any, about the best choice that would accept it.
 pub fn find(market: Market, placed: [Posting]) -> List<Complaint> {
   proved require is_within_caps(market, placed)
-  claim every complaint in result {
-    is_justified(market, placed, complaint.applicant, complaint.choice)
-  }
-
-  claim every at, applicant in market.applicants {
-    every choice in 0..applicant.choice_count() {
-      if is_justified(market, placed, at, choice) {
-        result.any(complaint => complaint.applicant == at and complaint.choice <= choice)
-      }
-    }
-  }
+  claim are_the_complaints(market, placed, result)
 
   rosters = Rosters(placed)
   var found = List<Complaint>()
   for applicant in 0..market.applicants.size {
+    invariant every complaint in found {
+      complaint.applicant < applicant and is_true_complaint(market, placed, complaint)
+    }
+
+    invariant found.all_distinct(complaint => complaint.applicant)
+
     if best_complaint(market, rosters, applicant) is some(complaint) { found.push(complaint) }
   }
 
@@ -39,8 +35,7 @@ fn best_complaint(market: Market, rosters: Rosters, applicant: Size) -> Complain
   require applicant < market.applicants.size
   proved require is_within_caps(market, rosters.placed)
   claim if result is some(complaint) {
-    complaint.applicant == applicant
-      and is_justified(market, rosters.placed, applicant, complaint.choice)
+    complaint.applicant == applicant and is_true_complaint(market, rosters.placed, complaint)
   }
 
   claim every choice in 0..(result?.choice else market.applicants[applicant].choice_count()) {
@@ -164,20 +159,29 @@ fn Rosters.region_intake(self, id: Text, leaving: Size, added: [Posting]) -> Int
 }
 
 fn Rosters.ground(self, market: Market, applicant: Size, wanted: [Posting]) -> Ground {
+  claim result == promises.ground_for(market, @placed, applicant, wanted)
+
+  if wanted.all(new => not @needs_empty_post(applicant, wanted, new.hospital)) { return :outranks }
+  is_in_full_region = wanted.any(new => {
+    @needs_empty_post(applicant, wanted, new.hospital) and @is_full(market, new.region)
+  })
+
+  if is_in_full_region { :move_within_region } else { :vacancy }
+}
+
+fn Rosters.needs_empty_post(self, applicant: Size, wanted: [Posting], hospital: Text) -> Bool {
+  claim result == promises.needs_empty_post(@placed, applicant, wanted, hospital)
+
+  // A partner who stays where they are needs nobody's post.
   own = @of_applicant(applicant)
-  var ground = Ground.outranks
-  for new in wanted {
-    // A partner who stays where they are needs nobody's post.
-    arriving = wanted.count(other => other.hospital == new.hospital and not own.has(other))
-    if arriving <= @outranked(applicant, wanted, new.hospital) { continue }
-    if market.region_caps.get(new.region) == some(group(@by_region, new.region).size) {
-      return :move_within_region
-    }
+  arriving = wanted.count(new => new.hospital == hospital and not own.has(new))
+  arriving > @outranked(applicant, wanted, hospital)
+}
 
-    ground = :vacancy
-  }
+fn Rosters.is_full(self, market: Market, region: Text) -> Bool {
+  claim result == promises.is_full(market, @placed, region)
 
-  ground
+  market.region_caps.get(region) == some(group(@by_region, region).size)
 }
 
 // The caps of this posting's hospital and region hold.

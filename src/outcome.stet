@@ -3,7 +3,7 @@ import server/store
 import ./complaints { Complaint }
 import ./market { Market, Posting }
 import ./placement
-import ./promises { is_from_own_list, is_justified, is_ranked, is_within_caps }
+import ./promises { are_the_complaints, is_from_own_list, is_justified, is_ranked, is_within_caps }
 import ./search { Proposal }
 
 pub type Outcome {
@@ -45,11 +45,7 @@ fn judge(market: Market, proposal: Proposal) -> Outcome {
     }
   }
 
-  claim if succeeds {
-    every complaint in result.complaints {
-      is_justified(market, result.placed, complaint.applicant, complaint.choice)
-    }
-  }
+  claim if succeeds { are_the_complaints(market, result.placed, result.complaints) }
 
   placed = placement.place(market, proposal.picks)
   Outcome {

@@ -1,5 +1,6 @@
 // What a result promises, in SPEC.md's terms. These definitions are only for proofs, so they're
 // written to be read and not to be fast.
+import ./complaints { Complaint, Ground }
 import ./market { Applicant, Market, Posting }
 
 // An applicant gets nothing, or the whole of one entry in its own list.
@@ -65,6 +66,62 @@ pub spec fn is_justified(market: Market, placed: [Posting], applicant: Size, cho
   prefers(market, placed, applicant, choice) and would_accept(market, placed, applicant, choice)
 }
 
+// More doctors would move to this hospital than it has outranked doctors to replace.
+pub spec fn needs_empty_post(
+  placed: [Posting],
+  applicant: Size,
+  wanted: [Posting],
+  hospital: Str,
+) -> Bool {
+  own = placed.filter(posting => posting.applicant == applicant)
+  others = placed.filter(posting => posting.applicant != applicant)
+  wanted.count(new => new.hospital == hospital and not own.has(new))
+    > outranked(others, wanted, hospital)
+}
+
+pub spec fn is_full(market: Market, placed: [Posting], region: Str) -> Bool {
+  market.region_caps.get(region) is some(cap)
+    and placed.count(posting => posting.region == region) == cap
+}
+
+pub spec fn ground_for(
+  market: Market,
+  placed: [Posting],
+  applicant: Size,
+  wanted: [Posting],
+) -> Ground {
+  if wanted.all(new => not needs_empty_post(placed, applicant, wanted, new.hospital)) {
+    return :outranks
+  }
+
+  is_in_full_region = wanted.any(new => {
+    needs_empty_post(placed, applicant, wanted, new.hospital)
+      and is_full(market, placed, new.region)
+  })
+
+  if is_in_full_region { :move_within_region } else { :vacancy }
+}
+
+// The complaint is justified, asks for the postings of its choice, and gives the right ground.
+pub spec fn is_true_complaint(market: Market, placed: [Posting], complaint: Complaint) -> Bool {
+  is_justified(market, placed, complaint.applicant, complaint.choice)
+    and market.postings(complaint.applicant, complaint.choice) == some(complaint.wanted)
+    and complaint.ground == ground_for(market, placed, complaint.applicant, complaint.wanted)
+}
+
+// Everyone with a justified complaint is listed once, with their best one, and nobody else is.
+pub spec fn are_the_complaints(market: Market, placed: [Posting], listed: [Complaint]) -> Bool {
+  (every complaint in listed { is_true_complaint(market, placed, complaint) })
+    and listed.all_distinct(complaint => complaint.applicant)
+    and every at, applicant in market.applicants {
+      every choice in 0..applicant.choice_count() {
+        if is_justified(market, placed, at, choice) {
+          listed.any(complaint => complaint.applicant == at and complaint.choice <= choice)
+        }
+      }
+    }
+}
+
 // The harm that stability is there to prevent, put without the terms above: a single doctor has no
 // post, while a hospital on their list has taken someone whom it ranked lower.
 pub proof fn being_passed_over_is_justified(
@@ -82,4 +139,18 @@ pub proof fn being_passed_over_is_justified(
   claim is_justified(market, placed, applicant, choice)
 
   prove placed.filter(posting => posting.applicant != applicant) == placed
+}
+
+// Planners may choose to ignore moves within a region, so a wrong ground could hide a complaint.
+// That one is never given to an applicant who has no post to move from.
+pub proof fn the_unplaced_never_move_within_a_region(
+  market: Market,
+  placed: [Posting],
+  complaint: Complaint,
+) {
+  require is_true_complaint(market, placed, complaint)
+  require every posting in placed { posting.applicant != complaint.applicant }
+  claim complaint.ground != :move_within_region
+
+  prove placed.filter(posting => posting.applicant != complaint.applicant) == placed
 }

@@ -24,7 +24,14 @@ data RegionIntake { id: Text, cap: Int?, placed: Int }
 RegionIntake is Json { writes_null = true }
 
 pub fn Report.new(state: State, match_id: Str, decided: Outcome) -> Report {
-  claim result.stable == decided.is_stable()
+  claim result.stable == decided.complaints.is_empty()
+  claim result.complaints.size == decided.complaints.size
+  claim every at, found in decided.complaints {
+    result.complaints[at].ground == found.ground.name
+      and result.complaints[at].wanted == shown(found.wanted)
+  }
+
+  claim is_permutation(result.placements, shown(decided.placed))
 
   posted = Set.of(decided.placed.map(posting => posting.doctor))
   enrolled = state.doctors.all().under(match_id).map(row => row.key().1)
@@ -40,6 +47,10 @@ pub fn Report.new(state: State, match_id: Str, decided: Outcome) -> Report {
       ground: found.ground.name,
     }),
   }
+}
+
+spec fn shown(postings: [Posting]) -> [Placement] {
+  postings.map(posting => Placement { doctor: posting.doctor, hospital: posting.hospital })
 }
 
 fn placements(postings: [Posting]) -> List<Placement> {
