@@ -27,6 +27,13 @@ pub fn Applicant.choice_count(self) -> Size {
   }
 }
 
+// The doctor under whose code it applies.
+pub spec fn Applicant.lead(self) -> Text {
+  match self {
+    :single(doctor, _) | :couple(doctor, _, _) => doctor
+  }
+}
+
 // Returns none if the hospital didn't rank the doctor, or has left the match.
 fn Market.posting(self, applicant: Size, doctor: Str, hospital: Str) -> Posting? {
   found = try @hospitals.get(hospital)

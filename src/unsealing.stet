@@ -1,17 +1,65 @@
 // Opens every ranking of a match that has closed. package.stet keeps this for the closing job.
 import server/private_rows { Private }
+import ./entries { has_entered_applicants, has_entered_caps, has_entered_hospitals, is_entered }
 import ./market { Applicant, Hospital, Market }
 import ./state { couple_key, InMatch, State }
 
 pub fn market_for(state: State, match_id: Str) -> Market {
   require state.stage_of(match_id) == some(:closed)
+  claim has_entered_caps(result.region_caps, state, match_id)
+  claim has_entered_hospitals(result.hospitals, state, match_id)
+  claim has_entered_applicants(result.applicants, state, match_id)
 
-  var region_caps = Map<Text, Size>(), hospitals = Map<Text, Hospital>()
-  for ((_, id), region) in state.regions.all().under(match_id).to_list() {
-    if region.cap is some(cap) { region_caps[id] = cap }
+  Market {
+    region_caps: caps_in(state, match_id),
+    hospitals: hospitals_in(state, match_id),
+    applicants: applicants_in(state, match_id),
+  }
+}
+
+fn caps_in(state: State, match_id: Str) -> Map<Text, Size> {
+  claim has_entered_caps(result, state, match_id)
+
+  var caps = Map<Text, Size>()
+  rows = state.regions.all().under(match_id).to_list()
+  prove every row in rows {
+    row.0.0 == match_id and state.regions.row(row.0) == some(row.1)
   }
 
-  for (key, hospital) in state.hospitals.all().under(match_id).to_list() {
+  prove every id: Text {
+    state.regions.row((match_id, id)) is none or rows.any(row => row.0 == (match_id, id))
+  }
+
+  for at, (key, region) in rows {
+    invariant every id, cap in caps { state.regions.row((match_id, id))?.cap == some(cap) }
+    invariant every row in rows[..at] { row.1.cap is none or caps.has(row.0.1) }
+
+    if region.cap is some(cap) { caps[key.1] = cap }
+  }
+
+  caps
+}
+
+fn hospitals_in(state: State, match_id: Str) -> Map<Text, Hospital> {
+  claim has_entered_hospitals(result, state, match_id)
+
+  var hospitals = Map<Text, Hospital>()
+  rows = state.hospitals.all().under(match_id).to_list()
+  prove every row in rows {
+    row.0.0 == match_id and state.hospitals.row(row.0) == some(row.1)
+  }
+
+  prove every id: Text {
+    state.hospitals.row((match_id, id)) is none or rows.any(row => row.0 == (match_id, id))
+  }
+
+  for at, (key, hospital) in rows {
+    invariant every id, each in hospitals {
+      entries.is_entered_hospital(each, state, (match_id, id))
+    }
+
+    invariant every row in rows[..at] { hospitals.has(row.0.1) }
+
     hospitals[key.1] = Hospital {
       region: hospital.region,
       capacity: hospital.capacity,
@@ -19,16 +67,13 @@ pub fn market_for(state: State, match_id: Str) -> Market {
     }
   }
 
-  doctors = state.doctors.all().under(match_id).keys()
-  Market {
-    region_caps,
-    hospitals,
-    applicants: doctors.filter_map(doctor => applicant_for(state, doctor)),
-  }
+  hospitals
 }
 
 // A hospital that sealed nothing accepts nobody.
 fn ranks_of(state: State, hospital: InMatch) -> Map<Text, Size> {
+  claim entries.has_sealed_ranks(result, state, hospital)
+
   var ranks = Map<Text, Size>()
   if state.hospital_rankings.get(hospital) is some(sealed) {
     for rank, doctor in unseal(sealed) { ranks[doctor] = rank }
@@ -37,11 +82,50 @@ fn ranks_of(state: State, hospital: InMatch) -> Map<Text, Size> {
   ranks
 }
 
+fn applicants_in(state: State, match_id: Str) -> List<Applicant> {
+  claim has_entered_applicants(result, state, match_id)
+
+  doctors = state.doctors.all().under(match_id).keys()
+  prove every id: Text {
+    state.doctors.row((match_id, id)) is none or doctors.has((match_id, id))
+  }
+
+  prove every applicant: Applicant {
+    if is_entered(applicant, state, match_id) { doctors.has((match_id, applicant.lead())) }
+  }
+
+  var applicants = List<Applicant>()
+  for at, doctor in doctors {
+    invariant every applicant in applicants { is_entered(applicant, state, match_id) }
+    invariant every applicant: Applicant {
+      if is_entered(applicant, state, match_id)
+          and doctors[..at].has((match_id, applicant.lead())) {
+        applicants.has(applicant)
+      }
+    }
+
+    if applicant_for(state, doctor) is some(applicant) { applicants.push(applicant) }
+  }
+
+  applicants
+}
+
 // Returns none if there's no ranking to apply with. A couple applies once, under its lower code,
 // and its partners' own rankings don't count.
 fn applicant_for(state: State, doctor: InMatch) -> Applicant? {
+  proved require state.doctors.row(doctor) is not none
+  claim if result is some(applicant) {
+    applicant.lead() == doctor.1 and is_entered(applicant, state, doctor.0)
+  }
+
+  claim every applicant: Applicant {
+    if applicant.lead() == doctor.1 and is_entered(applicant, state, doctor.0) {
+      result == some(applicant)
+    }
+  }
+
   if state.partner_of(doctor) is some(partner) {
-    if partner < doctor.1 { return none }
+    if partner <= doctor.1 { return none }
     return :couple(
       doctor.1,
       partner,

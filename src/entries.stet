@@ -1,0 +1,65 @@
+// What was entered for a match, read straight from the stored rows. These definitions are only for
+// proofs. They tie the Market, which promises.stet is about, to what people sealed.
+import server/private_rows { Private }
+import ./market { Applicant, Hospital }
+import ./state { InMatch, State }
+
+pub spec fn has_entered_caps(caps: Map<Text, Size>, state: State, match_id: Text) -> Bool {
+  every id: Text { caps.get(id) == state.regions.row((match_id, id))?.cap }
+}
+
+pub spec fn has_entered_hospitals(
+  hospitals: Map<Text, Hospital>,
+  state: State,
+  match_id: Text,
+) -> Bool {
+  (every id, hospital in hospitals { is_entered_hospital(hospital, state, (match_id, id)) })
+    and every id: Text {
+      state.hospitals.row((match_id, id)) is none or hospitals.has(id)
+    }
+}
+
+pub spec fn is_entered_hospital(hospital: Hospital, state: State, key: InMatch) -> Bool {
+  state.hospitals.row(key) is some(row)
+    and hospital.region == row.region
+    and hospital.capacity == row.capacity
+    and has_sealed_ranks(hospital.ranks, state, key)
+}
+
+// A doctor's rank is their position in the hospital's ranking, and nobody else has one.
+pub spec fn has_sealed_ranks(ranks: Map<Text, Size>, state: State, hospital: InMatch) -> Bool {
+  sealed = state.hospital_rankings.row(hospital) else return ranks.is_empty()
+  sealed.read(private_rows.read_as(sealed.owner)) is some(doctors)
+    and (every rank, doctor in doctors { ranks.get(doctor) == some(rank) })
+    and every doctor, _ in ranks { doctors.any(ranked => ranked == doctor) }
+}
+
+pub spec fn has_entered_applicants(applicants: [Applicant], state: State, match_id: Text) -> Bool {
+  (every applicant in applicants { is_entered(applicant, state, match_id) })
+    and every applicant: Applicant {
+      if is_entered(applicant, state, match_id) { applicants.has(applicant) }
+    }
+}
+
+// A single doctor applies with their own ranking, and a couple with its joint one.
+pub spec fn is_entered(applicant: Applicant, state: State, match_id: Text) -> Bool {
+  match applicant {
+    :single(doctor, hospitals) => state.doctors.row((match_id, doctor)) is not none
+      and not (state.partners.row((match_id, doctor)) is some(named)
+        and are_a_couple(state, match_id, doctor, named))
+      and state.doctor_rankings.row((match_id, doctor)) is some(sealed)
+      and sealed.read(private_rows.read_as(sealed.owner)) is some(ranking)
+      and ranking == hospitals
+    :couple(first, second, pairs) => state.doctors.row((match_id, first)) is not none
+      and first < second
+      and are_a_couple(state, match_id, first, second)
+      and state.joint_rankings.row((match_id, first, second)) is some(sealed)
+      and sealed.read(private_rows.read_as(sealed.owner)) is some(ranking)
+      and ranking == pairs
+  }
+}
+
+spec fn are_a_couple(state: State, match_id: Text, one: Text, other: Text) -> Bool {
+  state.partners.row((match_id, one)) == some(other)
+    and state.partners.row((match_id, other)) == some(one)
+}
