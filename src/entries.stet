@@ -1,7 +1,7 @@
 // What was entered for a match, read straight from the stored rows. These definitions are only for
 // proofs. They tie the Market, which promises.stet is about, to what people sealed.
 import server/private_rows { Private }
-import ./market { Applicant, Hospital }
+import ./market { Applicant, has_each_doctor_once, Hospital }
 import ./state { InMatch, State }
 
 pub spec fn has_entered_caps(caps: Map<Text, Size>, state: State, match_id: Text) -> Bool {
@@ -62,4 +62,11 @@ pub spec fn is_entered(applicant: Applicant, state: State, match_id: Text) -> Bo
 spec fn are_a_couple(state: State, match_id: Text, one: Text, other: Text) -> Bool {
   state.partners.row((match_id, one)) == some(other)
     and state.partners.row((match_id, other)) == some(one)
+}
+
+// A doctor names one partner at most, so two entries that share a doctor have the same lead.
+pub proof fn entries_share_no_doctor(applicants: [Applicant], state: State, match_id: Text) {
+  require every applicant in applicants { is_entered(applicant, state, match_id) }
+  require applicants.all_distinct(applicant => applicant.lead())
+  claim has_each_doctor_once(applicants)
 }

@@ -34,6 +34,27 @@ pub spec fn Applicant.lead(self) -> Text {
   }
 }
 
+pub spec fn Applicant.includes(self, doctor: Text) -> Bool {
+  match self {
+    :single(only, _) => doctor == only
+    :couple(first, second, _) => doctor == first or doctor == second
+  }
+}
+
+// Nobody applies twice, as both a single and a partner, or as their own partner.
+pub spec fn has_each_doctor_once(applicants: [Applicant]) -> Bool {
+  (every applicant in applicants {
+    not (applicant is :couple(first, second, _) and first == second)
+  })
+    and every at, applicant in applicants {
+      every earlier in applicants[..at] {
+        every doctor: Text {
+          not (applicant.includes(doctor) and earlier.includes(doctor))
+        }
+      }
+    }
+}
+
 // Returns none if the hospital didn't rank the doctor, or has left the match.
 fn Market.posting(self, applicant: Size, doctor: Str, hospital: Str) -> Posting? {
   found = try @hospitals.get(hospital)

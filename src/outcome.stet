@@ -1,7 +1,7 @@
 // The result of a match. The search proposes, and the checks decide what may be said about it.
 import server/store
 import ./complaints { Complaint }
-import ./market { Market, Posting }
+import ./market { has_each_doctor_once, Market, Posting }
 import ./placement
 import ./promises { are_the_complaints, is_from_own_list, is_justified, is_ranked, is_within_caps }
 import ./search { Proposal }
@@ -17,6 +17,8 @@ pub Outcome is store.Row
 pub fn Outcome.is_stable(self) -> Bool { @complaints.is_empty() }
 
 pub fn decide(market: Market, seed: Int) -> Outcome {
+  proved require has_each_doctor_once(market.applicants)
+
   judge(market, search.propose(market, seed)) catch _ {
     panic("the offers keep to the lists and the caps")
   }
@@ -24,6 +26,8 @@ pub fn decide(market: Market, seed: Int) -> Outcome {
 
 // This is the only way to make an Outcome.
 fn judge(market: Market, proposal: Proposal) -> Outcome {
+  proved require has_each_doctor_once(market.applicants)
+  claim if succeeds { result.placed.all_distinct(posting => posting.doctor) }
   claim if succeeds { is_within_caps(market, result.placed) }
   claim if succeeds {
     every posting in result.placed {

@@ -1,5 +1,5 @@
 // Turns a proposal into placements, if it keeps to everyone's lists and to every cap.
-import ./market { Market, Posting }
+import ./market { has_each_doctor_once, Market, Posting }
 import ./promises { is_from_own_list, is_ranked, is_within_caps }
 
 // Why a proposal was refused.
@@ -8,6 +8,8 @@ pub type Flaw = not_acceptable | over_cap
 // Gives each applicant the entry of its list that `picks` names, if any.
 pub fn place(market: Market, picks: [Size?]) -> List<Posting> {
   require picks.size == market.applicants.size
+  proved require has_each_doctor_once(market.applicants)
+  claim if succeeds { result.all_distinct(posting => posting.doctor) }
   claim if succeeds { is_within_caps(market, result) }
   claim if succeeds {
     every posting in result { is_ranked(market, posting) }
@@ -29,6 +31,11 @@ pub fn place(market: Market, picks: [Size?]) -> List<Posting> {
       is_ranked(market, posting) and posting.applicant < applicant
     }
 
+    invariant every posting in placed {
+      market.applicants[posting.applicant].includes(posting.doctor)
+    }
+
+    invariant placed.all_distinct(posting => posting.doctor)
     invariant every at, each in market.applicants {
       is_from_own_list(each, placed.filter(posting => posting.applicant == at))
     }

@@ -1,7 +1,7 @@
 // Opens every ranking of a match that has closed. package.stet keeps this for the closing job.
 import server/private_rows { Private }
 import ./entries { has_entered_applicants, has_entered_caps, has_entered_hospitals, is_entered }
-import ./market { Applicant, Hospital, Market }
+import ./market { Applicant, has_each_doctor_once, Hospital, Market }
 import ./state { couple_key, InMatch, State }
 
 pub fn market_for(state: State, match_id: Str) -> Market {
@@ -9,6 +9,7 @@ pub fn market_for(state: State, match_id: Str) -> Market {
   claim has_entered_caps(result.region_caps, state, match_id)
   claim has_entered_hospitals(result.hospitals, state, match_id)
   claim has_entered_applicants(result.applicants, state, match_id)
+  claim has_each_doctor_once(result.applicants)
 
   Market {
     region_caps: caps_in(state, match_id),
@@ -84,6 +85,7 @@ fn ranks_of(state: State, hospital: InMatch) -> Map<Text, Size> {
 
 fn applicants_in(state: State, match_id: Str) -> List<Applicant> {
   claim has_entered_applicants(result, state, match_id)
+  claim has_each_doctor_once(result)
 
   doctors = state.doctors.all().under(match_id).keys()
   prove every id: Text {
@@ -97,6 +99,8 @@ fn applicants_in(state: State, match_id: Str) -> List<Applicant> {
   var applicants = List<Applicant>()
   for at, doctor in doctors {
     invariant every applicant in applicants { is_entered(applicant, state, match_id) }
+    invariant every applicant in applicants { doctors[..at].has((match_id, applicant.lead())) }
+    invariant applicants.all_distinct(applicant => applicant.lead())
     invariant every applicant: Applicant {
       if is_entered(applicant, state, match_id)
           and doctors[..at].has((match_id, applicant.lead())) {
@@ -107,6 +111,7 @@ fn applicants_in(state: State, match_id: Str) -> List<Applicant> {
     if applicant_for(state, doctor) is some(applicant) { applicants.push(applicant) }
   }
 
+  proof entries.entries_share_no_doctor(applicants, state, match_id)
   applicants
 }
 
