@@ -7,6 +7,8 @@ import server/http { Accepted, Reply, Request, Response, Staff }
 import server/jobs { Queue }
 import server/saved_state { Tx }
 import server/verbs { Verbs }
+import ./entries { is_as_entered }
+import ./market { Market }
 import ./outcome { Outcome }
 import ./state { database, Stage, State }
 import ./unsealing
@@ -44,12 +46,19 @@ fn close(planner: Staff<Text>, request: Request, match_id: Str) -> Response {
   })
 }
 
-fn work_out(job: jobs.Job<Text>) -> Outcome {
-  state = database.state()
-  seed = state.matches.get(job.value)?.lottery_seed else panic("closing draws a seed")
+fn work_out(job: jobs.Job<Text>) -> Outcome { outcome_of(database.state(), job.value) }
+
+fn outcome_of(state: State, match_id: Str) -> Outcome {
+  claim if succeeds {
+    any market: Market {
+      is_as_entered(market, state, match_id) and result.keeps_promises(market)
+    }
+  }
+
+  seed = state.matches.get(match_id)?.lottery_seed else panic("closing draws a seed")
 
   // These are apart because work that reads the store can't move to a helper thread.
-  market = cores.compute(() => Frozen.of(unsealing.market_for(state, job.value)))
+  market = cores.compute(() => Frozen.of(unsealing.market_for(state, match_id)))
     else fail error.stopped("the closing was interrupted")
   cores.compute(() => outcome.decide(market, seed))
     else fail error.stopped("the closing was interrupted")

@@ -1,8 +1,16 @@
 // What was entered for a match, read straight from the stored rows. These definitions are only for
 // proofs. They tie the Market, which promises.stet is about, to what people sealed.
 import server/private_rows { Private }
-import ./market { Applicant, has_each_doctor_once, Hospital }
+import ./market { Applicant, has_each_doctor_once, Hospital, Market }
 import ./state { InMatch, State }
+
+// The market has all that was entered for this match, and nothing else.
+pub spec fn is_as_entered(market: Market, state: State, match_id: Text) -> Bool {
+  has_entered_caps(market.region_caps, state, match_id)
+    and has_entered_hospitals(market.hospitals, state, match_id)
+    and has_entered_applicants(market.applicants, state, match_id)
+    and has_each_doctor_once(market.applicants)
+}
 
 pub spec fn has_entered_caps(caps: Map<Text, Size>, state: State, match_id: Text) -> Bool {
   every id: Text { caps.get(id) == state.regions.row((match_id, id))?.cap }

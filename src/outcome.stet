@@ -16,8 +16,22 @@ pub Outcome is store.Row
 
 pub fn Outcome.is_stable(self) -> Bool { @complaints.is_empty() }
 
+// Rules 1 to 4 of NOTES.md, and that nobody has two posts.
+pub spec fn Outcome.keeps_promises(self, market: Market) -> Bool {
+  is_within_caps(market, @placed)
+    and @placed.all_distinct(posting => posting.doctor)
+    and (every posting in @placed {
+      is_ranked(market, posting) and posting.applicant < market.applicants.size
+    })
+    and (every at, applicant in market.applicants {
+      is_from_own_list(applicant, @placed.filter(posting => posting.applicant == at))
+    })
+    and are_the_complaints(market, @placed, @complaints)
+}
+
 pub fn decide(market: Market, seed: Int) -> Outcome {
   proved require has_each_doctor_once(market.applicants)
+  claim result.keeps_promises(market)
 
   judge(market, search.propose(market, seed)) catch _ {
     panic("the offers keep to the lists and the caps")
@@ -27,20 +41,7 @@ pub fn decide(market: Market, seed: Int) -> Outcome {
 // This is the only way to make an Outcome.
 fn judge(market: Market, proposal: Proposal) -> Outcome {
   proved require has_each_doctor_once(market.applicants)
-  claim if succeeds { result.placed.all_distinct(posting => posting.doctor) }
-  claim if succeeds { is_within_caps(market, result.placed) }
-  claim if succeeds {
-    every posting in result.placed {
-      is_ranked(market, posting) and posting.applicant < market.applicants.size
-    }
-  }
-
-  claim if succeeds {
-    every at, applicant in market.applicants {
-      is_from_own_list(applicant, result.placed.filter(posting => posting.applicant == at))
-    }
-  }
-
+  claim if succeeds { result.keeps_promises(market) }
   claim if succeeds and result.is_stable() {
     every at, applicant in market.applicants {
       every choice in 0..applicant.choice_count() {
@@ -48,8 +49,6 @@ fn judge(market: Market, proposal: Proposal) -> Outcome {
       }
     }
   }
-
-  claim if succeeds { are_the_complaints(market, result.placed, result.complaints) }
 
   placed = placement.place(market, proposal.picks)
   Outcome {

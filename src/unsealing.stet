@@ -6,10 +6,7 @@ import ./state { couple_key, InMatch, State }
 
 pub fn market_for(state: State, match_id: Str) -> Market {
   require state.stage_of(match_id) == some(:closed)
-  claim has_entered_caps(result.region_caps, state, match_id)
-  claim has_entered_hospitals(result.hospitals, state, match_id)
-  claim has_entered_applicants(result.applicants, state, match_id)
-  claim has_each_doctor_once(result.applicants)
+  claim entries.is_as_entered(result, state, match_id)
 
   Market {
     region_caps: caps_in(state, match_id),
