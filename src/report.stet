@@ -2,7 +2,7 @@
 import json { Json }
 import ./market { Posting }
 import ./outcome { Outcome }
-import ./state { State }
+import ./state { InMatch, State }
 
 pub type Report {
   stable: Bool,
@@ -32,14 +32,14 @@ pub fn Report.new(state: State, match_id: Str, decided: Outcome) -> Report {
   }
 
   claim is_permutation(result.placements, shown(decided.placed))
+  claim are_the_unplaced(result.unplaced, state, match_id, decided.placed)
+  claim are_the_vacancies(result.vacancies, state, match_id, decided.placed)
 
-  posted = Set.of(decided.placed.map(posting => posting.doctor))
-  enrolled = state.doctors.all().under(match_id).map(row => row.key().1)
   Report {
     stable: decided.is_stable(),
     orders_tried: decided.orders_tried,
     placements: placements(decided.placed).sorted_by(placement => placement.doctor),
-    unplaced: enrolled.filter(doctor => not posted.has(doctor)),
+    unplaced: unplaced(state, match_id, decided.placed),
     vacancies: vacancies(state, match_id, decided.placed),
     regions: intakes(state, match_id, decided.placed),
     complaints: decided.complaints.map(found => Complaint {
@@ -57,9 +57,71 @@ fn placements(postings: [Posting]) -> List<Placement> {
   postings.map(posting => Placement { doctor: posting.doctor, hospital: posting.hospital })
 }
 
+spec fn are_the_unplaced(listed: [Text], state: State, match_id: Text, placed: [Posting]) -> Bool {
+  every id: Text {
+    listed.has(id)
+      == (state.doctors.row((match_id, id)) is not none
+        and placed.all(posting => posting.doctor != id))
+  }
+}
+
+fn unplaced(state: State, match_id: Str, placed: [Posting]) -> List<Text> {
+  claim are_the_unplaced(result, state, match_id, placed)
+
+  posted = Set.of(placed.map(posting => posting.doctor))
+  keys = state.doctors.all().under(match_id).keys()
+  prove every id: Text {
+    keys.has((match_id, id)) == (state.doctors.row((match_id, id)) is not none)
+  }
+
+  enrolled = keys.map(key => key.1)
+  prove every id: Text { enrolled.has(id) == keys.has((match_id, id)) }
+  prove every id: Text {
+    posted.has(id) == placed.any(posting => posting.doctor == id)
+  }
+
+  enrolled.filter(doctor => not posted.has(doctor))
+}
+
+// This is 0 if there's no such hospital.
+spec fn empty_posts(state: State, hospital: InMatch, placed: [Posting]) -> Int {
+  row = state.hospitals.row(hospital) else return 0
+  row.capacity - placed.count(posting => posting.hospital == hospital.1)
+}
+
+spec fn are_the_vacancies(
+  listed: [Vacancy],
+  state: State,
+  match_id: Text,
+  placed: [Posting],
+) -> Bool {
+  (every vacancy in listed {
+    vacancy.posts != 0 and vacancy.posts == empty_posts(state, (match_id, vacancy.hospital), placed)
+  })
+    and every id: Text {
+      empty_posts(state, (match_id, id), placed) == 0
+        or listed.any(vacancy => vacancy.hospital == id)
+    }
+}
+
 fn vacancies(state: State, match_id: Str, placed: [Posting]) -> List<Vacancy> {
+  claim are_the_vacancies(result, state, match_id, placed)
+
   by_hospital = placed.group_by(posting => posting.hospital)
-  state.hospitals.all().under(match_id).to_list().filter_map((((_, id), hospital)) => {
+  prove every id: Text {
+    (by_hospital.get(id)?.size else 0) == placed.count(posting => posting.hospital == id)
+  }
+
+  rows = state.hospitals.all().under(match_id).to_list()
+  prove every row in rows {
+    row.0.0 == match_id and state.hospitals.row(row.0) == some(row.1)
+  }
+
+  prove every id: Text {
+    state.hospitals.row((match_id, id)) is none or rows.any(row => row.0 == (match_id, id))
+  }
+
+  rows.filter_map((((_, id), hospital)) => {
     posts = hospital.capacity - (by_hospital.get(id)?.size else 0)
     if posts == 0 { none } else { Vacancy { hospital: id, region: hospital.region, posts } }
   })
