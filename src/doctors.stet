@@ -54,6 +54,10 @@ fn clear_choices(edit state: State, doctor: InMatch) {
 
     state.partners.remove(other)
   }
+
+  if state.partners.count_by(it => it.named, doctor) > 0 {
+    panic("the index has all who named them")
+  }
 }
 
 data ListedDoctor { id: Text, name: Text }

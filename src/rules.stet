@@ -48,6 +48,12 @@ pub State is saved_state.Stored {
       tx.keeps_rule("only a doctor names their partner", couples_consent(before, after, tx))
     proved require consented
 
+    named_knowingly = tx.keeps_rule(
+      "a partner is another doctor in the match, and is named anew if they get a new account",
+      partners_are_enrolled(before, after),
+    )
+    proved require named_knowingly
+
     sealed_by_couple = tx.keeps_rule(
       "a joint ranking is sealed by its couple, and lasts as long as they do",
       couples_own_rankings(before, after, tx.user_id),
@@ -148,6 +154,20 @@ fn couples_consent(before: State, after: State, tx: Tx) -> Bool {
   })
 
   by_doctor and none_inherited
+}
+
+// Otherwise whoever next acts for the one that I named could make us a couple.
+fn partners_are_enrolled(before: State, after: State) -> Bool {
+  partners_exist = after.partners.all_changes(before.partners, (key, _, new) => {
+    named = new else return true
+    named != key.1 and after.doctors.has((key.0, named))
+  })
+
+  partners_stay = after.doctors.all_changes(before.doctors, (key, previous, new) => {
+    previous?.account.id == new?.account.id or after.partners.count_by(it => it.named, key) == 0
+  })
+
+  partners_exist and partners_stay
 }
 
 fn couples_own_rankings(before: State, after: State, actor: Str) -> Bool {

@@ -125,6 +125,33 @@ test "only a doctor names their partner, and only a couple has a joint ranking" 
   })
 }
 
+test "a partner is another doctor in the same match" {
+  var before = match_at(:open)
+  before.doctors.put(("next", "di"), doctor("di"))
+  named: Code = each("ann", "cy", "di")
+  expect is_allowed(before, "cy", state => state.partners.put(("m", "cy"), named))
+    == (named == "ann")
+}
+
+test "when a doctor's account goes, so does consent in both directions" {
+  (is_removed, drops_own, drops_partners) =
+    (each(false, true), each(false, true), each(false, true))
+  expect (drops_own and drops_partners) == is_allowed(match_at(:open), "planner", state => {
+    state.doctors.put(("m", "bo"), doctor("cy"))
+    if is_removed { state.doctors.remove(("m", "bo")) }
+    if drops_own { state.partners.remove(("m", "bo")) }
+    if drops_partners { state.partners.remove(("m", "ann")) }
+  })
+}
+
+test "a couple forms or parts only while the match is open" {
+  stage = each(Stage.all)
+  expect is_allowed(match_at(stage), "cy", state => state.partners.put(("m", "cy"), "ann"))
+    == (stage == :open)
+  expect is_allowed(match_at(stage), "ann", state => state.partners.remove(("m", "ann")))
+    == (stage == :open)
+}
+
 test "a match only moves forward, and is published together with its one result" {
   (from, to, adds_result) = (each(Stage.all), each(Stage.all), each(false, true))
   var before = match_at(from)
