@@ -5,7 +5,7 @@ import server/http { Request, Response, SignedIn }
 import server/private_rows { Private }
 import server/verbs { Verbs }
 import ./access
-import ./state { Code, couple_key, database, has_no_repeats }
+import ./state { Code, couple_key, database, has_no_repeats, State }
 
 pub fn add_routes(edit router: http.Router<Text>) {
   router.write("PUT /matches/:match_id/doctors/:doctor/partner", name_partner)
@@ -52,7 +52,7 @@ data Pair { own: Text, partner: Text }
 type Pairs = List<Pair>
   where it.size <= 200 and has_no_repeats(it), "must have at most 200 pairs, all different"
 
-data JointRanking is Json { pairs: Pairs }
+pub data JointRanking is Json { pairs: Pairs }
 
 fn seal(
   caller: SignedIn<Text>,
@@ -79,12 +79,19 @@ fn seal(
 }
 
 fn show(caller: SignedIn<Text>, request: Request, match_id: Str, doctor: Str) -> JointRanking {
-  database.read(request, state => {
-    partner = error.found(state.partner_of((match_id, doctor)))
-    pairs = access.viewer_for(caller).unseal_joint(state, (match_id, doctor), partner)
-    turned = pairs.map(pair => turned_for(doctor, partner, pair))
-    JointRanking { pairs: turned.map(pair => Pair { own: pair.0, partner: pair.1 }) }
-  })
+  database.read(request, state => joint_ranking(state, caller, match_id, doctor))
+}
+
+pub fn joint_ranking(
+  state: State,
+  caller: SignedIn<Text>,
+  match_id: Str,
+  doctor: Str,
+) -> JointRanking {
+  partner = error.found(state.partner_of((match_id, doctor)))
+  pairs = access.viewer_for(caller).unseal_joint(state, (match_id, doctor), partner)
+  turned = pairs.map(pair => turned_for(doctor, partner, pair))
+  JointRanking { pairs: turned.map(pair => Pair { own: pair.0, partner: pair.1 }) }
 }
 
 // Pairs are stored as the partner with the lower code sees them. This converts in both directions.

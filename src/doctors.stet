@@ -61,7 +61,7 @@ fn clear_choices(edit state: State, doctor: InMatch) {
 }
 
 data ListedDoctor { id: Text, name: Text }
-data Applicants is Json { doctors: List<ListedDoctor> }
+pub data Applicants is Json { doctors: List<ListedDoctor> }
 
 // A hospital sees every doctor, since a list of those who ranked it would break their seal.
 fn list_applicants(
@@ -70,11 +70,16 @@ fn list_applicants(
   match_id: Str,
   hospital: Str,
 ) -> Applicants {
-  database.read(request, state => {
-    access.viewer_for(caller).check_hospital(state, (match_id, hospital))
-    rows = state.doctors.all().under(match_id)
-    Applicants {
-      doctors: rows.map(row => ListedDoctor { id: row.key().1, name: row.value().name }),
-    }
-  })
+  database.read(request, state => applicants(state, caller, match_id, hospital))
+}
+
+pub fn applicants(
+  state: State,
+  caller: SignedIn<Text>,
+  match_id: Str,
+  hospital: Str,
+) -> Applicants {
+  access.viewer_for(caller).check_hospital(state, (match_id, hospital))
+  rows = state.doctors.all().under(match_id)
+  Applicants { doctors: rows.map(row => ListedDoctor { id: row.key().1, name: row.value().name }) }
 }

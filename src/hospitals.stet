@@ -4,7 +4,7 @@ import json { Json }
 import server/http { Request, Response, SignedIn, Staff }
 import server/verbs { Verbs }
 import ./accounts
-import ./state { Cap, Code, database, Hospital, Name, Region }
+import ./state { Cap, Code, database, Hospital, Name, Region, State }
 
 pub fn add_routes(edit router: http.Router<Text>) {
   router.write("PUT /matches/:match_id/regions/:region", put_region)
@@ -90,19 +90,21 @@ data ListedRegion { id: Text, cap: Int? }
 ListedRegion is Json { writes_null = true }
 
 data ListedHospital { id: Text, name: Text, region: Text, capacity: Int }
-data Listing is Json { regions: List<ListedRegion>, hospitals: List<ListedHospital> }
+pub data Listing is Json { regions: List<ListedRegion>, hospitals: List<ListedHospital> }
 
 fn list(_: SignedIn<Text>, request: Request, match_id: Str) -> Listing {
-  database.read(request, state => {
-    _ = error.found(state.stage_of(match_id))
-    regions = state.regions.all()
-      .under(match_id)
-      .to_list()
-      .map((((_, id), row)) => ListedRegion { id, cap: row.cap })
-    hospitals = state.hospitals.all().under(match_id).to_list().map((((_, id), row)) => {
-      ListedHospital { id, name: row.name, region: row.region, capacity: row.capacity }
-    })
+  database.read(request, state => listing(state, match_id))
+}
 
-    Listing { regions, hospitals }
+pub fn listing(state: State, match_id: Str) -> Listing {
+  _ = error.found(state.stage_of(match_id))
+  regions = state.regions.all()
+    .under(match_id)
+    .to_list()
+    .map((((_, id), row)) => ListedRegion { id, cap: row.cap })
+  hospitals = state.hospitals.all().under(match_id).to_list().map((((_, id), row)) => {
+    ListedHospital { id, name: row.name, region: row.region, capacity: row.capacity }
   })
+
+  Listing { regions, hospitals }
 }

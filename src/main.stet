@@ -27,6 +27,7 @@ import ./couples
 import ./doctors
 import ./hospitals
 import ./matches
+import ./privacy
 import ./rankings
 import ./results
 import ./roll

@@ -3,7 +3,7 @@ import error
 import json { Json }
 import server/http { Created, Reply, Request, Response, SignedIn, Staff }
 import server/verbs { Verbs }
-import ./state { Code, database, Match, Name, Stage }
+import ./state { Code, database, Match, Name, Stage, State }
 
 pub fn add_routes(edit router: http.Router<Text>) {
   router.write("POST /matches", open)
@@ -24,13 +24,15 @@ fn open(planner: Staff<Text>, request: Request, new: NewMatch) -> Response {
   })
 }
 
-data MatchList is Json { matches: List<MatchSummary> }
+pub data MatchList is Json { matches: List<MatchSummary> }
 
 fn list(_: SignedIn<Text>, request: Request) -> MatchList {
-  database.read(request, state => {
-    rows = state.matches.all().to_list()
-    MatchList {
-      matches: rows.map(((id, row)) => MatchSummary { id, name: row.name, stage: row.stage }),
-    }
-  })
+  database.read(request, state => summaries(state))
+}
+
+pub fn summaries(state: State) -> MatchList {
+  rows = state.matches.all().to_list()
+  MatchList {
+    matches: rows.map(((id, row)) => MatchSummary { id, name: row.name, stage: row.stage }),
+  }
 }

@@ -5,7 +5,7 @@ import server/http { Request, Response, SignedIn }
 import server/private_rows { Private }
 import server/verbs { Verbs }
 import ./access
-import ./state { database, DoctorList, HospitalList }
+import ./state { database, DoctorList, HospitalList, State }
 
 pub fn add_routes(edit router: http.Router<Text>) {
   // There's room to rank every doctor.
@@ -18,7 +18,7 @@ pub fn add_routes(edit router: http.Router<Text>) {
   router.read("GET /matches/:match_id/doctors/:doctor/ranking", show_to_doctor)
 }
 
-data HospitalRanking is Json { doctors: DoctorList }
+pub data HospitalRanking is Json { doctors: DoctorList }
 
 fn seal_for_hospital(
   caller: SignedIn<Text>,
@@ -45,13 +45,20 @@ fn show_to_hospital(
   match_id: Str,
   hospital: Str,
 ) -> HospitalRanking {
-  database.read(request, state => {
-    sealed = error.found(state.hospital_rankings.get((match_id, hospital)))
-    HospitalRanking { doctors: access.viewer_for(caller).unseal(sealed) }
-  })
+  database.read(request, state => of_hospital(state, caller, match_id, hospital))
 }
 
-data DoctorRanking is Json { hospitals: HospitalList }
+pub fn of_hospital(
+  state: State,
+  caller: SignedIn<Text>,
+  match_id: Str,
+  hospital: Str,
+) -> HospitalRanking {
+  sealed = error.found(state.hospital_rankings.get((match_id, hospital)))
+  HospitalRanking { doctors: access.viewer_for(caller).unseal(sealed) }
+}
+
+pub data DoctorRanking is Json { hospitals: HospitalList }
 
 fn seal_for_doctor(
   caller: SignedIn<Text>,
@@ -78,8 +85,15 @@ fn show_to_doctor(
   match_id: Str,
   doctor: Str,
 ) -> DoctorRanking {
-  database.read(request, state => {
-    sealed = error.found(state.doctor_rankings.get((match_id, doctor)))
-    DoctorRanking { hospitals: access.viewer_for(caller).unseal(sealed) }
-  })
+  database.read(request, state => of_doctor(state, caller, match_id, doctor))
+}
+
+pub fn of_doctor(
+  state: State,
+  caller: SignedIn<Text>,
+  match_id: Str,
+  doctor: Str,
+) -> DoctorRanking {
+  sealed = error.found(state.doctor_rankings.get((match_id, doctor)))
+  DoctorRanking { hospitals: access.viewer_for(caller).unseal(sealed) }
 }

@@ -22,14 +22,15 @@ fn read_outcome<R: Owned>(state: State, match_id: Str, look: fn(Outcome) -> R) -
 }
 
 fn show_to_planner(_: Staff<Text>, request: Request, match_id: Str) -> Report {
-  database.read(
-    request,
-    state => read_outcome(state, match_id, decided => Report(state, match_id, decided)),
-  )
+  database.read(request, state => for_planner(state, match_id))
 }
 
-data DoctorPosting { hospital: Text? }
-DoctorPosting is Json { writes_null = true }
+pub fn for_planner(state: State, match_id: Str) -> Report {
+  read_outcome(state, match_id, decided => Report(state, match_id, decided))
+}
+
+pub data DoctorPosting { hospital: Text? }
+pub DoctorPosting is Json { writes_null = true }
 
 fn show_to_doctor(
   caller: SignedIn<Text>,
@@ -37,17 +38,24 @@ fn show_to_doctor(
   match_id: Str,
   doctor: Str,
 ) -> DoctorPosting {
-  database.read(request, state => {
-    access.viewer_for(caller).check_doctor(state, (match_id, doctor))
-    read_outcome(state, match_id, decided => {
-      DoctorPosting {
-        hospital: decided.placed.first_where(posting => posting.doctor == doctor)?.hospital,
-      }
-    })
+  database.read(request, state => for_doctor(state, caller, match_id, doctor))
+}
+
+pub fn for_doctor(
+  state: State,
+  caller: SignedIn<Text>,
+  match_id: Str,
+  doctor: Str,
+) -> DoctorPosting {
+  access.viewer_for(caller).check_doctor(state, (match_id, doctor))
+  read_outcome(state, match_id, decided => {
+    DoctorPosting {
+      hospital: decided.placed.first_where(posting => posting.doctor == doctor)?.hospital,
+    }
   })
 }
 
-data HospitalPostings is Json { doctors: List<Text> }
+pub data HospitalPostings is Json { doctors: List<Text> }
 
 fn show_to_hospital(
   caller: SignedIn<Text>,
@@ -55,11 +63,18 @@ fn show_to_hospital(
   match_id: Str,
   hospital: Str,
 ) -> HospitalPostings {
-  database.read(request, state => {
-    access.viewer_for(caller).check_hospital(state, (match_id, hospital))
-    read_outcome(state, match_id, decided => {
-      here = decided.placed.filter(posting => posting.hospital == hospital)
-      HospitalPostings { doctors: here.map(posting => posting.doctor).sorted() }
-    })
+  database.read(request, state => for_hospital(state, caller, match_id, hospital))
+}
+
+pub fn for_hospital(
+  state: State,
+  caller: SignedIn<Text>,
+  match_id: Str,
+  hospital: Str,
+) -> HospitalPostings {
+  access.viewer_for(caller).check_hospital(state, (match_id, hospital))
+  read_outcome(state, match_id, decided => {
+    here = decided.placed.filter(posting => posting.hospital == hospital)
+    HospitalPostings { doctors: here.map(posting => posting.doctor).sorted() }
   })
 }

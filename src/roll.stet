@@ -11,29 +11,33 @@ pub fn add_routes(edit router: http.Router<Text>) {
   router.read("GET /matches/:match_id/me", own_entries)
 }
 
-data Roll is Json { doctors: List<DoctorLine>, hospitals: List<HospitalLine> }
+pub data Roll is Json { doctors: List<DoctorLine>, hospitals: List<HospitalLine> }
 data HospitalLine { id: Text, name: Text, account: Text, has_ranking: Bool }
 
 // `partner` is there once both have named each other, and only a joint ranking counts then.
 data DoctorLine { id: Text, name: Text, account: Text, partner: Text?, has_ranking: Bool }
 
 fn whole_roll(_: Staff<Text>, request: Request, match_id: Str) -> Roll {
-  database.read(request, state => {
-    _ = error.found(state.stage_of(match_id))
-    roll_of(
-      state,
-      state.doctors.all().under(match_id).keys(),
-      state.hospitals.all().under(match_id).keys(),
-    )
-  })
+  database.read(request, state => of_everyone(state, match_id))
+}
+
+pub fn of_everyone(state: State, match_id: Str) -> Roll {
+  _ = error.found(state.stage_of(match_id))
+  roll_of(
+    state,
+    state.doctors.all().under(match_id).keys(),
+    state.hospitals.all().under(match_id).keys(),
+  )
 }
 
 fn own_entries(caller: SignedIn<Text>, request: Request, match_id: Str) -> Roll {
-  database.read(request, state => {
-    _ = error.found(state.stage_of(match_id))
-    viewer = access.viewer_for(caller)
-    roll_of(state, viewer.doctors(state, match_id), viewer.hospitals(state, match_id))
-  })
+  database.read(request, state => of_caller(state, caller, match_id))
+}
+
+pub fn of_caller(state: State, caller: SignedIn<Text>, match_id: Str) -> Roll {
+  _ = error.found(state.stage_of(match_id))
+  viewer = access.viewer_for(caller)
+  roll_of(state, viewer.doctors(state, match_id), viewer.hospitals(state, match_id))
 }
 
 fn roll_of(state: State, doctors: [InMatch], hospitals: [InMatch]) -> Roll {
