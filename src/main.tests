@@ -421,6 +421,85 @@ test "whatever fails, a match whose closing was accepted gets its result" with s
   })
 }
 
+// ## Secrets
+
+type Sealer = hospital | single | couple
+
+// The secret is which of two rankings was sealed. Both lead to the same placements, so that even
+// the result mustn't tell them apart. Only the second names the entries that are then removed.
+fn seal_in_secret(edit worlds: two_worlds.Worlds, sealer: Sealer) -> Cast {
+  cast = set_up_rankings()
+  Cast { planner, officer, ann, bo, cy } = cast
+  put(planner, "regions/isles", `{"cap":1}`)
+  put(planner, "hospitals/annex", hospital_entry("isles", 1, "ann"))
+  put(planner, "doctors/di", doctor_entry("Dr di", "ann"))
+
+  (owner, outsiders, path) = match sealer {
+    :hospital => (officer, [planner, ann], "hospitals/mercy/ranking")
+    :single => (cy, [planner, officer], "doctors/cy/ranking")
+    :couple => (bo, [planner, cy], "doctors/bo/joint-ranking")
+  }
+
+  (first, second) = match sealer {
+    :hospital => (ranking("doctors", "bo ann"), ranking("doctors", "di cy ann bo"))
+    :single => (ranking("hospitals", "royal"), ranking("hospitals", "annex mercy royal hill"))
+    :couple => (joint_ranking("hill+mercy"), joint_ranking("annex+hill hill+royal hill+mercy"))
+  }
+
+  url = "/matches/2027/{path}"
+  reply = worlds.secretly_either(
+    owner,
+    outsiders,
+    () => owner.put(url, first),
+    () => owner.put(url, second),
+  )
+  expect reply.status() == 204
+
+  for entry in ["doctors/di", "hospitals/annex", "regions/isles"] {
+    _ = outsiders[1].delete("/matches/2027/{entry}")
+    expect planner.delete("/matches/2027/{entry}").status() == 204
+  }
+
+  cast
+}
+
+test "neither a planner nor anyone else can tell what's in a ranking" with scenarios {
+  set_time_limit(5m)
+  sealer = each(Sealer.all)
+  two_worlds.run(with_server, worlds => { _ = seal_in_secret(edit worlds, sealer) })
+}
+
+// A closed match refuses its writes, and the test above tries them all.
+const writes: [Str] = [
+  "POST /join",
+  "POST /login",
+  "POST /logout",
+  "POST /matches",
+  "POST /matches/:match_id/close",
+  "PUT /matches/:match_id/regions/:region",
+  "PUT /matches/:match_id/hospitals/:hospital",
+  "PUT /matches/:match_id/hospitals/:hospital/ranking",
+  "PUT /matches/:match_id/doctors/:doctor",
+  "PUT /matches/:match_id/doctors/:doctor/ranking",
+  "PUT /matches/:match_id/doctors/:doctor/partner",
+  "PUT /matches/:match_id/doctors/:doctor/joint-ranking",
+  "DELETE /matches/:match_id/regions/:region",
+  "DELETE /matches/:match_id/hospitals/:hospital",
+  "DELETE /matches/:match_id/doctors/:doctor",
+  "DELETE /matches/:match_id/doctors/:doctor/partner",
+]
+
+test "a stable result tells no more about a ranking than its placements do" with scenarios {
+  set_time_limit(5m)
+  sealer = each(Sealer.all)
+  two_worlds.run(with_server, except: writes, worlds => {
+    cast = seal_in_secret(edit worlds, sealer)
+    _ = close(cast.planner)
+    wait_for_result(cast.planner)
+    expect cast.postings() == `"mercy" "hill" "royal"`
+  })
+}
+
 // ## Every route
 
 fn with_open_match(scenario: fn()) {
