@@ -529,8 +529,9 @@ fn set_up_customer(name: Str) -> Customer {
   (member, spare) = (enroll(planner, name), log_in(name))
   put(planner, "regions/{name}", `{"cap":2}`)
   put(planner, "hospitals/{name}", hospital_entry(name, 2, name))
+  put(planner, "hospitals/{name}-annex", hospital_entry(name, 1, name))
   put(member, "hospitals/{name}/ranking", ranking("doctors", name))
-  put(member, "doctors/{name}/ranking", ranking("hospitals", name))
+  put(member, "doctors/{name}/ranking", ranking("hospitals", "{name} {name}-annex"))
 
   partner = enroll(planner, "{name}-partner")
   name_partner(member, partner.name)
@@ -558,10 +559,12 @@ test "each route keeps accounts apart" with scenarios {
     :shared_reply("GET /matches/:match_id/hospitals/:hospital/applicants"),  // every doctor
     :shared_input("PUT /matches/:match_id/doctors/:doctor/partner", "partner"),
 
-    // A ranking names other customers. Who may seal one is proved, and has scenes above.
-    :shared("PUT /matches/:match_id/doctors/:doctor/ranking"),
-    :shared("PUT /matches/:match_id/doctors/:doctor/joint-ranking"),
-    :shared("PUT /matches/:match_id/hospitals/:hospital/ranking"),
+    // A ranking may name other customers, but the one in its path has to be the caller's. The items
+    // of a list go by the name "".
+    :shared_input("PUT /matches/:match_id/doctors/:doctor/ranking", ""),
+    :shared_input("PUT /matches/:match_id/doctors/:doctor/joint-ranking", "own"),
+    :shared_input("PUT /matches/:match_id/doctors/:doctor/joint-ranking", "partner"),
+    :shared_input("PUT /matches/:match_id/hospitals/:hospital/ranking", ""),
   ]
   access_test.run(with_open_match, set_up_customer, exceptions)
 }
