@@ -7,6 +7,7 @@ import random
 import settings
 import tasks
 import web
+import ./referee { Applicant, Entries, Report }
 
 pub data Scale {
   doctors: Size,
@@ -25,10 +26,13 @@ fn Scale.cap(self, region: Int) -> Int? {
   if region % 3 == 0 { @hospitals() / @regions * 9 } else { none }
 }
 
-// One doctor or two, and for each choice a hospital for each of them. Every code here is a number.
-data Applicant { doctors: List<Text>, choices: List<List<Text>> }
-
-data Country { scale: Scale, applicants: List<Applicant>, rankings: List<List<Int>> }
+// Every code here is a number. `listed_by` has the doctors who asked for each hospital.
+data Country {
+  scale: Scale,
+  applicants: List<Applicant>,
+  listed_by: List<Set<Int>>,
+  rankings: List<List<Int>>,
+}
 
 fn invent_country(scale: Scale) -> Country {
   var rng = random.new(2027), applicants = List<Applicant>(), next = 0
@@ -51,15 +55,14 @@ fn invent_country(scale: Scale) -> Country {
   var rankings = listed_by.map(doctors => if scale.ranks_everyone {
     List<Int>.filled_by(scale.doctors, at => at)
   } else {
-    doctors.keys()
+    doctors.keys().filter(_ => rng.below(20) > 0)  // It turns a few of them down.
   })
 
   for edit ranking in rankings { rng.shuffle(edit ranking) }
-  Country { scale, applicants, rankings }
+  Country { scale, applicants, listed_by, rankings }
 }
 
 fn codes(numbers: [Int]) -> List<Text> { numbers.map(number => "{number}") }
-fn number(code: Str) -> Int { code.to_int() else panic("every code is a number") }
 
 // ## Entering it
 
@@ -116,38 +119,21 @@ fn apply(api: web.Client, applicant: Applicant) {
 
 // ## Checking the result
 
-data Placement { doctor: Text, hospital: Text }
-data Complaint { wanted: List<Placement>, ground: Text }
-
-data Report is Json {
-  stable: Bool,
-  placements: List<Placement>,
-  unplaced: List<Text>,
-  complaints: List<Complaint>,
-}
-
-fn check_caps(scale: Scale, report: Report) {
-  for _, here in report.placements.group_by(placement => placement.hospital) {
-    if here.size > capacity { panic("a hospital is over its cap") }
-  }
-
-  for region, here in report.placements.group_by(
-    placement => number(placement.hospital) % scale.regions
-  ) {
-    if scale.cap(region) is some(cap) and here.size > cap { panic("a region is over its cap") }
-  }
-}
-
-fn check_lists(country: Country, report: Report) {
-  posted = Map.of(report.placements, placement => (placement.doctor, placement.hospital))
-  if posted.size != report.placements.size { panic("a doctor has two posts") }
-  if posted.size + report.unplaced.size != country.scale.doctors { panic("a doctor is missing") }
-  for applicant in country.applicants {
-    given = applicant.doctors.filter_map(doctor => copy posted.get(doctor))
-    if not given.is_empty() and not applicant.choices.has(given) {
-      panic("a posting wasn't asked for")
+// To save memory, this leaves out the ranks of doctors who didn't ask for the hospital.
+fn Country.entries(self) -> Entries {
+  var caps = Map<Text, Int?>(), hospitals = Map<Text, referee.Hospital>()
+  for region in 0..@scale.regions { caps["{region}"] = @scale.cap(region) }
+  for id, ranking in @rankings {
+    var ranks = Map<Text, Int>()
+    for rank, doctor in ranking {
+      if @listed_by[id].has(doctor) { ranks["{doctor}"] = rank }
     }
+
+    hospitals["{id}"] = referee.Hospital { region: "{id % @scale.regions}", capacity, ranks }
   }
+
+  doctors = List.filled_by(@scale.doctors, id => "{id}")
+  Entries { caps, hospitals, doctors, applicants: @applicants }
 }
 
 // The rules would all hold of a search that did its job badly.
@@ -156,7 +142,6 @@ fn check_quality(scale: Scale, report: Report) {
   Console.print(
     "{report.unplaced.size} unplaced, {report.complaints.size} complaints, {passed_over} passed over"
   )
-  if report.stable != report.complaints.is_empty() { panic("the verdict is wrong") }
   if report.unplaced.size > scale.doctors / 20 { panic("too many doctors have no post") }
   if passed_over > scale.doctors / 1_000 { panic("too many doctors were passed over") }
 }
@@ -207,8 +192,11 @@ pub fn run(scale: Scale) {
   server = start()
   report = wait_for_result(api)
   Console.print("the result came {Clock.monotonic() - killed_at} after the kill")
-  check_caps(country.scale, report)
-  check_lists(country, report)
+  if referee.fault_in(report, country.entries()) is some(fault) {
+    Console.print(fault)
+    panic("the report doesn't follow from what was sent")
+  }
+
   check_quality(country.scale, report)
 
   _ = api.get("/matches/m/roll")

@@ -1,0 +1,168 @@
+// Checks a planner's report against all that was sent to the server. It's written from NOTES.md,
+// and must share no code with src/, or one slip would fool both.
+import json { Json }
+
+// The lowest rank is the most wanted.
+pub data Hospital { region: Text, capacity: Int, ranks: Map<Text, Int> }
+
+// One doctor or two, and for each choice a hospital for each of them.
+pub data Applicant { doctors: List<Text>, choices: List<List<Text>> }
+
+pub data Entries {
+  caps: Map<Text, Int?>,  // by region
+  hospitals: Map<Text, Hospital>,
+  doctors: List<Text>,
+  applicants: List<Applicant>,
+}
+
+pub data Placement { doctor: Text, hospital: Text }
+pub data Vacancy { hospital: Text, region: Text, posts: Int }
+pub data Region { id: Text, cap: Int?, placed: Int }
+pub data Complaint { wanted: List<Placement>, ground: Text }
+
+pub data Report {
+  stable: Bool,
+  placements: List<Placement>,
+  unplaced: List<Text>,
+  vacancies: List<Vacancy>,
+  regions: List<Region>,
+  complaints: List<Complaint>,
+}
+
+pub Report is Json
+
+// Returns the first thing that's wrong with the report.
+pub fn fault_in(report: Report, entries: Entries) -> Text? {
+  if flaw_in(report.placements, entries) is some(flaw) { return flaw }
+  result = Result(entries, report.placements)
+  (vacancies, regions, complaints) = (result.vacancies(), result.regions(), result.complaints())
+  if vacancies.any(vacancy => vacancy.posts < 0) { return "a hospital is over its cap" }
+  if regions.any(region => region.cap is some(cap) and region.placed > cap) {
+    return "a region is over its cap"
+  }
+
+  unplaced = entries.doctors.filter(doctor => not result.posted.has(doctor)).sorted()
+  if report.unplaced != unplaced { return "the unplaced are {unplaced}" }
+  if report.vacancies != vacancies { return "the vacancies are {vacancies}" }
+  if report.regions != regions { return "a region's cap or intake is wrong" }
+  if report.complaints != complaints { return "the complaints are {complaints}" }
+  if report.stable != complaints.is_empty() { return "the verdict is wrong" }
+  none
+}
+
+fn flaw_in(placements: [Placement], entries: Entries) -> Text? {
+  posted = Map.of(placements, placement => (placement.doctor, placement.hospital))
+  if posted.size != placements.size { return "a doctor has two posts" }
+  applied = Set.of(entries.applicants.flat_map(applicant => applicant.doctors))
+  for placement in placements {
+    if not applied.has(placement.doctor) { return "{placement} has no ranking behind it" }
+    if entries.rank_of(placement) is none { return "{placement} wasn't ranked by the hospital" }
+  }
+
+  for applicant in entries.applicants {
+    given = applicant.doctors.filter_map(doctor => copy posted.get(doctor))
+    if not given.is_empty() and not applicant.choices.has(given) {
+      return "{applicant.doctors} didn't ask for {given}"
+    }
+  }
+
+  none
+}
+
+fn Entries.rank_of(self, placement: Placement) -> Int? {
+  (try @hospitals.get(placement.hospital)).ranks.get(placement.doctor)
+}
+
+// Placements whose hospitals all exist, and ranked their doctors.
+type Result {
+  entries: read Entries,
+  posted: Map<Text, Text>,
+  by_hospital: Map<Text, List<Placement>>,
+  by_region: Map<Text, List<Placement>>,
+}
+
+fn Result.new(entries: Entries, placements: [Placement]) -> Result {
+  Result {
+    entries,
+    posted: Map.of(placements, placement => (placement.doctor, placement.hospital)),
+    by_hospital: placements.group_by(placement => placement.hospital),
+    by_region: placements.group_by(placement => entries.hospitals[placement.hospital].region),
+  }
+}
+
+fn Result.staff(self, hospital: Str) -> [Placement] { @by_hospital.get(hospital) else return [] }
+fn Result.intake(self, region: Str) -> Int { @by_region.get(region)?.size else 0 }
+fn Result.region_of(self, post: Placement) -> Str { @entries.hospitals[post.hospital].region }
+
+fn Result.rank(self, post: Placement) -> Int {
+  @entries.hospitals[post.hospital].ranks[post.doctor]
+}
+
+fn Result.vacancies(self) -> List<Vacancy> {
+  all = @entries.hospitals.map((id, hospital) => {
+    Vacancy { hospital: id, region: hospital.region, posts: hospital.capacity - @staff(id).size }
+  })
+
+  all.filter(vacancy => vacancy.posts != 0).sorted_by(vacancy => vacancy.hospital)
+}
+
+fn Result.regions(self) -> List<Region> {
+  @entries.caps.map((id, cap) => Region { id, cap, placed: @intake(id) }).sorted_by(it => it.id)
+}
+
+fn Result.complaints(self) -> List<Complaint> {
+  @entries.applicants
+    .filter_map(applicant => @complaint_of(applicant))
+    .sorted_by(complaint => complaint.wanted[0].doctor)
+}
+
+fn Result.complaint_of(self, applicant: Applicant) -> Complaint? {
+  doctors = applicant.doctors
+  own = doctors.filter_map(doctor => Placement { doctor, hospital: try @posted.get(doctor) })
+  for choice in applicant.choices {
+    wanted =
+      List.filled_by(doctors.size, at => Placement { doctor: doctors[at], hospital: choice[at] })
+    if wanted == own { return none }
+    if wanted.any(new => @entries.rank_of(new) is none) { continue }
+    ground = @ground(own, wanted) else continue
+    return Complaint { wanted: wanted.sorted_by(new => new.doctor), ground }
+  }
+
+  none
+}
+
+fn Result.ground(self, own: [Placement], wanted: [Placement]) -> Text? {
+  if not @can_make_room(own, wanted, wanted) { return none }
+  if @can_make_room(own, wanted, own) { return "outranks" }
+  with_room = wanted.filter(new => @entries.caps[@region_of(new)] != some(@intake(@region_of(new))))
+  if @can_make_room(own, wanted, own + with_room) { "vacancy" } else { "move_within_region" }
+}
+
+// Tries every way for each newcomer to replace a doctor, or to take an empty post if they may.
+fn Result.can_make_room(
+  self,
+  leaving: [Placement],
+  wanted: [Placement],
+  may_add: [Placement],
+  next: Size = 0,
+) -> Bool {
+  new = wanted.get(next) else return wanted.all(each => @keeps_caps(each, leaving, wanted))
+  if may_add.has(new) and @can_make_room(leaving, wanted, may_add, next + 1) { return true }
+  @staff(new.hospital).any(held => {
+    not leaving.has(held)
+      and wanted.all(other => other.hospital != new.hospital or @rank(other) < @rank(held))
+      and @can_make_room(leaving + [held], wanted, may_add, next + 1)
+  })
+}
+
+fn Result.keeps_caps(self, new: Placement, leaving: [Placement], wanted: [Placement]) -> Bool {
+  region = @region_of(new)
+  at_hospital = @staff(new.hospital).size
+    - leaving.count(post => post.hospital == new.hospital)
+    + wanted.count(post => post.hospital == new.hospital)
+  in_region = @intake(region)
+    - leaving.count(post => @region_of(post) == region)
+    + wanted.count(post => @region_of(post) == region)
+  at_hospital <= @entries.hospitals[new.hospital].capacity
+    and in_region <= (@entries.caps[region] else in_region)
+}
