@@ -1,5 +1,6 @@
 // These tests run the real server on a simulated network, disk and clock.
 import json
+import random
 import tasks
 import server/access_test { Customer }
 import server/request_search
@@ -7,6 +8,8 @@ import server/scenarios {
   Reply, TestClient, anonymous, as_user, becomes_true, kill, power_loss, start, wait,
 }
 import server/two_worlds
+import /test/support/referee
+import ./ledger { Ledger, Step }
 
 fn with_server(scenario: fn()) {
   scenarios.run(
@@ -418,6 +421,138 @@ test "whatever fails, a match whose closing was accepted gets its result" with s
 
     wait_for_result(cast.planner)
     expect cast.postings() == `"mercy" "hill" "royal"`
+  })
+}
+
+// ## Results against all that was sent
+
+fn send(client: TestClient, url: Str, step: Step) -> Reply {
+  match step {
+    :put_region(id, cap) => client.put("{url}/regions/{id}", json.object().put("cap", cap).finish())
+    :put_hospital(id, region, capacity, account) =>
+      client.put("{url}/hospitals/{id}", hospital_entry(region, capacity, account))
+    :put_doctor(id, account) => client.put("{url}/doctors/{id}", doctor_entry("Dr {id}", account))
+    :remove_region(id) => client.delete("{url}/regions/{id}")
+    :remove_hospital(id) => client.delete("{url}/hospitals/{id}")
+    :remove_doctor(id) => client.delete("{url}/doctors/{id}")
+    :rank_doctors(id, codes) =>
+      client.put("{url}/hospitals/{id}/ranking", ranking("doctors", codes.join(" ")))
+    :rank_hospitals(id, codes) =>
+      client.put("{url}/doctors/{id}/ranking", ranking("hospitals", codes.join(" ")))
+    :rank_pairs(id, pairs) => {
+      words = pairs.map(pair => pair.join("+")).join(" ")
+      client.put("{url}/doctors/{id}/joint-ranking", joint_ranking(words))
+    }
+    :name_partner(id, partner) =>
+      client.put("{url}/doctors/{id}/partner", json.object().put("partner", partner).finish())
+    :drop_partner(id) => client.delete("{url}/doctors/{id}/partner")
+  }
+}
+
+// Opens a match for each list of steps, and sends the lists in turns. It then closes them all, and
+// checks what everyone is told.
+fn play(plans: [List<Step>]) -> List<referee.Report> {
+  var clients = Map.of(ledger.accounts, name => (name, sign_up(name)))
+  clients["planner"] = log_in("planner")
+  planner = clients["planner"]
+  ids = List.filled_by(plans.size, at => "1" + "0".repeat(at))  // Each begins the next.
+  for id in ids { _ = open_match(planner, id) }
+
+  var ledgers = List.filled(plans.size, Ledger {})
+  for turn in 0..(plans.map(steps => steps.size).max() else 0) {
+    for at, steps in plans {
+      step = steps.get(turn) else continue
+      reply = send(clients[ledgers[at].sender(step)], "/matches/{ids[at]}", step)
+      expect reply.status() == ledgers[at].apply(step)
+    }
+  }
+
+  for id in ids {
+    expect planner.post("/matches/{id}/close", "").status() == 202
+  }
+
+  expect becomes_true(20m, () => not planner.get("/matches").body.contains("closed"))
+  List.filled_by(plans.size, at => checked_report(clients, "/matches/{ids[at]}", ledgers[at]))
+}
+
+fn checked_report(clients: Map<Text, TestClient>, url: Str, sent: Ledger) -> referee.Report {
+  report = json.decode<referee.Report>(clients["planner"].get("{url}/result").body)
+  expect referee.fault_in(report, sent.entries()) == none
+
+  for id, doctor in sent.doctors {
+    told = clients[doctor.account].get("{url}/doctors/{id}/posting").json_at("hospital")
+    expect told == json.encode(report.placements.first_where(it => it.doctor == id)?.hospital)
+  }
+
+  for id, hospital in sent.hospitals {
+    told = clients[hospital.account].get("{url}/hospitals/{id}/postings").json_at("doctors")
+    expect told
+      == json.encode(report.placements.filter(it => it.hospital == id).map(it => it.doctor))
+  }
+
+  report
+}
+
+test "two matches that share their codes each get a result that follows from their own entries"
+    with scenarios {
+  var rng = random.new(each(0..150))
+  plans = [ledger.random_steps(edit rng), ledger.random_steps(edit rng)]
+  with_server(() => { _ = play(plans) })
+}
+
+// Enters a hospital with one post, and seals its ranking.
+fn hospital_steps(id: Str, region: Str, doctors: List<Text>) -> List<Step> {
+  [:put_hospital(id, region, 1, "ann"), :rank_doctors(id, doctors)]
+}
+
+fn doctor_steps(ids: [Text]) -> List<Step> { ids.map(id => Step.put_doctor(id, "bo")) }
+
+test "planners hear of every complaint, each on its own ground" with scenarios {
+  var steps: List<Step> = [:put_region("city", 1), :put_region("rural", none)]
+  steps.append(doctor_steps(["a", "b", "c", "d", "e"]))
+
+  // A couple and a single doctor chase each other through two rural hospitals.
+  steps.append(hospital_steps("hill", "rural", ["a", "c"]))
+  steps.append(hospital_steps("vale", "rural", ["c", "b"]))
+  steps.append([:name_partner("a", "b"), :name_partner("b", "a")])
+  steps.append([:rank_pairs("b", [["vale", "hill"]]), :rank_hospitals("c", ["hill", "vale"])])
+
+  // Two more do the same for the city's one place.
+  steps.append(hospital_steps("royal", "city", ["e", "d"]))
+  steps.append(hospital_steps("mercy", "city", ["d", "e"]))
+  steps.append([:rank_hospitals("d", ["royal", "mercy"]), :rank_hospitals("e", ["mercy", "royal"])])
+  with_server(() => {
+    grounds = play([steps])[0].complaints.map(complaint => complaint.ground)
+    expect grounds is ["vacancy" | "outranks", "move_within_region"]
+  })
+}
+
+type Oddity =
+  | region_cap_of_0
+  | capacity_of_0
+  | one_sided_partner
+  | hospital_is_back
+  | doctor_is_back
+
+test "a doctor's posting, after each odd change to the entries" with scenarios {
+  var steps: List<Step> = [:put_region("city", 5), :put_region("rural", none)]
+  steps.append(doctor_steps(["a", "b"]))
+  steps.append(hospital_steps("royal", "city", ["a"]) + hospital_steps("hill", "rural", ["a"]))
+  steps.push(:rank_hospitals("a", ["royal", "hill"]))
+  (change, hospital): (List<Step>, Text) = match each(Oddity.all) {
+    :region_cap_of_0 => ([:put_region("city", 0)], "hill")
+    :capacity_of_0 => ([:put_hospital("royal", "city", 0, "ann")], "hill")
+    :one_sided_partner => ([:name_partner("a", "b")], "royal")
+
+    // An entry that comes back has lost its own ranking, but is still in other people's.
+    :hospital_is_back =>
+      ([:remove_hospital("royal"), :put_hospital("royal", "city", 1, "ann")], "hill")
+    :doctor_is_back =>
+      ([:remove_doctor("a"), :put_doctor("a", "bo"), :rank_hospitals("a", ["hill"])], "hill")
+  }
+
+  with_server(() => {
+    expect play([steps + change])[0].placements == [referee.Placement { doctor: "a", hospital }]
   })
 }
 

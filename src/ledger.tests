@@ -1,0 +1,222 @@
+// A plain record of what has been entered for one match, kept by the rules in NOTES.md.
+import random
+import /test/support/referee { Applicant, Entries }
+
+// A request that changes a match. A couple's pairs begin with the hospital of `doctor`.
+pub type Step =
+  | put_region(id: Text, cap: Int?)
+  | put_hospital(id: Text, region: Text, capacity: Int, account: Text)
+  | put_doctor(id: Text, account: Text)
+  | remove_region(id: Text)
+  | remove_hospital(id: Text)
+  | remove_doctor(id: Text)
+  | rank_doctors(hospital: Text, doctors: List<Text>)
+  | rank_hospitals(doctor: Text, hospitals: List<Text>)
+  | rank_pairs(doctor: Text, pairs: List<List<Text>>)
+  | name_partner(doctor: Text, partner: Text)
+  | drop_partner(doctor: Text)
+
+pub data Hospital { region: Text, capacity: Int, account: Text, ranking: List<Text> = [] }
+pub data Doctor { account: Text, ranking: List<Text> = [], named: Text? = none }
+
+pub data Ledger {
+  caps: Map<Text, Int?> = Map(),
+  hospitals: Map<Text, Hospital> = Map(),
+  doctors: Map<Text, Doctor> = Map(),
+  joint_rankings: List<Applicant> = [],
+}
+
+// Who should send this step. It's the planner for an entry that isn't there.
+pub fn Ledger.sender(self, step: Step) -> Text {
+  account = match step {
+    :rank_doctors(id, _) => @hospitals.get(id)?.account
+    :rank_hospitals(id, _) | :rank_pairs(id, _) | :name_partner(id, _) | :drop_partner(id) =>
+      @doctors.get(id)?.account
+    else => none
+  }
+
+  account else "planner"
+}
+
+// Takes the step if it's valid, and returns the status that the server should give it.
+pub fn Ledger.apply(edit self, step: Step) -> Int {
+  match step {
+    :put_region(id, cap) => @caps[id] = cap
+    :put_hospital(id, region, capacity, account) => {
+      if not @caps.has(region) { return 400 }
+      ranking = if @hospitals.get(id) is some(was) and was.account == account {
+        was.ranking
+      } else {
+        []
+      }
+
+      @hospitals[id] = Hospital { region, capacity, account, ranking }
+    }
+    :put_doctor(id, account) => if @doctors.get(id)?.account != some(account) {
+      @forget_partner(id)
+      @doctors[id] = Doctor { account }
+    }
+    :remove_region(id) => {
+      if @hospitals.any((_, hospital) => hospital.region == id) { return 409 }
+      _ = @caps.swap_remove(id) else return 404
+    }
+    :remove_hospital(id) => _ = @hospitals.swap_remove(id) else return 404
+    :remove_doctor(id) => {
+      _ = @doctors.swap_remove(id) else return 404
+      @forget_partner(id)
+    }
+    :rank_doctors(id, doctors) => {
+      if not @hospitals.has(id) { return 404 }
+      if not doctors.all(doctor => @doctors.has(doctor)) { return 400 }
+      @hospitals[id].ranking = doctors
+    }
+    :rank_hospitals(id, hospitals) => {
+      if not @doctors.has(id) { return 404 }
+      if not hospitals.all(hospital => @hospitals.has(hospital)) { return 400 }
+      @doctors[id].ranking = hospitals
+    }
+    :rank_pairs(id, pairs) => {
+      if not @doctors.has(id) { return 404 }
+      partner = @partner_of(id) else return 409
+      if not pairs.all(pair => pair.all(hospital => @hospitals.has(hospital))) { return 400 }
+      @drop_joint_ranking(id)
+      @joint_rankings.push(Applicant { doctors: [id, partner], choices: pairs })
+    }
+    :name_partner(id, partner) => {
+      if not @doctors.has(id) { return 404 }
+      if partner == id or not @doctors.has(partner) { return 400 }
+      if @doctors[id].named != some(partner) { @drop_joint_ranking(id) }
+      @doctors[id].named = partner
+    }
+    :drop_partner(id) => {
+      if not @doctors.has(id) { return 404 }
+      @drop_joint_ranking(id)
+      @doctors[id].named = none
+    }
+  }
+
+  204
+}
+
+fn Ledger.partner_of(self, id: Str) -> Text? {
+  named = try @doctors[id].named
+  if @doctors[named].named == some(id) { named } else { none }
+}
+
+fn Ledger.drop_joint_ranking(edit self, id: Text) {
+  @joint_rankings.retain(couple => not couple.doctors.has(id))
+}
+
+fn Ledger.forget_partner(edit self, id: Text) {
+  @drop_joint_ranking(id)
+  for _, edit doctor in @doctors {
+    if doctor.named == some(id) { doctor.named = none }
+  }
+}
+
+pub fn Ledger.entries(self) -> Entries {
+  var hospitals = Map<Text, referee.Hospital>(), applicants = @joint_rankings
+  for id, hospital in @hospitals {
+    var ranks = Map<Text, Int>()
+    for rank, doctor in hospital.ranking { ranks[doctor] = rank }
+    hospitals[id] = referee.Hospital { region: hospital.region, capacity: hospital.capacity, ranks }
+  }
+
+  for id, doctor in @doctors {
+    if @partner_of(id) is not none { continue }
+    applicants.push(Applicant {
+      doctors: [id],
+      choices: doctor.ranking.map(hospital => [hospital]),
+    })
+  }
+
+  Entries { caps: @caps, hospitals, doctors: @doctors.keys(), applicants }
+}
+
+// ## Drawing steps
+
+// Regions, hospitals and doctors share their codes, and one code begins another.
+const region_codes: List<Text> = ["1", "10"]
+const hospital_codes: List<Text> = ["1", "10", "2", "3"]
+const doctor_codes: List<Text> = ["1", "10", "2", "3", "4", "5"]
+pub const accounts: List<Text> = ["ann", "bo"]
+
+// A whole match with two couples, and then changes of every kind, some of which are refused.
+pub fn random_steps(edit rng: random.Rng) -> List<Step> {
+  var steps = region_codes.map(id => put_region(edit rng, id))
+  for id in hospital_codes { steps.push(put_hospital(edit rng, id)) }
+  for id in doctor_codes { steps.push(:put_doctor(id, one_of(edit rng, accounts))) }
+  for id in hospital_codes {
+    steps.push(:rank_doctors(id, most_of(edit rng, doctor_codes)))
+  }
+
+  for id in doctor_codes {
+    steps.push(:rank_hospitals(id, most_of(edit rng, hospital_codes)))
+  }
+
+  var shuffled = doctor_codes
+  rng.shuffle(edit shuffled)
+  for couple in shuffled[..4].chunks(2) {
+    steps.append(form_couple(edit rng, couple[0], couple[1]))
+  }
+
+  for _ in 0..rng.below(12) { steps.append(random_change(edit rng)) }
+  steps
+}
+
+fn random_change(edit rng: random.Rng) -> List<Step> {
+  (region, hospital) = (one_of(edit rng, region_codes), one_of(edit rng, hospital_codes))
+  (doctor, other) = (one_of(edit rng, doctor_codes), one_of(edit rng, doctor_codes))
+  enroll = Step.put_doctor(doctor, one_of(edit rng, accounts))
+  rank_doctors = Step.rank_doctors(hospital, most_of(edit rng, doctor_codes))
+  rank_hospitals = Step.rank_hospitals(doctor, most_of(edit rng, hospital_codes))
+  changes: List<List<Step>> = [
+    [put_region(edit rng, region)],
+    [put_hospital(edit rng, hospital)],
+    [enroll],
+    [:remove_region(region)],
+    [:remove_hospital(hospital)],
+    [:remove_doctor(doctor)],
+    [:remove_hospital(hospital), put_hospital(edit rng, hospital)],
+    [:remove_hospital(hospital), put_hospital(edit rng, hospital), rank_doctors],
+    [:remove_doctor(doctor), enroll],
+    [:remove_doctor(doctor), enroll, rank_hospitals],
+    [rank_doctors],
+    [rank_hospitals],
+    [rank_pairs(edit rng, doctor)],
+    [:name_partner(doctor, other)],
+    [:drop_partner(doctor)],
+    [:name_partner(doctor, other), :name_partner(other, doctor)],
+    form_couple(edit rng, doctor, other),
+  ]
+  changes[rng.below(changes.size)]
+}
+
+fn put_region(edit rng: random.Rng, id: Text) -> Step {
+  :put_region(id, if rng.below(4) == 0 { none } else { rng.below(4) })
+}
+
+fn put_hospital(edit rng: random.Rng, id: Text) -> Step {
+  :put_hospital(id, one_of(edit rng, region_codes), rng.below(4), one_of(edit rng, accounts))
+}
+
+fn form_couple(edit rng: random.Rng, one: Text, other: Text) -> List<Step> {
+  [:name_partner(one, other), :name_partner(other, one), rank_pairs(edit rng, one)]
+}
+
+fn rank_pairs(edit rng: random.Rng, doctor: Text) -> Step {
+  var pairs = List<List<Text>>()
+  for own in hospital_codes {
+    for other in hospital_codes { pairs.push([own, other]) }
+  }
+
+  :rank_pairs(doctor, most_of(edit rng, pairs))
+}
+
+fn one_of(edit rng: random.Rng, codes: [Text]) -> Text { codes[rng.below(codes.size)] }
+
+fn most_of<T: Copy>(edit rng: random.Rng, items: [T]) -> List<T> {
+  var kept = items.filter(_ => rng.below(6) > 0)
+  rng.shuffle(edit kept)
+  kept
+}
