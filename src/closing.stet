@@ -65,6 +65,8 @@ fn outcome_of(state: State, match_id: Str) -> Outcome {
 }
 
 fn publish(edit state: State, edit _tx: Tx, match_id: Text, decided: Outcome) {
+  claim state.outcomes.row(match_id) == some(decided)
+
   if state.stage_of(match_id) != some(:closed) { panic("only a closed match has a job") }
   state.outcomes.insert(match_id, decided)
   _ = state.matches.update(match_id, row => { row.stage = :published })

@@ -26,6 +26,10 @@ fn show_to_planner(_: Staff<Text>, request: Request, match_id: Str) -> Report {
 }
 
 pub fn for_planner(state: State, match_id: Str) -> Report {
+  claim if succeeds {
+    state.outcomes.row(match_id) is some(decided) and result == Report(state, match_id, decided)
+  }
+
   read_outcome(state, match_id, decided => Report(state, match_id, decided))
 }
 
@@ -47,6 +51,14 @@ pub fn for_doctor(
   match_id: Str,
   doctor: Str,
 ) -> DoctorPosting {
+  claim if succeeds {
+    state.outcomes.row(match_id) is some(decided) and match result.hospital {
+      some(told) =>
+        decided.placed.any(posting => posting.doctor == doctor and posting.hospital == told)
+      none => decided.placed.all(posting => posting.doctor != doctor)
+    }
+  }
+
   access.viewer_for(caller).check_doctor(state, (match_id, doctor))
   read_outcome(state, match_id, decided => {
     DoctorPosting {
@@ -72,6 +84,16 @@ pub fn for_hospital(
   match_id: Str,
   hospital: Str,
 ) -> HospitalPostings {
+  claim if succeeds {
+    state.outcomes.row(match_id) is some(decided)
+      and is_permutation(
+        result.doctors,
+        decided.placed
+          .filter(posting => posting.hospital == hospital)
+          .map(posting => posting.doctor),
+      )
+  }
+
   access.viewer_for(caller).check_hospital(state, (match_id, hospital))
   read_outcome(state, match_id, decided => {
     here = decided.placed.filter(posting => posting.hospital == hospital)
