@@ -663,6 +663,8 @@ fn set_up_customer(name: Str) -> Customer {
   planner = log_in("planner")
   (member, spare) = (enroll(planner, name), log_in(name))
   put(planner, "regions/{name}", `{"cap":2}`)
+  put(planner, "regions/{name}-spare", `{"cap":1}`)
+  expect planner.delete("/matches/2027/regions/{name}-spare").status() == 204
   put(planner, "hospitals/{name}", hospital_entry(name, 2, name))
   put(planner, "hospitals/{name}-annex", hospital_entry(name, 1, name))
   put(member, "hospitals/{name}/ranking", ranking("doctors", name))

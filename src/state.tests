@@ -176,3 +176,19 @@ test "a match only moves forward, and is published together with its one result"
       from == to or (from, to) == (:open, :closed)
     }
 }
+
+test "only a planner closes a match" {
+  account = each("planner", "officer", "ann", "")
+  expect (account == "planner") == is_allowed(match_at(:open), account, state => {
+    state.matches.put("m", Match { name: "M", stage: :closed })
+  })
+}
+
+test "neither a match nor its result is ever removed" {
+  var before = match_at(each(Stage.all))
+  expect not is_allowed(before, "planner", state => state.matches.remove("m"))
+
+  before = match_at(:published)
+  before.outcomes.put("m", outcome.decide(samples.market_of([], [], []), 0))
+  expect not is_allowed(before, "planner", state => state.outcomes.remove("m"))
+}
