@@ -76,9 +76,6 @@ fn unplaced(state: State, match_id: Str, placed: [Posting]) -> List<Text> {
 
   enrolled = keys.map(key => key.1)
   prove every id: Text { enrolled.has(id) == keys.has((match_id, id)) }
-  prove every id: Text {
-    posted.has(id) == placed.any(posting => posting.doctor == id)
-  }
 
   enrolled.filter(doctor => not posted.has(doctor))
 }

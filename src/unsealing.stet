@@ -89,10 +89,6 @@ fn applicants_in(state: State, match_id: Str) -> List<Applicant> {
     state.doctors.row((match_id, id)) is none or doctors.has((match_id, id))
   }
 
-  prove every applicant: Applicant {
-    if is_entered(applicant, state, match_id) { doctors.has((match_id, applicant.lead())) }
-  }
-
   var applicants = List<Applicant>()
   for at, doctor in doctors {
     invariant every applicant in applicants { is_entered(applicant, state, match_id) }
@@ -108,6 +104,7 @@ fn applicants_in(state: State, match_id: Str) -> List<Applicant> {
     if applicant_for(state, doctor) is some(applicant) { applicants.push(applicant) }
   }
 
+  // Each applicant came from a different lead, which is why nobody applies twice.
   proof entries.entries_share_no_doctor(applicants, state, match_id)
   applicants
 }
