@@ -4,10 +4,11 @@
 - **Is a wish to move inside a full region a justified complaint?** Here it is, since the hospital has an empty post and the move leaves the region's intake as it was. That's SPEC.md read as it's written. But under it a large match with full regions seldom has any stable result. The usual weaker test ignores such wishes, so they're listed under a ground of their own, `move_within_region`.
 - **May a couple rank a pair in which one partner goes without a post?** Here they may not.
 - **Which hospitals of a full region get its places?** SPEC.md gives them no shares, so it falls to the order of the offers, which is drawn by lot at closing.
+- **Is an id that's removed and added again the same doctor or hospital?** Here it is, as it is when a planner edits it. It has lost its own ranking and its partner, but counts again in other people's rankings. So a planner mustn't give a used id to someone else within a match.
 
 ## Rules that must always hold
 1. A couple gets a pair from its own list, or neither partner is placed.
-2. Nobody is sent to a hospital that they didn't rank, or that didn't rank them.
+2. Nobody gets two posts, or is sent to a hospital that they didn't rank, or that didn't rank them.
 3. No hospital and no region takes more doctors than its cap.
 4. A result is called stable only if no doctor or couple would be accepted, within the caps, somewhere that they prefer. Planners hear of everyone who would be.
 5. Nobody else reads or writes my ranking, not even a planner, and nobody makes me half of a couple without my consent.
@@ -19,7 +20,7 @@
 - Each complainant is listed once, with the best choice that would accept them. Planners learn that much of the rankings, and whatever the placements imply.
 - The search tries up to 20 orders, or fewer if it uses up a fixed amount of work. If none is stable, it publishes the result with the fewest complainants, counting first those who need no post of their own to make room.
 - A match closes when a planner closes it, and can't be reopened or deleted.
-- Until then a ranking can be replaced, and an empty one withdraws. Rankings have no ties or repeats, and name only those who are in the match. Anyone who is removed later is skipped.
+- Until then a ranking can be replaced, and an empty one withdraws. Rankings have no ties or repeats, and name only those who are in the match. Anyone who is removed later is skipped, unless their id is back by closing.
 - A hospital that seals nothing accepts nobody. A doctor or a couple that seals nothing stays unplaced.
 - Two doctors are a couple while each names the other. Either may replace the joint ranking, which is deleted when they part. Their own rankings are kept, but don't count while they're a couple.
 - One account may act for several doctors or hospitals. Removing an entry, or giving it to another account, deletes its ranking and parts its couple.

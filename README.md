@@ -68,18 +68,24 @@ A complaint has the postings that are `wanted`, and a `ground`: `outranks`, `vac
 ## What's proved, and what isn't
 
 **Checked on every closing.** The search itself isn't proved. Its answer is published only if it passes a check, and that check is proved to let nothing through unless:
-- Each couple has a pair from its own list or nothing, and each single doctor has a hospital from theirs or nothing.
+- Each couple has a pair from its own list or nothing, and each single doctor has a hospital from theirs or nothing. Nobody has two posts.
 - Each hospital ranked the doctors that it gets.
 - No hospital or region is over its cap.
 
-**Proved:**
-- The stability check finds every doctor and couple that has a justified complaint, as src/promises.stet defines it, and nobody else. A result is called stable only if it finds none.
+**Checked on every change:** a match's limits on its regions, hospitals and doctors.
+
+**Proved,** taking the store's own code on trust:
+- The search and the checks are given just the caps and rankings that are stored for that match, as src/entries.stet defines them. No doctor applies twice.
+- A result lists every doctor and couple that has a justified complaint, as src/promises.stet defines it, and nobody else. Each is listed once, with their best such choice and its ground. Someone who has no post is never put down as a `move_within_region`.
+- The planners' report has the stored result's placements and all of its complaints, and says stable only if there are none. It has the right unplaced doctors, and the right number of empty posts at each hospital. Doctors and hospitals are told their postings from the same result.
 - No route changes a match's entries once it has closed, or replaces its result.
-- Only a planner sets up or closes a match. A ranking is sealed, or a partner named, only by an account that acts for that hospital, doctor or couple. Planners are trusted to say which accounts those are.
+- Only a planner sets up or closes a match. A ranking is sealed, or a partner named, only by an account that acts for that hospital, doctor or couple. Naming a partner lapses if either doctor's account changes. Planners are trusted to say which accounts those are.
 - A hospital's or a doctor's ranking is read back only by the account that sealed it, and a couple's only by one of the two. The only other code that can open one is the closing's.
+- What's in a stored ranking makes no difference to the reply or refusal that anyone else gets from a GET, even a planner. That covers the routes listed in src/privacy.stet, and trusts their handlers to pass on the real caller. It doesn't cover timing, that a ranking exists, or what the closing works out from it.
 
 **Only tested:**
-- Gathering the stored caps and rankings for the search and the checks, and building the replies from the result, with the vacancies and each complaint's ground.
+- That a valid request is accepted and stored as it was sent, with a couple's pairs the right way round. Also that the closing's job files each result under its own match, the regions in the report, and the JSON of each reply. For these, 300 drawn matches go through the server, and a referee that shares no code with it checks each report against all that was sent (test/support/referee.stet).
+- That writes give away nothing of a ranking, and that a stable result gives away no more than its placements do.
 - That the search finds a stable result if there is one. It did in each of 3,000 small matches, but it can miss one, and often none exists.
 - That a closed match gets its result despite crashes, disk faults and racing requests.
-- Size. A match of 10,000 doctors takes a few seconds (test/national.stet). The largest allowed, in which 2,000 hospitals each rank 20,000 doctors, took 40 seconds and 7.5 GB (slow/largest.stet). One in which most doctors are in couples takes minutes, and leaves many complaints.
+- Size. A match of 10,000 doctors takes a few seconds (test/national.stet). The largest allowed, in which 2,000 hospitals each rank 20,000 doctors, took 40 seconds and 7.5 GB (slow/largest.stet). The referee checks both. One in which most doctors are in couples takes minutes, and leaves many complaints.

@@ -5,7 +5,10 @@
 // - A couple is split, someone gets a post that wasn't ranked, or a cap is passed. The only way to
 //   make an Outcome goes through the check in placement.stet.
 // - A result is wrongly called stable. That takes an empty answer from complaints.stet.
-// - Someone else reads a ranking. The claim below lists the ways to open one.
+// - The result is worked out from something other than what was sealed. closing.stet claims it of
+//   the stored rows, as entries.stet reads them.
+// - Someone else reads a ranking. The claim below lists the ways to open one, and privacy.stet
+//   proves that no GET depends on one.
 // - Someone else writes a ranking or names a partner, or a closed match changes. rules.stet refuses
 //   those, whichever route tries.
 //

@@ -16,7 +16,7 @@ pub Outcome is store.Row
 
 pub fn Outcome.is_stable(self) -> Bool { @complaints.is_empty() }
 
-// Rules 1 to 4 of NOTES.md, and that nobody has two posts.
+// Rules 1 to 4 of NOTES.md.
 pub spec fn Outcome.keeps_promises(self, market: Market) -> Bool {
   is_within_caps(market, @placed)
     and @placed.all_distinct(posting => posting.doctor)
