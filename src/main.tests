@@ -274,6 +274,26 @@ test "however a couple parts, its joint ranking goes" with scenarios {
   })
 }
 
+test "a partner who left can't bring the couple back alone" with scenarios {
+  names_another = each(false, true)
+  with_server(() => {
+    Cast { ann, bo, .. } = set_up_match()
+    name_partner(ann, "bo")
+    name_partner(bo, "ann")
+    if names_another {
+      name_partner(bo, "cy")
+    } else {
+      expect bo.delete("/matches/2027/doctors/bo/partner").status() == 204
+    }
+
+    name_partner(bo, "ann")
+    expect bo.put(bos_pairs, joint_ranking("royal+hill")).status() == 409
+
+    name_partner(ann, "bo")
+    expect bo.put(bos_pairs, joint_ranking("royal+hill")).status() == 204
+  })
+}
+
 // ## Closing
 
 // Cy displaces Ann from Royal, and the city's cap then rules out the couple's second pair, though
