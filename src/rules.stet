@@ -54,6 +54,12 @@ pub State is saved_state.Stored {
     )
     proved require named_knowingly
 
+    parted_for_good = tx.keeps_rule(
+      "when a couple parts, neither still names the other",
+      consent_ends_with_couple(before, after),
+    )
+    proved require parted_for_good
+
     sealed_by_couple = tx.keeps_rule(
       "a joint ranking is sealed by its couple, and lasts as long as they do",
       couples_own_rankings(before, after, tx.user_id),
@@ -168,6 +174,14 @@ fn partners_are_enrolled(before: State, after: State) -> Bool {
   })
 
   partners_exist and partners_stay
+}
+
+// Otherwise the one who left could make them a couple again, without the other's knowing.
+fn consent_ends_with_couple(before: State, after: State) -> Bool {
+  after.partners.all_changes(before.partners, (key, _, new) => {
+    partner = before.partner_of(key) else return true
+    new == some(partner) or after.partners.get((key.0, partner)) != some(key.1)
+  })
 }
 
 fn couples_own_rankings(before: State, after: State, actor: Str) -> Bool {

@@ -144,11 +144,21 @@ test "when a doctor's account goes, so does consent in both directions" {
   })
 }
 
+test "when a couple parts, consent ends in both directions" {
+  (drops_anns, drops_bos) = (each(false, true), each(false, true))
+  expect (drops_anns == drops_bos) == is_allowed(match_at(:open), "planner", state => {
+    if drops_anns { state.partners.remove(("m", "ann")) }
+    if drops_bos { state.partners.remove(("m", "bo")) }
+  })
+
+  expect not is_allowed(match_at(:open), "bo", state => state.partners.put(("m", "bo"), "cy"))
+}
+
 test "a couple forms or parts only while the match is open" {
   stage = each(Stage.all)
   expect is_allowed(match_at(stage), "cy", state => state.partners.put(("m", "cy"), "ann"))
     == (stage == :open)
-  expect is_allowed(match_at(stage), "ann", state => state.partners.remove(("m", "ann")))
+  expect is_allowed(match_at(stage), "ann", state => state.drop_partner(("m", "ann")))
     == (stage == :open)
 }
 
