@@ -22,7 +22,7 @@
 - A match closes when a planner closes it, and can't be reopened or deleted.
 - Until then a ranking can be replaced, and an empty one withdraws. Rankings have no ties or repeats, and name only those who are in the match. Anyone who is removed later is skipped, unless their id is back by closing.
 - A hospital that seals nothing accepts nobody. A doctor or a couple that seals nothing stays unplaced.
-- Two doctors are a couple while each names the other. Either may replace the joint ranking, which is deleted when they part. Their own rankings are kept, but don't count while they're a couple.
+- Two doctors are a couple while each names the other. Either may replace the joint ranking, which is deleted when they part. Parting ends both namings, so it takes both to be a couple again. Their own rankings are kept, but don't count while they're a couple.
 - One account may act for several doctors or hospitals. Removing an entry, or giving it to another account, deletes its ranking and parts its couple.
 - Sealing isn't encryption. Whoever can read the data folder can read the rankings.
 - An account can't be deleted or renamed, and its password can't be reset. A planner can give its entries to a new one while the match is open.

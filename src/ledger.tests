@@ -85,13 +85,12 @@ pub fn Ledger.apply(edit self, step: Step) -> Int {
     :name_partner(id, partner) => {
       if not @doctors.has(id) { return 404 }
       if partner == id or not @doctors.has(partner) { return 400 }
-      if @doctors[id].named != some(partner) { @drop_joint_ranking(id) }
+      if @doctors[id].named != some(partner) { @part(id) }
       @doctors[id].named = partner
     }
     :drop_partner(id) => {
       if not @doctors.has(id) { return 404 }
-      @drop_joint_ranking(id)
-      @doctors[id].named = none
+      @part(id)
     }
   }
 
@@ -105,6 +104,12 @@ fn Ledger.partner_of(self, id: Str) -> Text? {
 
 fn Ledger.drop_joint_ranking(edit self, id: Text) {
   @joint_rankings.retain(couple => not couple.doctors.has(id))
+}
+
+fn Ledger.part(edit self, id: Text) {
+  @drop_joint_ranking(id)
+  if @partner_of(id) is some(partner) { @doctors[partner].named = none }
+  @doctors[id].named = none
 }
 
 fn Ledger.forget_partner(edit self, id: Text) {

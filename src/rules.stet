@@ -149,10 +149,13 @@ fn doctors_own_rankings(before: State, after: State, actor: Str) -> Bool {
   by_owner and none_inherited
 }
 
-// A planner may part a couple, as by removing one of them, but can't make one.
+// Either partner may part a couple. So may a planner, as by removing one of them, but only the two
+// of them can make one.
 fn couples_consent(before: State, after: State, tx: Tx) -> Bool {
   by_doctor = after.partners.all_changes(before.partners, (key, _, new) => {
-    after.acts_for(tx.user_id, key) or (new is none and tx.role >= planner_role)
+    is_by_partner =
+      before.partner_of(key) is some(partner) and after.acts_for(tx.user_id, (key.0, partner))
+    after.acts_for(tx.user_id, key) or (new is none and (is_by_partner or tx.role >= planner_role))
   })
 
   none_inherited = after.doctors.all_changes(before.doctors, (key, previous, new) => {

@@ -126,7 +126,10 @@ pub fn State.partner_of(self, doctor: InMatch) -> Text? {
   if try @partners.get((doctor.0, named)) == doctor.1 { named } else { none }
 }
 
+// Withdraws a doctor's naming. If that parts a couple, their partner's goes too.
 pub fn State.drop_partner(edit self, doctor: InMatch) {
-  @joint_rankings.remove(couple_key(doctor, @partners.get(doctor) else return))
+  named = @partners.get(doctor) else return
+  if @partner_of(doctor) is not none { @partners.remove((doctor.0, named)) }
+  @joint_rankings.remove(couple_key(doctor, named))
   @partners.remove(doctor)
 }

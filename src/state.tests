@@ -154,6 +154,15 @@ test "when a couple parts, consent ends in both directions" {
   expect not is_allowed(match_at(:open), "bo", state => state.partners.put(("m", "bo"), "cy"))
 }
 
+test "a naming is withdrawn only by its doctor, their partner or a planner" {
+  var before = match_at(:open)
+  before.partners.put(("m", "cy"), "ann")
+  actor = each("planner", "ann", "bo", "cy")
+  expect is_allowed(before, actor, state => state.drop_partner(("m", "ann"))) == (actor != "cy")
+  expect is_allowed(before, actor, state => state.drop_partner(("m", "cy")))
+    == (actor is "planner" | "cy")
+}
+
 test "a couple forms or parts only while the match is open" {
   stage = each(Stage.all)
   expect is_allowed(match_at(stage), "cy", state => state.partners.put(("m", "cy"), "ann"))
