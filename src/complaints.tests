@@ -32,6 +32,20 @@ test "an empty post in a full region is open only to a doctor who is in that reg
   expect complaints_about(market, [none, 1]) == "bo:royal move_within_region"
 }
 
+test "a wish to move within a region doesn't hide that a doctor was passed over" {
+  market = market_of(
+    [("city", 1)],
+    [
+      hospital("royal", "city", 1, "ann"),
+      hospital("mercy", "city", 1, "ann"),
+      hospital("hill", "rural", 1, "ann bo"),
+    ],
+    [single("ann", "royal hill mercy"), single("bo", "hill")],
+  )
+  expect complaints_about(market, [2, 0]) == "ann:hill outranks"
+  expect complaints_about(market, [2, none]) == "ann:hill vacancy, bo:hill vacancy"
+}
+
 test "a couple needs room in the region for both partners" {
   cap = each(1, 2)
   market = market_of(
