@@ -163,13 +163,17 @@ test "the check finds the same complaints as the model, on the same grounds" {
 
     var expected = List<Complaint>()
     for at, applicant in market.applicants {
+      var justified = List<Complaint>()
       for choice in 0..(picks[at] else applicant.choice_count()) {
         wanted = market.postings(at, choice) else continue
         ground = model_ground(market, placed, at, wanted) else continue
-        expected.push(Complaint { applicant: at, choice, wanted, ground })
-        grounds_seen.add(ground)
-        break
+        justified.push(Complaint { applicant: at, choice, wanted, ground })
       }
+
+      strongest =
+        justified.min_by(it => (it.ground == :move_within_region, it.choice)) else continue
+      grounds_seen.add(strongest.ground)
+      expected.push(strongest)
     }
 
     expect find(market, placed) == expected

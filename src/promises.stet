@@ -109,14 +109,43 @@ pub spec fn is_true_complaint(market: Market, placed: [Posting], complaint: Comp
     and complaint.ground == ground_for(market, placed, complaint.applicant, complaint.wanted)
 }
 
-// Everyone with a justified complaint is listed once, with their best one, and nobody else is.
+// The applicant would be accepted there on a ground other than a move within a region.
+pub spec fn is_passed_over(
+  market: Market,
+  placed: [Posting],
+  applicant: Size,
+  choice: Size,
+) -> Bool {
+  is_justified(market, placed, applicant, choice)
+    and market.postings(applicant, choice) is some(wanted)
+    and ground_for(market, placed, applicant, wanted) != :move_within_region
+}
+
+// The complaint may stand for this justified choice. Planners may choose to ignore moves within a
+// region, so any other ground comes before that one. Otherwise the better choice comes first.
+pub spec fn stands_for(
+  market: Market,
+  placed: [Posting],
+  complaint: Complaint,
+  choice: Size,
+) -> Bool {
+  if is_passed_over(market, placed, complaint.applicant, choice) {
+    complaint.ground != :move_within_region and complaint.choice <= choice
+  } else {
+    complaint.ground != :move_within_region or complaint.choice <= choice
+  }
+}
+
+// Everyone with a justified complaint is listed once, with their strongest one, and nobody else is.
 pub spec fn are_the_complaints(market: Market, placed: [Posting], listed: [Complaint]) -> Bool {
   (every complaint in listed { is_true_complaint(market, placed, complaint) })
     and listed.all_distinct(complaint => complaint.applicant)
     and every at, applicant in market.applicants {
       every choice in 0..applicant.choice_count() {
         if is_justified(market, placed, at, choice) {
-          listed.any(complaint => complaint.applicant == at and complaint.choice <= choice)
+          listed.any(
+            complaint => complaint.applicant == at and stands_for(market, placed, complaint, choice)
+          )
         }
       }
     }
@@ -141,8 +170,36 @@ pub proof fn being_passed_over_is_justified(
   prove placed.filter(posting => posting.applicant != applicant) == placed
 }
 
-// Planners may choose to ignore moves within a region, so a wrong ground could hide a complaint.
-// That one is never given to an applicant who has no post to move from.
+// The same harm for a doctor who may have a post, as it's seen by a planner who ignores moves
+// within a region: a hospital that the doctor prefers has taken someone whom it ranked lower.
+pub proof fn being_outranked_is_never_hidden(
+  market: Market,
+  placed: [Posting],
+  listed: [Complaint],
+  applicant: Size,
+  choice: Size,
+  wanted: Posting,
+  taken: Posting,
+) {
+  require is_within_caps(market, placed), are_the_complaints(market, placed, listed)
+  require market.postings(applicant, choice) is some([only]) and only == wanted
+  require prefers(market, placed, applicant, choice)
+  require placed.has(taken), taken.applicant != applicant
+  require taken.hospital == wanted.hospital, wanted.rank < taken.rank
+  claim listed.any(it => it.applicant == applicant and it.ground != :move_within_region)
+
+  spec others = placed.filter(posting => posting.applicant != applicant)
+  prove others.has(taken)
+  prove outranked(others, [wanted], wanted.hospital) >= 1
+  prove additions(others, [wanted]).is_empty()
+  prove is_within_caps(market, others)
+  prove is_justified(market, placed, applicant, choice)
+  prove ground_for(market, placed, applicant, [wanted]) == :outranks
+  prove is_passed_over(market, placed, applicant, choice)
+}
+
+// A wrong ground could hide a complaint too. A move within a region is never the ground of an
+// applicant who has no post to move from.
 pub proof fn the_unplaced_never_move_within_a_region(
   market: Market,
   placed: [Posting],

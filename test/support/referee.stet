@@ -119,16 +119,17 @@ fn Result.complaints(self) -> List<Complaint> {
 fn Result.complaint_of(self, applicant: Applicant) -> Complaint? {
   doctors = applicant.doctors
   own = doctors.filter_map(doctor => Placement { doctor, hospital: try @posted.get(doctor) })
+  var justified = List<Complaint>()
   for choice in applicant.choices {
     wanted =
       List.filled_by(doctors.size, at => Placement { doctor: doctors[at], hospital: choice[at] })
-    if wanted == own { return none }
+    if wanted == own { break }
     if wanted.any(new => @entries.rank_of(new) is none) { continue }
     ground = @ground(own, wanted) else continue
-    return Complaint { wanted: wanted.sorted_by(new => new.doctor), ground }
+    justified.push(Complaint { wanted: wanted.sorted_by(new => new.doctor), ground })
   }
 
-  none
+  justified.first_where(it => it.ground != "move_within_region") else justified.first()
 }
 
 fn Result.ground(self, own: [Placement], wanted: [Placement]) -> Text? {
