@@ -17,7 +17,7 @@
 ## Other rules
 - A complaint is justified if the doctor or couple could give up what they hold and take a choice that they ranked higher, with every cap kept. Each newcomer takes an empty post, or replaces one doctor at that hospital whom it ranks below all of its newcomers. The post of a replaced doctor's partner isn't counted as free.
 - A complaint's ground is `outranks` if everyone who moves can replace a doctor. Otherwise it's `move_within_region` if an empty post that's needed is in a full region, and `vacancy` if not. A post that one partner would leave counts as empty for the other.
-- Each complainant is listed once, with the best choice that would accept them. Planners learn that much of the rankings, and whatever the placements imply.
+- Each complainant is listed once, with the best choice that would accept them. But a `move_within_region` is listed only for someone who has no complaint on another ground, so ignoring those hides nobody else. Planners learn that much of the rankings, and whatever the placements imply.
 - The search tries up to 20 orders, or fewer if it uses up a fixed amount of work. If none is stable, it publishes the result with the fewest complainants, counting first those who need no post of their own to make room.
 - A match closes when a planner closes it, and can't be reopened or deleted.
 - Until then a ranking can be replaced, and an empty one withdraws. Rankings have no ties or repeats, and name only those who are in the match. Anyone who is removed later is skipped, unless their id is back by closing.

@@ -76,7 +76,7 @@ A complaint has the postings that are `wanted`, and a `ground`: `outranks`, `vac
 
 **Proved,** taking the store's own code on trust:
 - The search and the checks are given just the caps and rankings that are stored for that match, as src/entries.stet defines them. No doctor applies twice.
-- A result lists every doctor and couple that has a justified complaint, as src/promises.stet defines it, and nobody else. Each is listed once, with their best such choice and its ground. Someone who has no post is never put down as a `move_within_region`.
+- A result lists every doctor and couple that has a justified complaint, as src/promises.stet defines it, and nobody else. Each is listed once, with their best such choice and its ground, except that any other ground comes before `move_within_region`. So that one is never given to someone who has another complaint, or who has no post.
 - The planners' report has the stored result's placements and all of its complaints, and says stable only if there are none. It has the right unplaced doctors, and the right number of empty posts at each hospital. Doctors and hospitals are told their postings from the same result.
 - No route changes a match's entries once it has closed, or replaces its result.
 - Only a planner sets up or closes a match. A ranking is sealed, or a partner named, only by an account that acts for that hospital, doctor or couple. Naming a partner lapses if the couple parts, or either doctor's account changes. Planners are trusted to say which accounts those are.

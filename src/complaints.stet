@@ -1,7 +1,9 @@
 // The stability check. It looks only at the rankings and the placements, and trusts nothing that
 // the rounds of offers worked out.
 import ./market { Market, Posting }
-import ./promises { are_the_complaints, is_justified, is_true_complaint, is_within_caps }
+import ./promises {
+  are_the_complaints, is_justified, is_true_complaint, is_within_caps, stands_for,
+}
 
 // Why the hospitals would accept a complainant.
 pub type Ground =
@@ -11,7 +13,8 @@ pub type Ground =
 
 pub data Complaint { applicant: Size, choice: Size, wanted: List<Posting>, ground: Ground }
 
-// One complaint for each applicant who has any, about the best choice that would accept it.
+// One complaint for each applicant who has any, about the best choice that would accept it. A move
+// within a region is given only if the applicant has no other complaint.
 pub fn find(market: Market, placed: [Posting]) -> List<Complaint> {
   proved require is_within_caps(market, placed)
   claim are_the_complaints(market, placed, result)
@@ -25,38 +28,55 @@ pub fn find(market: Market, placed: [Posting]) -> List<Complaint> {
 
     invariant found.all_distinct(complaint => complaint.applicant)
 
-    if best_complaint(market, rosters, applicant) is some(complaint) { found.push(complaint) }
+    if strongest_complaint(market, rosters, applicant) is some(complaint) { found.push(complaint) }
   }
 
   found
 }
 
-fn best_complaint(market: Market, rosters: Rosters, applicant: Size) -> Complaint? {
+fn strongest_complaint(market: Market, rosters: Rosters, applicant: Size) -> Complaint? {
   require applicant < market.applicants.size
   proved require is_within_caps(market, rosters.placed)
   claim if result is some(complaint) {
     complaint.applicant == applicant and is_true_complaint(market, rosters.placed, complaint)
   }
 
-  claim every choice in 0..(result?.choice else market.applicants[applicant].choice_count()) {
-    not is_justified(market, rosters.placed, applicant, choice)
+  claim every choice in 0..market.applicants[applicant].choice_count() {
+    if is_justified(market, rosters.placed, applicant, choice) {
+      result is some(complaint) and stands_for(market, rosters.placed, complaint, choice)
+    }
   }
 
   own = rosters.of_applicant(applicant)
+  var best_move: Complaint? = none
   for choice in 0..market.applicants[applicant].choice_count() {
     invariant every at in 0..choice {
-      not promises.would_accept(market, rosters.placed, applicant, at)
+      not (market.postings(applicant, at) is some(earlier) and earlier == own)
+    }
+
+    invariant every at in 0..choice {
+      not promises.is_passed_over(market, rosters.placed, applicant, at)
+    }
+
+    invariant every at in 0..(best_move?.choice else choice) {
+      not is_justified(market, rosters.placed, applicant, at)
+    }
+
+    invariant if best_move is some(move) {
+      move.applicant == applicant and is_true_complaint(market, rosters.placed, move)
     }
 
     wanted = market.postings(applicant, choice) else continue
-    if wanted == own { return none }
+    if wanted == own { break }
     if rosters.has_room(market, applicant, rosters.additions(applicant, wanted)) {
       ground = rosters.ground(market, applicant, wanted)
-      return Complaint { applicant, choice, wanted, ground }
+      complaint = Complaint { applicant, choice, wanted, ground }
+      if ground != :move_within_region { return complaint }
+      if best_move is none { best_move = complaint }
     }
   }
 
-  none
+  best_move
 }
 
 // The placements, grouped so that a question needn't read them all.
