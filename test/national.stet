@@ -8,5 +8,6 @@ fn main() {
     hospitals_listed: 12,
     pairs_listed: 30,
     ranks_everyone: false,
+    memory: "256M",
   })
 }

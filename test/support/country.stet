@@ -15,6 +15,7 @@ pub data Scale {
   hospitals_listed: Size,
   pairs_listed: Size,
   ranks_everyone: Bool,
+  memory: Text,  // The server's limit, as STET_MEMORY takes it.
 }
 
 const capacity = 12
@@ -150,13 +151,14 @@ fn check_quality(scale: Scale, report: Report) {
 
 data Session is Json { token: Text }
 
-fn start() -> exec.Child {
+fn start(scale: Scale) -> exec.Child {
   program = settings.program("PROGRAM") else panic("PROGRAM isn't set")
   options = exec.Start {
     output: :pipe,
     env: [
       exec.Variable { name: "PLANNER_NAME", value: account },
       exec.Variable { name: "PLANNER_PASSWORD", value: "a long password" },
+      exec.Variable { name: "STET_MEMORY", value: scale.memory },
     ],
     overrides: exec.any_environment(),
   }
@@ -179,7 +181,7 @@ fn wait_for_result(api: web.Client) -> Report {
 pub fn run(scale: Scale) {
   url = settings.url("URL") else panic("URL isn't set")
   country = invent_country(scale)
-  var api = web.Client { site: web.site(url) }, server = start()
+  var api = web.Client { site: web.site(url) }, server = start(scale)
   login = json.object().put("name", account).put("password", "a long password").finish()
   api.auth = web.bearer_from_secret(api.post_json<Session>("/login", login).token, url)
 
@@ -189,7 +191,7 @@ pub fn run(scale: Scale) {
   _ = exec.stop(server, :kill, 0s)
 
   killed_at = Clock.monotonic()
-  server = start()
+  server = start(scale)
   report = wait_for_result(api)
   Console.print("the result came {Clock.monotonic() - killed_at} after the kill")
   if referee.fault_in(report, country.entries()) is some(fault) {

@@ -1,0 +1,14 @@
+// A hospital can't tell who has asked for it, so each may well rank every doctor. A server that has
+// room to store those rankings has to be able to close the match too.
+import ./support/country { Scale }
+
+fn main() {
+  country.run(Scale {
+    doctors: 8_000,
+    regions: 20,
+    hospitals_listed: 12,
+    pairs_listed: 30,
+    ranks_everyone: true,
+    memory: "768M",
+  })
+}
