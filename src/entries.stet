@@ -4,10 +4,10 @@ import server/private_rows { Private }
 import ./market { Applicant, has_each_doctor_once, Hospital, Market }
 import ./state { InMatch, State }
 
-// The market has all that was entered for this match, and nothing else.
+// The market has all that was entered for this match and can bear on its result, and nothing else.
 pub spec fn is_as_entered(market: Market, state: State, match_id: Text) -> Bool {
   has_entered_caps(market.region_caps, state, match_id)
-    and has_entered_hospitals(market.hospitals, state, match_id)
+    and has_entered_hospitals(market.hospitals, market.applicants, state, match_id)
     and has_entered_applicants(market.applicants, state, match_id)
     and has_each_doctor_once(market.applicants)
 }
@@ -18,27 +18,44 @@ pub spec fn has_entered_caps(caps: Map<Text, Size>, state: State, match_id: Text
 
 pub spec fn has_entered_hospitals(
   hospitals: Map<Text, Hospital>,
+  applicants: [Applicant],
   state: State,
   match_id: Text,
 ) -> Bool {
-  (every id, hospital in hospitals { is_entered_hospital(hospital, state, (match_id, id)) })
+  (every id, hospital in hospitals {
+    is_entered_hospital(hospital, applicants, state, (match_id, id))
+  })
     and every id: Text {
       state.hospitals.row((match_id, id)) is none or hospitals.has(id)
     }
 }
 
-pub spec fn is_entered_hospital(hospital: Hospital, state: State, key: InMatch) -> Bool {
+pub spec fn is_entered_hospital(
+  hospital: Hospital,
+  applicants: [Applicant],
+  state: State,
+  key: InMatch,
+) -> Bool {
   state.hospitals.row(key) is some(row)
     and hospital.region == row.region
     and hospital.capacity == row.capacity
-    and has_sealed_ranks(hospital.ranks, state, key)
+    and has_sealed_ranks(hospital.ranks, applicants, state, key)
 }
 
-// A doctor's rank is their position in the hospital's ranking, and nobody else has one.
-pub spec fn has_sealed_ranks(ranks: Map<Text, Size>, state: State, hospital: InMatch) -> Bool {
+// A doctor who asks for the hospital has their position in its ranking as their rank. Nobody else
+// has one, so the market is no larger than the applicants' lists, whatever the hospitals seal.
+pub spec fn has_sealed_ranks(
+  ranks: Map<Text, Size>,
+  applicants: [Applicant],
+  state: State,
+  hospital: InMatch,
+) -> Bool {
   sealed = state.hospital_rankings.row(hospital) else return ranks.is_empty()
   sealed.read(private_rows.read_as(sealed.owner)) is some(doctors)
-    and (every rank, doctor in doctors { ranks.get(doctor) == some(rank) })
+    and (every rank, doctor in doctors {
+      is_asking = applicants.any(applicant => applicant.asks_for(doctor, hospital.1))
+      ranks.get(doctor) == if is_asking { some(rank) } else { none }
+    })
     and every doctor, _ in ranks { doctors.any(ranked => ranked == doctor) }
 }
 

@@ -41,6 +41,16 @@ pub spec fn Applicant.includes(self, doctor: Text) -> Bool {
   }
 }
 
+// One of its choices would put this doctor at this hospital.
+pub spec fn Applicant.asks_for(self, doctor: Text, hospital: Text) -> Bool {
+  match self {
+    :single(only, hospitals) => doctor == only and hospitals.has(hospital)
+    :couple(first, second, pairs) => pairs.any(pair => {
+      (doctor == first and hospital == pair.0) or (doctor == second and hospital == pair.1)
+    })
+  }
+}
+
 // Nobody applies twice, as both a single and a partner, or as their own partner.
 pub spec fn has_each_doctor_once(applicants: [Applicant]) -> Bool {
   (every applicant in applicants {

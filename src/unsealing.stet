@@ -8,10 +8,11 @@ pub fn market_for(state: State, match_id: Str) -> Market {
   require state.stage_of(match_id) == some(:closed)
   claim entries.is_as_entered(result, state, match_id)
 
+  applicants = applicants_in(state, match_id)
   Market {
     region_caps: caps_in(state, match_id),
-    hospitals: hospitals_in(state, match_id),
-    applicants: applicants_in(state, match_id),
+    hospitals: hospitals_in(state, match_id, applicants),
+    applicants,
   }
 }
 
@@ -38,8 +39,8 @@ fn caps_in(state: State, match_id: Str) -> Map<Text, Size> {
   caps
 }
 
-fn hospitals_in(state: State, match_id: Str) -> Map<Text, Hospital> {
-  claim has_entered_hospitals(result, state, match_id)
+fn hospitals_in(state: State, match_id: Str, applicants: [Applicant]) -> Map<Text, Hospital> {
+  claim has_entered_hospitals(result, applicants, state, match_id)
 
   var hospitals = Map<Text, Hospital>()
   rows = state.hospitals.all().under(match_id).to_list()
@@ -53,7 +54,7 @@ fn hospitals_in(state: State, match_id: Str) -> Map<Text, Hospital> {
 
   for at, (key, hospital) in rows {
     invariant every id, each in hospitals {
-      entries.is_entered_hospital(each, state, (match_id, id))
+      entries.is_entered_hospital(each, applicants, state, (match_id, id))
     }
 
     invariant every row in rows[..at] { hospitals.has(row.0.1) }
@@ -61,7 +62,7 @@ fn hospitals_in(state: State, match_id: Str) -> Map<Text, Hospital> {
     hospitals[key.1] = Hospital {
       region: hospital.region,
       capacity: hospital.capacity,
-      ranks: ranks_of(state, key),
+      ranks: ranks_of(state, key, applicants),
     }
   }
 
@@ -69,8 +70,8 @@ fn hospitals_in(state: State, match_id: Str) -> Map<Text, Hospital> {
 }
 
 // A hospital that sealed nothing accepts nobody.
-fn ranks_of(state: State, hospital: InMatch) -> Map<Text, Size> {
-  claim entries.has_sealed_ranks(result, state, hospital)
+fn ranks_of(state: State, hospital: InMatch, applicants: [Applicant]) -> Map<Text, Size> {
+  claim entries.has_sealed_ranks(result, applicants, state, hospital)
 
   var ranks = Map<Text, Size>()
   if state.hospital_rankings.get(hospital) is some(sealed) {
