@@ -75,7 +75,7 @@ A complaint has the postings that are `wanted`, and a `ground`: `outranks`, `vac
 **Checked on every change:** a match's limits on its regions, hospitals and doctors.
 
 **Proved,** taking the store's own code on trust:
-- The search and the checks are given just the caps and rankings that are stored for that match, as src/entries.stet defines them. No doctor applies twice.
+- The search and the checks are given just the caps and rankings that are stored for that match, as src/entries.stet defines them. Of a hospital's ranking, they get the doctors who asked for it. No doctor applies twice.
 - A result lists every doctor and couple that has a justified complaint, as src/promises.stet defines it, and nobody else. Each is listed once, with their best such choice and its ground, except that any other ground comes before `move_within_region`. So that one is never given to someone who has another complaint, or who has no post.
 - The planners' report has the stored result's placements and all of its complaints, and says stable only if there are none. It has the right unplaced doctors, and the right number of empty posts at each hospital. Doctors and hospitals are told their postings from the same result.
 - No route changes a match's entries once it has closed, or replaces its result.
@@ -88,4 +88,4 @@ A complaint has the postings that are `wanted`, and a `ground`: `outranks`, `vac
 - That writes give away nothing of a ranking, and that a stable result gives away no more than its placements do.
 - That the search finds a stable result if there is one. It did in each of 3,000 small matches, but it can miss one, and often none exists.
 - That a closed match gets its result despite crashes, disk faults and racing requests.
-- Size. A match of 10,000 doctors takes a few seconds (test/national.stet). The largest allowed, in which 2,000 hospitals each rank 20,000 doctors, took 40 seconds and 7.5 GB (slow/largest.stet). The referee checks both. One in which most doctors are in couples takes minutes, and leaves many complaints.
+- Size. A match of 10,000 doctors takes a few seconds (test/national.stet). The largest allowed, in which 2,000 hospitals each rank 20,000 doctors, takes 25 seconds with a memory limit of 4 GB (slow/largest.stet). The referee checks both. A closing needs up to about 1 GB beyond the stored data, and one that runs out is retried until the server is given more (`STET_MEMORY`). One in which most doctors are in couples takes minutes, and leaves many complaints.

@@ -8,6 +8,6 @@ fn main() {
     hospitals_listed: 100,
     pairs_listed: 200,
     ranks_everyone: true,
-    memory: "6G",
+    memory: "4G",
   })
 }

@@ -3,7 +3,7 @@
 pub data Hospital {
   region: Text,
   capacity: Size,
-  ranks: Map<Text, Size>,  // By doctor, and 0 is the best. It accepts nobody else.
+  ranks: Map<Text, Size>,  // By doctor, for those who ask for it and whom it accepts. 0 is best.
 }
 
 // A couple applies as one. Both lists begin with the most wanted.

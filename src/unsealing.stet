@@ -42,6 +42,7 @@ fn caps_in(state: State, match_id: Str) -> Map<Text, Size> {
 fn hospitals_in(state: State, match_id: Str, applicants: [Applicant]) -> Map<Text, Hospital> {
   claim has_entered_hospitals(result, applicants, state, match_id)
 
+  askers = askers_by_hospital(applicants)
   var hospitals = Map<Text, Hospital>()
   rows = state.hospitals.all().under(match_id).to_list()
   prove every row in rows {
@@ -62,20 +63,74 @@ fn hospitals_in(state: State, match_id: Str, applicants: [Applicant]) -> Map<Tex
     hospitals[key.1] = Hospital {
       region: hospital.region,
       capacity: hospital.capacity,
-      ranks: ranks_of(state, key, applicants),
+      ranks: ranks_of(state, key, askers, applicants),
     }
   }
 
   hospitals
 }
 
+fn askers_by_hospital(applicants: [Applicant]) -> Map<Text, Set<Text>> {
+  claim are_the_askers(result, applicants)
+
+  var askers = Map<Text, Set<Text>>()
+  for at, applicant in applicants {
+    invariant are_the_askers(askers, applicants[..at])
+
+    requests = requests_of(applicant)
+    spec before = askers
+    for done, request in requests {
+      invariant every doctor: Text, hospital: Text {
+        is_asker(askers, doctor, hospital)
+          == (is_asker(before, doctor, hospital) or requests[..done].has((doctor, hospital)))
+      }
+
+      askers.get_or_insert(request.1, Set()).add(request.0)
+    }
+  }
+
+  askers
+}
+
+spec fn are_the_askers(askers: Map<Text, Set<Text>>, applicants: [Applicant]) -> Bool {
+  every hospital: Text, doctor: Text {
+    is_asker(askers, doctor, hospital)
+      == applicants.any(applicant => applicant.asks_for(doctor, hospital))
+  }
+}
+
+fn is_asker(askers: Map<Text, Set<Text>>, doctor: Str, hospital: Str) -> Bool {
+  askers.get(hospital) is some(doctors) and doctors.has(doctor)
+}
+
+// Each doctor and hospital that the applicant's choices name together.
+fn requests_of(applicant: Applicant) -> List<(Text, Text)> {
+  claim every doctor: Text, hospital: Text {
+    result.has((doctor, hospital)) == applicant.asks_for(doctor, hospital)
+  }
+
+  match applicant {
+    :single(doctor, hospitals) => hospitals.map(hospital => (doctor, hospital))
+    :couple(first, second, pairs) =>
+      pairs.map(pair => (first, pair.0)) + pairs.map(pair => (second, pair.1))
+  }
+}
+
 // A hospital that sealed nothing accepts nobody.
-fn ranks_of(state: State, hospital: InMatch, applicants: [Applicant]) -> Map<Text, Size> {
+fn ranks_of(
+  state: State,
+  hospital: InMatch,
+  askers: Map<Text, Set<Text>>,
+  applicants: [Applicant],
+) -> Map<Text, Size> {
+  proved require are_the_askers(askers, applicants)
   claim entries.has_sealed_ranks(result, applicants, state, hospital)
 
   var ranks = Map<Text, Size>()
   if state.hospital_rankings.get(hospital) is some(sealed) {
-    for rank, doctor in unseal(sealed) { ranks[doctor] = rank }
+    for rank, doctor in unseal(sealed) {
+      if is_asker(askers, doctor, hospital.1) { ranks[doctor] = rank }
+    }
   }
 
   ranks
