@@ -189,13 +189,11 @@ pub proof fn being_outranked_is_never_hidden(
   claim listed.any(it => it.applicant == applicant and it.ground != :move_within_region)
 
   spec others = placed.filter(posting => posting.applicant != applicant)
-  prove others.has(taken)
   prove outranked(others, [wanted], wanted.hospital) >= 1
   prove additions(others, [wanted]).is_empty()
   prove is_within_caps(market, others)
   prove is_justified(market, placed, applicant, choice)
   prove ground_for(market, placed, applicant, [wanted]) == :outranks
-  prove is_passed_over(market, placed, applicant, choice)
 }
 
 // A wrong ground could hide a complaint too. A move within a region is never the ground of an
