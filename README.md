@@ -86,6 +86,7 @@ A complaint has the postings that are `wanted`, and a `ground`: `outranks`, `vac
 **Only tested:**
 - That a valid request is accepted and stored as it was sent, with a couple's pairs the right way round. Also that the closing's job files each result under its own match, the regions in the report, and the JSON of each reply. For these, 300 drawn matches go through the server, and a referee that shares no code with it checks each report against all that was sent (test/support/referee.stet).
 - That writes give away nothing of a ranking, and that a stable result gives away no more than its placements do.
-- That the search finds a stable result if there is one. It did in each of 3,000 small matches, but it can miss one, and often none exists.
+- That the search finds a stable result if there is one. It does in each of the tests' 3,000 small matches, but it missed one in 16 of 100,000, and often none exists.
 - That a closed match gets its result despite crashes, disk faults and racing requests.
-- Size. A match of 10,000 doctors takes a few seconds (test/national.stet). The largest allowed, in which 2,000 hospitals each rank 20,000 doctors, takes 25 seconds with a memory limit of 4 GB (slow/largest.stet). The referee checks both. A closing needs up to about 1 GB beyond the stored data, and one that runs out is retried until the server is given more (`STET_MEMORY`). One in which most doctors are in couples takes minutes, and leaves many complaints.
+- Size. A match of 10,000 doctors takes a few seconds (test/national.stet). The largest allowed, in which 2,000 hospitals each rank 20,000 doctors, takes 25 seconds with a memory limit of 4 GB (slow/largest.stet). The referee checks both. The largest closings need about 1 GB beyond the stored data, and one that runs out is retried until the server is given more (`STET_MEMORY`).
+- That few doctors are passed over. That's tested with 12 posts at each hospital and 4% of the doctors in couples. With larger hospitals or more couples, the search can run out of work. In trials of 20,000 doctors, it left 100 to 800 `outranks` complaints with 24 hospitals and 10% in couples. It left thousands, after a few minutes, with 15 hospitals in one capped region and 20% in couples, or with 90% in couples.
