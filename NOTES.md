@@ -1,13 +1,9 @@
 # Notes
 
 ## Open questions
-- **Is a wish to move inside a full region a justified complaint?** Here it is, since the hospital has an empty post and the move leaves the region's intake as it was. That's SPEC.md read as it's written. But under it a large match with full regions seldom has any stable result. The usual weaker test ignores such wishes, so they're listed under a ground of their own, `move_within_region`.
 - **May one partner claim the post that the other would leave?** Here they may, even if the hospital would rather give it to someone else. It's listed as a `vacancy` or a `move_within_region`, though the hospital may be full. With a tenth of the doctors in couples, it's the commonest reason that a match without regional caps isn't stable.
-- **May a doctor join their partner by replacing someone whom the hospital ranks above that partner?** Here they may not, even if it ranks the joiner higher still. So such a wish is no complaint, and the result can be called stable.
 - **Should the search work for longer before it publishes?** It stops within seconds or a few minutes. If hospitals have hundreds of posts and many doctors are in couples, that can leave hundreds or thousands with an `outranks` complaint, and the result is final. More work clears some of those matches, but not all.
 - **Should a region have to state its cap?** Here one that's sent without `cap` has none, even if it had one before.
-- **May a couple rank a pair in which one partner goes without a post?** Here they may not.
-- **Which hospitals of a full region get its places?** SPEC.md gives them no shares, so it falls to the order of the offers, which is drawn by lot at closing.
 - **Is an id that's removed and added again the same doctor or hospital?** Here it is, as it is when a planner edits it. It has lost its own ranking and its partner, but counts again in other people's rankings. So a planner mustn't give a used id to someone else within a match.
 
 ## Rules that must always hold
@@ -20,11 +16,15 @@
 
 ## Other rules
 - A complaint is justified if the doctor or couple could give up what they hold and take a choice that they ranked higher, with every cap kept. Each newcomer takes an empty post, or replaces one doctor at that hospital whom it ranks below all of its newcomers. A partner who would stay at their hospital counts as a newcomer there. The post of a replaced doctor's partner isn't counted as free.
+- So a doctor can't join their partner by replacing someone whom the hospital ranks above that partner, even if it ranks the joiner higher still.
+- A wish to move to an empty post inside a full region is a justified complaint, under its own ground. So a large match with full regions is seldom stable.
 - A complaint's ground is `outranks` if everyone who moves can replace a doctor. Otherwise it's `move_within_region` if an empty post that's needed is in a full region, and `vacancy` if not. A post that one partner would leave counts as empty for the other.
 - Each complainant is listed once, with the best choice that would accept them. But a `move_within_region` is listed only for someone who has no complaint on another ground, so ignoring those hides nobody else. Planners learn that much of the rankings, and whatever the placements imply.
 - The search tries up to 20 orders, or fewer if it uses up a fixed amount of work. If none is stable, it publishes the result with the fewest complainants, counting first those who need no post of their own to make room.
+- The lottery, which is drawn at closing, decides which hospitals of a full region get its places.
 - A match closes when a planner closes it, and can't be reopened or deleted.
 - Until then a ranking can be replaced, and an empty one withdraws. Rankings have no ties or repeats, and name only those who are in the match. Anyone who is removed later is skipped, unless their id is back by closing.
+- Every pair on a couple's list has a post for both partners.
 - A hospital that seals nothing accepts nobody. A doctor or a couple that seals nothing stays unplaced.
 - Two doctors are a couple while each names the other. Either may replace the joint ranking, which is deleted when they part. Parting ends both namings, so it takes both to be a couple again. Their own rankings are kept, but don't count while they're a couple.
 - One account may act for several doctors or hospitals. Removing an entry, or giving it to another account, deletes its ranking and parts its couple.
