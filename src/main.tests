@@ -142,6 +142,23 @@ test "a planner enters regions and hospitals, which everyone may see" with scena
   })
 }
 
+test "a region's cap has to be stated, though it may be null" with scenarios {
+  with_server(() => {
+    planner = log_in("planner")
+    _ = open_match(planner)
+    put(planner, "regions/city", `{"cap":1}`)
+    for region in ["city", "new"] {
+      refusal = planner.put("/matches/2027/regions/{region}", `{}`)
+      expect refusal.status() == 400 and refusal.text_at("field") == "cap"
+    }
+
+    expect planner.get("/matches/2027/hospitals").json_at("regions") == `[{"id":"city","cap":1}]`
+
+    put(planner, "regions/city", `{"cap":null}`)
+    expect planner.get("/matches/2027/hospitals").json_at("regions") == `[{"id":"city","cap":null}]`
+  })
+}
+
 test "planners and hospitals see who is enrolled, and doctors see only themselves" with scenarios {
   with_server(() => {
     Cast { planner, officer, ann, cy, .. } = set_up_match()
