@@ -463,34 +463,41 @@ test "whatever fails, a match whose closing was accepted gets its result" with s
 
 // ## Results against all that was sent
 
-fn send(client: TestClient, url: Str, step: Step) -> Reply {
+// A step's path within its match, and the body to PUT there. One with no body is a DELETE.
+fn request_for(step: Step) -> (Text, Text?) {
   match step {
-    :put_region(id, cap) => client.put("{url}/regions/{id}", json.object().put("cap", cap).finish())
+    :put_region(id, cap) => ("regions/{id}", json.object().put("cap", cap).finish())
     :put_hospital(id, region, capacity, account) =>
-      client.put("{url}/hospitals/{id}", hospital_entry(region, capacity, account))
-    :put_doctor(id, account) => client.put("{url}/doctors/{id}", doctor_entry("Dr {id}", account))
-    :remove_region(id) => client.delete("{url}/regions/{id}")
-    :remove_hospital(id) => client.delete("{url}/hospitals/{id}")
-    :remove_doctor(id) => client.delete("{url}/doctors/{id}")
-    :rank_doctors(id, codes) =>
-      client.put("{url}/hospitals/{id}/ranking", ranking("doctors", codes.join(" ")))
-    :rank_hospitals(id, codes) =>
-      client.put("{url}/doctors/{id}/ranking", ranking("hospitals", codes.join(" ")))
-    :rank_pairs(id, pairs) => {
-      words = pairs.map(pair => pair.join("+")).join(" ")
-      client.put("{url}/doctors/{id}/joint-ranking", joint_ranking(words))
-    }
+      ("hospitals/{id}", hospital_entry(region, capacity, account))
+    :put_doctor(id, account) => ("doctors/{id}", doctor_entry("Dr {id}", account))
+    :remove_region(id) => ("regions/{id}", none)
+    :remove_hospital(id) => ("hospitals/{id}", none)
+    :remove_doctor(id) => ("doctors/{id}", none)
+    :rank_doctors(id, codes) => ("hospitals/{id}/ranking", ranking("doctors", codes.join(" ")))
+    :rank_hospitals(id, codes) => ("doctors/{id}/ranking", ranking("hospitals", codes.join(" ")))
+    :rank_pairs(id, pairs) =>
+      ("doctors/{id}/joint-ranking", joint_ranking(pairs.map(pair => pair.join("+")).join(" ")))
     :name_partner(id, partner) =>
-      client.put("{url}/doctors/{id}/partner", json.object().put("partner", partner).finish())
-    :drop_partner(id) => client.delete("{url}/doctors/{id}/partner")
+      ("doctors/{id}/partner", json.object().put("partner", partner).finish())
+    :drop_partner(id) => ("doctors/{id}/partner", none)
   }
+}
+
+fn send(client: TestClient, url: Str, step: Step) -> Reply {
+  (path, body) = request_for(step)
+  client.put("{url}/{path}", body else return client.delete("{url}/{path}"))
+}
+
+fn log_everyone_in() -> Map<Text, TestClient> {
+  var clients = Map.of(ledger.accounts, name => (name, sign_up(name)))
+  clients["planner"] = log_in("planner")
+  clients
 }
 
 // Opens a match for each list of steps, and sends the lists in turns. It then closes them all, and
 // checks what everyone is told.
 fn play(plans: [List<Step>]) -> List<referee.Report> {
-  var clients = Map.of(ledger.accounts, name => (name, sign_up(name)))
-  clients["planner"] = log_in("planner")
+  clients = log_everyone_in()
   planner = clients["planner"]
   ids = List.filled_by(plans.size, at => "1" + "0".repeat(at))  // Each begins the next.
   for id in ids { _ = open_match(planner, id) }
@@ -535,6 +542,42 @@ test "two matches that share their codes each get a result that follows from the
   var rng = random.new(each(0..150))
   plans = [ledger.random_steps(edit rng), ledger.random_steps(edit rng)]
   with_server(() => { _ = play(plans) })
+}
+
+// Sends the step once for each of its fields, with that one left out.
+fn expect_every_field_needed(client: TestClient, step: Step) {
+  (path, body) = request_for(step)
+  whole = json.parse(body else return)
+  for field in whole.root().entries() {
+    var rest = whole.root().tree()
+    _ = rest.remove(field.name)
+    refusal = client.put("/matches/2027/{path}", rest.json())
+    expect refusal.status() == 400 and refusal.text_at("field") == field.name
+  }
+}
+
+test "no field that's left out gets a default, and every cap is the last one stated"
+    with scenarios {
+  var rng = random.new(each(0..20))
+  steps = ledger.random_steps(edit rng)
+  with_server(() => {
+    clients = log_everyone_in()
+    _ = open_match(clients["planner"])
+    var sent = Ledger {}
+    for step in steps {
+      client = clients[sent.sender(step)]
+      expect send(client, "/matches/2027", step).status() == sent.apply(step)
+      expect_every_field_needed(client, step)
+
+      listing = json.parse(client.get("/matches/2027/hospitals").body)
+      var caps = Map<Text, Int?>()
+      for region in listing.at("regions").items() {
+        caps[region.at("id").text()] = region.at("cap").opt_int()
+      }
+
+      expect caps == sent.caps
+    }
+  })
 }
 
 // Enters a hospital with one post, and seals its ranking.
