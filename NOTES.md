@@ -3,7 +3,6 @@
 ## Open questions
 - **May one partner claim the post that the other would leave?** Here they may, even if the hospital would rather give it to someone else. It's listed as a `vacancy` or a `move_within_region`, though the hospital may be full. With a tenth of the doctors in couples, it's the commonest reason that a match without regional caps isn't stable.
 - **Should the search work for longer before it publishes?** It stops within seconds or a few minutes. If hospitals have hundreds of posts and many doctors are in couples, that can leave hundreds or thousands with an `outranks` complaint, and the result is final. More work clears some of those matches, but not all.
-- **Should a region have to state its cap?** Here one that's sent without `cap` has none, even if it had one before.
 - **Is an id that's removed and added again the same doctor or hospital?** Here it is, as it is when a planner edits it. It has lost its own ranking and its partner, but counts again in other people's rankings. So a planner mustn't give a used id to someone else within a match.
 
 ## Rules that must always hold
@@ -13,6 +12,7 @@
 4. A result is called stable only if no doctor or couple would be accepted, within the caps, somewhere that they prefer. Planners hear of everyone who would be.
 5. Nobody else reads or writes my ranking, not even a planner, and nobody makes me half of a couple without my consent.
 6. Once a match has closed, nothing that was entered can change. It gets one result, which never changes either.
+7. A region's cap changes only when a planner states the new one.
 
 ## Other rules
 - A complaint is justified if the doctor or couple could give up what they hold and take a choice that they ranked higher, with every cap kept. Each newcomer takes an empty post, or replaces one doctor at that hospital whom it ranks below all of its newcomers. A partner who would stay at their hospital counts as a newcomer there. The post of a replaced doctor's partner isn't counted as free.
@@ -22,6 +22,7 @@
 - Each complainant is listed once, with the best choice that would accept them. But a `move_within_region` is listed only for someone who has no complaint on another ground, so ignoring those hides nobody else. Planners learn that much of the rankings, and whatever the placements imply.
 - The search tries up to 20 orders, or fewer if it uses up a fixed amount of work. If none is stable, it publishes the result with the fewest complainants, counting first those who need no post of their own to make room.
 - The lottery, which is drawn at closing, decides which hospitals of a full region get its places.
+- A region that's sent without `cap` gets 400, whether it's new or not. `{"cap":null}` means no cap.
 - A match closes when a planner closes it, and can't be reopened or deleted.
 - Until then a ranking can be replaced, and an empty one withdraws. Rankings have no ties or repeats, and name only those who are in the match. Anyone who is removed later is skipped, unless their id is back by closing.
 - Every pair on a couple's list has a post for both partners.

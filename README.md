@@ -85,6 +85,7 @@ A complaint has the postings that are `wanted`, and a `ground`: `outranks`, `vac
 
 **Only tested:**
 - That a valid request is accepted and stored as it was sent, with a couple's pairs the right way round. Also that the closing's job files each result under its own match, the regions in the report, and the JSON of each reply. For these, 300 drawn matches go through the server, and a referee that shares no code with it checks each report against all that was sent (test/support/referee.stet).
+- That a write with a field left out is refused, so that a cap changes only when a planner states it.
 - That writes give away nothing of a ranking, and that a stable result gives away no more than its placements do.
 - That the search finds a stable result if there is one. It does in each of the tests' 3,000 small matches, but it missed one in 16 of 100,000, and often none exists.
 - That a closed match gets its result despite crashes, disk faults and racing requests.

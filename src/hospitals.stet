@@ -14,7 +14,8 @@ pub fn add_routes(edit router: http.Router<Text>) {
   router.read("GET /matches/:match_id/hospitals", list)
 }
 
-data RegionEntry is Json { cap: Cap? }
+// A null means no cap, so it has to be told from a `cap` that's left out.
+data RegionEntry is Json { cap: Cap?? }
 
 fn put_region(
   planner: Staff<Text>,
@@ -23,9 +24,10 @@ fn put_region(
   region: Code,
   entry: RegionEntry,
 ) -> Response {
+  cap = error.check_field("cap", entry.cap, "is needed, and is null for no cap")
   database.write(request, planner, (state, _) => {
     state.check_open(match_id)
-    state.regions.put((match_id, region), Region { cap: entry.cap })
+    state.regions.put((match_id, region), Region { cap })
     http.empty(204)
   })
 }

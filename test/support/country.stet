@@ -67,7 +67,6 @@ fn codes(numbers: [Int]) -> List<Text> { numbers.map(number => "{number}") }
 
 // ## Entering it
 
-data RegionEntry is Json { cap: Int? }
 data HospitalEntry is Json { name: Text, region: Text, capacity: Int, account: Text }
 data DoctorEntry is Json { name: Text, account: Text }
 data Pair is Json { own: Text, partner: Text }
@@ -82,7 +81,7 @@ fn put(api: web.Client, path: Url, body: Str) {
 fn enter(api: web.Client, country: Country) {
   scale = country.scale
   tasks.each_index(scale.regions, max_tasks: 32, id => {
-    put(api, "/matches/m/regions/{id}", json.encode(RegionEntry { cap: scale.cap(id) }))
+    put(api, "/matches/m/regions/{id}", json.object().put("cap", scale.cap(id)).finish())
   })
 
   tasks.each_index(scale.doctors, max_tasks: 32, id => {
