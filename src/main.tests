@@ -48,9 +48,9 @@ test "only a planner opens a match, and it survives a crash" with scenarios {
   })
 }
 
-fn hospital_entry(region: Str, capacity: Int, account: Str) -> Text {
+fn hospital_entry(region: Str, capacity: Int, account: Str, name: Str = "General") -> Text {
   json.object()
-    .put("name", "General")
+    .put("name", name)
     .put("region", region)
     .put("capacity", capacity)
     .put("account", account)
@@ -458,6 +458,69 @@ test "whatever fails, a match whose closing was accepted gets its result" with s
 
     wait_for_result(cast.planner)
     expect cast.postings() == `"mercy" "hill" "royal"`
+  })
+}
+
+// ## Removed ids
+
+fn expect_id_used(planner: TestClient, path: Str, body: Str) {
+  refusal = planner.put("/matches/2027/{path}", body)
+  expect refusal.status() == 409 and refusal.text_at("error") == "id_used"
+}
+
+test "a removed hospital's id can't go to another hospital in that match" with scenarios {
+  with_server(() => {
+    Cast { planner, officer, ann, .. } = set_up_match()
+    put(planner, "hospitals/h1", hospital_entry("rural", 1, "officer", "Royal"))
+    put(planner, "hospitals/h2", hospital_entry("rural", 1, "officer", "Hill"))
+    put(ann, "doctors/ann/ranking", ranking("hospitals", "h1 h2"))
+    put(officer, "hospitals/h2/ranking", ranking("doctors", "ann"))
+    expect planner.delete("/matches/2027/hospitals/h1").status() == 204
+
+    far = hospital_entry("rural", 1, "officer", "Far")
+    for _ in 0..2 {
+      expect_id_used(planner, "hospitals/h1", far)
+      expect_id_used(planner, "hospitals/h1", hospital_entry("rural", 1, "bo", "Royal"))
+      kill()
+      start([])
+    }
+
+    _ = close(planner)
+    wait_for_result(planner)
+    expect ann.get("/matches/2027/doctors/ann/posting").text_at("hospital") == "h2"
+
+    _ = open_match(planner, "2028")
+    expect planner.put("/matches/2028/regions/rural", `{"cap":null}`).status() == 204
+    expect planner.put("/matches/2028/hospitals/h1", far).status() == 204
+  })
+}
+
+test "a removed doctor's id and ranks come back only for that doctor" with scenarios {
+  with_server(() => {
+    Cast { planner, officer, ann, cy, .. } = set_up_match()
+    put(planner, "hospitals/h1", hospital_entry("rural", 1, "officer", "Royal"))
+    put(planner, "doctors/d1", doctor_entry("Ann", "ann"))
+    put(planner, "doctors/d2", doctor_entry("Cy", "cy"))
+    put(officer, "hospitals/h1/ranking", ranking("doctors", "d1 d2"))
+    put(cy, "doctors/d2/ranking", ranking("hospitals", "h1"))
+    expect planner.delete("/matches/2027/doctors/d1").status() == 204
+
+    expect_id_used(planner, "doctors/d1", doctor_entry("Bo", "bo"))
+    put(planner, "doctors/d1", doctor_entry("Ann", "ann"))
+    put(ann, "doctors/d1/ranking", ranking("hospitals", "h1"))
+    _ = close(planner)
+    wait_for_result(planner)
+    expect planner.get("/matches/2027/result").json_at("placements")
+      == `[{"doctor":"d1","hospital":"h1"}]`
+  })
+}
+
+test "an id that nobody ranked is refused in the same way" with scenarios {
+  with_server(() => {
+    planner = set_up_match().planner
+    put(planner, "doctors/d9", doctor_entry("Ann", "ann"))
+    expect planner.delete("/matches/2027/doctors/d9").status() == 204
+    expect_id_used(planner, "doctors/d9", doctor_entry("Di", "ann"))
   })
 }
 
