@@ -13,6 +13,7 @@
 5. Nobody else reads or writes my ranking, not even a planner, and nobody makes me half of a couple without my consent.
 6. Once a match has closed, nothing that was entered can change. It gets one result, which never changes either.
 7. A region's cap changes only when a planner states the new one.
+8. Within a match, a removed doctor's or hospital's id never comes back under another name or account.
 
 ## Other rules
 - A complaint is justified if the doctor or couple could give up what they hold and take a choice that they ranked higher, with every cap kept. Each newcomer takes an empty post, or replaces one doctor at that hospital whom it ranks below all of its newcomers. A partner who would stay at their hospital counts as a newcomer there. The post of a replaced doctor's partner isn't counted as free.

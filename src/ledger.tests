@@ -5,8 +5,8 @@ import /test/support/referee { Applicant, Entries }
 // A request that changes a match. A couple's pairs begin with the hospital of `doctor`.
 pub type Step =
   | put_region(id: Text, cap: Int?)
-  | put_hospital(id: Text, region: Text, capacity: Int, account: Text)
-  | put_doctor(id: Text, account: Text)
+  | put_hospital(id: Text, region: Text, capacity: Int, account: Text, name: Text)
+  | put_doctor(id: Text, account: Text, name: Text)
   | remove_region(id: Text)
   | remove_hospital(id: Text)
   | remove_doctor(id: Text)
@@ -16,14 +16,23 @@ pub type Step =
   | name_partner(doctor: Text, partner: Text)
   | drop_partner(doctor: Text)
 
-pub data Hospital { region: Text, capacity: Int, account: Text, ranking: List<Text> = [] }
-pub data Doctor { account: Text, ranking: List<Text> = [], named: Text? = none }
+pub data Hospital {
+  region: Text,
+  capacity: Int,
+  account: Text,
+  name: Text,
+  ranking: List<Text> = [],
+}
+
+pub data Doctor { account: Text, name: Text, ranking: List<Text> = [], named: Text? = none }
 
 pub data Ledger {
   caps: Map<Text, Int?> = Map(),
   hospitals: Map<Text, Hospital> = Map(),
   doctors: Map<Text, Doctor> = Map(),
   joint_rankings: List<Applicant> = [],
+  removed_hospitals: Map<Text, Hospital> = Map(),  // Those that haven't come back.
+  removed_doctors: Map<Text, Doctor> = Map(),
 }
 
 // Who should send this step. It's the planner for an entry that isn't there.
@@ -42,27 +51,41 @@ pub fn Ledger.sender(self, step: Step) -> Text {
 pub fn Ledger.apply(edit self, step: Step) -> Int {
   match step {
     :put_region(id, cap) => @caps[id] = cap
-    :put_hospital(id, region, capacity, account) => {
+    :put_hospital(id, region, capacity, account, name) => {
       if not @caps.has(region) { return 400 }
+      if @removed_hospitals.get(id) is some(was) and (was.name, was.account) != (name, account) {
+        return 409
+      }
+
+      _ = @removed_hospitals.swap_remove(id)
       ranking = if @hospitals.get(id) is some(was) and was.account == account {
         was.ranking
       } else {
         []
       }
 
-      @hospitals[id] = Hospital { region, capacity, account, ranking }
+      @hospitals[id] = Hospital { region, capacity, account, name, ranking }
     }
-    :put_doctor(id, account) => if @doctors.get(id)?.account != some(account) {
-      @forget_partner(id)
-      @doctors[id] = Doctor { account }
+    :put_doctor(id, account, name) => {
+      if @removed_doctors.get(id) is some(was) and (was.name, was.account) != (name, account) {
+        return 409
+      }
+
+      _ = @removed_doctors.swap_remove(id)
+      if @doctors.get(id)?.account != some(account) {
+        @forget_partner(id)
+        @doctors[id] = Doctor { account, name }
+      }
+
+      @doctors[id].name = name
     }
     :remove_region(id) => {
       if @hospitals.any((_, hospital) => hospital.region == id) { return 409 }
       _ = @caps.swap_remove(id) else return 404
     }
-    :remove_hospital(id) => _ = @hospitals.swap_remove(id) else return 404
+    :remove_hospital(id) => @removed_hospitals[id] = @hospitals.swap_remove(id) else return 404
     :remove_doctor(id) => {
-      _ = @doctors.swap_remove(id) else return 404
+      @removed_doctors[id] = @doctors.swap_remove(id) else return 404
       @forget_partner(id)
     }
     :rank_doctors(id, doctors) => {
@@ -145,12 +168,13 @@ const region_codes: List<Text> = ["1", "10"]
 const hospital_codes: List<Text> = ["1", "10", "2", "3"]
 const doctor_codes: List<Text> = ["1", "10", "2", "3", "4", "5"]
 pub const accounts: List<Text> = ["ann", "bo"]
+const names: List<Text> = ["Lee", "Kim"]
 
 // A whole match with two couples, and then changes of every kind, some of which are refused.
 pub fn random_steps(edit rng: random.Rng) -> List<Step> {
   var steps = region_codes.map(id => put_region(edit rng, id))
   for id in hospital_codes { steps.push(put_hospital(edit rng, id)) }
-  for id in doctor_codes { steps.push(:put_doctor(id, one_of(edit rng, accounts))) }
+  for id in doctor_codes { steps.push(put_doctor(edit rng, id)) }
   for id in hospital_codes {
     steps.push(:rank_doctors(id, most_of(edit rng, doctor_codes)))
   }
@@ -172,7 +196,7 @@ pub fn random_steps(edit rng: random.Rng) -> List<Step> {
 fn random_change(edit rng: random.Rng) -> List<Step> {
   (region, hospital) = (one_of(edit rng, region_codes), one_of(edit rng, hospital_codes))
   (doctor, other) = (one_of(edit rng, doctor_codes), one_of(edit rng, doctor_codes))
-  enroll = Step.put_doctor(doctor, one_of(edit rng, accounts))
+  enroll = put_doctor(edit rng, doctor)
   rank_doctors = Step.rank_doctors(hospital, most_of(edit rng, doctor_codes))
   rank_hospitals = Step.rank_hospitals(doctor, most_of(edit rng, hospital_codes))
   changes: List<List<Step>> = [
@@ -184,8 +208,12 @@ fn random_change(edit rng: random.Rng) -> List<Step> {
     [:remove_doctor(doctor)],
     [:remove_hospital(hospital), put_hospital(edit rng, hospital)],
     [:remove_hospital(hospital), put_hospital(edit rng, hospital), rank_doctors],
+    [:remove_hospital(hospital)] + as_everyone(put_hospital(edit rng, hospital)),
+    [:remove_hospital(hospital)] + as_everyone(put_hospital(edit rng, hospital)) + [rank_doctors],
     [:remove_doctor(doctor), enroll],
     [:remove_doctor(doctor), enroll, rank_hospitals],
+    [:remove_doctor(doctor)] + as_everyone(enroll),
+    [:remove_doctor(doctor)] + as_everyone(enroll) + [rank_hospitals],
     [rank_doctors],
     [rank_hospitals],
     [rank_pairs(edit rng, doctor)],
@@ -202,7 +230,23 @@ fn put_region(edit rng: random.Rng, id: Text) -> Step {
 }
 
 fn put_hospital(edit rng: random.Rng, id: Text) -> Step {
-  :put_hospital(id, one_of(edit rng, region_codes), rng.below(4), one_of(edit rng, accounts))
+  (account, name) = (one_of(edit rng, accounts), one_of(edit rng, names))
+  :put_hospital(id, one_of(edit rng, region_codes), rng.below(4), account, name)
+}
+
+fn put_doctor(edit rng: random.Rng, id: Text) -> Step {
+  :put_doctor(id, one_of(edit rng, accounts), one_of(edit rng, names))
+}
+
+// The entry under each account and name in turn. If it was removed, it's refused until it comes
+// back as it was, and is edited from then on.
+fn as_everyone(entry: Step) -> List<Step> {
+  accounts.flat_map(account => names.map(name => match entry {
+    :put_hospital(id, region, capacity, _, _) =>
+      Step.put_hospital(id, region, capacity, account, name)
+    :put_doctor(id, _, _) => :put_doctor(id, account, name)
+    else => panic("only these have names")
+  }))
 }
 
 fn form_couple(edit rng: random.Rng, one: Text, other: Text) -> List<Step> {

@@ -530,9 +530,9 @@ test "an id that nobody ranked is refused in the same way" with scenarios {
 fn request_for(step: Step) -> (Text, Text?) {
   match step {
     :put_region(id, cap) => ("regions/{id}", json.object().put("cap", cap).finish())
-    :put_hospital(id, region, capacity, account) =>
-      ("hospitals/{id}", hospital_entry(region, capacity, account))
-    :put_doctor(id, account) => ("doctors/{id}", doctor_entry("Dr {id}", account))
+    :put_hospital(id, region, capacity, account, name) =>
+      ("hospitals/{id}", hospital_entry(region, capacity, account, name))
+    :put_doctor(id, account, name) => ("doctors/{id}", doctor_entry(name, account))
     :remove_region(id) => ("regions/{id}", none)
     :remove_hospital(id) => ("hospitals/{id}", none)
     :remove_doctor(id) => ("doctors/{id}", none)
@@ -645,10 +645,10 @@ test "no field that's left out gets a default, and every cap is the last one sta
 
 // Enters a hospital with one post, and seals its ranking.
 fn hospital_steps(id: Str, region: Str, doctors: List<Text>) -> List<Step> {
-  [:put_hospital(id, region, 1, "ann"), :rank_doctors(id, doctors)]
+  [:put_hospital(id, region, 1, "ann", "General"), :rank_doctors(id, doctors)]
 }
 
-fn doctor_steps(ids: [Text]) -> List<Step> { ids.map(id => Step.put_doctor(id, "bo")) }
+fn doctor_steps(ids: [Text]) -> List<Step> { ids.map(id => Step.put_doctor(id, "bo", "Dr")) }
 
 test "planners hear of every complaint, each on its own ground" with scenarios {
   var steps: List<Step> = [:put_region("city", 1), :put_region("rural", none)]
@@ -684,14 +684,14 @@ test "a doctor's posting, after each odd change to the entries" with scenarios {
   steps.push(:rank_hospitals("a", ["royal", "hill"]))
   (change, hospital): (List<Step>, Text) = match each(Oddity.all) {
     :region_cap_of_0 => ([:put_region("city", 0)], "hill")
-    :capacity_of_0 => ([:put_hospital("royal", "city", 0, "ann")], "hill")
+    :capacity_of_0 => ([:put_hospital("royal", "city", 0, "ann", "General")], "hill")
     :one_sided_partner => ([:name_partner("a", "b")], "royal")
 
     // An entry that comes back has lost its own ranking, but is still in other people's.
     :hospital_is_back =>
-      ([:remove_hospital("royal"), :put_hospital("royal", "city", 1, "ann")], "hill")
+      ([:remove_hospital("royal"), :put_hospital("royal", "city", 1, "ann", "General")], "hill")
     :doctor_is_back =>
-      ([:remove_doctor("a"), :put_doctor("a", "bo"), :rank_hospitals("a", ["hill"])], "hill")
+      ([:remove_doctor("a"), :put_doctor("a", "bo", "Dr"), :rank_hospitals("a", ["hill"])], "hill")
   }
 
   with_server(() => {

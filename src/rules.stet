@@ -12,6 +12,8 @@ pub State is saved_state.Stored {
       regions: _,
       hospitals: _,
       doctors: _,
+      removed_hospitals: _,
+      removed_doctors: _,
       partners: _,
       hospital_rankings: _,
       doctor_rankings: _,
@@ -36,6 +38,12 @@ pub State is saved_state.Stored {
       changes_only_open_matches(before, after),
     )
     proved require in_time
+
+    never_reassigned = tx.keeps_rule(
+      "a removed id comes back only with the name and the account that it had",
+      hospitals_keep_ids(before, after) and doctors_keep_ids(before, after),
+    )
+    proved require never_reassigned
 
     sealed_by_owner = tx.keeps_rule(
       "a ranking is sealed by its own account, and lasts as long as that acts for it",
@@ -120,6 +128,43 @@ fn changes_only_open_matches(before: State, after: State) -> Bool {
 }
 
 fn State.is_open(self, match_id: Str) -> Bool { @stage_of(match_id) == some(:open) }
+
+// Otherwise a newcomer would inherit a place in other people's rankings.
+fn hospitals_keep_ids(before: State, after: State) -> Bool {
+  (was_removed, is_removed) = (before.removed_hospitals, after.removed_hospitals)
+  come_back_alike = after.hospitals.all_changes(before.hospitals, (key, previous, new) => {
+    match (previous, new) {
+      (some(gone), none) => is_removed.get(key) == some(gone.identity())
+      (none, some(added)) =>
+        was_removed.get(key) is none or was_removed.get(key) == some(added.identity())
+      else => true
+    }
+  })
+
+  only_by_removal = is_removed.all_changes(was_removed, (key, _, _) => {
+    before.hospitals.has(key) and not after.hospitals.has(key)
+  })
+
+  come_back_alike and only_by_removal
+}
+
+fn doctors_keep_ids(before: State, after: State) -> Bool {
+  (was_removed, is_removed) = (before.removed_doctors, after.removed_doctors)
+  come_back_alike = after.doctors.all_changes(before.doctors, (key, previous, new) => {
+    match (previous, new) {
+      (some(gone), none) => is_removed.get(key) == some(gone.identity())
+      (none, some(added)) =>
+        was_removed.get(key) is none or was_removed.get(key) == some(added.identity())
+      else => true
+    }
+  })
+
+  only_by_removal = is_removed.all_changes(was_removed, (key, _, _) => {
+    before.doctors.has(key) and not after.doctors.has(key)
+  })
+
+  come_back_alike and only_by_removal
+}
 
 fn hospitals_own_rankings(before: State, after: State, actor: Str) -> Bool {
   by_owner = after.hospital_rankings.all_changes(before.hospital_rankings, (key, _, new) => {

@@ -49,6 +49,12 @@ pub data Account { id: Text, name: Text }
 pub data Hospital { name: Name, region: Code, capacity: Cap, account: Account }
 pub data Doctor { name: Name, account: Account }
 
+// Whom an id stands for. Rankings hold only ids, so a removed one mustn't pass to anyone else.
+pub data Identity { name: Name, account_id: Text }
+
+pub fn Hospital.identity(self) -> Identity { Identity { name: @name, account_id: @account.id } }
+pub fn Doctor.identity(self) -> Identity { Identity { name: @name, account_id: @account.id } }
+
 // The id of a match, and that of something in it.
 pub type InMatch = (Text, Text)
 
@@ -87,6 +93,10 @@ pub type State {
   pub regions: store.Table<InMatch, Region> = store.Table(),
   pub hospitals: store.Table<InMatch, Hospital, store.InMemory, HospitalIndexes> = store.Table(),
   pub doctors: store.Table<InMatch, Doctor, store.InMemory, DoctorIndexes> = store.Table(),
+
+  // Whom each id stood for when it was last removed. It may have come back since.
+  pub removed_hospitals: store.Table<InMatch, Identity> = store.Table(),
+  pub removed_doctors: store.Table<InMatch, Identity> = store.Table(),
 
   // Whom each doctor has named, whether or not they've been named in return.
   pub partners: store.Table<InMatch, Code, store.InMemory, PartnerIndexes> = store.Table(),

@@ -81,6 +81,44 @@ test "a match has quotas" {
   })
 }
 
+test "a removal is recorded truly, and nothing else writes the record" {
+  (removes, recorded) = (each(false, true), each(none, some("officer"), some("cy")))
+  expect (recorded == if removes { some("officer") } else { none })
+    == is_allowed(match_at(:open), "planner", state => {
+      if removes { state.hospitals.remove(("m", "royal")) }
+      if recorded is some(account_id) {
+        state.removed_hospitals.put(("m", "royal"), Identity { name: "Royal", account_id })
+      }
+    })
+
+  expect (recorded == if removes { some("cy") } else { none })
+    == is_allowed(match_at(:open), "planner", state => {
+      if removes { state.doctors.remove(("m", "cy")) }
+      if recorded is some(account_id) {
+        state.removed_doctors.put(("m", "cy"), Identity { name: "Doctor", account_id })
+      }
+    })
+}
+
+test "a removed id isn't forgotten, and comes back only as it was" {
+  var before = match_at(:open)
+  before.removed_hospitals.put(("m", "gone"), Identity { name: "Old", account_id: "ann" })
+  before.removed_doctors.put(("m", "gone"), Identity { name: "Old", account_id: "ann" })
+  expect not is_allowed(before, "planner", state => state.removed_hospitals.clear())
+  expect not is_allowed(before, "planner", state => state.removed_doctors.clear())
+
+  name: Name = each("Old", "New")
+  account = account_of(each("ann", "bo"))
+  is_alike = name == "Old" and account.id == "ann"
+  expect is_alike == is_allowed(before, "planner", state => {
+    state.hospitals.put(("m", "gone"), Hospital { ..royal(), name, account })
+  })
+
+  expect is_alike == is_allowed(before, "planner", state => {
+    state.doctors.put(("m", "gone"), Doctor { name, account })
+  })
+}
+
 type Party = hospital | single | couple
 
 fn Party.account(self) -> Str {
@@ -109,7 +147,11 @@ test "a ranking isn't dropped while its account stays, or kept once that has gon
   expect not is_allowed(before, "planner", state => state.doctor_rankings.clear())
   expect not is_allowed(before, "planner", state => state.joint_rankings.clear())
   expect not is_allowed(before, "planner", state => state.partners.clear())
-  expect not is_allowed(before, "planner", state => state.hospitals.remove(("m", "royal")))
+  expect not is_allowed(before, "planner", state => {
+    state.hospitals.remove(("m", "royal"))
+    state.removed_hospitals.put(("m", "royal"), royal().identity())
+  })
+
   expect not is_allowed(before, "planner", state => {
     state.drop_partner(("m", "ann"))
     state.doctors.put(("m", "ann"), doctor("planner"))
@@ -138,7 +180,11 @@ test "when a doctor's account goes, so does consent in both directions" {
     (each(false, true), each(false, true), each(false, true))
   expect (drops_own and drops_partners) == is_allowed(match_at(:open), "planner", state => {
     state.doctors.put(("m", "bo"), doctor("cy"))
-    if is_removed { state.doctors.remove(("m", "bo")) }
+    if is_removed {
+      state.doctors.remove(("m", "bo"))
+      state.removed_doctors.put(("m", "bo"), doctor("bo").identity())
+    }
+
     if drops_own { state.partners.remove(("m", "bo")) }
     if drops_partners { state.partners.remove(("m", "ann")) }
   })
