@@ -3,7 +3,6 @@
 ## Open questions
 - **May one partner claim the post that the other would leave?** Here they may, even if the hospital would rather give it to someone else. It's listed as a `vacancy` or a `move_within_region`, though the hospital may be full. With a tenth of the doctors in couples, it's the commonest reason that a match without regional caps isn't stable.
 - **Should the search work for longer before it publishes?** It stops within seconds or a few minutes. If hospitals have hundreds of posts and many doctors are in couples, that can leave hundreds or thousands with an `outranks` complaint, and the result is final. More work clears some of those matches, but not all.
-- **Is an id that's removed and added again the same doctor or hospital?** Here it is, as it is when a planner edits it. It has lost its own ranking and its partner, but counts again in other people's rankings. So a planner mustn't give a used id to someone else within a match.
 
 ## Rules that must always hold
 1. A couple gets a pair from its own list, or neither partner is placed.
@@ -27,6 +26,7 @@
 - A match closes when a planner closes it, and can't be reopened or deleted.
 - Until then a ranking can be replaced, and an empty one withdraws. Rankings have no ties or repeats, and name only those who are in the match. Anyone who is removed later is skipped, unless their id is back by closing.
 - Every pair on a couple's list has a post for both partners.
+- A removed doctor's or hospital's id comes back only with the exact name and the account that it had when it was removed. It has then lost its own ranking and its partner, but counts again in other people's rankings. Any other valid entry under that id gets 409 `id_used`, whether or not anyone ranked it. That doesn't cover regions, editing an entry that's in the match, or ids that were removed by a release without this rule.
 - A hospital that seals nothing accepts nobody. A doctor or a couple that seals nothing stays unplaced.
 - Two doctors are a couple while each names the other. Either may replace the joint ranking, which is deleted when they part. Parting ends both namings, so it takes both to be a couple again. Their own rankings are kept, but don't count while they're a couple.
 - One account may act for several doctors or hospitals. Removing an entry, or giving it to another account, deletes its ranking and parts its couple.

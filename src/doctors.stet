@@ -5,7 +5,7 @@ import server/http { Request, Response, SignedIn, Staff }
 import server/verbs { Verbs }
 import ./access
 import ./accounts
-import ./state { Code, database, Doctor, InMatch, Name, State }
+import ./state { check_same_as_removed, Code, database, Doctor, InMatch, Name, State }
 
 pub fn add_routes(edit router: http.Router<Text>) {
   router.write("PUT /matches/:match_id/doctors/:doctor", enroll)
@@ -26,11 +26,16 @@ fn enroll(
   database.write(request, planner, (state, tx) => {
     state.check_open(match_id)
     account = accounts.named(tx, entry.account)
+    row = Doctor { name: entry.name, account }
+    if not state.doctors.has((match_id, doctor)) {
+      check_same_as_removed(state.removed_doctors.get((match_id, doctor)), row.identity())
+    }
+
     if state.doctors.get((match_id, doctor))?.account.id != some(account.id) {
       clear_choices(edit state, (match_id, doctor))
     }
 
-    state.doctors.put((match_id, doctor), Doctor { name: entry.name, account })
+    state.doctors.put((match_id, doctor), row)
     http.empty(204)
   })
 }
@@ -38,7 +43,8 @@ fn enroll(
 fn remove(planner: Staff<Text>, request: Request, match_id: Str, doctor: Str) -> Response {
   database.write(request, planner, (state, _) => {
     state.check_open(match_id)
-    if not state.doctors.has((match_id, doctor)) { fail error.not_found() }
+    row = error.found(state.doctors.get((match_id, doctor)))
+    state.removed_doctors.put((match_id, doctor), row.identity())
     clear_choices(edit state, (match_id, doctor))
     state.doctors.remove((match_id, doctor))
     http.empty(204)

@@ -4,7 +4,7 @@ import json { Json }
 import server/http { Request, Response, SignedIn, Staff }
 import server/verbs { Verbs }
 import ./accounts
-import ./state { Cap, Code, database, Hospital, Name, Region, State }
+import ./state { Cap, check_same_as_removed, Code, database, Hospital, Name, Region, State }
 
 pub fn add_routes(edit router: http.Router<Text>) {
   router.write("PUT /matches/:match_id/regions/:region", put_region)
@@ -63,11 +63,15 @@ fn put_hospital(
       "isn't in this match",
     )
     account = accounts.named(tx, entry.account)
+    row = Hospital { name: entry.name, region: entry.region, capacity: entry.capacity, account }
+    if not state.hospitals.has((match_id, hospital)) {
+      check_same_as_removed(state.removed_hospitals.get((match_id, hospital)), row.identity())
+    }
+
     if state.hospitals.get((match_id, hospital))?.account.id != some(account.id) {
       state.hospital_rankings.remove((match_id, hospital))
     }
 
-    row = Hospital { name: entry.name, region: entry.region, capacity: entry.capacity, account }
     state.hospitals.put((match_id, hospital), row)
     http.empty(204)
   })
@@ -81,7 +85,8 @@ fn remove_hospital(
 ) -> Response {
   database.write(request, planner, (state, _) => {
     state.check_open(match_id)
-    if not state.hospitals.has((match_id, hospital)) { fail error.not_found() }
+    row = error.found(state.hospitals.get((match_id, hospital)))
+    state.removed_hospitals.put((match_id, hospital), row.identity())
     state.hospital_rankings.remove((match_id, hospital))
     state.hospitals.remove((match_id, hospital))
     http.empty(204)

@@ -9,8 +9,8 @@
 //   the stored rows, as entries.stet reads them.
 // - Someone else reads a ranking. The claim below lists the ways to open one, and privacy.stet
 //   proves that no GET depends on one.
-// - Someone else writes a ranking or names a partner, or a closed match changes. rules.stet refuses
-//   those, whichever route tries.
+// - Someone else writes a ranking or names a partner, a removed id passes to someone else, or a
+//   closed match changes. rules.stet refuses those, whichever route tries.
 //
 // Its settings are HOST, PORT, HOSTS, DATA, PLANNER_NAME and PLANNER_PASSWORD.
 

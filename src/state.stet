@@ -126,6 +126,13 @@ pub fn State.check_open(self, match_id: Str) {
   }
 }
 
+// `removed` is whom an id that isn't in the match last stood for, if it was ever there.
+pub fn check_same_as_removed(removed: Identity?, entering: Identity) {
+  if removed is some(was) and was != entering {
+    fail error.conflict("that id was removed with another name or account", code: "id_used")
+  }
+}
+
 // Returns none unless the two have named each other.
 pub fn State.partner_of(self, doctor: InMatch) -> Text? {
   claim if result is some(partner) {
