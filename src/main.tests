@@ -670,6 +670,31 @@ test "planners hear of every complaint, each on its own ground" with scenarios {
   })
 }
 
+// Ann would rather go to Vale and leave Royal's one post to Bo, but Cy wants it too.
+fn report_on_handover(royal_ranks: List<Text>) -> referee.Report {
+  var steps: List<Step> = [:put_region("all", none)]
+  steps.append(doctor_steps(["ann", "bo", "cy"]))
+  steps.append(hospital_steps("royal", "all", royal_ranks))
+  steps.append(hospital_steps("hill", "all", ["bo"]) + hospital_steps("vale", "all", ["ann"]))
+  steps.append([:name_partner("ann", "bo"), :name_partner("bo", "ann")])
+  steps.push(:rank_pairs("ann", [["vale", "royal"], ["royal", "hill"]]))
+  steps.push(:rank_hospitals("cy", ["royal"]))
+  play([steps])[0]
+}
+
+test "a couple has no claim on the post that one would leave, unless the other outranks them"
+    with scenarios {
+  is_bo_first = each(false, true)
+  with_server(() => {
+    report = report_on_handover(if is_bo_first { ["bo", "ann", "cy"] } else { ["ann", "cy", "bo"] })
+    expect report.stable and report.complaints.is_empty()
+    expect report.unplaced == ["cy"]
+    expect report.placements.map(it => "{it.doctor}:{it.hospital}").join(" ")
+      == if is_bo_first { "ann:vale bo:royal" } else { "ann:royal bo:hill" }
+    expect report.vacancies.map(it => it.hospital) == [if is_bo_first { "hill" } else { "vale" }]
+  })
+}
+
 type Oddity =
   | region_cap_of_0
   | capacity_of_0
