@@ -1,7 +1,6 @@
 # Notes
 
 ## Open questions
-- **May one partner claim the post that the other would leave?** Here they may, even if the hospital would rather give it to someone else. It's listed as a `vacancy` or a `move_within_region`, though the hospital may be full. With a tenth of the doctors in couples, it's the commonest reason that a match without regional caps isn't stable.
 - **Should the search work for longer before it publishes?** It stops within seconds or a few minutes. If hospitals have hundreds of posts and many doctors are in couples, that can leave hundreds or thousands with an `outranks` complaint, and the result is final. More work clears some of those matches, but not all.
 
 ## Rules that must always hold
@@ -13,12 +12,14 @@
 6. Once a match has closed, nothing that was entered can change. It gets one result, which never changes either.
 7. A region's cap changes only when a planner states the new one.
 8. Within a match, a removed doctor's or hospital's id never comes back under another name or account.
+9. A `vacancy` or `move_within_region` complaint asks for at least one hospital that the same report lists among its vacancies. Results that were published by a release without this rule stay as they are.
 
 ## Other rules
 - A complaint is justified if the doctor or couple could give up what they hold and take a choice that they ranked higher, with every cap kept. Each newcomer takes an empty post, or replaces one doctor at that hospital whom it ranks below all of its newcomers. A partner who would stay at their hospital counts as a newcomer there. The post of a replaced doctor's partner isn't counted as free.
 - So a doctor can't join their partner by replacing someone whom the hospital ranks above that partner, even if it ranks the joiner higher still.
+- A post that one partner would leave doesn't count as empty for the other. That hospital accepts them only if it has an empty post now, or ranks them above a doctor whom it holds now. That may be the partner who leaves, which counts as replacing a doctor. Caps are judged after the move, so a place in a region that either partner gives up is free for them both.
 - A wish to move to an empty post inside a full region is a justified complaint, under its own ground. So a large match with full regions is seldom stable.
-- A complaint's ground is `outranks` if everyone who moves can replace a doctor. Otherwise it's `move_within_region` if an empty post that's needed is in a full region, and `vacancy` if not. A post that one partner would leave counts as empty for the other.
+- A complaint's ground is `outranks` if everyone who moves can replace a doctor. Otherwise it's `move_within_region` if an empty post that's needed is in a full region, and `vacancy` if not.
 - Each complainant is listed once, with the best choice that would accept them. But a `move_within_region` is listed only for someone who has no complaint on another ground, so ignoring those hides nobody else. Planners learn that much of the rankings, and whatever the placements imply.
 - The search tries up to 20 orders, or fewer if it uses up a fixed amount of work. If none is stable, it publishes the result with the fewest complainants, counting first those who need no post of their own to make room.
 - The lottery, which is drawn at closing, decides which hospitals of a full region get its places.

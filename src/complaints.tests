@@ -88,15 +88,49 @@ test "whichever partner stays, the one who joins them by replacing a doctor outr
   expect complaints_about(market, [1, 0]) == "ann:royal+bo:royal outranks"
 }
 
-test "a post that one partner would leave is empty for the other" {
-  city_cap = each(2, 3)
+test "partners can swap posts only if each outranks the other" {
+  (city_cap, royal_ranks, mercy_ranks) =
+    (each(2, 3), each("ann bo", "bo ann"), each("ann bo", "bo ann"))
   market = market_of(
     [("city", city_cap)],
-    [hospital("royal", "city", 1, "ann bo"), hospital("mercy", "city", 1, "ann bo")],
+    [hospital("royal", "city", 1, royal_ranks), hospital("mercy", "city", 1, mercy_ranks)],
     [couple("ann", "bo", "royal+mercy mercy+royal")],
   )
   expect complaints_about(market, [1])
-    == "ann:royal+bo:mercy " + if city_cap == 2 { "move_within_region" } else { "vacancy" }
+    == if royal_ranks == "ann bo" and mercy_ranks == "bo ann" {
+      "ann:royal+bo:mercy outranks"
+    } else {
+      ""
+    }
+}
+
+// Ann is at Royal with Bo at Hill. She would rather go to Vale, with Bo at Royal.
+fn complaints_about_handover(capacity: Size, ranking: Str, cy: Size?, cap: Size = 9) -> Text {
+  market = market_of(
+    [("city", cap)],
+    [
+      hospital("royal", "city", capacity, ranking),
+      hospital("hill", "city", 1, "bo"),
+      hospital("vale", "city", 1, "ann"),
+    ],
+    [couple("ann", "bo", "vale+royal royal+hill"), single("cy", "royal")],
+  )
+  complaints_about(market, [1, cy])
+}
+
+test "to follow a partner who leaves, a doctor needs a post that's empty now, or to outrank someone" {
+  expect complaints_about_handover(1, "ann cy bo", none) == ""
+  expect complaints_about_handover(2, "ann cy bo", 0) == ""
+  expect complaints_about_handover(1, "bo ann cy", none) == "ann:vale+bo:royal vacancy"
+  expect complaints_about_handover(2, "ann bo cy", 0) == "ann:vale+bo:royal vacancy"
+  expect complaints_about_handover(2, "ann bo", none) == "ann:vale+bo:royal vacancy"
+}
+
+test "the places in a region that a couple gives up are free for them both" {
+  expect complaints_about_handover(1, "bo ann", none, cap: 2)
+    == "ann:vale+bo:royal move_within_region"
+  expect complaints_about_handover(2, "ann bo", none, cap: 2)
+    == "ann:vale+bo:royal move_within_region"
 }
 
 // ## A model
@@ -106,6 +140,7 @@ test "a post that one partner would leave is empty for the other" {
 // Whether there's a way in which only those in `may_add` take an empty post.
 fn model_accepts(
   market: Market,
+  own: [Posting],
   staying: [Posting],
   wanted: [Posting],
   may_add: [Posting],
@@ -121,27 +156,44 @@ fn model_accepts(
     })
   }
 
-  if may_add.has(new) and model_accepts(market, staying, wanted, may_add, next + 1) { return true }
+  var may_come = may_add.has(new)
+  if not own.has(new)
+      and own.first_where(it => it.hospital == new.hospital and not wanted.has(it))
+        is some(leaver) {
+    held_now = (own + staying).count(other => other.hospital == new.hospital)
+    is_empty_now = held_now < market.hospitals[new.hospital].capacity
+    may_come = new.rank < leaver.rank or (may_come and is_empty_now)
+  }
+
+  if may_come and model_accepts(market, own, staying, wanted, may_add, next + 1) { return true }
   arriving = wanted.filter(other => other.hospital == new.hospital)
   staying.any(let_go => {
     let_go.hospital == new.hospital
       and arriving.all(other => other.rank < let_go.rank)
-      and model_accepts(market, staying.filter(other => other != let_go), wanted, may_add, next + 1)
+      and model_accepts(
+        market,
+        own,
+        staying.filter(other => other != let_go),
+        wanted,
+        may_add,
+        next + 1,
+      )
   })
 }
 
 // The first ground that's enough, as each lets more of the newcomers take an empty post.
 fn model_ground(market: Market, placed: [Posting], applicant: Size, wanted: [Posting]) -> Ground? {
   staying = placed.filter(posting => posting.applicant != applicant)
+  own = placed.filter(posting => posting.applicant == applicant)
   unmoved = wanted.filter(new => placed.has(new))
   with_room = wanted.filter(new => {
     cap = market.region_caps.get(new.region) else return true
     placed.count(posting => posting.region == new.region) < cap
   })
 
-  if model_accepts(market, staying, wanted, unmoved) { return :outranks }
-  if model_accepts(market, staying, wanted, unmoved + with_room) { return :vacancy }
-  if model_accepts(market, staying, wanted, wanted) { :move_within_region } else { none }
+  if model_accepts(market, own, staying, wanted, unmoved) { return :outranks }
+  if model_accepts(market, own, staying, wanted, unmoved + with_room) { return :vacancy }
+  if model_accepts(market, own, staying, wanted, wanted) { :move_within_region } else { none }
 }
 
 fn random_picks(market: Market, seed: Int) -> List<Size?> {

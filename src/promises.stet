@@ -38,8 +38,8 @@ pub spec fn prefers(market: Market, placed: [Posting], applicant: Size, choice: 
 }
 
 // How many of a hospital's doctors it ranks below everyone in `wanted` who would work there.
-pub spec fn outranked(others: [Posting], wanted: [Posting], hospital: Str) -> Int {
-  others.count(other => {
+pub spec fn outranked(held: [Posting], wanted: [Posting], hospital: Str) -> Int {
+  held.count(other => {
     other.hospital == hospital
       and wanted.all(new => new.hospital != hospital or new.rank < other.rank)
   })
@@ -55,18 +55,8 @@ pub spec fn additions(others: [Posting], wanted: [Posting]) -> [Posting] {
   for_first + if outranked(others, wanted, second.hospital) >= needed { [] } else { [second] }
 }
 
-// The applicant could give up what it holds and take this choice, with every cap still kept.
-pub spec fn would_accept(market: Market, placed: [Posting], applicant: Size, choice: Size) -> Bool {
-  others = placed.filter(posting => posting.applicant != applicant)
-  market.postings(applicant, choice) is some(wanted)
-    and is_within_caps(market, others + additions(others, wanted))
-}
-
-pub spec fn is_justified(market: Market, placed: [Posting], applicant: Size, choice: Size) -> Bool {
-  prefers(market, placed, applicant, choice) and would_accept(market, placed, applicant, choice)
-}
-
-// More doctors would move to this hospital than it has outranked doctors to replace.
+// More doctors would move to this hospital than it has outranked doctors to replace. One of those
+// may be a partner who would leave it.
 pub spec fn needs_empty_post(
   placed: [Posting],
   applicant: Size,
@@ -74,9 +64,29 @@ pub spec fn needs_empty_post(
   hospital: Str,
 ) -> Bool {
   own = placed.filter(posting => posting.applicant == applicant)
-  others = placed.filter(posting => posting.applicant != applicant)
   wanted.count(new => new.hospital == hospital and not own.has(new))
-    > outranked(others, wanted, hospital)
+    > outranked(placed, wanted, hospital)
+}
+
+pub spec fn has_empty_post(market: Market, placed: [Posting], hospital: Str) -> Bool {
+  market.hospitals.get(hospital) is some(found)
+    and placed.count(posting => posting.hospital == hospital) < found.capacity
+}
+
+// The applicant could give up what it holds and take this choice, with every cap still kept. An
+// empty post that it needs is empty now, and not just once a partner has left it.
+pub spec fn would_accept(market: Market, placed: [Posting], applicant: Size, choice: Size) -> Bool {
+  others = placed.filter(posting => posting.applicant != applicant)
+  market.postings(applicant, choice) is some(wanted)
+    and is_within_caps(market, others + additions(others, wanted))
+    and wanted.all(new => {
+      not needs_empty_post(placed, applicant, wanted, new.hospital)
+        or has_empty_post(market, placed, new.hospital)
+    })
+}
+
+pub spec fn is_justified(market: Market, placed: [Posting], applicant: Size, choice: Size) -> Bool {
+  prefers(market, placed, applicant, choice) and would_accept(market, placed, applicant, choice)
 }
 
 pub spec fn is_full(market: Market, placed: [Posting], region: Str) -> Bool {
@@ -208,4 +218,18 @@ pub proof fn the_unplaced_never_move_within_a_region(
   claim complaint.ground != :move_within_region
 
   prove placed.filter(posting => posting.applicant != complaint.applicant) == placed
+}
+
+// The harm of too wide a rule, put without the terms above: planners are told that a full hospital
+// would accept a doctor whom it ranks below everyone that it holds.
+pub proof fn a_full_hospital_takes_nobody_lower(
+  market: Market,
+  placed: [Posting],
+  complaint: Complaint,
+  new: Posting,
+) {
+  require is_true_complaint(market, placed, complaint), complaint.wanted.has(new)
+  require market.hospitals.get(new.hospital) is some(hospital)
+    and placed.count(posting => posting.hospital == new.hospital) == hospital.capacity
+  claim placed.any(held => held.hospital == new.hospital and held.rank >= new.rank)
 }

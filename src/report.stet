@@ -1,6 +1,7 @@
 // What planners are told about a result. It leaves out the ranks, which stay sealed.
 import json { Json }
-import ./market { Posting }
+import ./entries { is_as_entered }
+import ./market { Market, Posting }
 import ./outcome { Outcome }
 import ./state { InMatch, State }
 
@@ -47,6 +48,25 @@ pub fn Report.new(state: State, match_id: Str, decided: Outcome) -> Report {
       ground: found.ground.name,
     }),
   }
+}
+
+// Rule 9 of NOTES.md, for the result of any closing.
+pub proof fn a_claim_on_an_empty_post_has_its_vacancy(
+  state: State,
+  match_id: Text,
+  market: Market,
+  decided: Outcome,
+  at: Size,
+) {
+  require is_as_entered(market, state, match_id), decided.keeps_promises(market)
+  require at < decided.complaints.size, decided.complaints[at].ground != :outranks
+  claim Report(state, match_id, decided).lists_vacancy_for(at)
+}
+
+spec fn Report.lists_vacancy_for(self, complaint: Size) -> Bool {
+  @complaints.get(complaint) is some(listed) and listed.wanted.any(wanted => {
+    @vacancies.any(vacancy => vacancy.hospital == wanted.hospital and vacancy.posts > 0)
+  })
 }
 
 spec fn shown(postings: [Posting]) -> [Placement] {

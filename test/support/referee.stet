@@ -45,6 +45,12 @@ pub fn fault_in(report: Report, entries: Entries) -> Text? {
   if report.unplaced != unplaced { return "the unplaced are {unplaced}" }
   if report.vacancies != vacancies { return "the vacancies are {vacancies}" }
   if report.regions != regions { return "a region's cap or intake is wrong" }
+  for complaint in report.complaints {
+    has_vacancy =
+      complaint.wanted.any(new => report.vacancies.any(it => it.hospital == new.hospital))
+    if complaint.ground != "outranks" and not has_vacancy { return "{complaint} has no vacancy" }
+  }
+
   if report.complaints != complaints { return "the complaints are {complaints}" }
   if report.stable != complaints.is_empty() { return "the verdict is wrong" }
   none
@@ -142,17 +148,27 @@ fn Result.ground(self, own: [Placement], wanted: [Placement]) -> Text? {
 // Tries every way for each newcomer to replace a doctor, or to take an empty post if they may.
 fn Result.can_make_room(
   self,
-  leaving: [Placement],
+  own: [Placement],
   wanted: [Placement],
   may_add: [Placement],
+  replaced: [Placement] = [],
   next: Size = 0,
 ) -> Bool {
-  new = wanted.get(next) else return wanted.all(each => @keeps_caps(each, leaving, wanted))
-  if may_add.has(new) and @can_make_room(leaving, wanted, may_add, next + 1) { return true }
-  @staff(new.hospital).any(held => {
-    not leaving.has(held)
+  new = wanted.get(next) else {
+    leaving = own + replaced.filter(held => not own.has(held))
+    return wanted.all(each => @keeps_caps(each, leaving, wanted))
+  }
+
+  staff = @staff(new.hospital)
+  has_post = own.has(new) or staff.size < @entries.hospitals[new.hospital].capacity
+  if may_add.has(new) and has_post and @can_make_room(own, wanted, may_add, replaced, next + 1) {
+    return true
+  }
+
+  staff.any(held => {
+    not replaced.has(held)
       and wanted.all(other => other.hospital != new.hospital or @rank(other) < @rank(held))
-      and @can_make_room(leaving + [held], wanted, may_add, next + 1)
+      and @can_make_room(own, wanted, may_add, replaced + [held], next + 1)
   })
 }
 
