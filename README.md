@@ -77,6 +77,7 @@ A complaint has the postings that are `wanted`, and a `ground`: `outranks`, `vac
 **Proved,** taking the store's own code on trust:
 - The search and the checks are given just the caps and rankings that are stored for that match, as src/entries.stet defines them. Of a hospital's ranking, they get the doctors who asked for it. No doctor applies twice.
 - A result lists every doctor and couple that has a justified complaint, as src/promises.stet defines it, and nobody else. Each is listed once, with their best such choice and its ground, except that any other ground comes before `move_within_region`. So that one is never given to someone who has another complaint, or who has no post.
+- A `vacancy` or `move_within_region` complaint asks for at least one hospital that the same report lists among its vacancies. That isn't so of results from releases without this rule.
 - The planners' report has the stored result's placements and all of its complaints, and says stable only if there are none. It has the right unplaced doctors, and the right number of empty posts at each hospital. Doctors and hospitals are told their postings from the same result.
 - No route changes a match's entries once it has closed, or replaces its result.
 - A removed doctor's or hospital's id comes back only with the name and the account that it had then. A planner can still edit an entry that's in the match.

@@ -21,8 +21,7 @@ type Replacements = [Bool; 2]
 
 const fewest_first: [Replacements] = [[false, false], [true, false], [false, true], [true, true]]
 
-// Whether an applicant may make room for itself with a post that it gives up, as by moving inside
-// a full region, or by passing a post from one partner to the other.
+// Whether an applicant may take an empty post in a full region, by giving up a place there.
 pub type Transfers = refused | allowed
 
 pub type Board {
@@ -129,9 +128,9 @@ fn Board.has_room(
     (hospital, region) = (@hospitals[post.hospital], @regions[post.region])
     var at_hospital: Int = hospital.holders.size, in_region = region.intake
     for left in own {
-      if transfers == :refused and not wanted.has(left) { continue }
-      if left.hospital == post.hospital { at_hospital -= 1 }
-      if left.region == post.region { in_region -= 1 }
+      is_kept = keeps_post(own, wanted, left)
+      if left.hospital == post.hospital and is_kept { at_hospital -= 1 }
+      if left.region == post.region and (is_kept or transfers == :allowed) { in_region -= 1 }
     }
 
     if at == 1 and not replacements[0] {
@@ -144,6 +143,13 @@ fn Board.has_room(
   }
 
   true
+}
+
+// Whether its doctor stays in this post, or is replaced by a partner who outranks them.
+fn keeps_post(own: [Post], wanted: [Post], held: Post) -> Bool {
+  wanted.any(new => {
+    new == held or (new.hospital == held.hospital and new.rank < held.rank and not own.has(new))
+  })
 }
 
 // Whether each doctor who would be let go ranks below all of the newcomers at that hospital.

@@ -68,7 +68,11 @@ fn strongest_complaint(market: Market, rosters: Rosters, applicant: Size) -> Com
 
     wanted = market.postings(applicant, choice) else continue
     if wanted == own { break }
-    if rosters.has_room(market, applicant, rosters.additions(applicant, wanted)) {
+    if rosters.has_room(market, applicant, rosters.additions(applicant, wanted))
+        and wanted.all(
+          new => not rosters.needs_empty_post(applicant, wanted, new.hospital)
+            or rosters.has_empty_post(market, new.hospital)
+        ) {
       ground = rosters.ground(market, applicant, wanted)
       complaint = Complaint { applicant, choice, wanted, ground }
       if ground != :move_within_region { return complaint }
@@ -111,15 +115,26 @@ fn Rosters.new(placed: [Posting]) -> Rosters {
 
 fn Rosters.of_applicant(self, applicant: Size) -> [Posting] { group(@by_applicant, applicant) }
 
-fn Rosters.outranked(self, applicant: Size, wanted: [Posting], hospital: Text) -> Int {
+fn lowest_rank(wanted: [Posting], hospital: Text) -> Size {
+  wanted.filter(new => new.hospital == hospital).map(new => new.rank).max()
+    else panic("someone wants this hospital")
+}
+
+fn Rosters.outranked(self, wanted: [Posting], hospital: Text) -> Int {
+  claim result == promises.outranked(@placed, wanted, hospital)
+
+  lowest = lowest_rank(wanted, hospital)
+  group(@by_hospital, hospital).count(held => held.rank > lowest)
+}
+
+fn Rosters.others_outranked(self, applicant: Size, wanted: [Posting], hospital: Text) -> Int {
   claim result == promises.outranked(
     @placed.filter(posting => posting.applicant != applicant),
     wanted,
     hospital,
   )
 
-  lowest = wanted.filter(new => new.hospital == hospital).map(new => new.rank).max()
-    else panic("someone wants this hospital")
+  lowest = lowest_rank(wanted, hospital)
   group(@by_hospital, hospital).count(held => held.rank > lowest and held.applicant != applicant)
 }
 
@@ -131,7 +146,7 @@ fn Rosters.additions(self, applicant: Size, wanted: [Posting]) -> List<Posting> 
   var added = List<Posting>()
   for at, new in wanted {
     replaced = wanted[..at].count(partner => partner.hospital == new.hospital)
-    if @outranked(applicant, wanted, new.hospital) <= replaced { added.push(new) }
+    if @others_outranked(applicant, wanted, new.hospital) <= replaced { added.push(new) }
   }
 
   added
@@ -195,7 +210,14 @@ fn Rosters.needs_empty_post(self, applicant: Size, wanted: [Posting], hospital: 
   // A partner who stays where they are needs nobody's post.
   own = @of_applicant(applicant)
   arriving = wanted.count(new => new.hospital == hospital and not own.has(new))
-  arriving > @outranked(applicant, wanted, hospital)
+  arriving > @outranked(wanted, hospital)
+}
+
+fn Rosters.has_empty_post(self, market: Market, hospital: Text) -> Bool {
+  claim result == promises.has_empty_post(market, @placed, hospital)
+
+  market.hospitals.get(hospital) is some(found)
+    and group(@by_hospital, hospital).size < found.capacity
 }
 
 fn Rosters.is_full(self, market: Market, region: Text) -> Bool {

@@ -232,4 +232,7 @@ pub proof fn a_full_hospital_takes_nobody_lower(
   require market.hospitals.get(new.hospital) is some(hospital)
     and placed.count(posting => posting.hospital == new.hospital) == hospital.capacity
   claim placed.any(held => held.hospital == new.hospital and held.rank >= new.rank)
+
+  prove not needs_empty_post(placed, complaint.applicant, complaint.wanted, new.hospital)
+  prove placed.has(new) or outranked(placed, complaint.wanted, new.hospital) >= 1
 }
