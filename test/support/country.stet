@@ -18,8 +18,6 @@ pub data Scale {
   memory: Text,  // The server's limit, as STET_MEMORY takes it.
 }
 
-const capacity = 12
-
 fn Scale.hospitals(self) -> Size { @doctors / 10 }
 
 // A third of the regions are capped, at 9 doctors for every 12 posts.
@@ -27,9 +25,12 @@ fn Scale.cap(self, region: Int) -> Int? {
   if region % 3 == 0 { @hospitals() / @regions * 9 } else { none }
 }
 
-// Every code here is a number. `listed_by` has the doctors who asked for each hospital.
-data Country {
-  scale: Scale,
+// Every code here is a number, and the hospitals are dealt to the regions in turn. `listed_by` has
+// the doctors who asked for each hospital.
+pub data Country {
+  doctors: Size,
+  caps: List<Int?>,
+  capacity: Int,
   applicants: List<Applicant>,
   listed_by: List<Set<Int>>,
   rankings: List<List<Int>>,
@@ -60,10 +61,11 @@ fn invent_country(scale: Scale) -> Country {
   })
 
   for edit ranking in rankings { rng.shuffle(edit ranking) }
-  Country { scale, applicants, listed_by, rankings }
+  caps = List.filled_by(scale.regions, region => scale.cap(region))
+  Country { doctors: scale.doctors, caps, capacity: 12, applicants, listed_by, rankings }
 }
 
-fn codes(numbers: [Int]) -> List<Text> { numbers.map(number => "{number}") }
+pub fn codes(numbers: [Int]) -> List<Text> { numbers.map(number => "{number}") }
 
 // ## Entering it
 
@@ -79,20 +81,19 @@ fn put(api: web.Client, path: Url, body: Str) {
 }
 
 fn enter(api: web.Client, country: Country) {
-  scale = country.scale
-  tasks.each_index(scale.regions, max_tasks: 32, id => {
-    put(api, "/matches/m/regions/{id}", json.object().put("cap", scale.cap(id)).finish())
+  tasks.each_index(country.caps.size, max_tasks: 32, id => {
+    put(api, "/matches/m/regions/{id}", json.object().put("cap", country.caps[id]).finish())
   })
 
-  tasks.each_index(scale.doctors, max_tasks: 32, id => {
+  tasks.each_index(country.doctors, max_tasks: 32, id => {
     put(api, "/matches/m/doctors/{id}", json.encode(DoctorEntry { name: "Doctor {id}", account }))
   })
 
-  tasks.each_index(scale.hospitals(), max_tasks: 8, id => {
+  tasks.each_index(country.rankings.size, max_tasks: 8, id => {
     entry = HospitalEntry {
       name: "Hospital {id}",
-      region: "{id % scale.regions}",
-      capacity,
+      region: "{id % country.caps.size}",
+      capacity: country.capacity,
       account,
     }
 
@@ -120,19 +121,19 @@ fn apply(api: web.Client, applicant: Applicant) {
 // ## Checking the result
 
 // To save memory, this leaves out the ranks of doctors who didn't ask for the hospital.
-fn Country.entries(self) -> Entries {
+pub fn Country.entries(self) -> Entries {
   var caps = Map<Text, Int?>(), hospitals = Map<Text, referee.Hospital>()
-  for region in 0..@scale.regions { caps["{region}"] = @scale.cap(region) }
+  for region, cap in @caps { caps["{region}"] = cap }
   for id, ranking in @rankings {
     var ranks = Map<Text, Int>()
     for rank, doctor in ranking {
       if @listed_by[id].has(doctor) { ranks["{doctor}"] = rank }
     }
 
-    hospitals["{id}"] = referee.Hospital { region: "{id % @scale.regions}", capacity, ranks }
+    hospitals["{id}"] = referee.Hospital { region: "{id % @caps.size}", capacity: @capacity, ranks }
   }
 
-  doctors = List.filled_by(@scale.doctors, id => "{id}")
+  doctors = List.filled_by(@doctors, id => "{id}")
   Entries { caps, hospitals, doctors, applicants: @applicants }
 }
 
@@ -150,14 +151,14 @@ fn check_quality(scale: Scale, report: Report) {
 
 data Session is Json { token: Text }
 
-fn start(scale: Scale) -> exec.Child {
+fn start(memory: Str) -> exec.Child {
   program = settings.program("PROGRAM") else panic("PROGRAM isn't set")
   options = exec.Start {
     output: :pipe,
     env: [
       exec.Variable { name: "PLANNER_NAME", value: account },
       exec.Variable { name: "PLANNER_PASSWORD", value: "a long password" },
-      exec.Variable { name: "STET_MEMORY", value: scale.memory },
+      exec.Variable { name: "STET_MEMORY", value: memory },
     ],
     overrides: exec.any_environment(),
   }
@@ -167,8 +168,8 @@ fn start(scale: Scale) -> exec.Child {
   server
 }
 
-fn wait_for_result(api: web.Client) -> Report {
-  deadline = Clock.monotonic() + 10m
+fn wait_for_result(api: web.Client, time_limit: Duration) -> Report {
+  deadline = Clock.monotonic() + time_limit
   while api.send("/matches/m/result", web.Request {}).status() == some(409) {
     if Clock.monotonic() > deadline { panic("no result came") }
     _ = tasks.sleep(200ms)
@@ -178,9 +179,13 @@ fn wait_for_result(api: web.Client) -> Report {
 }
 
 pub fn run(scale: Scale) {
+  check_quality(scale, report_on(invent_country(scale), scale.memory, 10m))
+}
+
+// Returns the report once the referee has passed it. The time limit is on the closing.
+pub fn report_on(country: Country, memory: Str, time_limit: Duration) -> Report {
   url = settings.url("URL") else panic("URL isn't set")
-  country = invent_country(scale)
-  var api = web.Client { site: web.site(url) }, server = start(scale)
+  var api = web.Client { site: web.site(url) }, server = start(memory)
   login = json.object().put("name", account).put("password", "a long password").finish()
   api.auth = web.bearer_from_secret(api.post_json<Session>("/login", login).token, url)
 
@@ -190,15 +195,13 @@ pub fn run(scale: Scale) {
   _ = exec.stop(server, :kill, 0s)
 
   killed_at = Clock.monotonic()
-  server = start(scale)
-  report = wait_for_result(api)
+  server = start(memory)
+  report = wait_for_result(api, time_limit)
   Console.print("the result came {Clock.monotonic() - killed_at} after the kill")
   if referee.fault_in(report, country.entries()) is some(fault) {
     Console.print(fault)
     panic("the report doesn't follow from what was sent")
   }
-
-  check_quality(country.scale, report)
 
   _ = api.get("/matches/m/roll")
   _ = api.get("/matches/m/me")
@@ -207,4 +210,5 @@ pub fn run(scale: Scale) {
   for page in ["joint-ranking", "posting"] { _ = api.get("/matches/m/doctors/1/{page}") }
 
   if exec.stop(server, :term, 30s) is not :exited(0) { panic("the server didn't stop cleanly") }
+  report
 }

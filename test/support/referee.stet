@@ -88,10 +88,11 @@ type Result {
 }
 
 fn Result.new(entries: Entries, placements: [Placement]) -> Result {
+  best_first = placements.sorted_by(it => entries.hospitals[it.hospital].ranks[it.doctor])
   Result {
     entries,
     posted: Map.of(placements, placement => (placement.doctor, placement.hospital)),
-    by_hospital: placements.group_by(placement => placement.hospital),
+    by_hospital: best_first.group_by(placement => placement.hospital),
     by_region: placements.group_by(placement => entries.hospitals[placement.hospital].region),
   }
 }
@@ -165,7 +166,8 @@ fn Result.can_make_room(
     return true
   }
 
-  staff.any(held => {
+  // The lowest four give every way, as two may be the applicant's own and two may be replaced.
+  staff.last_items(4).any(held => {
     not replaced.has(held)
       and wanted.all(other => other.hospital != new.hospital or @rank(other) < @rank(held))
       and @can_make_room(own, wanted, may_add, replaced + [held], next + 1)
