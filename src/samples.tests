@@ -1,5 +1,6 @@
 // Markets for the other tests. Lists are written as words, with the most wanted first.
 import random
+import /test/support/city
 import ./market { Applicant, Hospital, Market }
 
 pub fn hospital(id: Str, region: Str, capacity: Size, ranking: Str) -> (Text, Hospital) {
@@ -59,4 +60,21 @@ fn most_of(edit rng: random.Rng, words: [Text]) -> Text {
   var kept = words.filter(_ => rng.below(5) > 0)
   rng.shuffle(edit kept)
   kept.join(" ")
+}
+
+pub fn city_market(shape: city.Shape, seed: Int) -> Market {
+  entries = city.invent(shape, seed).entries()
+  var market = market_of([], [], [])
+  for id, cap in entries.caps { market.region_caps[id] = cap else continue }
+  for id, entered in entries.hospitals {
+    ranking = entered.ranks.keys().sorted_by(doctor => entered.ranks[doctor]).join(" ")
+    market.hospitals[id] = hospital(id, entered.region, entered.capacity, ranking).1
+  }
+
+  for applicant in entries.applicants {
+    (doctors, words) = (applicant.doctors, applicant.choices.map(it => it.join("+")).join(" "))
+    market.applicants.push(if doctors is [only] { single(only, words) } else { couple(doctors[0], doctors[1], words) })
+  }
+
+  market
 }

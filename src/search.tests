@@ -1,6 +1,7 @@
+import /test/support/city
 import ./complaints
 import ./placement
-import ./samples { couple, hospital, market_of, single, small_market }
+import ./samples { city_market, couple, hospital, market_of, single, small_market }
 
 fn complaint_count(market: Market, picks: [Size?]) -> Int {
   complaints.find(market, placement.place(market, picks)).size
@@ -29,13 +30,16 @@ test "an empty market is settled at once" {
   expect propose(market_of([], [], []), 1) == Proposal { picks: [], orders_tried: 1 }
 }
 
-test "the search counts complainants as the check does" {
+test "the search counts complainants, and those who are passed over, as the check does" {
   for seed in 0..3_000 {
     market = small_market(seed)
     var board = Board(market)
     for applicant in 0..market.applicants.size {
       board.run_round([applicant], :refused)
-      expect board.complainant_count(:allowed) == complaint_count(market, board.picks())
+      found = complaints.find(market, placement.place(market, board.picks()))
+      expect board.complainant_count(:allowed) == found.size
+      expect board.complainant_count(:refused)
+        == found.count(it => it.ground != :move_within_region)
     }
   }
 }
@@ -81,6 +85,27 @@ test "a search or a round that runs out of steps still keeps the lists and the c
     board.run_round(order, :refused, max_steps: 0)
     _ = placement.place(market, board.picks())
   }
+}
+
+// With no steps to spare, a market of this size stops as early as the largest ones do.
+test "large hospitals in capped regions fill their places and pass over fewer than 1 in 100" {
+  set_time_limit(120s)
+  seed = each(0..24)
+  var rng = random.new(seed)
+  regions = 1 + rng.below(3)
+  shape = city.Shape {
+    doctors: 600,
+    percent_in_couples: 10 * (1 + rng.below(4)),
+    hospitals: regions * (2 + rng.below(4)),
+    regions,
+    cap_percent: 50 + rng.below(41),
+  }
+
+  market = city_market(shape, seed)
+  placed = placement.place(market, propose(market, seed, max_steps: 0).picks)
+  expect placed.size == market.region_caps.values().sum()
+  passed_over = complaints.find(market, placed).count(it => it.ground != :move_within_region)
+  expect passed_over * 100 < shape.doctors
 }
 
 test "the last place in a region goes by lot, and not by name" {
