@@ -109,6 +109,13 @@ fn Board.posts_of(self, applicant: Size) -> [Post] {
 // How the hospitals would make room for a choice, or none if they refuse it.
 fn Board.answer(self, applicant: Size, choice: Size, transfers: Transfers) -> Replacements? {
   wanted = @lists[applicant][choice].posts
+
+  // Most requests are refused for this reason, which is quick to test.
+  for post in wanted {
+    is_below_all = @hospitals[post.hospital].holders.last() is some(it) and it.rank < post.rank
+    if is_below_all and not @has_empty_post(post, transfers) { return none }
+  }
+
   fewest_first[..1 << wanted.size].first_where(replacements => {
     @has_room(applicant, wanted, replacements, transfers)
       and @outranks(applicant, wanted, replacements)
@@ -125,12 +132,12 @@ fn Board.has_room(
   own = @posts_of(applicant)
   for at, post in wanted {
     if replacements[at] { continue }
+    if not @has_empty_post(post, transfers) and not is_own_post(own, wanted, post) { return false }
     (hospital, region) = (@hospitals[post.hospital], @regions[post.region])
     var at_hospital: Int = hospital.holders.size, in_region = region.intake
     for left in own {
-      is_kept = keeps_post(own, wanted, left)
-      if left.hospital == post.hospital and is_kept { at_hospital -= 1 }
-      if left.region == post.region and (is_kept or transfers == :allowed) { in_region -= 1 }
+      if left.hospital == post.hospital { at_hospital -= 1 }
+      if left.region == post.region { in_region -= 1 }
     }
 
     if at == 1 and not replacements[0] {
@@ -145,10 +152,17 @@ fn Board.has_room(
   true
 }
 
-// Whether its doctor stays in this post, or is replaced by a partner who outranks them.
-fn keeps_post(own: [Post], wanted: [Post], held: Post) -> Bool {
-  wanted.any(new => {
-    new == held or (new.hospital == held.hospital and new.rank < held.rank and not own.has(new))
+fn Board.has_empty_post(self, post: Post, transfers: Transfers) -> Bool {
+  hospital = @hospitals[post.hospital]
+  hospital.holders.size < hospital.capacity
+    and (transfers == :allowed or @regions[post.region].room() != some(0))
+}
+
+// Whether a doctor needs no empty post, because they stay, or outrank a partner who leaves.
+fn is_own_post(own: [Post], wanted: [Post], new: Post) -> Bool {
+  own.any(held => {
+    held.hospital == new.hospital
+      and (new.rank == held.rank or (new.rank < held.rank and not wanted.has(held)))
   })
 }
 

@@ -49,8 +49,8 @@ fn Search.run_phase(edit self, edit board: Board, order: [Size], transfers: Tran
   }
 }
 
-// How things stand after a round. `complainants` first counts those whose complaint needs no
-// transfer, since they've been passed over outright, and then counts them all.
+// How things stand after a round. `complainants` first counts those who are passed over, which is
+// any complaint but a move within a region, and then counts them all.
 type Standing { picks: List<Size?>, complainants: (Int, Int) }
 
 fn Standing.new(board: Board) -> Standing {
