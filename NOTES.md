@@ -1,7 +1,7 @@
 # Notes
 
 ## Open questions
-- **Should the search work for longer before it publishes?** It stops within seconds or a few minutes. If hospitals have hundreds of posts and many doctors are in couples, that can leave hundreds or thousands with an `outranks` complaint, and the result is final. More work clears some of those matches, but not all.
+None.
 
 ## Rules that must always hold
 1. A couple gets a pair from its own list, or neither partner is placed.
@@ -21,7 +21,8 @@
 - A wish to move to an empty post inside a full region is a justified complaint, under its own ground. So a large match with full regions is seldom stable.
 - A complaint's ground is `outranks` if everyone who moves can replace a doctor. Otherwise it's `move_within_region` if an empty post that's needed is in a full region, and `vacancy` if not.
 - Each complainant is listed once, with the best choice that would accept them. But a `move_within_region` is listed only for someone who has no complaint on another ground, so ignoring those hides nobody else. Planners learn that much of the rankings, and whatever the placements imply.
-- The search tries up to 20 orders, or fewer if it uses up a fixed amount of work. If none is stable, it publishes the result with the fewest complainants, counting first those whose ground isn't `move_within_region`.
+- The search tries up to 20 orders, or fewer if it uses up a fixed amount of work. The best result has the fewest complainants, counting first those whose ground isn't `move_within_region`. If that leaves any of those, 30 more rounds try to mend it, and the best of all is published. They don't count as orders.
+- A match with large hospitals in a capped region should fill the region, and leave fewer than one `outranks` complaint for every 100 doctors.
 - The lottery, which is drawn at closing, decides which hospitals of a full region get its places.
 - A region that's sent without `cap` gets 400, whether it's new or not. `{"cap":null}` means no cap.
 - A match closes when a planner closes it, and can't be reopened or deleted.

@@ -213,6 +213,15 @@ fn Board.hold(edit self, applicant: Size, choice: Size) {
   }
 }
 
+// Gives an empty board the offers that `picks` returned.
+pub fn Board.hold_all(edit self, picks: [Size?]) {
+  for applicant, pick in picks {
+    position = pick else continue
+    choice = @lists[applicant].find_where(it => it.position == position)
+    @hold(applicant, choice else panic("a pick is one of the choices"))
+  }
+}
+
 // Takes back and returns all that an applicant holds, which for a couple is both posts.
 fn Board.withdraw(edit self, applicant: Size) -> List<Post> {
   posts = copy @posts_of(applicant)

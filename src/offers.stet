@@ -1,6 +1,6 @@
 // Rounds of provisional offers, after Roth and Peranson. They only propose, and what they end with
 // is checked before anyone sees it.
-part board
+part board, cutoffs
 
 import random
 import ./market { Market }

@@ -86,3 +86,38 @@ test "every round keeps the caps, and one that starts with no complaints changes
     }
   }
 }
+
+// A board on which one round of offers has run, and has left its emptied posts unfilled.
+fn unsettled_board(market: Market) -> Board {
+  var board = Board(market)
+  board.run_round(in_order(market), :allowed, max_steps: 0)
+  board
+}
+
+test "once cutoffs have displaced all whom they will, nobody outranks anyone" {
+  var mended = 0
+  for seed in 0..5_000 {
+    market = small_market(seed)
+    var board = unsettled_board(market), cutoffs = Cutoffs(board)
+    before = board.picks()
+    cutoffs.displace(edit board, in_order(market))
+    if board.picks() != before { mended += 1 }
+    found = complaints.find(market, placement.place(market, board.picks()))
+    expect found.all(complaint => complaint.ground != :outranks)
+  }
+
+  expect mended > 0
+}
+
+test "every round of cutoffs keeps the lists and the caps, and leaves the capacities as they were" {
+  for seed in 0..3_000 {
+    market = small_market(seed)
+    var board = unsettled_board(market), cutoffs = Cutoffs(board)
+    capacities = board.hospitals.map(it => it.capacity)
+    for transfers in Transfers.all {
+      cutoffs.run_round(edit board, in_order(market), transfers)
+      _ = placement.place(market, board.picks())
+      expect board.hospitals.map(it => it.capacity) == capacities
+    }
+  }
+}

@@ -1,13 +1,16 @@
 // Runs rounds of offers until nobody has a complaint, and starts again in a new order if they loop.
 // With couples or regional caps there may be no stable result, so it keeps the best that it sees.
+// If that passes anyone over, it tries to mend it.
 import random
 import ./market { Market }
-import ./offers { Board, Transfers }
+import ./offers { Board, Cutoffs, Transfers }
 
 const max_orders = 20
 const max_rounds_per_phase = 6
+const max_mending_rounds_per_phase = 15
 
-// No round starts after this many steps. A clock would make the result depend on the machine.
+// No round of offers starts after this many steps. A clock would make the result depend on the
+// machine.
 const max_steps_in_all = 1_000_000_000
 
 // Transfers often set off loops, so they wait until the offers have settled without them.
@@ -27,7 +30,23 @@ pub fn propose(market: Market, seed: Int, max_steps: Int = max_steps_in_all) -> 
     orders_tried += 1
   }
 
-  Proposal { picks: search.best?.picks else panic("a round was run"), orders_tried }
+  var best = search.best else panic("a round was run")
+  if best.complainants.0 > 0 { mend(edit best, empty, edit lottery) }
+  Proposal { picks: best.picks, orders_tried }
+}
+
+// This runs even if the steps are used up, since that's when the most doctors are passed over.
+fn mend(edit best: Standing, take board: Board, edit lottery: random.Rng) {
+  order = board.draw_lots(edit lottery)
+  board.hold_all(best.picks)
+  var cutoffs = Cutoffs(board)
+  for transfers in phases {
+    for _ in 0..max_mending_rounds_per_phase {
+      cutoffs.run_round(edit board, order, transfers)
+      standing = Standing(board)
+      if standing.complainants < best.complainants { best = standing }
+    }
+  }
 }
 
 type Search { steps_left: Int, best: Standing? = none }
