@@ -2,7 +2,7 @@
 
 An HTTP service that matches new doctors to hospitals from sealed rankings. It keeps couples' choices together and caps the intake of popular regions.
 
-At closing it runs rounds of provisional offers in an order drawn by lot, and withdraws both partners when either is displaced. If the offers loop, it tries a new order. A separate check then looks for justified complaints, and the result is called stable only if there are none.
+At closing it runs rounds of provisional offers in an order drawn by lot, and withdraws both partners when either is displaced. If the offers loop, it tries a new order. If the best result still passes someone over, further rounds mend it with a cutoff in each hospital's ranking. A separate check then looks for justified complaints, and the result is called stable only if there are none.
 
 ## Running it
 
@@ -89,7 +89,24 @@ A complaint has the postings that are `wanted`, and a `ground`: `outranks`, `vac
 - That a valid request is accepted and stored as it was sent, with a couple's pairs the right way round. Also that the closing's job files each result under its own match, the regions in the report, and the JSON of each reply. For these, 300 drawn matches go through the server, and a referee that shares no code with it checks each report against all that was sent (test/support/referee.stet).
 - That a write with a field left out is refused, so that a cap changes only when a planner states it.
 - That writes give away nothing of a ranking, and that a stable result gives away no more than its placements do.
-- That the search finds a stable result if there is one. It does in each of the tests' 3,000 small matches, but it missed one in 16 of 100,000, and often none exists.
+- That the search finds a stable result if there is one. It does in each of the tests' 3,000 small matches, but it missed one in 39 of 100,000, and often none exists.
 - That a closed match gets its result despite crashes, disk faults and racing requests.
 - Size. A match of 10,000 doctors takes a few seconds (test/national.stet). The largest allowed, in which 2,000 hospitals each rank 20,000 doctors, takes 25 seconds with a memory limit of 4 GB (slow/largest.stet). The referee checks both. The largest closings need about 1 GB beyond the stored data, and one that runs out is retried until the server is given more (`STET_MEMORY`).
-- That few doctors are passed over. That's tested with 12 posts at each hospital and 4% of the doctors in couples. With larger hospitals or more couples, the search can run out of work. In trials of 20,000 doctors, it left 100 to 800 `outranks` complaints with 24 hospitals and 10% in couples. It left thousands, after a few minutes, with 15 hospitals in one capped region and 20% in couples, or with 90% in couples.
+- That few doctors are passed over. That's tested with 12 posts at each hospital and 4% of the doctors in couples, and with large hospitals in capped regions (test/capped_city.stet, test/largest_capped_city.stet and 24 smaller drawn markets).
+
+## Limits of the search
+
+The search does a bounded amount of work, so a closing always ends, but it may leave complaints. These are trials of 20,000 doctors, drawn as test/support/city.stet draws them. There were about 105 posts for every 100 doctors, and each cap was 85% of its region's posts. A couple listed up to two pairs for each hospital that a single doctor would list.
+
+| Hospitals | Listed by each doctor | Capped regions | Doctors in couples | `outranks` | `move_within_region` | Seconds |
+|-:|-:|-:|-:|-:|-:|-:|
+| 24 | 24 | 0 | 10% | 0 | 0 | 7 |
+| 15 | 15 | 0 | 90% | 3 | 0 | 9 |
+| 15 | 15 | 1 | 20% | 0 to 2 | 4,400 to 5,200 | 11 |
+| 15 | 15 | 1 | 90% | 20 | 3,000 | 14 |
+| 2,000 | 100 | 1 | 20% | 127 | 5,800 | 49 |
+| 100 | 100 | 1 | 100% | 662 | 5,500 | 38 |
+| 2,000 | 100 | 1 | 100% | 3,792 | 2,500 | 62 |
+| 2,000 | 100 | 500 | 100% | 3,697 | 26 | 96 |
+
+The third row is six trials, and the others are one or two. Every capped region was filled, but for 6 places in the last row, which also left 130 `vacancy` complaints. So hundreds or thousands can still be passed over if nearly everyone is in a couple with a long list. And a full region with empty posts nearly always leaves many who would like to move within it.
