@@ -52,8 +52,18 @@ pub data Doctor { name: Name, account: Account }
 // Whom an id stands for. Rankings hold only ids, so a removed one mustn't pass to anyone else.
 pub data Identity { name: Name, account_id: Text }
 
-pub fn Hospital.identity(self) -> Identity { Identity { name: @name, account_id: @account.id } }
-pub fn Doctor.identity(self) -> Identity { Identity { name: @name, account_id: @account.id } }
+// The rules and the routes both call these two, so neither would notice a mistake in one.
+pub fn Hospital.identity(self) -> Identity {
+  claim result.name == @name and result.account_id == @account.id
+
+  Identity { name: @name, account_id: @account.id }
+}
+
+pub fn Doctor.identity(self) -> Identity {
+  claim result.name == @name and result.account_id == @account.id
+
+  Identity { name: @name, account_id: @account.id }
+}
 
 // The id of a match, and that of something in it.
 pub type InMatch = (Text, Text)
