@@ -80,7 +80,7 @@ A complaint has the postings that are `wanted`, and a `ground`: `outranks`, `vac
 - A `vacancy` or `move_within_region` complaint asks for at least one hospital that the same report lists among its vacancies. That isn't so of results from releases without this rule.
 - The planners' report has the stored result's placements and all of its complaints, and says stable only if there are none. It has the right unplaced doctors, and the right number of empty posts at each hospital. Doctors and hospitals are told their postings from the same result.
 - No route changes a match's entries once it has closed, or replaces its result.
-- A removed doctor's or hospital's id comes back only with the name and the account that it had then. A planner can still edit an entry that's in the match.
+- A removed doctor's or hospital's id comes back only with the name and the account that it had then. That leaves out ids that a release without this rule removed, and a planner can still edit an entry that's in the match.
 - Only a planner sets up or closes a match. A ranking is sealed, or a partner named, only by an account that acts for that hospital, doctor or couple. Naming a partner lapses if the couple parts, or either doctor's account changes. Planners are trusted to say which accounts those are.
 - A hospital's or a doctor's ranking is read back only by the account that sealed it, and a couple's only by one of the two. The only other code that can open one is the closing's.
 - What's in a stored ranking makes no difference to the reply or refusal that anyone else gets from a GET, even a planner. That covers the routes listed in src/privacy.stet, and trusts their handlers to pass on the real caller. It doesn't cover timing, that a ranking exists, or what the closing works out from it.
@@ -96,7 +96,7 @@ A complaint has the postings that are `wanted`, and a `ground`: `outranks`, `vac
 
 ## Limits of the search
 
-The search does a bounded amount of work, so a closing always ends, but it may leave complaints. These are trials of 20,000 doctors, drawn as test/support/city.stet draws them. There were about 105 posts for every 100 doctors, and each cap was 85% of its region's posts. A couple listed up to two pairs for each hospital that a single doctor would list.
+The search does a bounded amount of work, so a closing always ends, but it may leave complaints. These are trials of 20,000 doctors, drawn as in test/support/city.stet but with lists cut to the length shown. There were 100 to 105 posts for every 100 doctors, and each cap was 85% of its region's posts. A couple listed up to two pairs for each hospital that a single doctor would list.
 
 | Hospitals | Listed by each doctor | Capped regions | Doctors in couples | `outranks` | `move_within_region` | Seconds |
 |-:|-:|-:|-:|-:|-:|-:|

@@ -73,7 +73,9 @@ pub fn city_market(shape: city.Shape, seed: Int) -> Market {
 
   for applicant in entries.applicants {
     (doctors, words) = (applicant.doctors, applicant.choices.map(it => it.join("+")).join(" "))
-    market.applicants.push(if doctors is [only] { single(only, words) } else { couple(doctors[0], doctors[1], words) })
+    market.applicants.push(
+      if doctors is [only] { single(only, words) } else { couple(doctors[0], doctors[1], words) }
+    )
   }
 
   market
