@@ -8,11 +8,14 @@ None.
 2. Nobody gets two posts, or is sent to a hospital that they didn't rank, or that didn't rank them.
 3. No hospital and no region takes more doctors than its cap.
 4. A result is called stable only if no doctor or couple would be accepted, within the caps, somewhere that they prefer. Planners hear of everyone who would be.
-5. Nobody else reads or writes my ranking, not even a planner, and nobody makes me half of a couple without my consent.
+5. Nobody else reads or writes my ranking, not even a planner, and nobody makes me half of a couple without my consent. A couple's consent carries into the next round.
 6. Once a match has closed, nothing that was entered can change. It gets one result, which never changes either.
 7. A region's cap changes only when a planner states the new one.
-8. Within a match, a removed doctor's or hospital's id never comes back under another name or account.
+8. Over a match and all its later rounds, a removed doctor's or hospital's id never comes back under another name or account.
 9. A `vacancy` or `move_within_region` complaint asks for at least one hospital that the same report lists among its vacancies. Results that were published by a release without this rule stay as they are.
+10. Over a match and all its later rounds, no doctor gets two posts.
+11. Over a match and all its later rounds, no hospital or region takes more doctors than the cap that the latest round gives it.
+12. Nothing done in a later round changes what an earlier round shows to anyone, or reveals a ranking sealed there.
 
 ## Other rules
 - A complaint is justified if the doctor or couple could give up what they hold and take a choice that they ranked higher, with every cap kept. Each newcomer takes an empty post, or replaces one doctor at that hospital whom it ranks below all of its newcomers. A partner who would stay at their hospital counts as a newcomer there. The post of a replaced doctor's partner isn't counted as free.
@@ -28,7 +31,7 @@ None.
 - A match closes when a planner closes it, and can't be reopened or deleted.
 - Until then a ranking can be replaced, and an empty one withdraws. Rankings have no ties or repeats, and name only those who are in the match. Anyone who is removed later is skipped, unless their id is back by closing.
 - Every pair on a couple's list has a post for both partners.
-- A removed doctor's or hospital's id comes back only with the exact name and the account that it had when it was removed. It has then lost its own ranking and its partner, but counts again in other people's rankings. Any other valid entry under that id gets 409 `id_used`, whether or not anyone ranked it. That doesn't cover regions, editing an entry that's in the match, or ids that were removed by a release without this rule.
+- A removed doctor's or hospital's id comes back only with the exact name and the account that it had when it was last removed, in this round or an earlier one. It has then lost its own ranking and its partner, but counts again in other people's rankings. Any other valid entry under that id gets 409 `id_used`, whether or not anyone ranked it. That doesn't cover regions, editing an entry that's in the match, or ids that were removed by a release without this rule.
 - A hospital that seals nothing accepts nobody. A doctor or a couple that seals nothing stays unplaced.
 - Two doctors are a couple while each names the other. Either may replace the joint ranking, which is deleted when they part. Parting ends both namings, so it takes both to be a couple again. Their own rankings are kept, but don't count while they're a couple.
 - One account may act for several doctors or hospitals. Removing an entry, or giving it to another account, deletes its ranking and parts its couple.
@@ -36,3 +39,14 @@ None.
 - One address gets 600 sign-ups an hour. Behind a proxy, set `STET_BEHIND_PROXY=https`, or all callers count as one address.
 - An account can't be deleted or renamed, and its password can't be reset. A planner can give its entries to a new one while the match is open.
 - Ids are 1 to 32 lower-case letters, digits or hyphens, names have up to 100 characters, and a cap is at most 1,000,000. A match has up to 500 regions, 2,000 hospitals and 20,000 doctors. A doctor ranks up to 100 hospitals, and a couple up to 200 pairs.
+
+### Later rounds
+- A next round opens whole or not at all. It has the regions and hospitals of the round before as they stood, and its unplaced doctors, whose couples are still couples. A naming that wasn't returned lapses, and no ranking is carried over.
+- Asking for one gets the first of these that applies: 400 for its body, 404 for the match, and 409 `taken`, `no_result` or `has_next_round`. So asking again with the same id gets `taken`.
+- A later round has `follows` wherever it has `stage`, which includes the reply to closing it. A match that follows none has no `follows`, `filled` or `earlier`. A later round has them even if they're 0 or empty.
+- `cap` and `capacity` are totals for this round and the earlier ones, and `filled` is how many doctors the earlier ones placed there. A total below `filled` gets 409 `already_filled`, as does removing a hospital whose `filled` is above 0, or moving it to another region. Its name and account may still change. Its region can't be removed, and gets `in_use` as any with hospitals does.
+- The id of a doctor whom an earlier round placed gets 409 `already_placed`, even if it was once removed. That doctor isn't in the later round, so can't be ranked or named there, and reads their posting from the round that placed them.
+- An entry that's also invalid gets its 400 before any of these 409s.
+- Only a round's own doctors can complain or be replaced, and `stable` speaks of them alone. Earlier doctors count towards the caps, also when a complaint and its ground are judged.
+- In a report, `placements`, `unplaced` and `complaints` are the round's own, while `vacancies` and each region's `placed` count the earlier rounds too. `earlier` is in order of the doctors' ids, there and in a hospital's postings.
+- The limits on regions, hospitals and doctors apply to each round, so doctors who were placed earlier don't count towards the 20,000.
