@@ -30,7 +30,7 @@ pub fn add_routes(edit router: http.Router<Text>) {
   router.background(() => Closings {}.run(database, :exact, work_out, publish, job_options))
 }
 
-data Progress is Json { stage: Stage }
+data Progress is Json { stage: Stage, follows: Text? }
 
 fn close(planner: Staff<Text>, request: Request, match_id: Str) -> Response {
   database.write(request, planner, (state, tx) => {
@@ -42,7 +42,7 @@ fn close(planner: Staff<Text>, request: Request, match_id: Str) -> Response {
     })
 
     Closings {}.add(edit tx, match_id, match_id)
-    Accepted(Progress { stage: :closed }).respond()
+    Accepted(Progress { stage: :closed, follows: state.round_before(match_id) }).respond()
   })
 }
 

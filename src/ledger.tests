@@ -16,6 +16,15 @@ pub type Step =
   | name_partner(doctor: Text, partner: Text)
   | drop_partner(doctor: Text)
 
+pub fn Step.is_planning(self) -> Bool {
+  self is :put_region(..)
+    | :put_hospital(..)
+    | :put_doctor(..)
+    | :remove_region(_)
+    | :remove_hospital(_)
+    | :remove_doctor(_)
+}
+
 pub data Hospital {
   region: Text,
   capacity: Int,

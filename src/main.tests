@@ -524,6 +524,119 @@ test "an id that nobody ranked is refused in the same way" with scenarios {
   })
 }
 
+// ## Later rounds
+
+// The account "ann" acts for every doctor and hospital.
+data Rounds { planner: TestClient, ann: TestClient }
+
+// Sends steps that should all be accepted.
+fn Rounds.send(self, match_id: Str, steps: [Step]) {
+  for step in steps { expect @reply_to(match_id, step).status() == 204 }
+}
+
+fn Rounds.reply_to(self, match_id: Str, step: Step) -> Reply {
+  send(if step.is_planning() { @planner } else { @ann }, "/matches/{match_id}", step)
+}
+
+fn Rounds.get(self, path: Str) -> Reply { @planner.get("/matches/{path}") }
+
+fn Rounds.publish(self, match_id: Str) -> Reply {
+  expect @planner.post("/matches/{match_id}/close", "").status() == 202
+  expect becomes_true(20m, () => @get("{match_id}/result").status() == 200)
+  @get("{match_id}/result")
+}
+
+fn next_round(client: TestClient, previous: Str, id: Str) -> Reply {
+  body = json.object().put("id", id).put("name", "Later").finish()
+  client.post("/matches/{previous}/next-round", body)
+}
+
+fn expect_conflict(reply: Reply, code: Str) {
+  expect reply.status() == 409 and reply.text_at("error") == code
+}
+
+fn hospital_step(id: Str, region: Str, capacity: Int) -> Step {
+  :put_hospital(id, region, capacity, "ann", "General")
+}
+
+// The open match `a`, in which only Ann will be placed, at Royal.
+fn set_up_first_round() -> Rounds {
+  rounds = Rounds { planner: log_in("planner"), ann: sign_up("ann") }
+  _ = open_match(rounds.planner, "a")
+  rounds.send("a", [:put_region("city", 2), :put_region("rural", none)])
+  rounds.send("a", [hospital_step("royal", "city", 1), hospital_step("park", "city", 2)])
+  rounds.send("a", [hospital_step("hill", "rural", 3)])
+  for id in ["ann", "bo", "cy", "di", "ed", "d9"] {
+    rounds.send("a", [:put_doctor(id, "ann", "Dr")])
+  }
+
+  for id in ["ann", "bo", "cy"] { rounds.send("a", [:rank_hospitals(id, ["royal"])]) }
+  rounds.send("a", [
+    :name_partner("di", "ed"),
+    :name_partner("ed", "di"),
+    :rank_pairs("di", [["royal", "royal"]]),
+    :name_partner("bo", "cy"),
+    :rank_doctors("royal", ["ann", "bo", "cy", "di", "ed"]),
+    :remove_doctor("d9"),
+  ])
+  rounds
+}
+
+// The open round `b`, which follows `a`.
+fn set_up_second_round() -> Rounds {
+  rounds = set_up_first_round()
+  expect rounds.publish("a").json_at("placements") == `[{"doctor":"ann","hospital":"royal"}]`
+  expect next_round(rounds.planner, "a", "b").status() == 201
+  rounds
+}
+
+test "a later round says which it follows, wherever it has a stage" with scenarios {
+  with_server(() => {
+    rounds = set_up_first_round()
+    planner = rounds.planner
+    expect planner.post("/matches/a/close", "").body == `{"stage":"closed"}`
+    wait_for_result(planner)
+
+    opened = next_round(planner, "a", "b")
+    expect opened.status() == 201
+    expect opened.body == `{"id":"b","name":"Later","stage":"open","follows":"a"}`
+    expect rounds.ann.get("/matches").json_at("matches")
+      == `[{"id":"a","name":"First postings","stage":"published"},` + opened.body + "]"
+    expect planner.post("/matches/b/close", "").body == `{"stage":"closed","follows":"a"}`
+  })
+}
+
+test "a later round begins with the same regions and hospitals, but not their rankings"
+    with scenarios {
+  with_server(() => {
+    rounds = set_up_second_round()
+    expect rounds.get("b/hospitals").body == rounds.get("a/hospitals").body
+    expect not rounds.get("b/roll").contains(`"has_ranking":true`)
+    expect rounds.ann.get("/matches/b/hospitals/royal/ranking").status() == 404
+  })
+}
+
+test "only a planner opens a next round, only after a result, and only once" with scenarios {
+  with_server(() => {
+    rounds = set_up_first_round()
+    planner = rounds.planner
+    expect_conflict(next_round(planner, "a", "b"), "no_result")
+    _ = rounds.publish("a")
+    expect next_round(rounds.ann, "a", "b").status() == 403
+    expect next_round(planner, "nowhere", "b").status() == 404
+    expect next_round(planner, "a", "Not a code").status() == 400
+    expect_conflict(next_round(planner, "a", "a"), "taken")
+
+    ids = ["b", "b2"]
+    replies = simulate(only: [], () => tasks.map_index(2, at => next_round(planner, "a", ids[at])))
+    winner = if replies[0].status() == 201 { 0 } else { 1 }
+    expect replies[winner].status() == 201
+    expect_conflict(replies[1 - winner], "has_next_round")
+    expect_conflict(next_round(planner, "a", ids[winner]), "taken")
+    expect planner.get("/matches").int_at("matches.size") == 2
+  })
+}
+
 // ## Results against all that was sent
 
 // A step's path within its match, and the body to PUT there. One with no body is a DELETE.
@@ -779,6 +892,7 @@ const writes: [Str] = [
   "POST /logout",
   "POST /matches",
   "POST /matches/:match_id/close",
+  "POST /matches/:match_id/next-round",
   "PUT /matches/:match_id/regions/:region",
   "PUT /matches/:match_id/hospitals/:hospital",
   "PUT /matches/:match_id/hospitals/:hospital/ranking",
@@ -812,7 +926,7 @@ fn with_open_match(scenario: fn()) {
   })
 }
 
-// Gives the customer a posting in an earlier match, so that results are tried too.
+// Gives the customer a posting in an earlier match, so that results and rounds are tried too.
 fn publish_earlier_match(planner: TestClient, member: TestClient) {
   (name, url) = (member.name, "/matches/earlier-{member.name}")
   _ = open_match(planner, "earlier-{name}")
@@ -825,6 +939,7 @@ fn publish_earlier_match(planner: TestClient, member: TestClient) {
   wait(5s)
   expect member.get("{url}/doctors/{name}/posting").text_at("hospital") == name
   expect member.get("{url}/hospitals/{name}/postings").text_at("doctors.0") == name
+  expect next_round(planner, "earlier-{name}", "later-{name}").status() == 201
 }
 
 fn set_up_customer(name: Str) -> Customer {
@@ -848,7 +963,7 @@ fn set_up_customer(name: Str) -> Customer {
     staff: [planner],
     staff_only: [
       "POST /matches", "/matches/:match_id/roll",
-      "/matches/:match_id/close",
+      "/matches/:match_id/close", "/matches/:match_id/next-round",
       "/matches/:match_id/result", "/matches/:match_id/doctors/:doctor",
       "/matches/:match_id/regions/:region", "/matches/:match_id/hospitals/:hospital",
     ],

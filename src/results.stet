@@ -7,7 +7,7 @@ import server/verbs { Verbs }
 import ./access
 import ./outcome { Outcome }
 import ./report { Report }
-import ./state { database, State }
+import ./state { database, no_result, State }
 
 pub fn add_routes(edit router: http.Router<Text>) {
   router.read("GET /matches/:match_id/result", show_to_planner)
@@ -17,8 +17,7 @@ pub fn add_routes(edit router: http.Router<Text>) {
 
 fn read_outcome<R: Owned>(state: State, match_id: Str, look: fn(Outcome) -> R) -> R {
   stage = error.found(state.stage_of(match_id))
-  state.outcomes.read(match_id, look)
-    else fail error.conflict("the match is {stage}, and has no result yet", code: "no_result")
+  state.outcomes.read(match_id, look) else fail no_result(stage)
 }
 
 fn show_to_planner(_: Staff<Text>, request: Request, match_id: Str) -> Report {

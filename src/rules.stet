@@ -34,7 +34,7 @@ pub State is saved_state.Stored {
     proved require located
 
     in_time = tx.keeps_rule(
-      "entries change only while their match is open",
+      "entries change only while their match is open, or are carried over as it opens",
       changes_only_open_matches(before, after),
     )
     proved require in_time
@@ -78,6 +78,12 @@ pub State is saved_state.Stored {
       tx.keeps_rule("a match closes once, and then gets one result", moves_forward(before, after))
     proved require decided_once
 
+    in_sequence = tx.keeps_rule(
+      "a later round follows a published one, and keeps all the rounds before that",
+      rounds_follow_in_order(before, after),
+    )
+    proved require in_sequence
+
     // A request can break this one, and then gets 409 with the message.
     tx.guard_rule(
       "a match keeps to its quotas",
@@ -109,8 +115,16 @@ fn hospitals_have_regions(before: State, after: State) -> Bool {
 }
 
 fn changes_only_open_matches(before: State, after: State) -> Bool {
-  after.regions.all_changes(before.regions, (key, _, _) => before.is_open(key.0))
-    and after.hospitals.all_changes(before.hospitals, (key, _, _) => before.is_open(key.0))
+  regions_in_time = after.regions.all_changes(before.regions, (key, _, new) => {
+    new == before.regions.get(source_of(before, after, key) else return before.is_open(key.0))
+  })
+
+  hospitals_in_time = after.hospitals.all_changes(before.hospitals, (key, _, new) => {
+    new == before.hospitals.get(source_of(before, after, key) else return before.is_open(key.0))
+  })
+
+  regions_in_time
+    and hospitals_in_time
     and after.doctors.all_changes(before.doctors, (key, _, _) => before.is_open(key.0))
     and after.partners.all_changes(before.partners, (key, _, _) => before.is_open(key.0))
     and after.joint_rankings.all_changes(
@@ -128,6 +142,11 @@ fn changes_only_open_matches(before: State, after: State) -> Bool {
 }
 
 fn State.is_open(self, match_id: Str) -> Bool { @stage_of(match_id) == some(:open) }
+
+// If this change opens the key's match as a later round, returns the same id in the round before.
+fn source_of(before: State, after: State, key: InMatch) -> InMatch? {
+  if before.matches.has(key.0) { none } else { (try after.round_before(key.0), key.1) }
+}
 
 // Otherwise a newcomer would inherit a place in other people's rankings.
 fn hospitals_keep_ids(before: State, after: State) -> Bool {
@@ -267,6 +286,16 @@ fn moves_forward(before: State, after: State) -> Bool {
   })
 
   by_stages and one_outcome
+}
+
+// Otherwise a round could overlook the postings of an earlier one.
+fn rounds_follow_in_order(before: State, after: State) -> Bool {
+  after.matches.all_changes(before.matches, (id, previous, _) => {
+    if previous is not none { return after.rounds_before(id) == before.rounds_before(id) }
+    followed = after.round_before(id) else return true
+    before.stage_of(followed) == some(:published)
+      and after.rounds_before(id) == before.rounds_before(followed) + [followed]
+  })
 }
 
 fn is_within_quotas(before: State, after: State) -> Bool {

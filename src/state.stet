@@ -1,5 +1,5 @@
 // The stored data. rules.stet has the rules that every change to it has to follow.
-part rules
+part rounds, rules
 
 import error
 import server/private_rows { Private }
@@ -38,8 +38,22 @@ pub fn has_no_repeats<T: Key + Copy>(items: [T]) -> Bool { Set.of(items).size ==
 // A closed match is waiting for its result.
 pub type Stage = open | closed | published
 
-// One year's placement. The seed is drawn at closing, and saved so that a restart can't redraw it.
-pub data Match { name: Name, stage: Stage = :open, lottery_seed: Int? = none }
+// One round of a year's placement.
+pub data Match {
+  name: Name,
+  stage: Stage = :open,
+  lottery_seed: Int? = none,  // It's drawn at closing, and saved so that a restart can't redraw it.
+  earlier_rounds: List<Text> = [],  // From the first round to the one that this follows.
+}
+
+pub data MatchIndexes { follows: store.Index<Text> }
+
+pub MatchIndexes is store.Indexes<Text, Match> {
+  fn add_keys(edit self, _id: Text, row: Match) {
+    // Two rounds that followed the same one could each place the same doctor.
+    if row.earlier_rounds.last() is some(previous) { @follows.add_unique(previous) }
+  }
+}
 
 pub data Region { cap: Cap? }
 
@@ -99,7 +113,7 @@ pub fn couple_key(doctor: InMatch, partner: Str) -> CoupleKey {
 }
 
 pub type State {
-  pub matches: store.Table<Text, Match> = store.Table(),
+  pub matches: store.Table<Text, Match, store.InMemory, MatchIndexes> = store.Table(),
   pub regions: store.Table<InMatch, Region> = store.Table(),
   pub hospitals: store.Table<InMatch, Hospital, store.InMemory, HospitalIndexes> = store.Table(),
   pub doctors: store.Table<InMatch, Doctor, store.InMemory, DoctorIndexes> = store.Table(),
@@ -134,6 +148,10 @@ pub fn State.check_open(self, match_id: Str) {
   if error.found(@stage_of(match_id)) != :open {
     fail error.conflict("the match has closed", code: "closed")
   }
+}
+
+pub fn no_result(stage: Stage) -> error.Error {
+  error.conflict("the match is {stage}, and has no result yet", code: "no_result")
 }
 
 // `removed` is whom an id that isn't in the match last stood for, if it was ever there.

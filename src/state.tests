@@ -257,3 +257,31 @@ test "neither a match nor its result is ever removed" {
   before.outcomes.put("m", outcome.decide(samples.market_of([], [], []), 0))
   expect not is_allowed(before, "planner", state => state.outcomes.remove("m"))
 }
+
+// ## Later rounds
+
+fn add_round(edit state: State, id: Str, earlier_rounds: List<Text>) {
+  state.matches.put(id, Match { name: "Next", earlier_rounds })
+}
+
+test "a round follows a published match, keeps all before that, and never changes them" {
+  stage = each(Stage.all)
+  var before = match_at(stage)
+  before.matches.put("m", Match { name: "M", stage, earlier_rounds: ["first"] })
+  rounds = each("first m", "m", "other m", "first unknown").words().map(word => copy word)
+  expect is_allowed(before, "planner", state => add_round(edit state, "next", rounds))
+    == (stage == :published and rounds == ["first", "m"])
+  expect not is_allowed(before, "planner", state => state.matches.put("m", Match {
+    name: "M",
+    stage,
+  }))
+}
+
+test "a round opens with regions and hospitals only as they stood" {
+  (cap, capacity): (Cap, Cap) = (each(1, 2), each(1, 2))
+  expect (cap == 1 and capacity == 1) == is_allowed(match_at(:published), "planner", state => {
+    add_round(edit state, "next", ["m"])
+    state.regions.put(("next", "city"), Region { cap })
+    state.hospitals.put(("next", "royal"), royal(capacity: capacity))
+  })
+}
