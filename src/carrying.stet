@@ -10,4 +10,15 @@ pub fn carry_over(edit state: State, previous: Str, next: Str) {
   for ((_, id), hospital) in state.hospitals.all().under(previous).to_list() {
     state.hospitals.insert((next, id), hospital)
   }
+
+  posted = Set.of(state.placed_in(previous).map(posting => posting.doctor))
+  for ((_, id), doctor) in state.doctors.all().under(previous).to_list() {
+    if not posted.has(id) { state.doctors.insert((next, id), doctor) }
+  }
+
+  for (_, id) in state.doctors.all().under(next).keys() {
+    partner = state.partner_of((previous, id)) else continue
+    if not state.doctors.has((next, partner)) { panic("a couple is placed together or not at all") }
+    state.partners.insert((next, id), partner)
+  }
 }

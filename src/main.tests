@@ -616,6 +616,34 @@ test "a later round begins with the same regions and hospitals, but not their ra
   })
 }
 
+// Each doctor on a round's roll, with a + before their partner.
+fn Rounds.doctors(self, match_id: Str) -> Text {
+  roll = json.parse(@get("{match_id}/roll").body)
+  var words = List<Text>()
+  for doctor in roll.at("doctors").items() {
+    id = doctor.at("id").text()
+    words.push(if doctor.at("partner").opt_text() is some(partner) { "{id}+{partner}" } else { id })
+  }
+
+  words.join(" ")
+}
+
+test "the unplaced go on to the next round, where couples last and other namings lapse"
+    with scenarios {
+  with_server(() => {
+    rounds = set_up_second_round()
+    expect rounds.doctors("b") == "bo cy di+ed ed+di"
+    expect rounds.get("b/roll").json_at("doctors.0")
+      == `{"id":"bo","name":"Dr","account":"ann","has_ranking":false}`
+    expect rounds.ann.get("/matches/b/doctors/bo/ranking").status() == 404
+    expect rounds.ann.get("/matches/b/doctors/di/joint-ranking").status() == 404
+
+    rounds.send("b", [:name_partner("cy", "bo"), :drop_partner("di")])
+    expect rounds.doctors("b") == "bo cy di ed"
+    expect rounds.doctors("a") == "ann bo cy di+ed ed+di"
+  })
+}
+
 test "only a planner opens a next round, only after a result, and only once" with scenarios {
   with_server(() => {
     rounds = set_up_first_round()

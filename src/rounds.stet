@@ -10,3 +10,8 @@ pub fn State.rounds_before(self, match_id: Str) -> List<Text> {
 }
 
 pub fn State.round_before(self, match_id: Str) -> Text? { @rounds_before(match_id).last() }
+
+pub fn State.placed_in(self, round: Str) -> List<Posting> {
+  @outcomes.read(round, decided => copy decided.placed)
+    else panic("a round follows a published one")
+}

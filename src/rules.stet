@@ -123,10 +123,18 @@ fn changes_only_open_matches(before: State, after: State) -> Bool {
     new == before.hospitals.get(source_of(before, after, key) else return before.is_open(key.0))
   })
 
+  doctors_in_time = after.doctors.all_changes(before.doctors, (key, _, new) => {
+    new == before.doctors.get(source_of(before, after, key) else return before.is_open(key.0))
+  })
+
+  partners_in_time = after.partners.all_changes(before.partners, (key, _, _) => {
+    before.is_open(key.0) or is_carried_couple(before, after, key)
+  })
+
   regions_in_time
     and hospitals_in_time
-    and after.doctors.all_changes(before.doctors, (key, _, _) => before.is_open(key.0))
-    and after.partners.all_changes(before.partners, (key, _, _) => before.is_open(key.0))
+    and doctors_in_time
+    and partners_in_time
     and after.joint_rankings.all_changes(
       before.joint_rankings,
       (key, _, _) => before.is_open(key.0),
@@ -146,6 +154,13 @@ fn State.is_open(self, match_id: Str) -> Bool { @stage_of(match_id) == some(:ope
 // If this change opens the key's match as a later round, returns the same id in the round before.
 fn source_of(before: State, after: State, key: InMatch) -> InMatch? {
   if before.matches.has(key.0) { none } else { (try after.round_before(key.0), key.1) }
+}
+
+// This change opens the doctor's round, and they have the partner that they had in the one before.
+fn is_carried_couple(before: State, after: State, doctor: InMatch) -> Bool {
+  source_of(before, after, doctor) is some(source)
+    and before.partner_of(source) is some(partner)
+    and after.partner_of(doctor) == some(partner)
 }
 
 // Otherwise a newcomer would inherit a place in other people's rankings.
@@ -214,16 +229,20 @@ fn doctors_own_rankings(before: State, after: State, actor: Str) -> Bool {
 }
 
 // Either partner may part a couple. So may a planner, as by removing one of them, but only the two
-// of them can make one.
+// of them can make one. It then lasts into the next round.
 fn couples_consent(before: State, after: State, tx: Tx) -> Bool {
   by_doctor = after.partners.all_changes(before.partners, (key, _, new) => {
     is_by_partner =
       before.partner_of(key) is some(partner) and after.acts_for(tx.user_id, (key.0, partner))
-    after.acts_for(tx.user_id, key) or (new is none and (is_by_partner or tx.role >= planner_role))
+    after.acts_for(tx.user_id, key)
+      or (new is none and (is_by_partner or tx.role >= planner_role))
+      or is_carried_couple(before, after, key)
   })
 
   none_inherited = after.doctors.all_changes(before.doctors, (key, previous, new) => {
-    previous?.account.id == new?.account.id or not after.partners.has(key)
+    previous?.account.id == new?.account.id
+      or not after.partners.has(key)
+      or is_carried_couple(before, after, key)
   })
 
   by_doctor and none_inherited
@@ -237,7 +256,9 @@ fn partners_are_enrolled(before: State, after: State) -> Bool {
   })
 
   partners_stay = after.doctors.all_changes(before.doctors, (key, previous, new) => {
-    previous?.account.id == new?.account.id or after.partners.count_by(it => it.named, key) == 0
+    previous?.account.id == new?.account.id
+      or after.partners.count_by(it => it.named, key) == 0
+      or source_of(before, after, key) is not none  // A round opens with couples' namings alone.
   })
 
   partners_exist and partners_stay

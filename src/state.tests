@@ -285,3 +285,35 @@ test "a round opens with regions and hospitals only as they stood" {
     state.hospitals.put(("next", "royal"), royal(capacity: capacity))
   })
 }
+
+test "a round opens with doctors only as they stood" {
+  (id, account) = (each("cy", "new"), each("cy", "ann"))
+  expect (id == "cy" and account == "cy") == is_allowed(match_at(:published), "planner", state => {
+    add_round(edit state, "next", ["m"])
+    state.doctors.put(("next", id), doctor(account))
+  })
+}
+
+test "a round opens with namings only for a whole couple of the round before" {
+  var before = match_at(:published)
+  before.partners.put(("m", "cy"), "ann")
+  namings = each("ann+bo bo+ann", "ann+bo", "cy+ann", "ann+cy cy+ann", "ann+bo bo+ann cy+ann")
+  expect (namings == "ann+bo bo+ann") == is_allowed(before, "planner", state => {
+    add_round(edit state, "next", ["m"])
+    for name in ["ann", "bo", "cy"] { state.doctors.put(("next", name), doctor(name)) }
+    for naming in namings.words() {
+      (id, named) = naming.cut('+')
+      state.partners.put(("next", id), Code(named else panic("a naming has a +")))
+    }
+  })
+}
+
+test "a couple that has parted in a later round isn't carried over again" {
+  var before = match_at(:published)
+  add_round(edit before, "next", ["m"])
+  for name in ["ann", "bo"] { before.doctors.put(("next", name), doctor(name)) }
+  expect not is_allowed(before, "planner", state => {
+    state.partners.put(("next", "ann"), "bo")
+    state.partners.put(("next", "bo"), "ann")
+  })
+}
