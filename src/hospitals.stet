@@ -27,9 +27,15 @@ fn put_region(
   cap = error.check_field("cap", entry.cap, "is needed, and is null for no cap")
   database.write(request, planner, (state, _) => {
     state.check_open(match_id)
+    filled = state.filled_in((match_id, region))
+    if cap is some(total) and total < filled { fail already_filled(filled) }
     state.regions.put((match_id, region), Region { cap })
     http.empty(204)
   })
+}
+
+fn already_filled(filled: Int) -> error.Error {
+  error.conflict("earlier rounds have filled {filled} of its places", code: "already_filled")
 }
 
 fn remove_region(planner: Staff<Text>, request: Request, match_id: Str, region: Str) -> Response {
@@ -64,6 +70,9 @@ fn put_hospital(
     )
     account = accounts.named(tx, entry.account)
     row = Hospital { name: entry.name, region: entry.region, capacity: entry.capacity, account }
+    filled = state.filled_at((match_id, hospital))
+    stays = state.hospitals.get((match_id, hospital))?.region == some(row.region)
+    if row.capacity < filled or (filled > 0 and not stays) { fail already_filled(filled) }
     if not state.hospitals.has((match_id, hospital)) {
       check_same_as_removed(state.removed_hospitals.get((match_id, hospital)), row.identity())
     }
@@ -86,6 +95,8 @@ fn remove_hospital(
   database.write(request, planner, (state, _) => {
     state.check_open(match_id)
     row = error.found(state.hospitals.get((match_id, hospital)))
+    filled = state.filled_at((match_id, hospital))
+    if filled > 0 { fail already_filled(filled) }
     state.removed_hospitals.put((match_id, hospital), row.identity())
     state.hospital_rankings.remove((match_id, hospital))
     state.hospitals.remove((match_id, hospital))
@@ -93,10 +104,11 @@ fn remove_hospital(
   })
 }
 
-data ListedRegion { id: Text, cap: Int? }
+// Only a later round has `filled`. This one is a `??` so that it's left out, while a cap is null.
+data ListedRegion { id: Text, cap: Int?, filled: Int?? }
 ListedRegion is Json { writes_null = true }
 
-data ListedHospital { id: Text, name: Text, region: Text, capacity: Int }
+data ListedHospital { id: Text, name: Text, region: Text, capacity: Int, filled: Int? }
 pub data Listing is Json { regions: List<ListedRegion>, hospitals: List<ListedHospital> }
 
 fn list(_: SignedIn<Text>, request: Request, match_id: Str) -> Listing {
@@ -105,12 +117,19 @@ fn list(_: SignedIn<Text>, request: Request, match_id: Str) -> Listing {
 
 pub fn listing(state: State, match_id: Str) -> Listing {
   _ = error.found(state.stage_of(match_id))
-  regions = state.regions.all()
-    .under(match_id)
-    .to_list()
-    .map((((_, id), row)) => ListedRegion { id, cap: row.cap })
+  is_later = state.round_before(match_id) is not none
+  earlier = state.placed_earlier(match_id)
+
+  by_region = earlier.group_by(posting => posting.region)
+  regions = state.regions.all().under(match_id).to_list().map((((_, id), row)) => {
+    filled: Int = by_region.get(id)?.size else 0
+    ListedRegion { id, cap: row.cap, filled: if is_later { some(some(filled)) } else { none } }
+  })
+
+  by_hospital = earlier.group_by(posting => posting.hospital)
   hospitals = state.hospitals.all().under(match_id).to_list().map((((_, id), row)) => {
-    ListedHospital { id, name: row.name, region: row.region, capacity: row.capacity }
+    filled: Int? = if is_later { by_hospital.get(id)?.size else 0 } else { none }
+    ListedHospital { id, name: row.name, region: row.region, capacity: row.capacity, filled }
   })
 
   Listing { regions, hospitals }

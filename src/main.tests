@@ -610,7 +610,15 @@ test "a later round begins with the same regions and hospitals, but not their ra
     with scenarios {
   with_server(() => {
     rounds = set_up_second_round()
-    expect rounds.get("b/hospitals").body == rounds.get("a/hospitals").body
+    listing = rounds.ann.get("/matches/b/hospitals")
+    expect listing.json_at("regions")
+      == `[{"id":"city","cap":2,"filled":1},{"id":"rural","cap":null,"filled":0}]`
+    expect listing.json_at("hospitals")
+      == `[{"id":"hill","name":"General","region":"rural","capacity":3,"filled":0},`
+        + `{"id":"park","name":"General","region":"city","capacity":2,"filled":0},`
+        + `{"id":"royal","name":"General","region":"city","capacity":1,"filled":1}]`
+    expect listing.body.replace(`,"filled":0`, "").replace(`,"filled":1`, "")
+      == rounds.get("a/hospitals").body
     expect not rounds.get("b/roll").contains(`"has_ranking":true`)
     expect rounds.ann.get("/matches/b/hospitals/royal/ranking").status() == 404
   })
@@ -662,6 +670,32 @@ test "only a planner opens a next round, only after a result, and only once" wit
     expect_conflict(replies[1 - winner], "has_next_round")
     expect_conflict(next_round(planner, "a", ids[winner]), "taken")
     expect planner.get("/matches").int_at("matches.size") == 2
+  })
+}
+
+test "a later round's totals can't go below what's filled, nor a filled hospital go"
+    with scenarios {
+  with_server(() => {
+    rounds = set_up_second_round()
+    listed = rounds.get("b/hospitals").body
+    refused: List<Step> = [
+      :put_region("city", 0),
+      hospital_step("royal", "city", 0),
+      hospital_step("royal", "rural", 1),
+      :remove_hospital("royal"),
+    ]
+    for step in refused {
+      expect_conflict(rounds.reply_to("b", step), "already_filled")
+    }
+
+    expect_conflict(rounds.reply_to("b", :remove_region("city")), "in_use")
+    expect rounds.reply_to("b", hospital_step("royal", "moon", 0)).status() == 400
+    expect rounds.reply_to("b", :put_hospital("royal", "city", 0, "nobody", "R")).status() == 400
+    expect rounds.get("b/hospitals").body == listed
+
+    rounds.send("b", [:put_region("city", 1), :put_hospital("royal", "city", 1, "planner", "New")])
+    rounds.send("b", [hospital_step("park", "rural", 0), :remove_hospital("hill")])
+    expect rounds.get("a/hospitals").int_at("regions.0.cap") == 2
   })
 }
 

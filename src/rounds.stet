@@ -15,3 +15,28 @@ pub fn State.placed_in(self, round: Str) -> List<Posting> {
   @outcomes.read(round, decided => copy decided.placed)
     else panic("a round follows a published one")
 }
+
+// Every posting of the rounds before this one.
+pub fn State.placed_earlier(self, match_id: Str) -> List<Posting> {
+  @rounds_before(match_id).flat_map(round => @placed_in(round))
+}
+
+// How many doctors the earlier rounds placed there.
+pub fn State.filled_at(self, hospital: InMatch) -> Int {
+  @count_earlier(hospital.0, posting => posting.hospital == hospital.1)
+}
+
+pub fn State.filled_in(self, region: InMatch) -> Int {
+  @count_earlier(region.0, posting => posting.region == region.1)
+}
+
+// This runs for each entry, so it doesn't copy the postings.
+fn State.count_earlier(self, match_id: Str, is_counted: fn(Posting) -> Bool) -> Int {
+  var count = 0
+  for round in @rounds_before(match_id) {
+    count += @outcomes.read(round, decided => decided.placed.count(is_counted))
+      else panic("a round follows a published one")
+  }
+
+  count
+}

@@ -84,6 +84,12 @@ pub State is saved_state.Stored {
     )
     proved require in_sequence
 
+    still_posted = tx.keeps_rule(
+      "earlier rounds' doctors keep their hospital and its region, within both totals",
+      totals_cover_earlier_rounds(before, after),
+    )
+    proved require still_posted
+
     // A request can break this one, and then gets 409 with the message.
     tx.guard_rule(
       "a match keeps to its quotas",
@@ -317,6 +323,21 @@ fn rounds_follow_in_order(before: State, after: State) -> Bool {
     before.stage_of(followed) == some(:published)
       and after.rounds_before(id) == before.rounds_before(followed) + [followed]
   })
+}
+
+// A region that has been filled can't be removed, since its hospitals stay in it.
+fn totals_cover_earlier_rounds(before: State, after: State) -> Bool {
+  in_regions = after.regions.all_changes(before.regions, (key, _, new) => {
+    before.filled_in(key) <= (new?.cap else return true)
+  })
+
+  at_hospitals = after.hospitals.all_changes(before.hospitals, (key, previous, new) => {
+    filled = before.filled_at(key)
+    filled == 0
+      or (new is some(row) and filled <= row.capacity and previous?.region == some(row.region))
+  })
+
+  in_regions and at_hospitals
 }
 
 fn is_within_quotas(before: State, after: State) -> Bool {

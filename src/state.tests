@@ -217,6 +217,11 @@ test "a couple forms or parts only while the match is open" {
     == (stage == :open)
 }
 
+fn cy_at_royal() -> Outcome {
+  hospital = samples.hospital("royal", "city", 1, "cy")
+  outcome.decide(samples.market_of([], [hospital], [samples.single("cy", "royal")]), 0)
+}
+
 test "a match only moves forward, and is published together with its one result" {
   (from, to, adds_result) = (each(Stage.all), each(Stage.all), each(false, true))
   var before = match_at(from)
@@ -224,14 +229,9 @@ test "a match only moves forward, and is published together with its one result"
     before.outcomes.put("m", outcome.decide(samples.market_of([], [], []), 0))
   }
 
-  one_placed = samples.market_of(
-    [],
-    [samples.hospital("royal", "city", 1, "cy")],
-    [samples.single("cy", "royal")],
-  )
   allowed = is_allowed(before, "planner", state => {
     state.matches.put("m", Match { name: "M", stage: to })
-    if adds_result { state.outcomes.put("m", outcome.decide(one_placed, 0)) }
+    if adds_result { state.outcomes.put("m", cy_at_royal()) }
   })
 
   expect allowed
@@ -315,5 +315,34 @@ test "a couple that has parted in a later round isn't carried over again" {
   expect not is_allowed(before, "planner", state => {
     state.partners.put(("next", "ann"), "bo")
     state.partners.put(("next", "bo"), "ann")
+  })
+}
+
+// The open round "third". The first placed Cy at Royal, and the second placed nobody.
+fn third_round() -> State {
+  var state = match_at(:published)
+  state.outcomes.put("m", cy_at_royal())
+  state.matches.put("second", Match { name: "Next", stage: :published, earlier_rounds: ["m"] })
+  state.outcomes.put("second", outcome.decide(samples.market_of([], [], []), 0))
+  add_round(edit state, "third", ["m", "second"])
+  for id in ["city", "rural"] { state.regions.put(("third", id), Region { cap: 2 }) }
+  state.hospitals.put(("third", "royal"), royal(capacity: 2))
+  state
+}
+
+test "totals cover the earlier rounds, whose hospitals stay where they are" {
+  (before, total): (State, Cap) = (third_round(), each(0, 1))
+  expect (total == 1) == is_allowed(before, "planner", state => {
+    state.regions.put(("third", "city"), Region { cap: total })
+  })
+
+  region: Code = each("city", "rural")
+  expect (total == 1 and region == "city") == is_allowed(before, "planner", state => {
+    state.hospitals.put(("third", "royal"), royal(region, total))
+  })
+
+  expect not is_allowed(before, "planner", state => {
+    state.hospitals.remove(("third", "royal"))
+    state.removed_hospitals.put(("third", "royal"), royal().identity())
   })
 }
