@@ -27,8 +27,13 @@ fn enroll(
     state.check_open(match_id)
     account = accounts.named(tx, entry.account)
     row = Doctor { name: entry.name, account }
+    if state.was_placed_earlier((match_id, doctor)) {
+      fail error.conflict("an earlier round placed that doctor", code: "already_placed")
+    }
+
     if not state.doctors.has((match_id, doctor)) {
-      check_same_as_removed(state.removed_doctors.get((match_id, doctor)), row.identity())
+      removed = state.last_removed(state.removed_doctors, (match_id, doctor))
+      check_same_as_removed(removed, row.identity())
     }
 
     if state.doctors.get((match_id, doctor))?.account.id != some(account.id) {

@@ -74,7 +74,8 @@ fn put_hospital(
     stays = state.hospitals.get((match_id, hospital))?.region == some(row.region)
     if row.capacity < filled or (filled > 0 and not stays) { fail already_filled(filled) }
     if not state.hospitals.has((match_id, hospital)) {
-      check_same_as_removed(state.removed_hospitals.get((match_id, hospital)), row.identity())
+      removed = state.last_removed(state.removed_hospitals, (match_id, hospital))
+      check_same_as_removed(removed, row.identity())
     }
 
     if state.hospitals.get((match_id, hospital))?.account.id != some(account.id) {

@@ -551,6 +551,11 @@ fn next_round(client: TestClient, previous: Str, id: Str) -> Reply {
   client.post("/matches/{previous}/next-round", body)
 }
 
+fn Rounds.move_on(self, previous: Str, id: Str) {
+  _ = @publish(previous)
+  expect next_round(@planner, previous, id).status() == 201
+}
+
 fn expect_conflict(reply: Reply, code: Str) {
   expect reply.status() == 409 and reply.text_at("error") == code
 }
@@ -696,6 +701,51 @@ test "a later round's totals can't go below what's filled, nor a filled hospital
     rounds.send("b", [:put_region("city", 1), :put_hospital("royal", "city", 1, "planner", "New")])
     rounds.send("b", [hospital_step("park", "rural", 0), :remove_hospital("hill")])
     expect rounds.get("a/hospitals").int_at("regions.0.cap") == 2
+  })
+}
+
+test "a placed doctor's id is refused in every later round, even if it was once removed"
+    with scenarios {
+  with_server(() => {
+    rounds = set_up_first_round()
+    rounds.send("a", [:remove_doctor("ann"), :put_doctor("ann", "ann", "Dr")])
+    rounds.send("a", [:rank_hospitals("ann", ["royal"])])
+    for (previous, id) in [("a", "b"), ("b", "c")] {
+      rounds.move_on(previous, id)
+      for name in ["Dr", "Another"] {
+        expect_conflict(rounds.reply_to(id, :put_doctor("ann", "ann", name)), "already_placed")
+      }
+
+      expect rounds.reply_to(id, :put_doctor("ann", "nobody", "Dr")).text_at("field") == "account"
+      expect rounds.doctors(id) == "bo cy di+ed ed+di"
+    }
+  })
+}
+
+test "an id comes back only as it was when last removed, in whichever round" with scenarios {
+  (as_first, as_renamed, removal): (Step, Step, Step) = if each(false, true) {
+    (:put_doctor("cy", "ann", "Dr"), :put_doctor("cy", "ann", "New"), :remove_doctor("cy"))
+  } else {
+    (
+      hospital_step("hill", "rural", 3),
+      :put_hospital("hill", "rural", 3, "ann", "New"),
+      :remove_hospital("hill"),
+    )
+  }
+
+  with_server(() => {
+    rounds = set_up_first_round()
+    rounds.send("a", [removal])
+    rounds.move_on("a", "b")
+    expect_conflict(rounds.reply_to("b", as_renamed), "id_used")
+    rounds.send("b", [as_first, as_renamed])
+
+    // It's carried over under its new name, whatever it was removed as.
+    rounds.move_on("b", "c")
+    rounds.send("c", [removal])
+    rounds.move_on("c", "d")
+    expect_conflict(rounds.reply_to("d", as_first), "id_used")
+    rounds.send("d", [as_renamed])
   })
 }
 

@@ -30,6 +30,10 @@ pub fn State.filled_in(self, region: InMatch) -> Int {
   @count_earlier(region.0, posting => posting.region == region.1)
 }
 
+pub fn State.was_placed_earlier(self, doctor: InMatch) -> Bool {
+  @count_earlier(doctor.0, posting => posting.doctor == doctor.1) > 0
+}
+
 // This runs for each entry, so it doesn't copy the postings.
 fn State.count_earlier(self, match_id: Str, is_counted: fn(Posting) -> Bool) -> Int {
   var count = 0
@@ -39,4 +43,16 @@ fn State.count_earlier(self, match_id: Str, is_counted: fn(Posting) -> Bool) -> 
   }
 
   count
+}
+
+// Whom an id stood for when it was last removed, in its own round or an earlier one. `removed` is
+// the table for hospitals or the one for doctors.
+pub fn State.last_removed(
+  self,
+  removed: store.Table<InMatch, Identity>,
+  key: InMatch,
+) -> Identity? {
+  if removed.has(key) { return removed.get(key) }
+  rounds = @rounds_before(key.0)
+  removed.get((try rounds.last_where(round => removed.has((round, key.1))), key.1))
 }

@@ -90,6 +90,12 @@ pub State is saved_state.Stored {
     )
     proved require still_posted
 
+    posted_once = tx.keeps_rule(
+      "a doctor who has been placed is in no later round",
+      placed_doctors_stay_out(before, after),
+    )
+    proved require posted_once
+
     // A request can break this one, and then gets 409 with the message.
     tx.guard_rule(
       "a match keeps to its quotas",
@@ -176,7 +182,7 @@ fn hospitals_keep_ids(before: State, after: State) -> Bool {
     match (previous, new) {
       (some(gone), none) => is_removed.get(key) == some(gone.identity())
       (none, some(added)) =>
-        was_removed.get(key) is none or was_removed.get(key) == some(added.identity())
+        (before.last_removed(was_removed, key) else return true) == added.identity()
       else => true
     }
   })
@@ -194,7 +200,7 @@ fn doctors_keep_ids(before: State, after: State) -> Bool {
     match (previous, new) {
       (some(gone), none) => is_removed.get(key) == some(gone.identity())
       (none, some(added)) =>
-        was_removed.get(key) is none or was_removed.get(key) == some(added.identity())
+        (before.last_removed(was_removed, key) else return true) == added.identity()
       else => true
     }
   })
@@ -338,6 +344,22 @@ fn totals_cover_earlier_rounds(before: State, after: State) -> Bool {
   })
 
   in_regions and at_hospitals
+}
+
+// A round opens with doctors of the one before, so only that one can have placed any of them.
+fn placed_doctors_stay_out(before: State, after: State) -> Bool {
+  none_carried = after.matches.all_changes(before.matches, (id, previous, _) => {
+    if previous is not none { return true }
+    followed = after.round_before(id) else return true
+    before.outcomes.has(followed)
+      and before.placed_in(followed).all(posting => not after.doctors.has((id, posting.doctor)))
+  })
+
+  none_entered = after.doctors.all_changes(before.doctors, (key, _, new) => {
+    new is none or not before.was_placed_earlier(key)
+  })
+
+  none_carried and none_entered
 }
 
 fn is_within_quotas(before: State, after: State) -> Bool {

@@ -119,7 +119,7 @@ pub type State {
   pub hospitals: store.Table<InMatch, Hospital, store.InMemory, HospitalIndexes> = store.Table(),
   pub doctors: store.Table<InMatch, Doctor, store.InMemory, DoctorIndexes> = store.Table(),
 
-  // Whom each id stood for when it was last removed. It may have come back since.
+  // Whom each id stood for when it was last removed from that round. It may have come back since.
   pub removed_hospitals: store.Table<InMatch, Identity> = store.Table(),
   pub removed_doctors: store.Table<InMatch, Identity> = store.Table(),
 

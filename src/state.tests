@@ -260,13 +260,21 @@ test "neither a match nor its result is ever removed" {
 
 // ## Later rounds
 
+fn published_with(decided: Outcome) -> State {
+  var state = match_at(:published)
+  state.outcomes.put("m", decided)
+  state
+}
+
+fn nobody_placed() -> Outcome { outcome.decide(samples.market_of([], [], []), 0) }
+
 fn add_round(edit state: State, id: Str, earlier_rounds: List<Text>) {
   state.matches.put(id, Match { name: "Next", earlier_rounds })
 }
 
 test "a round follows a published match, keeps all before that, and never changes them" {
   stage = each(Stage.all)
-  var before = match_at(stage)
+  var before = if stage == :published { published_with(nobody_placed()) } else { match_at(stage) }
   before.matches.put("m", Match { name: "M", stage, earlier_rounds: ["first"] })
   rounds = each("first m", "m", "other m", "first unknown").words().map(word => copy word)
   expect is_allowed(before, "planner", state => add_round(edit state, "next", rounds))
@@ -279,23 +287,25 @@ test "a round follows a published match, keeps all before that, and never change
 
 test "a round opens with regions and hospitals only as they stood" {
   (cap, capacity): (Cap, Cap) = (each(1, 2), each(1, 2))
-  expect (cap == 1 and capacity == 1) == is_allowed(match_at(:published), "planner", state => {
-    add_round(edit state, "next", ["m"])
-    state.regions.put(("next", "city"), Region { cap })
-    state.hospitals.put(("next", "royal"), royal(capacity: capacity))
-  })
+  expect (cap == 1 and capacity == 1)
+    == is_allowed(published_with(nobody_placed()), "planner", state => {
+      add_round(edit state, "next", ["m"])
+      state.regions.put(("next", "city"), Region { cap })
+      state.hospitals.put(("next", "royal"), royal(capacity: capacity))
+    })
 }
 
 test "a round opens with doctors only as they stood" {
   (id, account) = (each("cy", "new"), each("cy", "ann"))
-  expect (id == "cy" and account == "cy") == is_allowed(match_at(:published), "planner", state => {
-    add_round(edit state, "next", ["m"])
-    state.doctors.put(("next", id), doctor(account))
-  })
+  expect (id == "cy" and account == "cy")
+    == is_allowed(published_with(nobody_placed()), "planner", state => {
+      add_round(edit state, "next", ["m"])
+      state.doctors.put(("next", id), doctor(account))
+    })
 }
 
 test "a round opens with namings only for a whole couple of the round before" {
-  var before = match_at(:published)
+  var before = published_with(nobody_placed())
   before.partners.put(("m", "cy"), "ann")
   namings = each("ann+bo bo+ann", "ann+bo", "cy+ann", "ann+cy cy+ann", "ann+bo bo+ann cy+ann")
   expect (namings == "ann+bo bo+ann") == is_allowed(before, "planner", state => {
@@ -320,10 +330,9 @@ test "a couple that has parted in a later round isn't carried over again" {
 
 // The open round "third". The first placed Cy at Royal, and the second placed nobody.
 fn third_round() -> State {
-  var state = match_at(:published)
-  state.outcomes.put("m", cy_at_royal())
+  var state = published_with(cy_at_royal())
   state.matches.put("second", Match { name: "Next", stage: :published, earlier_rounds: ["m"] })
-  state.outcomes.put("second", outcome.decide(samples.market_of([], [], []), 0))
+  state.outcomes.put("second", nobody_placed())
   add_round(edit state, "third", ["m", "second"])
   for id in ["city", "rural"] { state.regions.put(("third", id), Region { cap: 2 }) }
   state.hospitals.put(("third", "royal"), royal(capacity: 2))
@@ -344,5 +353,33 @@ test "totals cover the earlier rounds, whose hospitals stay where they are" {
   expect not is_allowed(before, "planner", state => {
     state.hospitals.remove(("third", "royal"))
     state.removed_hospitals.put(("third", "royal"), royal().identity())
+  })
+}
+
+test "a doctor who was placed is neither carried over nor entered" {
+  id = each("bo", "cy")
+  expect (id == "bo") == is_allowed(published_with(cy_at_royal()), "planner", state => {
+    add_round(edit state, "next", ["m"])
+    state.doctors.put(("next", id), doctor(id))
+  })
+
+  expect (id == "bo")
+    == is_allowed(third_round(), "planner", state => state.doctors.put(("third", id), doctor(id)))
+}
+
+test "an id that earlier rounds removed comes back only as the last of them had it" {
+  var before = third_round()
+  for round in ["m", "second"] {
+    before.removed_hospitals.put((round, "gone"), Identity { name: "Royal", account_id: round })
+    before.removed_doctors.put((round, "gone"), Identity { name: "Doctor", account_id: round })
+  }
+
+  account = each("m", "second", "another")
+  expect (account == "second") == is_allowed(before, "planner", state => {
+    state.hospitals.put(("third", "gone"), Hospital { ..royal(), account: account_of(account) })
+  })
+
+  expect (account == "second") == is_allowed(before, "planner", state => {
+    state.doctors.put(("third", "gone"), doctor(account))
   })
 }
