@@ -1,7 +1,7 @@
 // What was entered for a match, read straight from the stored rows. These definitions are only for
 // proofs. They tie the Market, which promises.stet is about, to what people sealed.
 import server/private_rows { Private }
-import ./market { Applicant, has_each_doctor_once, Hospital, Market }
+import ./market { Applicant, has_each_doctor_once, Hospital, Market, Posting }
 import ./state { InMatch, State }
 
 // The market has all that was entered for this match and can bear on its result, and nothing else.
@@ -12,8 +12,24 @@ pub spec fn is_as_entered(market: Market, state: State, match_id: Text) -> Bool 
     and has_each_doctor_once(market.applicants)
 }
 
+// Every posting of the rounds before this one. The market's caps are what these have left.
+pub spec fn earlier_postings(state: State, match_id: Text) -> [Posting] {
+  postings_of(state, state.matches.row(match_id)?.earlier_rounds else [])
+}
+
+pub spec fn postings_of(state: State, rounds: [Text]) -> [Posting] {
+  rounds.flat_map(round => state.outcomes.row(round)?.placed else [])
+}
+
 pub spec fn has_entered_caps(caps: Map<Text, Size>, state: State, match_id: Text) -> Bool {
-  every id: Text { caps.get(id) == state.regions.row((match_id, id))?.cap }
+  (every id, cap in caps { is_entered_cap(cap, state, (match_id, id)) }) and every id: Text {
+    state.regions.row((match_id, id))?.cap is none or caps.has(id)
+  }
+}
+
+pub spec fn is_entered_cap(cap: Size, state: State, region: InMatch) -> Bool {
+  state.regions.row(region)?.cap is some(total)
+    and cap == total - earlier_postings(state, region.0).count(it => it.region == region.1)
 }
 
 pub spec fn has_entered_hospitals(
@@ -38,7 +54,8 @@ pub spec fn is_entered_hospital(
 ) -> Bool {
   state.hospitals.row(key) is some(row)
     and hospital.region == row.region
-    and hospital.capacity == row.capacity
+    and hospital.capacity
+      == row.capacity - earlier_postings(state, key.0).count(it => it.hospital == key.1)
     and has_sealed_ranks(hospital.ranks, applicants, state, key)
 }
 

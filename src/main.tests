@@ -749,6 +749,96 @@ test "an id comes back only as it was when last removed, in whichever round" wit
   })
 }
 
+// Bo and Cy each rank Royal, Park and Hill, and Di and Ed list only both at Hill.
+fn Rounds.seal_afresh(self) {
+  for id in ["bo", "cy"] { @send("b", [:rank_hospitals(id, ["royal", "park", "hill"])]) }
+  @send("b", [:rank_pairs("di", [["hill", "hill"]])])
+  for id in ["royal", "park", "hill"] { @send("b", [:rank_doctors(id, ["bo", "cy", "di", "ed"])]) }
+}
+
+fn placements_in(report: Reply) -> Text {
+  placements = json.decode<referee.Report>(report.body).placements
+  placements.map(it => "{it.doctor}:{it.hospital}").join(" ")
+}
+
+test "a later round fills what's left, and its report counts the earlier ones" with scenarios {
+  with_server(() => {
+    rounds = set_up_first_round()
+    first = rounds.publish("a")
+    _ = next_round(rounds.planner, "a", "b")
+    rounds.seal_afresh()
+    report = rounds.publish("b")
+    expect placements_in(report) == "bo:park cy:hill di:hill ed:hill"
+    expect report.json_at("stable") == "true"
+    expect report.json_at("vacancies") == `[{"hospital":"park","region":"city","posts":1}]`
+    expect report.json_at("regions")
+      == `[{"id":"city","cap":2,"placed":2},{"id":"rural","cap":null,"placed":3}]`
+
+    expect rounds.get("a/result").body == first.body
+    expect rounds.ann.get("/matches/a/doctors/bo/posting").body == `{"hospital":null}`
+    expect rounds.ann.get("/matches/b/doctors/bo/posting").body == `{"hospital":"park"}`
+  })
+}
+
+test "a third round places a couple once a hospital has more posts" with scenarios {
+  with_server(() => {
+    rounds = set_up_second_round()
+    rounds.send("b", [:put_region("city", 1)])
+    rounds.seal_afresh()
+    second = rounds.publish("b")
+    expect placements_in(second) == "bo:hill cy:hill"
+    expect second.json_at("unplaced") == `["di","ed"]` and second.json_at("stable") == "true"
+
+    expect next_round(rounds.planner, "b", "c").text_at("follows") == "b"
+    expect rounds.doctors("c") == "di+ed ed+di"
+    listing = rounds.get("c/hospitals")  // Hill, Park and Royal
+    expect List.filled_by(3, at => listing.int_at("hospitals.{at}.filled")) == [2, 0, 1]
+    for _ in 0..2 {
+      for id in ["ann", "bo"] {
+        expect_conflict(rounds.reply_to("c", :put_doctor(id, "ann", "Dr")), "already_placed")
+      }
+
+      kill()
+      start([])
+    }
+
+    expect_conflict(rounds.reply_to("c", :put_doctor("d9", "ann", "Another")), "id_used")
+    rounds.send("c", [
+      :put_doctor("d9", "ann", "Dr"),
+      :put_doctor("flo", "ann", "Flo"),
+      hospital_step("hill", "rural", 4),
+      :rank_pairs("di", [["hill", "hill"]]),
+      :rank_doctors("hill", ["di", "ed"]),
+    ])
+    third = rounds.publish("c")
+    expect placements_in(third) == "di:hill ed:hill" and third.json_at("unplaced") == `["d9","flo"]`
+    expect third.json_at("vacancies") == `[{"hospital":"park","region":"city","posts":2}]`
+  })
+}
+
+test "an earlier doctor can't be replaced, and counts when a complaint's ground is judged"
+    with scenarios {
+  with_server(() => {
+    rounds = set_up_second_round()
+    rounds.send("b", [
+      hospital_step("royal", "city", 2),
+      :rank_hospitals("bo", ["royal", "park"]),
+      :rank_hospitals("cy", ["park", "royal"]),
+      :rank_doctors("royal", ["cy", "bo"]),
+      :rank_doctors("park", ["bo", "cy"]),
+    ])
+    report = rounds.publish("b")
+    expect (placements_in(report), report.json_at("complaints")) is (
+      "bo:park",
+      `[{"wanted":[{"doctor":"bo","hospital":"royal"}],"ground":"move_within_region"}]`,
+    )
+      | (
+        "cy:royal",
+        `[{"wanted":[{"doctor":"cy","hospital":"park"}],"ground":"move_within_region"}]`,
+      )
+  })
+}
+
 // ## Results against all that was sent
 
 // A step's path within its match, and the body to PUT there. One with no body is a DELETE.

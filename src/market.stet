@@ -1,4 +1,5 @@
-// All that a match is worked out from: the caps, and everyone's rankings.
+// All that a match is worked out from: the caps, and everyone's rankings. In a later round each
+// cap is what the earlier ones have left, and their doctors aren't here to complain or be replaced.
 
 pub data Hospital {
   region: Text,

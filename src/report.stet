@@ -1,6 +1,6 @@
 // What planners are told about a result. It leaves out the ranks, which stay sealed.
 import json { Json }
-import ./entries { is_as_entered }
+import ./entries { earlier_postings, is_as_entered }
 import ./market { Market, Posting }
 import ./outcome { Outcome }
 import ./state { InMatch, State }
@@ -34,15 +34,21 @@ pub fn Report.new(state: State, match_id: Str, decided: Outcome) -> Report {
 
   claim is_permutation(result.placements, shown(decided.placed))
   claim are_the_unplaced(result.unplaced, state, match_id, decided.placed)
-  claim are_the_vacancies(result.vacancies, state, match_id, decided.placed)
+  claim are_the_vacancies(
+    result.vacancies,
+    state,
+    match_id,
+    earlier_postings(state, match_id) + decided.placed,
+  )
 
+  in_all_rounds = state.placed_earlier(match_id) + decided.placed
   Report {
     stable: decided.is_stable(),
     orders_tried: decided.orders_tried,
     placements: placements(decided.placed).sorted_by(placement => placement.doctor),
     unplaced: unplaced(state, match_id, decided.placed),
-    vacancies: vacancies(state, match_id, decided.placed),
-    regions: intakes(state, match_id, decided.placed),
+    vacancies: vacancies(state, match_id, in_all_rounds),
+    regions: intakes(state, match_id, in_all_rounds),
     complaints: decided.complaints.map(found => Complaint {
       wanted: placements(found.wanted),
       ground: found.ground.name,

@@ -16,8 +16,9 @@ pub fn State.placed_in(self, round: Str) -> List<Posting> {
     else panic("a round follows a published one")
 }
 
-// Every posting of the rounds before this one.
 pub fn State.placed_earlier(self, match_id: Str) -> List<Posting> {
+  claim result == entries.earlier_postings(self, match_id)
+
   @rounds_before(match_id).flat_map(round => @placed_in(round))
 }
 

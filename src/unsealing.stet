@@ -19,6 +19,7 @@ pub fn market_for(state: State, match_id: Str) -> Market {
 fn caps_in(state: State, match_id: Str) -> Map<Text, Size> {
   claim has_entered_caps(result, state, match_id)
 
+  filled = state.placed_earlier(match_id).group_by(posting => posting.region)
   var caps = Map<Text, Size>()
   rows = state.regions.all().under(match_id).to_list()
   prove every row in rows {
@@ -30,10 +31,10 @@ fn caps_in(state: State, match_id: Str) -> Map<Text, Size> {
   }
 
   for at, (key, region) in rows {
-    invariant every id, cap in caps { state.regions.row((match_id, id))?.cap == some(cap) }
+    invariant every id, cap in caps { entries.is_entered_cap(cap, state, (match_id, id)) }
     invariant every row in rows[..at] { row.1.cap is none or caps.has(row.0.1) }
 
-    if region.cap is some(cap) { caps[key.1] = cap }
+    if region.cap is some(cap) { caps[key.1] = cap - (filled.get(key.1)?.size else 0) }
   }
 
   caps
@@ -43,6 +44,7 @@ fn hospitals_in(state: State, match_id: Str, applicants: [Applicant]) -> Map<Tex
   claim has_entered_hospitals(result, applicants, state, match_id)
 
   askers = askers_by_hospital(applicants)
+  filled = state.placed_earlier(match_id).group_by(posting => posting.hospital)
   var hospitals = Map<Text, Hospital>()
   rows = state.hospitals.all().under(match_id).to_list()
   prove every row in rows {
@@ -62,7 +64,7 @@ fn hospitals_in(state: State, match_id: Str, applicants: [Applicant]) -> Map<Tex
 
     hospitals[key.1] = Hospital {
       region: hospital.region,
-      capacity: hospital.capacity,
+      capacity: hospital.capacity - (filled.get(key.1)?.size else 0),
       ranks: ranks_of(state, key, askers, applicants),
     }
   }
