@@ -773,8 +773,13 @@ test "a later round fills what's left, and its report counts the earlier ones" w
     expect report.json_at("vacancies") == `[{"hospital":"park","region":"city","posts":1}]`
     expect report.json_at("regions")
       == `[{"id":"city","cap":2,"placed":2},{"id":"rural","cap":null,"placed":3}]`
+    expect report.json_at("earlier") == `[{"doctor":"ann","hospital":"royal","match":"a"}]`
+    expect rounds.ann.get("/matches/b/hospitals/royal/postings").body
+      == `{"doctors":[],"earlier":["ann"]}`
+    expect rounds.ann.get("/matches/b/hospitals/park/postings").body
+      == `{"doctors":["bo"],"earlier":[]}`
 
-    expect rounds.get("a/result").body == first.body
+    expect rounds.get("a/result").body == first.body and not first.contains("earlier")
     expect rounds.ann.get("/matches/a/doctors/bo/posting").body == `{"hospital":null}`
     expect rounds.ann.get("/matches/b/doctors/bo/posting").body == `{"hospital":"park"}`
   })
@@ -813,6 +818,10 @@ test "a third round places a couple once a hospital has more posts" with scenari
     third = rounds.publish("c")
     expect placements_in(third) == "di:hill ed:hill" and third.json_at("unplaced") == `["d9","flo"]`
     expect third.json_at("vacancies") == `[{"hospital":"park","region":"city","posts":2}]`
+    expect third.json_at("earlier")
+      == `[{"doctor":"ann","hospital":"royal","match":"a"},`
+        + `{"doctor":"bo","hospital":"hill","match":"b"},`
+        + `{"doctor":"cy","hospital":"hill","match":"b"}]`
   })
 }
 

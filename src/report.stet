@@ -13,6 +13,7 @@ pub type Report {
   vacancies: List<Vacancy>,
   regions: List<RegionIntake>,
   complaints: List<Complaint>,
+  earlier: List<EarlierPlacement>?,  // Only a later round has this.
 }
 
 pub Report is Json
@@ -20,6 +21,9 @@ pub Report is Json
 data Placement { doctor: Text, hospital: Text }
 data Vacancy { hospital: Text, region: Text, posts: Int }
 data Complaint { wanted: List<Placement>, ground: Text }
+
+data EarlierPlacement { doctor: Text, hospital: Text, round: Text }
+EarlierPlacement is Json { round as "match" }
 
 data RegionIntake { id: Text, cap: Int?, placed: Int }
 RegionIntake is Json { writes_null = true }
@@ -53,6 +57,7 @@ pub fn Report.new(state: State, match_id: Str, decided: Outcome) -> Report {
       wanted: placements(found.wanted),
       ground: found.ground.name,
     }),
+    earlier: earlier_placements(state, match_id),
   }
 }
 
@@ -155,4 +160,14 @@ fn intakes(state: State, match_id: Str, placed: [Posting]) -> List<RegionIntake>
   state.regions.all().under(match_id).to_list().map((((_, id), region)) => {
     RegionIntake { id, cap: region.cap, placed: by_region.get(id)?.size else 0 }
   })
+}
+
+fn earlier_placements(state: State, match_id: Str) -> List<EarlierPlacement>? {
+  rounds = state.rounds_before(match_id)
+  if rounds.is_empty() { return none }
+  listed = rounds.flat_map(round => state.placed_in(round).map(posting => {
+    EarlierPlacement { doctor: posting.doctor, hospital: posting.hospital, round }
+  }))
+
+  listed.sorted_by(placement => placement.doctor)
 }

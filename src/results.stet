@@ -5,6 +5,7 @@ import json { Json }
 import server/http { Request, SignedIn, Staff }
 import server/verbs { Verbs }
 import ./access
+import ./market { Posting }
 import ./outcome { Outcome }
 import ./report { Report }
 import ./state { database, no_result, State }
@@ -66,7 +67,8 @@ pub fn for_doctor(
   })
 }
 
-pub data HospitalPostings is Json { doctors: List<Text> }
+// Only a later round has `earlier`.
+pub data HospitalPostings is Json { doctors: List<Text>, earlier: List<Text>? }
 
 fn show_to_hospital(
   caller: SignedIn<Text>,
@@ -95,7 +97,14 @@ pub fn for_hospital(
 
   access.viewer_for(caller).check_hospital(state, (match_id, hospital))
   read_outcome(state, match_id, decided => {
-    here = decided.placed.filter(posting => posting.hospital == hospital)
-    HospitalPostings { doctors: here.map(posting => posting.doctor).sorted() }
+    HospitalPostings {
+      doctors: doctors_at(hospital, decided.placed),
+      earlier: state.round_before(match_id)
+        .map(_ => doctors_at(hospital, state.placed_earlier(match_id))),
+    }
   })
+}
+
+fn doctors_at(hospital: Str, placed: [Posting]) -> List<Text> {
+  placed.filter(posting => posting.hospital == hospital).map(posting => posting.doctor).sorted()
 }
