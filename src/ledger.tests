@@ -1,6 +1,6 @@
-// A plain record of what has been entered for one match, kept by the rules in NOTES.md.
+// A plain record of what has been entered for one round, kept by the rules in NOTES.md.
 import random
-import /test/support/referee { Applicant, Entries }
+import /test/support/referee { Applicant, Earlier, Entries, Placement }
 
 // A request that changes a match. A couple's pairs begin with the hospital of `doctor`.
 pub type Step =
@@ -42,6 +42,33 @@ pub data Ledger {
   joint_rankings: List<Applicant> = [],
   removed_hospitals: Map<Text, Hospital> = Map(),  // Those that haven't come back.
   removed_doctors: Map<Text, Doctor> = Map(),
+  earlier: List<Earlier>? = none,
+}
+
+// The ledger that the next round opens with, once this one has made these placements.
+pub fn Ledger.next_round(self, round: Text, placements: [Placement]) -> Ledger {
+  var next = Ledger { ..self, joint_rankings: [] }, earlier: List<Earlier> = @earlier else []
+  for Placement { doctor, hospital } in placements {
+    earlier.push(Earlier { doctor, hospital, round })
+    _ = next.doctors.swap_remove(doctor)
+  }
+
+  for _, edit hospital in next.hospitals { hospital.ranking = [] }
+  for id, edit doctor in next.doctors {
+    doctor.ranking = []
+    doctor.named = @partner_of(id)
+  }
+
+  next.earlier = earlier
+  next
+}
+
+pub fn Ledger.earlier_at(self, hospital: Str) -> List<Text> {
+  (@earlier else []).filter(it => it.hospital == hospital).map(it => it.doctor).sorted()
+}
+
+pub fn Ledger.filled_in(self, region: Str) -> Int {
+  (@earlier else []).count(it => @hospitals[it.hospital].region == region)
 }
 
 // Who should send this step. It's the planner for an entry that isn't there.
@@ -59,9 +86,14 @@ pub fn Ledger.sender(self, step: Step) -> Text {
 // Takes the step if it's valid, and returns the status that the server should give it.
 pub fn Ledger.apply(edit self, step: Step) -> Int {
   match step {
-    :put_region(id, cap) => @caps[id] = cap
+    :put_region(id, cap) => {
+      if cap is some(total) and total < @filled_in(id) { return 409 }
+      @caps[id] = cap
+    }
     :put_hospital(id, region, capacity, account, name) => {
       if not @caps.has(region) { return 400 }
+      filled = @earlier_at(id).size
+      if filled > 0 and (capacity < filled or region != @hospitals[id].region) { return 409 }
       if @removed_hospitals.get(id) is some(was) and (was.name, was.account) != (name, account) {
         return 409
       }
@@ -76,6 +108,7 @@ pub fn Ledger.apply(edit self, step: Step) -> Int {
       @hospitals[id] = Hospital { region, capacity, account, name, ranking }
     }
     :put_doctor(id, account, name) => {
+      if (@earlier else []).any(it => it.doctor == id) { return 409 }
       if @removed_doctors.get(id) is some(was) and (was.name, was.account) != (name, account) {
         return 409
       }
@@ -92,7 +125,10 @@ pub fn Ledger.apply(edit self, step: Step) -> Int {
       if @hospitals.any((_, hospital) => hospital.region == id) { return 409 }
       _ = @caps.swap_remove(id) else return 404
     }
-    :remove_hospital(id) => @removed_hospitals[id] = @hospitals.swap_remove(id) else return 404
+    :remove_hospital(id) => {
+      if not @earlier_at(id).is_empty() { return 409 }
+      @removed_hospitals[id] = @hospitals.swap_remove(id) else return 404
+    }
     :remove_doctor(id) => {
       @removed_doctors[id] = @doctors.swap_remove(id) else return 404
       @forget_partner(id)
@@ -167,7 +203,7 @@ pub fn Ledger.entries(self) -> Entries {
     })
   }
 
-  Entries { caps: @caps, hospitals, doctors: @doctors.keys(), applicants }
+  Entries { caps: @caps, hospitals, doctors: @doctors.keys(), applicants, earlier: @earlier }
 }
 
 // ## Drawing steps
@@ -199,6 +235,32 @@ pub fn random_steps(edit rng: random.Rng) -> List<Step> {
   }
 
   for _ in 0..rng.below(12) { steps.append(random_change(edit rng)) }
+  steps
+}
+
+// Changes of every kind to a later round, with some more posts and latecomers. Everyone then seals.
+pub fn Ledger.later_steps(self, edit rng: random.Rng) -> List<Step> {
+  var steps = List<Step>(), planned = copy self
+  for _ in 0..rng.below(12) { steps.append(random_change(edit rng)) }
+  for id in most_of(edit rng, region_codes) {
+    steps.push(:put_region(id, max(@filled_in(id) + rng.below(5) - 1, 0)))
+  }
+
+  for id, hospital in @hospitals {
+    capacity = max(@earlier_at(id).size + rng.below(4) - 1, 0)
+    steps.push(:put_hospital(id, hospital.region, capacity, hospital.account, hospital.name))
+  }
+
+  for _ in 0..3 { steps.push(put_doctor(edit rng, "{rng.below(20)}")) }
+  for step in steps { _ = planned.apply(step) }
+
+  (hospitals, doctors) = (planned.hospitals.keys(), planned.doctors.keys())
+  for id in hospitals { steps.push(:rank_doctors(id, most_of(edit rng, doctors))) }
+  for id in doctors {
+    steps.push(:rank_hospitals(id, most_of(edit rng, hospitals)))
+    if planned.partner_of(id) is not none { steps.push(rank_pairs(edit rng, id, hospitals)) }
+  }
+
   steps
 }
 
@@ -262,10 +324,10 @@ fn form_couple(edit rng: random.Rng, one: Text, other: Text) -> List<Step> {
   [:name_partner(one, other), :name_partner(other, one), rank_pairs(edit rng, one)]
 }
 
-fn rank_pairs(edit rng: random.Rng, doctor: Text) -> Step {
+fn rank_pairs(edit rng: random.Rng, doctor: Text, hospitals: [Text] = hospital_codes) -> Step {
   var pairs = List<List<Text>>()
-  for own in hospital_codes {
-    for other in hospital_codes { pairs.push([own, other]) }
+  for own in hospitals {
+    for other in hospitals { pairs.push([own, other]) }
   }
 
   :rank_pairs(doctor, most_of(edit rng, pairs))

@@ -916,9 +916,12 @@ fn checked_report(clients: Map<Text, TestClient>, url: Str, sent: Ledger) -> ref
   }
 
   for id, hospital in sent.hospitals {
-    told = clients[hospital.account].get("{url}/hospitals/{id}/postings").json_at("doctors")
-    expect told
+    told = clients[hospital.account].get("{url}/hospitals/{id}/postings")
+    expect told.json_at("doctors")
       == json.encode(report.placements.filter(it => it.hospital == id).map(it => it.doctor))
+    if sent.earlier is not none {
+      expect told.json_at("earlier") == json.encode(sent.earlier_at(id))
+    }
   }
 
   report
@@ -929,6 +932,62 @@ test "two matches that share their codes each get a result that follows from the
   var rng = random.new(each(0..150))
   plans = [ledger.random_steps(edit rng), ledger.random_steps(edit rng)]
   with_server(() => { _ = play(plans) })
+}
+
+// Every reply that a round gives to a GET, for each account.
+fn all_shown(clients: Map<Text, TestClient>, url: Str, sent: Ledger) -> List<Text> {
+  var paths: List<Text> = ["hospitals", "roll", "me", "result"]
+  for id, _ in sent.hospitals {
+    for page in ["applicants", "ranking", "postings"] { paths.push("hospitals/{id}/{page}") }
+  }
+
+  for id, _ in sent.doctors {
+    for page in ["ranking", "joint-ranking", "posting"] { paths.push("doctors/{id}/{page}") }
+  }
+
+  clients.values().flat_map(client => paths.map(path => client.get("{url}/{path}").body))
+}
+
+fn expect_filled(listing: Reply, sent: Ledger) {
+  parsed = json.parse(listing.body)
+  for region in parsed.at("regions").items() {
+    expect region.at("filled").int() == sent.filled_in(region.at("id").text())
+  }
+
+  for hospital in parsed.at("hospitals").items() {
+    expect hospital.at("filled").int() == sent.earlier_at(hospital.at("id").text()).size
+  }
+}
+
+test "each of three rounds follows from all that was sent, and leaves the earlier ones as they were"
+    with scenarios {
+  var rng = random.new(each(0..100))
+  with_server(() => {
+    clients = log_everyone_in()
+    planner = clients["planner"]
+    ids: List<Text> = ["10", "100", "1"]  // They share a beginning, and aren't in order.
+    var sent = Ledger {}, published = List<(Text, Ledger, List<Text>)>()
+    _ = open_match(planner, ids[0])
+    for at, id in ids {
+      url = "/matches/{id}"
+      steps = if at == 0 { ledger.random_steps(edit rng) } else { sent.later_steps(edit rng) }
+      for step in steps {
+        expect send(clients[sent.sender(step)], url, step).status() == sent.apply(step)
+      }
+
+      expect planner.post("{url}/close", "").status() == 202
+      expect becomes_true(20m, () => planner.get("{url}/result").status() == 200)
+      report = checked_report(clients, url, sent)
+      if at > 0 { expect_filled(planner.get("{url}/hospitals"), sent) }
+
+      next = ids.get(at + 1) else break
+      published.push((url, sent, all_shown(clients, url, sent)))
+      expect next_round(planner, id, next).status() == 201
+      sent = sent.next_round(id, report.placements)
+    }
+
+    for (url, entered, shown) in published { expect all_shown(clients, url, entered) == shown }
+  })
 }
 
 // Sends the step once for each of its fields, with that one left out.
@@ -1125,6 +1184,22 @@ test "a stable result tells no more about a ranking than its placements do" with
     _ = close(cast.planner)
     wait_for_result(cast.planner)
     expect cast.postings() == `"mercy" "hill" "royal"`
+  })
+}
+
+test "a later round tells nothing of an earlier one's rankings, even to an entry's new account"
+    with scenarios {
+  set_time_limit(5m)
+  sealer = each(Sealer.all)
+  two_worlds.run(with_server, except: writes, worlds => {
+    planner = seal_in_secret(edit worlds, sealer).planner
+    _ = close(planner)
+    wait_for_result(planner)
+    expect next_round(planner, "2027", "b").status() == 201
+    taken_over = hospital_entry("city", 2, "planner")
+    expect planner.put("/matches/b/hospitals/mercy", taken_over).status() == 204
+    expect planner.post("/matches/b/close", "").status() == 202
+    expect becomes_true(20m, () => planner.get("/matches/b/result").status() == 200)
   })
 }
 

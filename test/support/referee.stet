@@ -13,7 +13,12 @@ pub data Entries {
   hospitals: Map<Text, Hospital>,
   doctors: List<Text>,
   applicants: List<Applicant>,
+  earlier: List<Earlier>? = none,  // It's none if the match follows no other.
 }
+
+// A placement from an earlier round.
+pub data Earlier { doctor: Text, hospital: Text, round: Text }
+pub Earlier is Json { round as "match" }
 
 pub data Placement { doctor: Text, hospital: Text }
 pub data Vacancy { hospital: Text, region: Text, posts: Int }
@@ -27,6 +32,7 @@ pub data Report {
   vacancies: List<Vacancy>,
   regions: List<Region>,
   complaints: List<Complaint>,
+  earlier: List<Earlier>?,
 }
 
 pub Report is Json
@@ -43,6 +49,8 @@ pub fn fault_in(report: Report, entries: Entries) -> Text? {
 
   unplaced = entries.doctors.filter(doctor => not result.posted.has(doctor)).sorted()
   if report.unplaced != unplaced { return "the unplaced are {unplaced}" }
+  earlier = entries.earlier.map(placements => placements.sorted_by(it => it.doctor))
+  if report.earlier != earlier { return "the earlier placements are wrong" }
   if report.vacancies != vacancies { return "the vacancies are {vacancies}" }
   if report.regions != regions { return "a region's cap or intake is wrong" }
   for complaint in report.complaints {
@@ -59,6 +67,11 @@ pub fn fault_in(report: Report, entries: Entries) -> Text? {
 fn flaw_in(placements: [Placement], entries: Entries) -> Text? {
   posted = Map.of(placements, placement => (placement.doctor, placement.hospital))
   if posted.size != placements.size { return "a doctor has two posts" }
+  for earlier in entries.earlier else [] {
+    if posted.has(earlier.doctor) { return "a doctor has posts from two rounds" }
+    if not entries.hospitals.has(earlier.hospital) { return "{earlier} has lost its hospital" }
+  }
+
   applied = Set.of(entries.applicants.flat_map(applicant => applicant.doctors))
   for placement in placements {
     if not applied.has(placement.doctor) { return "{placement} has no ranking behind it" }
@@ -85,20 +98,34 @@ type Result {
   posted: Map<Text, Text>,
   by_hospital: Map<Text, List<Placement>>,
   by_region: Map<Text, List<Placement>>,
+  earlier_by_hospital: Map<Text, List<Earlier>>,
+  earlier_by_region: Map<Text, List<Earlier>>,
 }
 
 fn Result.new(entries: Entries, placements: [Placement]) -> Result {
   best_first = placements.sorted_by(it => entries.hospitals[it.hospital].ranks[it.doctor])
+  earlier = entries.earlier else []
   Result {
     entries,
     posted: Map.of(placements, placement => (placement.doctor, placement.hospital)),
     by_hospital: best_first.group_by(placement => placement.hospital),
     by_region: placements.group_by(placement => entries.hospitals[placement.hospital].region),
+    earlier_by_hospital: earlier.group_by(it => it.hospital),
+    earlier_by_region: earlier.group_by(it => entries.hospitals[it.hospital].region),
   }
 }
 
+// This round's doctors, who are the only ones that can be replaced.
 fn Result.staff(self, hospital: Str) -> [Placement] { @by_hospital.get(hospital) else return [] }
-fn Result.intake(self, region: Str) -> Int { @by_region.get(region)?.size else 0 }
+
+fn Result.headcount(self, hospital: Str) -> Int {
+  @staff(hospital).size + (@earlier_by_hospital.get(hospital)?.size else 0)
+}
+
+fn Result.intake(self, region: Str) -> Int {
+  (@by_region.get(region)?.size else 0) + (@earlier_by_region.get(region)?.size else 0)
+}
+
 fn Result.region_of(self, post: Placement) -> Str { @entries.hospitals[post.hospital].region }
 
 fn Result.rank(self, post: Placement) -> Int {
@@ -107,7 +134,7 @@ fn Result.rank(self, post: Placement) -> Int {
 
 fn Result.vacancies(self) -> List<Vacancy> {
   all = @entries.hospitals.map((id, hospital) => {
-    Vacancy { hospital: id, region: hospital.region, posts: hospital.capacity - @staff(id).size }
+    Vacancy { hospital: id, region: hospital.region, posts: hospital.capacity - @headcount(id) }
   })
 
   all.filter(vacancy => vacancy.posts != 0).sorted_by(vacancy => vacancy.hospital)
@@ -161,7 +188,7 @@ fn Result.can_make_room(
   }
 
   staff = @staff(new.hospital)
-  has_post = own.has(new) or staff.size < @entries.hospitals[new.hospital].capacity
+  has_post = own.has(new) or @headcount(new.hospital) < @entries.hospitals[new.hospital].capacity
   if may_add.has(new) and has_post and @can_make_room(own, wanted, may_add, replaced, next + 1) {
     return true
   }
@@ -176,7 +203,7 @@ fn Result.can_make_room(
 
 fn Result.keeps_caps(self, new: Placement, leaving: [Placement], wanted: [Placement]) -> Bool {
   region = @region_of(new)
-  at_hospital = @staff(new.hospital).size
+  at_hospital = @headcount(new.hospital)
     - leaving.count(post => post.hospital == new.hospital)
     + wanted.count(post => post.hospital == new.hospital)
   in_region = @intake(region)
