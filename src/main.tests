@@ -848,6 +848,20 @@ test "an earlier doctor can't be replaced, and counts when a complaint's ground 
   })
 }
 
+test "whatever fails, a round opens whole or can be opened again" with scenarios {
+  with_server(() => {
+    rounds = set_up_first_round()
+    _ = rounds.publish("a")
+    reply = simulate(() => next_round(rounds.planner, "a", "b"))
+    if reply.end is not :status(201) and rounds.get("b/roll").status() == 404 {
+      expect becomes_true(20m, () => next_round(rounds.planner, "a", "b").status() == 201)
+    }
+
+    expect rounds.doctors("b") == "bo cy di+ed ed+di"
+    expect rounds.get("b/hospitals").int_at("hospitals.size") == 3
+  })
+}
+
 // ## Results against all that was sent
 
 // A step's path within its match, and the body to PUT there. One with no body is a DELETE.

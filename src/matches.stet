@@ -8,8 +8,12 @@ import ./state { Code, database, Match, Name, no_result, Stage, State }
 
 pub fn add_routes(edit router: http.Router<Text>) {
   router.write("POST /matches", open)
-  router.write("POST /matches/:match_id/next-round", open_next_round)
   router.read("GET /matches", list)
+
+  // This copies up to a whole match in one change, which would otherwise be stopped after a second.
+  router.with(http.Options { cpu: 10s }, group => {
+    group.write("POST /matches/:match_id/next-round", open_next_round)
+  })
 }
 
 data NewMatch is Json { id: Code, name: Name }

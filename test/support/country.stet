@@ -74,9 +74,9 @@ data DoctorEntry is Json { name: Text, account: Text }
 data Pair is Json { own: Text, partner: Text }
 
 // One account acts for everyone, since sign-ups from one address are limited.
-const account = "ministry"
+pub const account = "ministry"
 
-fn put(api: web.Client, path: Url, body: Str) {
+pub fn put(api: web.Client, path: Url, body: Str) {
   _ = api.request(path, web.Request { method: "PUT", body: :bytes("application/json", body) })
 }
 
@@ -151,7 +151,7 @@ fn check_quality(scale: Scale, report: Report) {
 
 data Session is Json { token: Text }
 
-fn start(memory: Str) -> exec.Child {
+pub fn start(memory: Str) -> exec.Child {
   program = settings.program("PROGRAM") else panic("PROGRAM isn't set")
   options = exec.Start {
     output: :pipe,
@@ -168,14 +168,22 @@ fn start(memory: Str) -> exec.Child {
   server
 }
 
-fn wait_for_result(api: web.Client, time_limit: Duration) -> Report {
+pub fn log_in() -> web.Client {
+  url = settings.url("URL") else panic("URL isn't set")
+  var api = web.Client { site: web.site(url) }
+  login = json.object().put("name", account).put("password", "a long password").finish()
+  api.auth = web.bearer_from_secret(api.post_json<Session>("/login", login).token, url)
+  api
+}
+
+pub fn wait_for_result(api: web.Client, match_id: Str, time_limit: Duration) -> Report {
   deadline = Clock.monotonic() + time_limit
-  while api.send("/matches/m/result", web.Request {}).status() == some(409) {
+  while api.send("/matches/{match_id}/result", web.Request {}).status() == some(409) {
     if Clock.monotonic() > deadline { panic("no result came") }
     _ = tasks.sleep(200ms)
   }
 
-  api.get_json<Report>("/matches/m/result")
+  api.get_json<Report>("/matches/{match_id}/result")
 }
 
 pub fn run(scale: Scale) {
@@ -184,11 +192,8 @@ pub fn run(scale: Scale) {
 
 // Returns the report once the referee has passed it. The time limit is on the closing.
 pub fn report_on(country: Country, memory: Str, time_limit: Duration) -> Report {
-  url = settings.url("URL") else panic("URL isn't set")
-  var api = web.Client { site: web.site(url) }, server = start(memory)
-  login = json.object().put("name", account).put("password", "a long password").finish()
-  api.auth = web.bearer_from_secret(api.post_json<Session>("/login", login).token, url)
-
+  var server = start(memory)
+  api = log_in()
   _ = api.post("/matches", :json(`{"id":"m","name":"National"}`))
   with Http = client.new_pool() { enter(api, country) }
   _ = api.post("/matches/m/close", :empty)
@@ -196,7 +201,7 @@ pub fn report_on(country: Country, memory: Str, time_limit: Duration) -> Report 
 
   killed_at = Clock.monotonic()
   server = start(memory)
-  report = wait_for_result(api, time_limit)
+  report = wait_for_result(api, "m", time_limit)
   Console.print("the result came {Clock.monotonic() - killed_at} after the kill")
   if referee.fault_in(report, country.entries()) is some(fault) {
     Console.print(fault)
