@@ -58,10 +58,19 @@ fn remove(planner: Staff<Text>, request: Request, match_id: Str, doctor: Str) ->
 
 // Whoever acts for this doctor next inherits no ranking, and nobody's consent to be their partner.
 fn clear_choices(edit state: State, doctor: InMatch) {
+  claim every key: InMatch {
+    state.partners.row(key) == (old state).partners.row(key)
+      or (key.0 == doctor.0 and state.partners.row(key) is none)
+  }
+
   state.doctor_rankings.remove(doctor)
   state.drop_partner(doctor)
   for other in state.partners.all_with_key(it => it.named, doctor).keys() {
     invariant state.partners.row(doctor) is none
+    invariant every key: InMatch {
+      state.partners.row(key) == (old state).partners.row(key)
+        or (key.0 == doctor.0 and state.partners.row(key) is none)
+    }
 
     state.partners.remove(other)
   }

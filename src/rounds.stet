@@ -12,33 +12,44 @@ pub fn State.rounds_before(self, match_id: Str) -> List<Text> {
 pub fn State.round_before(self, match_id: Str) -> Text? { @rounds_before(match_id).last() }
 
 pub fn State.placed_in(self, round: Str) -> List<Posting> {
+  claim @outcomes.row(round) is some(decided) and result == decided.placed
+
   @outcomes.read(round, decided => copy decided.placed)
     else panic("a round follows a published one")
 }
 
 pub fn State.placed_earlier(self, match_id: Str) -> List<Posting> {
-  claim result == entries.earlier_postings(self, match_id)
+  claim result == earlier_postings(self, match_id)
 
   @rounds_before(match_id).flat_map(round => @placed_in(round))
 }
 
 // How many doctors the earlier rounds placed there.
 pub fn State.filled_at(self, hospital: InMatch) -> Int {
+  claim result == earlier_postings(self, hospital.0).count(it => it.hospital == hospital.1)
+
   @count_earlier(hospital.0, posting => posting.hospital == hospital.1)
 }
 
 pub fn State.filled_in(self, region: InMatch) -> Int {
+  claim result == earlier_postings(self, region.0).count(it => it.region == region.1)
+
   @count_earlier(region.0, posting => posting.region == region.1)
 }
 
 pub fn State.was_placed_earlier(self, doctor: InMatch) -> Bool {
+  claim result == earlier_postings(self, doctor.0).any(it => it.doctor == doctor.1)
+
   @count_earlier(doctor.0, posting => posting.doctor == doctor.1) > 0
 }
 
 // This runs for each entry, so it doesn't copy the postings.
 fn State.count_earlier(self, match_id: Str, is_counted: fn(Posting) -> Bool) -> Int {
   var count = 0
-  for round in @rounds_before(match_id) {
+  rounds = @rounds_before(match_id)
+  for at, round in rounds {
+    invariant count == entries.postings_of(self, rounds[..at]).count(is_counted)
+
     count += @outcomes.read(round, decided => decided.placed.count(is_counted))
       else panic("a round follows a published one")
   }

@@ -5,7 +5,7 @@ import error
 import server/private_rows { Private }
 import server/saved_state { Tx }
 import server/store
-import ./entries
+import ./entries { earlier_postings }
 import ./market { Posting }
 import ./outcome { Outcome }
 

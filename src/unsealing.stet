@@ -20,6 +20,11 @@ fn caps_in(state: State, match_id: Str) -> Map<Text, Size> {
   claim has_entered_caps(result, state, match_id)
 
   filled = state.placed_earlier(match_id).group_by(posting => posting.region)
+  prove every id: Text {
+    (filled.get(id)?.size else 0)
+      == entries.earlier_postings(state, match_id).count(it => it.region == id)
+  }
+
   var caps = Map<Text, Size>()
   rows = state.regions.all().under(match_id).to_list()
   prove every row in rows {
@@ -45,6 +50,11 @@ fn hospitals_in(state: State, match_id: Str, applicants: [Applicant]) -> Map<Tex
 
   askers = askers_by_hospital(applicants)
   filled = state.placed_earlier(match_id).group_by(posting => posting.hospital)
+  prove every id: Text {
+    (filled.get(id)?.size else 0)
+      == entries.earlier_postings(state, match_id).count(it => it.hospital == id)
+  }
+
   var hospitals = Map<Text, Hospital>()
   rows = state.hospitals.all().under(match_id).to_list()
   prove every row in rows {
