@@ -7,8 +7,8 @@ import server/http { Accepted, Reply, Request, Response, Staff }
 import server/jobs { Queue }
 import server/saved_state { Tx }
 import server/verbs { Verbs }
-import ./entries { is_as_entered }
-import ./market { Market }
+import ./entries { earlier_postings, is_as_entered }
+import ./market { Market, Posting }
 import ./outcome { Outcome }
 import ./state { database, Stage, State }
 import ./unsealing
@@ -55,13 +55,50 @@ fn outcome_of(state: State, match_id: Str) -> Outcome {
     }
   }
 
+  claim if succeeds { has_no_second_post(state, match_id, result.placed) }
+  claim if succeeds { keeps_totals(state, match_id, result.placed) }
+
   seed = state.matches.get(match_id)?.lottery_seed else panic("closing draws a seed")
 
   // These are apart because work that reads the store can't move to a helper thread.
   market = cores.compute(() => Frozen.of(unsealing.market_for(state, match_id)))
     else fail error.stopped("the closing was interrupted")
-  cores.compute(() => outcome.decide(market, seed))
+  decided = cores.compute(() => outcome.decide(market, seed))
     else fail error.stopped("the closing was interrupted")
+  if not are_all_new(state, match_id, decided.placed) {
+    panic("the rules keep placed doctors out of later rounds")
+  }
+
+  decided
+}
+
+fn are_all_new(state: State, match_id: Str, placed: [Posting]) -> Bool {
+  claim result == has_no_second_post(state, match_id, placed)
+
+  posted = Set.of(state.placed_earlier(match_id).map(posting => posting.doctor))
+  placed.all(posting => not posted.has(posting.doctor))
+}
+
+// Rule 10 of NOTES.md, between this round and the earlier ones.
+spec fn has_no_second_post(state: State, match_id: Text, placed: [Posting]) -> Bool {
+  every posting in placed {
+    earlier_postings(state, match_id).all(earlier => earlier.doctor != posting.doctor)
+  }
+}
+
+// Rule 11, in terms of the totals that planners entered, and not of what the market was given.
+spec fn keeps_totals(state: State, match_id: Text, placed: [Posting]) -> Bool {
+  in_all_rounds = earlier_postings(state, match_id) + placed
+  (every id: Text {
+    if state.hospitals.row((match_id, id)) is some(hospital) {
+      in_all_rounds.count(posting => posting.hospital == id) <= hospital.capacity
+    }
+  })
+    and every id: Text {
+      if state.regions.row((match_id, id))?.cap is some(cap) {
+        in_all_rounds.count(posting => posting.region == id) <= cap
+      }
+    }
 }
 
 fn publish(edit state: State, edit _tx: Tx, match_id: Text, decided: Outcome) {
