@@ -14,10 +14,29 @@ pub fn carry_over(edit state: State, previous: Str, next: Str) {
     })
   }
 
+  claim if succeeds { is_carried_over(old state, state, previous, next) }
+
   copy_regions(edit state, previous, next)
   copy_hospitals(edit state, previous, next)
   copy_unplaced(edit state, previous, next)
   copy_couples(edit state, previous, next)
+}
+
+// The next round has the regions, the hospitals, the unplaced doctors and their couples.
+spec fn is_carried_over(before: State, after: State, previous: Text, next: Text) -> Bool {
+  before.outcomes.row(previous) is some(decided) and every id: Text {
+    (from, to) = ((previous, id), (next, id))
+    stays = before.doctors.row(from) is not none and decided.placed.all(it => it.doctor != id)
+    after.regions.row(to) == before.regions.row(from)
+      and after.hospitals.row(to) == before.hospitals.row(from)
+      and after.doctors.row(to) == (if stays { before.doctors.row(from) } else { none })
+      and after.partners.row(to)
+        == if stays and is_in_couple(before, previous, id) {
+          before.partners.row(from)
+        } else {
+          none
+        }
+  }
 }
 
 // No route writes under the id of a match that doesn't exist, but a proof starts from any rows.
