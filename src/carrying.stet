@@ -15,6 +15,15 @@ pub fn carry_over(edit state: State, previous: Str, next: Str) {
   }
 
   claim if succeeds { is_carried_over(old state, state, previous, next) }
+  claim if succeeds {
+    every key: InMatch {
+      key.0 == next
+        or (state.regions.row(key) == (old state).regions.row(key)
+          and state.hospitals.row(key) == (old state).hospitals.row(key)
+          and state.doctors.row(key) == (old state).doctors.row(key)
+          and state.partners.row(key) == (old state).partners.row(key))
+    }
+  }
 
   copy_regions(edit state, previous, next)
   copy_hospitals(edit state, previous, next)
