@@ -185,17 +185,10 @@ fn copy_couples(edit state: State, previous: Str, next: Str) {
   }
 
   for at, (_, id) in doctors {
-    invariant identical(state, State { ..old state, partners: state.partners })
     invariant every key: InMatch {
       is_copied = doctors[..at].has(key) and is_in_couple(old state, previous, key.1)
       state.partners.row(key)
         == (old state).partners.row(if is_copied { (copy previous, key.1) } else { key })
-    }
-
-    invariant every doctor: Text {
-      if state.partners.row((next, doctor)) is some(partner) {
-        partner != doctor and state.doctors.row((next, partner)) is not none
-      }
     }
 
     partner = state.partner_of((previous, id)) else continue

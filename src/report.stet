@@ -75,13 +75,7 @@ pub proof fn a_claim_on_an_empty_post_has_its_vacancy(
   claim if Report.new(state, match_id, decided) returns report { report.lists_vacancy_for(at) }
 
   spec complaint = decided.complaints[at]
-  spec in_all_rounds = earlier_postings(state, match_id) + decided.placed
   prove complaint.wanted.any(new => promises.has_empty_post(market, decided.placed, new.hospital))
-  prove every id: Text {
-    if promises.has_empty_post(market, decided.placed, id) {
-      empty_posts(state, (match_id, id), in_all_rounds) > 0
-    }
-  }
 }
 
 spec fn Report.lists_vacancy_for(self, complaint: Size) -> Bool {
