@@ -40,6 +40,33 @@ The city's cap rules out their first pair, so the result is:
      "vacancies":[{"hospital":"royal","region":"city","posts":1}],
      "regions":[{"id":"city","cap":1,"placed":1},{"id":"rural","cap":null,"placed":1}],"complaints":[]}
 
+## Later rounds
+
+Once a match is published, a planner can open a round that follows it, and so on. It begins with the same regions and hospitals, and the doctors and couples who were left without a post. Everyone seals afresh. Earlier postings are final, and each `cap` and `capacity` is a total for all the rounds.
+
+Latecomers can be entered under new ids. The service knows a doctor only by their id, so **planners are trusted not to give one person two ids.** Here is a second round for the match above, with a latecomer and one more post at Hill:
+
+    cy=$(token /join cy) n=/matches/2027-2
+    api $planner POST $m/next-round '{"id":"2027-2","name":"Second round"}'
+    api $planner PUT $n/doctors/d3 '{"name":"Cy Diaz","account":"cy"}'
+    api $planner PUT $n/hospitals/hill '{"name":"Hill","region":"rural","capacity":2,"account":"officer"}'
+    api $cy GET $n/hospitals    # `filled` is how many the earlier rounds placed
+
+    api $officer PUT $n/hospitals/royal/ranking '{"doctors":["d3"]}'
+    api $officer PUT $n/hospitals/hill/ranking '{"doctors":["d3"]}'
+    api $cy PUT $n/doctors/d3/ranking '{"hospitals":["royal","hill"]}'
+
+    api $planner POST $n/close; sleep 1
+    api $planner GET $n/result
+
+Royal has an empty post, but Ann holds the city's one place. With `earlier`, the last report gives the whole year:
+
+    {"stable":true,"orders_tried":1,
+     "placements":[{"doctor":"d3","hospital":"hill"}],"unplaced":[],
+     "vacancies":[{"hospital":"royal","region":"city","posts":1}],
+     "regions":[{"id":"city","cap":1,"placed":1},{"id":"rural","cap":null,"placed":2}],"complaints":[],
+     "earlier":[{"doctor":"d1","hospital":"royal","match":"2027"},{"doctor":"d2","hospital":"hill","match":"2027"}]}
+
 ## Routes
 
 `…` stands for `/matches/:match`. Rankings begin with the most wanted.
@@ -47,17 +74,18 @@ The city's cap rules out their first pair, so the result is:
 | Who | Route | For |
 |-|-|-|
 | Anyone | `POST /join`, `POST /login`, `GET /healthz` | An account, and a bearer token |
-| Any account | `GET /matches` | Each match's stage: `open`, `closed` or `published` |
-| | `GET …/hospitals` | The regions and hospitals, with their caps |
+| Any account | `GET /matches` | Each match's stage: `open`, `closed` or `published`, and which round it `follows` |
+| | `GET …/hospitals` | The regions and hospitals, with their caps and what earlier rounds `filled` |
 | | `GET …/me` | The doctors and hospitals that the account acts for |
 | | `POST /logout` | Ending a session |
 | A planner | `POST /matches`, `POST …/close` | Opening and closing a match |
+| | `POST …/next-round` | Opening a round that follows a published one |
 | | `PUT` or `DELETE` `…/regions/:id`, `…/hospitals/:id`, `…/doctors/:id` | Setting it up |
 | | `GET …/roll` | Who takes part, and who has sealed a ranking |
 | | `GET …/result` | Placements, vacancies and complaints |
 | A hospital | `GET …/hospitals/:id/applicants` | Every enrolled doctor |
 | | `PUT` or `GET` `…/hospitals/:id/ranking` | Its ranking |
-| | `GET …/hospitals/:id/postings` | Its new doctors |
+| | `GET …/hospitals/:id/postings` | Its new doctors, and those from `earlier` rounds |
 | A doctor | `PUT` or `GET` `…/doctors/:id/ranking` | A ranking such as `{"hospitals":["royal","hill"]}` |
 | | `PUT` or `DELETE` `…/doctors/:id/partner` | Joining or leaving a couple |
 | | `PUT` or `GET` `…/doctors/:id/joint-ranking` | The couple's pairs, from this doctor's side |
@@ -70,28 +98,32 @@ A complaint has the postings that are `wanted`, and a `ground`: `outranks`, `vac
 **Checked on every closing.** The search itself isn't proved. Its answer is published only if it passes a check, and that check is proved to let nothing through unless:
 - Each couple has a pair from its own list or nothing, and each single doctor has a hospital from theirs or nothing. Nobody has two posts.
 - Each hospital ranked the doctors that it gets.
-- No hospital or region is over its cap.
+- No hospital or region is over its cap, counting the earlier rounds' doctors too.
+- Nobody whom an earlier round placed is placed again.
 
-**Checked on every change:** a match's limits on its regions, hospitals and doctors.
+**Checked on every change:** a match's limits on its regions, hospitals and doctors, and that no two rounds follow the same one.
 
 **Proved,** taking the store's own code on trust:
-- The search and the checks are given just the caps and rankings that are stored for that match, as src/entries.stet defines them. Of a hospital's ranking, they get the doctors who asked for it. No doctor applies twice.
+- The search and the checks are given just the caps and rankings that are stored for that match, as src/entries.stet defines them. In a later round, each cap is its total less the earlier rounds' postings there. Of a hospital's ranking, they get the doctors who asked for it. No doctor applies twice.
 - A result lists every doctor and couple that has a justified complaint, as src/promises.stet defines it, and nobody else. Each is listed once, with their best such choice and its ground, except that any other ground comes before `move_within_region`. So that one is never given to someone who has another complaint, or who has no post.
 - A `vacancy` or `move_within_region` complaint asks for at least one hospital that the same report lists among its vacancies. That isn't so of results from releases without this rule.
-- The planners' report has the stored result's placements and all of its complaints, and says stable only if there are none. It has the right unplaced doctors, and the right number of empty posts at each hospital. Doctors and hospitals are told their postings from the same result.
+- The planners' report has the stored result's placements and all of its complaints, and says stable only if there are none. It has the right unplaced doctors, and the right number of empty posts at each hospital, counting all the rounds so far. Doctors and hospitals are told their postings from the same result.
 - No route changes a match's entries once it has closed, or replaces its result.
-- A removed doctor's or hospital's id comes back only with the name and the account that it had then. That leaves out ids that a release without this rule removed, and a planner can still edit an entry that's in the match.
-- Only a planner sets up or closes a match. A ranking is sealed, or a partner named, only by an account that acts for that hospital, doctor or couple. Naming a partner lapses if the couple parts, or either doctor's account changes. Planners are trusted to say which accounts those are.
+- A later round follows a published one. It opens with exactly that round's regions, hospitals, unplaced doctors and their couples, and with no ranking or other naming.
+- No route carries a doctor whom a round placed into the next, or enters their id in any later one. Nor does any set a total below what the earlier rounds filled, or remove a hospital that they placed anyone at, or move it to another region.
+- A removed doctor's or hospital's id comes back only with the name and the account that it had when it was last removed, in that round or an earlier one. That leaves out ids that a release without this rule removed, and a planner can still edit an entry that's in the match.
+- Only a planner sets up or closes a match. A ranking is sealed, or a partner named, only by an account that acts for that hospital, doctor or couple, except that a couple is carried into the next round. Naming a partner lapses if the couple parts, or either doctor's account changes. Planners are trusted to say which accounts those are.
 - A hospital's or a doctor's ranking is read back only by the account that sealed it, and a couple's only by one of the two. The only other code that can open one is the closing's.
 - What's in a stored ranking makes no difference to the reply or refusal that anyone else gets from a GET, even a planner. That covers the routes listed in src/privacy.stet, and trusts their handlers to pass on the real caller. It doesn't cover timing, that a ranking exists, or what the closing works out from it.
 
 **Only tested:**
 - That a valid request is accepted and stored as it was sent, with a couple's pairs the right way round. Also that the closing's job files each result under its own match, the regions in the report, and the JSON of each reply. For these, 300 drawn matches go through the server, and a referee that shares no code with it checks each report against all that was sent (test/support/referee.stet).
+- The `filled`, `follows` and `earlier` that a later round shows, and that every GET of an earlier round gives the same reply afterwards. For these, 100 drawn years of three rounds go through the server and the referee, beside tests of fixed cases. Also that a later round's replies give away nothing of an earlier one's rankings beyond its placements.
 - That a write with a field left out is refused, so that a cap changes only when a planner states it.
 - That writes give away nothing of a ranking, and that a stable result gives away no more than its placements do.
 - That the search finds a stable result if there is one. It does in each of the tests' 3,000 small matches, but it missed one in 39 of 100,000, and often none exists.
-- That a closed match gets its result despite crashes, disk faults and racing requests.
-- Size. A match of 10,000 doctors takes a few seconds (test/national.stet). The largest allowed, in which 2,000 hospitals each rank 20,000 doctors, takes 25 seconds with a memory limit of 4 GB (slow/largest.stet). The referee checks both. The largest closings need about 1 GB beyond the stored data, and one that runs out is retried until the server is given more (`STET_MEMORY`).
+- That a closed match gets its result, and that a round opens whole or not at all, despite crashes, disk faults and racing requests.
+- Size. A match of 10,000 doctors takes a few seconds (test/national.stet). The largest allowed, in which 2,000 hospitals each rank 20,000 doctors, takes 25 seconds with a memory limit of 4 GB (slow/largest.stet). The referee checks both. The largest closings need about 1 GB beyond the stored data, and one that runs out is retried until the server is given more (`STET_MEMORY`). A round of 20,000 doctors opens in about 0.2 seconds, during which other writes wait (test/largest_rounds.stet).
 - That few doctors are passed over. That's tested with 12 posts at each hospital and 4% of the doctors in couples, and with large hospitals in capped regions (test/capped_city.stet, test/largest_capped_city.stet and 24 smaller drawn markets).
 
 ## Limits of the search

@@ -7,6 +7,8 @@
 // - A result is wrongly called stable. That takes an empty answer from complaints.stet.
 // - The result is worked out from something other than what was sealed. closing.stet claims it of
 //   the stored rows, as entries.stet reads them.
+// - Over several rounds, a doctor gets two posts or a total is passed. rules.stet keeps a round's
+//   entries in line with the earlier results, and closing.stet claims it of each new result.
 // - Someone else reads a ranking. The claim below lists the ways to open one, and privacy.stet
 //   proves that no GET depends on one.
 // - Someone else writes a ranking or names a partner, a removed id passes to someone else, or a
