@@ -109,7 +109,7 @@ A complaint has the postings that are `wanted`, and a `ground`: `outranks`, `vac
 - A `vacancy` or `move_within_region` complaint asks for at least one hospital that the same report lists among its vacancies. That isn't so of results from releases without this rule.
 - The planners' report has the stored result's placements and all of its complaints, and says stable only if there are none. It has the right unplaced doctors, and the right number of empty posts at each hospital, counting all the rounds so far. Doctors and hospitals are told their postings from the same result.
 - No route changes a match's entries once it has closed, or replaces its result.
-- A later round follows a published one. It opens with exactly that round's regions, hospitals, unplaced doctors and their couples, and with no ranking or other naming.
+- A later round follows a published one. The copying that fills it gives it exactly that round's regions, hospitals, unplaced doctors and their couples, and no ranking or other naming. That the route always does this copying is only tested.
 - No route carries a doctor whom a round placed into the next, or enters their id in any later one. Nor does any set a total below what the earlier rounds filled, or remove a hospital that they placed anyone at, or move it to another region.
 - A removed doctor's or hospital's id comes back only with the name and the account that it had when it was last removed, in that round or an earlier one. That leaves out ids that a release without this rule removed, and a planner can still edit an entry that's in the match.
 - Only a planner sets up or closes a match. A ranking is sealed, or a partner named, only by an account that acts for that hospital, doctor or couple, except that a couple is carried into the next round. Naming a partner lapses if the couple parts, or either doctor's account changes. Planners are trusted to say which accounts those are.

@@ -64,6 +64,16 @@ pub fn State.last_removed(
   removed: store.Table<InMatch, Identity>,
   key: InMatch,
 ) -> Identity? {
+  // The rules and the routes both call this too.
+  spec so_far = @rounds_before(key.0) + [key.0]
+  claim (result is none) == so_far.all(round => removed.row((round, key.1)) is none)
+  claim every at, round in so_far {
+    if removed.row((round, key.1)) is some(was)
+        and so_far[at + 1..].all(later => removed.row((later, key.1)) is none) {
+      result == some(was)
+    }
+  }
+
   if removed.has(key) { return removed.get(key) }
   rounds = @rounds_before(key.0)
   removed.get((try rounds.last_where(round => removed.has((round, key.1))), key.1))
