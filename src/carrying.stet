@@ -2,6 +2,7 @@
 import ./state { InMatch, State }
 
 // Copies entries from the round before into one that has just been added.
+// allow(slow-guard): it only counts rows, once for each round.
 pub fn carry_over(edit state: State, previous: Str, next: Str) {
   require previous != next, has_no_entries(state, next)
   claim if succeeds {
