@@ -1,7 +1,7 @@
 # Notes
 
 ## Open questions
-None.
+- Should an entry that a planner has given to another account be able to keep its ranking from the round before? Keeping would show that ranking to the new account, which may be the planner's own, against rules 5 and 12. So for now it gets 409 `nothing_to_keep`, and has to seal afresh. The same goes for both partners of a couple, if either has such an account.
 
 ## Rules that must always hold
 1. A couple gets a pair from its own list, or neither partner is placed.
@@ -16,6 +16,8 @@ None.
 10. Over a match and all its later rounds, no doctor gets two posts.
 11. Over a match and all its later rounds, no hospital or region takes more doctors than the cap that the latest round gives it.
 12. Nothing done in a later round changes what an earlier round shows to anyone, or reveals a ranking sealed there.
+13. A kept ranking is in the same order as the earlier one, and has nothing that the earlier one lacked.
+14. Keeping changes only that one ranking, and a refusal changes nothing.
 
 ## Other rules
 - A complaint is justified if the doctor or couple could give up what they hold and take a choice that they ranked higher, with every cap kept. Each newcomer takes an empty post, or replaces one doctor at that hospital whom it ranks below all of its newcomers. A partner who would stay at their hospital counts as a newcomer there. The post of a replaced doctor's partner isn't counted as free.
@@ -41,7 +43,7 @@ None.
 - Ids are 1 to 32 lower-case letters, digits or hyphens, names have up to 100 characters, and a cap is at most 1,000,000. A match has up to 500 regions, 2,000 hospitals and 20,000 doctors. A doctor ranks up to 100 hospitals, and a couple up to 200 pairs.
 
 ### Later rounds
-- A next round opens whole or not at all. It has the regions and hospitals of the round before as they stood, and its unplaced doctors, whose couples are still couples. A naming that wasn't returned lapses, and no ranking is carried over.
+- A next round opens whole or not at all. It has the regions and hospitals of the round before as they stood, and its unplaced doctors, whose couples are still couples. A naming that wasn't returned lapses, and it opens with no rankings.
 - Asking for one gets the first of these that applies: 400 for its body, 404 for the match, and 409 `taken`, `no_result` or `has_next_round`. So asking again with the same id gets `taken`.
 - A later round has `follows` wherever it has `stage`, which includes the reply to closing it. A match that follows none has no `follows`, `filled` or `earlier`. A later round has them even if they're 0 or empty.
 - `cap` and `capacity` are totals for this round and the earlier ones, and `filled` is how many doctors the earlier ones placed there. A total below `filled` gets 409 `already_filled`, as does removing a hospital whose `filled` is above 0, or moving it to another region. Its name and account may still change. Its region can't be removed, and gets `in_use` as any with hospitals does.
@@ -50,3 +52,10 @@ None.
 - Only a round's own doctors can complain or be replaced, and `stable` speaks of them alone. Earlier doctors count towards the caps, also when a complaint and its ground are judged.
 - In a report, `placements`, `unplaced` and `complaints` are the round's own, while `vacancies` and each region's `placed` count the earlier rounds too. `earlier` is in order of the doctors' ids, there and in a hospital's postings.
 - The limits on regions, hospitals and doctors apply to each round, so doctors who were placed earlier don't count towards the 20,000.
+
+### Keeping a ranking
+- A hospital, a doctor or a couple can keep its ranking from the round just before, and not from an older one. That seals it in this round, without the doctors and hospitals that aren't in this round at that moment, or any pair that has such a hospital. Latecomers aren't added, and a full hospital isn't left out.
+- It replaces any that was sealed in this round, even if nothing is left of it, and is then like any other. An empty ranking can be kept. The reply is 200, with the ranking as its GET now shows it.
+- A request is first refused as a valid PUT of that ranking would be. After that it gets 409 `nothing_to_keep` if there's none to keep, as in a first round.
+- It also gets `nothing_to_keep` if keeping would show the ranking to an account that can't read it in the round before. So a hospital or a doctor needs the account that it had when that round closed. A couple has to be the same two doctors, and each of their accounts has to have acted for one of them then.
+- What happened in between doesn't matter. An entry that was removed and came back can still keep its ranking, and so can a couple that parted and formed again.
