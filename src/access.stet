@@ -22,6 +22,8 @@ pub fn writer_for(tx: Tx) -> Viewer {
   Viewer { reader: private_rows.read_as(tx.user_id) }
 }
 
+pub fn Viewer.id(self) -> Text { @reader.owner }
+
 // The doctors and the hospitals that the viewer acts for in a match.
 pub fn Viewer.doctors(self, state: State, match_id: Str) -> List<InMatch> {
   state.doctors.all_with_key(it => it.account, (match_id, @reader.owner)).keys()

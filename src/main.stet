@@ -31,6 +31,7 @@ import ./closing
 import ./couples
 import ./doctors
 import ./hospitals
+import ./keeping
 import ./matches
 import ./privacy
 import ./rankings
@@ -55,6 +56,7 @@ fn add_routes(edit router: http.Router<Text>) {
   roll.add_routes(edit router)
   rankings.add_routes(edit router)
   couples.add_routes(edit router)
+  keeping.add_routes(edit router)
   closing.add_routes(edit router)
   results.add_routes(edit router)
   router.health("/healthz", () => true)

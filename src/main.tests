@@ -862,6 +862,200 @@ test "whatever fails, a round opens whole or can be opened again" with scenarios
   })
 }
 
+// ## Keeping a ranking
+
+// Each doctor and hospital has an account with the same name as its id.
+data Year { clients: Map<Text, TestClient> }
+
+fn Year.planner(self) -> TestClient { @clients["planner"] }
+
+// Sends steps that should all be accepted.
+fn Year.send(self, match_id: Str, steps: [Step]) {
+  for step in steps {
+    sender: Text = match step {
+      :rank_doctors(id, _) | :rank_hospitals(id, _) | :rank_pairs(id, _) => id
+      :name_partner(id, _) | :drop_partner(id) => id
+      else => "planner"
+    }
+
+    expect send(@clients[sender], "/matches/{match_id}", step).status() == 204
+  }
+}
+
+fn Year.publish(self, match_id: Str) -> Reply {
+  Rounds { planner: @planner(), ann: @clients["ann"] }.publish(match_id)
+}
+
+fn Year.move_on(self, previous: Str, id: Str) -> Reply {
+  report = @publish(previous)
+  expect next_round(@planner(), previous, id).status() == 201
+  report
+}
+
+// `path` is that of a ranking, from its match's id on.
+fn Year.keep(self, account: Str, path: Str) -> Reply {
+  @clients[account].post("/matches/{path}/keep", "")
+}
+
+fn Year.get(self, account: Str, path: Str) -> Reply { @clients[account].get("/matches/{path}") }
+
+fn Year.expect_kept(self, account: Str, path: Str, body: Str) {
+  reply = @keep(account, path)
+  expect reply.status() == 200 and reply.body == body
+  expect @get(account, path).body == body
+}
+
+fn own_hospital(id: Str, capacity: Int) -> Step { :put_hospital(id, "all", capacity, id, id) }
+fn own_doctor(id: Str) -> Step { :put_doctor(id, id, id) }
+
+// The open match `a`, in which only Ann will be placed, at Royal. Flo has only an account.
+fn set_up_year() -> Year {
+  var clients =
+    Map.of("royal park hill ann bo cy di ed flo".words().list(), name => (copy name, sign_up(name)))
+  clients["planner"] = log_in("planner")
+  year = Year { clients }
+  _ = open_match(year.planner(), "a")
+  year.send("a", [:put_region("all", none)])
+  year.send("a", [own_hospital("royal", 1), own_hospital("park", 2), own_hospital("hill", 2)])
+  for id in ["ann", "bo", "cy", "di", "ed"] { year.send("a", [own_doctor(id)]) }
+  year.send("a", [
+    :rank_doctors("royal", ["ann", "cy", "bo", "di", "ed"]),
+    :rank_doctors("hill", ["ann"]),
+    :rank_hospitals("ann", ["royal"]),
+    :rank_hospitals("cy", ["royal"]),
+    :rank_hospitals("bo", ["royal", "park", "hill"]),
+    :name_partner("di", "ed"),
+    :name_partner("ed", "di"),
+    :rank_pairs("di", [["royal", "park"], ["hill", "royal"], ["hill", "hill"]]),
+  ])
+  year
+}
+
+// The open round `b`, which follows `a`.
+fn set_up_keeping() -> Year {
+  year = set_up_year()
+  expect placements_in(year.move_on("a", "b")) == "ann:royal"
+  year
+}
+
+const royals_ranking = "b/hospitals/royal/ranking"
+const bos_ranking = "b/doctors/bo/ranking"
+
+test "a hospital keeps its ranking without the placed or the latecomers, and can replace it"
+    with scenarios {
+  with_server(() => {
+    year = set_up_keeping()
+    year.send("b", [own_doctor("flo")])
+    year.expect_kept("royal", royals_ranking, ranking("doctors", "cy bo di ed"))
+
+    kill()
+    start([])
+    expect year.get("royal", royals_ranking).body == ranking("doctors", "cy bo di ed")
+    expect year.get("royal", "a/hospitals/royal/ranking").body
+      == ranking("doctors", "ann cy bo di ed")
+    whole = year.get("planner", "b/roll")
+    expect whole.body.count(`"has_ranking":true`) == 1
+    expect whole.json_at("hospitals.2")
+      == `{"id":"royal","name":"royal","account":"royal","has_ranking":true}`
+
+    year.send("b", [:rank_doctors("royal", ["flo"])])
+    expect year.get("royal", royals_ranking).body == ranking("doctors", "flo")
+  })
+}
+
+test "a kept ranking has the hospitals that are in the round at that moment, full or not"
+    with scenarios {
+  with_server(() => {
+    year = set_up_keeping()
+    year.send("b", [:remove_hospital("park")])
+    year.expect_kept("bo", bos_ranking, ranking("hospitals", "royal hill"))
+
+    year.send("b", [own_hospital("park", 2)])
+    expect year.get("bo", bos_ranking).body == ranking("hospitals", "royal hill")
+    year.expect_kept("bo", bos_ranking, ranking("hospitals", "royal park hill"))
+  })
+}
+
+test "keeping replaces a ranking even with an empty one, but a refusal leaves it" with scenarios {
+  with_server(() => {
+    year = set_up_keeping()
+    year.send("b", [:rank_doctors("hill", ["bo"]), :rank_doctors("park", ["bo"])])
+    year.expect_kept("hill", "b/hospitals/hill/ranking", ranking("doctors", ""))
+    expect_conflict(year.keep("park", "b/hospitals/park/ranking"), "nothing_to_keep")
+    expect year.get("park", "b/hospitals/park/ranking").body == ranking("doctors", "bo")
+
+    _ = year.move_on("b", "c")
+    year.expect_kept("hill", "c/hospitals/hill/ranking", ranking("doctors", ""))
+  })
+}
+
+test "kept rankings count at closing, and only the round just before can be kept from"
+    with scenarios {
+  with_server(() => {
+    year = set_up_keeping()
+    year.send("b", [own_hospital("royal", 2), :rank_doctors("hill", ["bo", "di", "ed"])])
+    year.expect_kept("royal", royals_ranking, ranking("doctors", "cy bo di ed"))
+    year.expect_kept("bo", bos_ranking, ranking("hospitals", "royal park hill"))
+    year.expect_kept("cy", "b/doctors/cy/ranking", ranking("hospitals", "royal"))
+    report = year.move_on("b", "c")
+    expect placements_in(report) == "bo:hill cy:royal"
+    expect report.json_at("unplaced") == `["di","ed"]` and report.json_at("stable") == "true"
+    expect_conflict(year.keep("royal", royals_ranking), "closed")
+
+    year.expect_kept("royal", "c/hospitals/royal/ranking", ranking("doctors", "di ed"))
+  })
+}
+
+test "keeping is refused as sealing is, and then if there's nothing to keep" with scenarios {
+  with_server(() => {
+    year = set_up_keeping()
+    expect anonymous().post("/matches/{royals_ranking}/keep", "").status() == 401
+    for other in ["bo", "planner"] { expect year.keep(other, royals_ranking).status() == 404 }
+    expect year.keep("cy", bos_ranking).status() == 404
+    expect year.keep("ann", "b/doctors/ann/ranking").status() == 404  // She isn't in this round.
+    expect year.keep("royal", "nowhere/hospitals/royal/ranking").status() == 404
+    expect year.keep("bo", "a/hospitals/royal/ranking").status() == 404
+    expect_conflict(year.keep("royal", "a/hospitals/royal/ranking"), "closed")
+    expect_conflict(year.keep("bo", "a/doctors/bo/ranking"), "closed")
+
+    year.send("b", [own_doctor("flo")])
+    expect_conflict(year.keep("flo", "b/doctors/flo/ranking"), "nothing_to_keep")
+
+    _ = open_match(year.planner(), "first")
+    year.send("first", [:put_region("all", none), own_hospital("royal", 1), own_doctor("bo")])
+    year.send("first", [:rank_doctors("royal", ["bo"])])
+    expect_conflict(year.keep("royal", "first/hospitals/royal/ranking"), "nothing_to_keep")
+    expect year.get("royal", "first/hospitals/royal/ranking").body == ranking("doctors", "bo")
+  })
+}
+
+test "an entry's new account can't keep its ranking, or tell if it had one" with scenarios {
+  heir = each("planner", "flo")
+  with_server(() => {
+    year = set_up_keeping()
+    for id in ["royal", "park"] { year.send("b", [:put_hospital(id, "all", 2, heir, id)]) }
+    year.send("b", [:put_doctor("bo", heir, "bo")])
+    never_sealed = year.keep(heir, "b/hospitals/park/ranking")
+    for (account, path) in [("royal", royals_ranking), ("bo", bos_ranking)] {
+      refusal = year.keep(heir, path)
+      expect_conflict(refusal, "nothing_to_keep")
+      expect refusal.text_at("message") == never_sealed.text_at("message")
+      expect year.get(heir, path).status() == 404
+      expect year.keep(account, path).status() == 404
+    }
+
+    // The accounts that sealed them can, once they have their entries back.
+    year.send("b", [
+      own_hospital("royal", 1),
+      own_doctor("bo"),
+      :remove_doctor("bo"),
+      own_doctor("bo"),
+    ])
+    year.expect_kept("royal", royals_ranking, ranking("doctors", "cy bo di ed"))
+    year.expect_kept("bo", bos_ranking, ranking("hospitals", "royal park hill"))
+  })
+}
+
 // ## Results against all that was sent
 
 // A step's path within its match, and the body to PUT there. One with no body is a DELETE.
@@ -1177,6 +1371,8 @@ const writes: [Str] = [
   "POST /matches",
   "POST /matches/:match_id/close",
   "POST /matches/:match_id/next-round",
+  "POST /matches/:match_id/hospitals/:hospital/ranking/keep",
+  "POST /matches/:match_id/doctors/:doctor/ranking/keep",
   "PUT /matches/:match_id/regions/:region",
   "PUT /matches/:match_id/hospitals/:hospital",
   "PUT /matches/:match_id/hospitals/:hospital/ranking",
@@ -1235,11 +1431,18 @@ fn publish_earlier_match(planner: TestClient, member: TestClient) {
   _ = planner.put("{url}/doctors/{name}", doctor_entry("Dr {name}", name))
   _ = member.put("{url}/hospitals/{name}/ranking", ranking("doctors", name))
   _ = member.put("{url}/doctors/{name}/ranking", ranking("hospitals", name))
+
+  // This doctor is left without a post, and so has a ranking to keep.
+  _ = planner.put("{url}/doctors/{name}-left", doctor_entry("Dr {name}", name))
+  _ = member.put("{url}/doctors/{name}-left/ranking", ranking("hospitals", name))
   expect planner.post("{url}/close", "").status() == 202
   wait(5s)
   expect member.get("{url}/doctors/{name}/posting").text_at("hospital") == name
   expect member.get("{url}/hospitals/{name}/postings").text_at("doctors.0") == name
   expect next_round(planner, "earlier-{name}", "later-{name}").status() == 201
+  for path in ["hospitals/{name}/ranking", "doctors/{name}-left/ranking"] {
+    expect member.post("/matches/later-{name}/{path}/keep", "").status() == 200
+  }
 }
 
 fn set_up_customer(name: Str) -> Customer {
