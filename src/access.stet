@@ -66,3 +66,27 @@ pub fn Viewer.unseal_joint(self, state: State, doctor: InMatch, partner: Str) ->
   sealed = error.found(state.joint_rankings.get(couple_key(doctor, partner)))
   sealed.read(private_rows.read_as(sealed.owner)) else panic("a row's owner can read it")
 }
+
+// Opens a couple's ranking from an earlier round, to be sealed in the doctor's own. Both partners'
+// accounts could then read it, so this returns none unless each of them already can.
+pub fn Viewer.unseal_to_keep(
+  self,
+  state: State,
+  doctor: InMatch,
+  partner: Str,
+  earlier: Str,
+) -> PairList? {
+  own_then: InMatch = (earlier, doctor.1)
+  partners_then: InMatch = (earlier, partner)
+  if not state.joint_rankings.has(couple_key(own_then, partner)) { return none }
+
+  partners_account = try state.doctors.get((doctor.0, partner))?.account.id
+  if not state.acts_for(partners_account, own_then)
+      and not state.acts_for(partners_account, partners_then) {
+    return none
+  }
+
+  if state.acts_for(@id(), own_then) { return @unseal_joint(state, own_then, partner) }
+  if state.acts_for(@id(), partners_then) { return @unseal_joint(state, partners_then, doctor.1) }
+  none
+}

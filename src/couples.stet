@@ -64,8 +64,7 @@ fn seal(
   database.write(request, caller, (state, tx) => {
     access.writer_for(tx).check_doctor(state, (match_id, doctor))
     state.check_open(match_id)
-    partner = state.partner_of((match_id, doctor))
-      else fail error.conflict("both partners have to name each other first", code: "not_a_couple")
+    partner = state.partner_of((match_id, doctor)) else fail not_a_couple()
     for at, pair in ranking.pairs {
       are_known =
         state.hospitals.has((match_id, pair.own)) and state.hospitals.has((match_id, pair.partner))
@@ -76,6 +75,10 @@ fn seal(
     state.joint_rankings.put(couple_key((match_id, doctor), partner), Private(tx.user_id, pairs))
     http.empty(204)
   })
+}
+
+pub fn not_a_couple() -> error.Error {
+  error.conflict("both partners have to name each other first", code: "not_a_couple")
 }
 
 fn show(caller: SignedIn<Text>, request: Request, match_id: Str, doctor: Str) -> JointRanking {

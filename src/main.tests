@@ -940,6 +940,8 @@ fn set_up_keeping() -> Year {
 
 const royals_ranking = "b/hospitals/royal/ranking"
 const bos_ranking = "b/doctors/bo/ranking"
+const dis_pairs = "b/doctors/di/joint-ranking"
+const eds_pairs = "b/doctors/ed/joint-ranking"
 
 test "a hospital keeps its ranking without the placed or the latecomers, and can replace it"
     with scenarios {
@@ -969,6 +971,8 @@ test "a kept ranking has the hospitals that are in the round at that moment, ful
     year = set_up_keeping()
     year.send("b", [:remove_hospital("park")])
     year.expect_kept("bo", bos_ranking, ranking("hospitals", "royal hill"))
+    year.expect_kept("ed", eds_pairs, joint_ranking("royal+hill hill+hill"))
+    expect year.get("di", dis_pairs).body == joint_ranking("hill+royal hill+hill")
 
     year.send("b", [own_hospital("park", 2)])
     expect year.get("bo", bos_ranking).body == ranking("hospitals", "royal hill")
@@ -1003,6 +1007,7 @@ test "kept rankings count at closing, and only the round just before can be kept
     expect_conflict(year.keep("royal", royals_ranking), "closed")
 
     year.expect_kept("royal", "c/hospitals/royal/ranking", ranking("doctors", "di ed"))
+    expect_conflict(year.keep("di", "c/doctors/di/joint-ranking"), "nothing_to_keep")
   })
 }
 
@@ -1017,6 +1022,9 @@ test "keeping is refused as sealing is, and then if there's nothing to keep" wit
     expect year.keep("bo", "a/hospitals/royal/ranking").status() == 404
     expect_conflict(year.keep("royal", "a/hospitals/royal/ranking"), "closed")
     expect_conflict(year.keep("bo", "a/doctors/bo/ranking"), "closed")
+    expect year.keep("ed", dis_pairs).status() == 404
+    expect_conflict(year.keep("bo", "a/doctors/bo/joint-ranking"), "closed")
+    expect_conflict(year.keep("bo", "b/doctors/bo/joint-ranking"), "not_a_couple")
 
     year.send("b", [own_doctor("flo")])
     expect_conflict(year.keep("flo", "b/doctors/flo/ranking"), "nothing_to_keep")
@@ -1053,6 +1061,44 @@ test "an entry's new account can't keep its ranking, or tell if it had one" with
     ])
     year.expect_kept("royal", royals_ranking, ranking("doctors", "cy bo di ed"))
     year.expect_kept("bo", bos_ranking, ranking("hospitals", "royal park hill"))
+  })
+}
+
+test "a joint ranking is kept only by the same two doctors, even if they parted meanwhile"
+    with scenarios {
+  with_server(() => {
+    year = set_up_keeping()
+    year.send("b", [:name_partner("di", "bo"), :name_partner("bo", "di")])
+    expect_conflict(year.keep("di", dis_pairs), "nothing_to_keep")
+    expect_conflict(year.keep("ed", eds_pairs), "not_a_couple")
+
+    // Bo's own ranking doesn't count while he's in a couple, but he may seal it.
+    year.expect_kept("bo", bos_ranking, ranking("hospitals", "royal park hill"))
+
+    year.send("b", [:name_partner("di", "ed"), :name_partner("ed", "di")])
+    year.expect_kept("di", dis_pairs, joint_ranking("royal+park hill+royal hill+hill"))
+  })
+}
+
+test "neither partner can keep a joint ranking that a new account would then read" with scenarios {
+  // Di and Ed's accounts in `b`. Their own two can both read it in `a`.
+  (for_di, for_ed) = (each("di", "ed", "planner"), each("di", "ed", "planner"))
+  with_server(() => {
+    year = set_up_keeping()
+    year.send("b", [:put_doctor("di", for_di, "di"), :put_doctor("ed", for_ed, "ed")])
+    expect send(year.clients[for_di], "/matches/b", :name_partner("di", "ed")).status() == 204
+    expect send(year.clients[for_ed], "/matches/b", :name_partner("ed", "di")).status() == 204
+    for (account, path, pairs) in [
+      (for_di, dis_pairs, "royal+park hill+royal hill+hill"),
+      (for_ed, eds_pairs, "park+royal royal+hill hill+hill"),
+    ] {
+      if for_di == "planner" or for_ed == "planner" {
+        expect_conflict(year.keep(account, path), "nothing_to_keep")
+        expect year.get(account, path).status() == 404
+      } else {
+        year.expect_kept(account, path, joint_ranking(pairs))
+      }
+    }
   })
 }
 
@@ -1373,6 +1419,7 @@ const writes: [Str] = [
   "POST /matches/:match_id/next-round",
   "POST /matches/:match_id/hospitals/:hospital/ranking/keep",
   "POST /matches/:match_id/doctors/:doctor/ranking/keep",
+  "POST /matches/:match_id/doctors/:doctor/joint-ranking/keep",
   "PUT /matches/:match_id/regions/:region",
   "PUT /matches/:match_id/hospitals/:hospital",
   "PUT /matches/:match_id/hospitals/:hospital/ranking",
@@ -1432,15 +1479,23 @@ fn publish_earlier_match(planner: TestClient, member: TestClient) {
   _ = member.put("{url}/hospitals/{name}/ranking", ranking("doctors", name))
   _ = member.put("{url}/doctors/{name}/ranking", ranking("hospitals", name))
 
-  // This doctor is left without a post, and so has a ranking to keep.
-  _ = planner.put("{url}/doctors/{name}-left", doctor_entry("Dr {name}", name))
-  _ = member.put("{url}/doctors/{name}-left/ranking", ranking("hospitals", name))
+  // This couple is left without posts, and so has rankings to keep.
+  (left, also) = ("{name}-left", "{name}-also")
+  for id in [left, also] { _ = send(planner, url, :put_doctor(id, name, "Dr {name}")) }
+  _ = send(member, url, :rank_hospitals(left, [name]))
+  _ = send(member, url, :name_partner(left, also))
+  _ = send(member, url, :name_partner(also, left))
+  _ = send(member, url, :rank_pairs(left, [[name, name]]))
   expect planner.post("{url}/close", "").status() == 202
   wait(5s)
   expect member.get("{url}/doctors/{name}/posting").text_at("hospital") == name
   expect member.get("{url}/hospitals/{name}/postings").text_at("doctors.0") == name
   expect next_round(planner, "earlier-{name}", "later-{name}").status() == 201
-  for path in ["hospitals/{name}/ranking", "doctors/{name}-left/ranking"] {
+  for path in [
+    "hospitals/{name}/ranking",
+    "doctors/{left}/ranking",
+    "doctors/{left}/joint-ranking",
+  ] {
     expect member.post("/matches/later-{name}/{path}/keep", "").status() == 200
   }
 }

@@ -301,7 +301,7 @@ fn couples_own_rankings(before: State, after: State, actor: Str) -> Bool {
   by_couple and ends_with_couple
 }
 
-fn State.acts_for(self, actor: Str, doctor: InMatch) -> Bool {
+pub fn State.acts_for(self, actor: Str, doctor: InMatch) -> Bool {
   @doctors.get(doctor) is some(row) and row.account.id == actor
 }
 
