@@ -15,6 +15,13 @@ pub type Step =
   | rank_pairs(doctor: Text, pairs: List<List<Text>>)
   | name_partner(doctor: Text, partner: Text)
   | drop_partner(doctor: Text)
+  | keep_doctors(hospital: Text)
+  | keep_hospitals(doctor: Text)
+  | keep_pairs(doctor: Text)
+
+pub fn Step.is_keeping(self) -> Bool {
+  self is :keep_doctors(_) | :keep_hospitals(_) | :keep_pairs(_)
+}
 
 pub fn Step.is_planning(self) -> Bool {
   self is :put_region(..)
@@ -30,10 +37,17 @@ pub data Hospital {
   capacity: Int,
   account: Text,
   name: Text,
-  ranking: List<Text> = [],
+  ranking: List<Text>? = none,
 }
 
-pub data Doctor { account: Text, name: Text, ranking: List<Text> = [], named: Text? = none }
+pub data Doctor { account: Text, name: Text, ranking: List<Text>? = none, named: Text? = none }
+
+// A round's entries and rankings as it closed.
+pub data Closed {
+  hospitals: Map<Text, Hospital> = Map(),
+  doctors: Map<Text, Doctor> = Map(),
+  joint_rankings: List<Applicant> = [],
+}
 
 pub data Ledger {
   caps: Map<Text, Int?> = Map(),
@@ -43,6 +57,7 @@ pub data Ledger {
   removed_hospitals: Map<Text, Hospital> = Map(),  // Those that haven't come back.
   removed_doctors: Map<Text, Doctor> = Map(),
   earlier: List<Earlier>? = none,
+  before: Closed = Closed {},
 }
 
 // The ledger that the next round opens with, once this one has made these placements.
@@ -53,13 +68,14 @@ pub fn Ledger.next_round(self, round: Text, placements: [Placement]) -> Ledger {
     _ = next.doctors.swap_remove(doctor)
   }
 
-  for _, edit hospital in next.hospitals { hospital.ranking = [] }
+  for _, edit hospital in next.hospitals { hospital.ranking = none }
   for id, edit doctor in next.doctors {
-    doctor.ranking = []
+    doctor.ranking = none
     doctor.named = @partner_of(id)
   }
 
   next.earlier = earlier
+  next.before = Closed { hospitals: @hospitals, doctors: @doctors, joint_rankings: @joint_rankings }
   next
 }
 
@@ -74,7 +90,8 @@ pub fn Ledger.filled_in(self, region: Str) -> Int {
 // Who should send this step. It's the planner for an entry that isn't there.
 pub fn Ledger.sender(self, step: Step) -> Text {
   account = match step {
-    :rank_doctors(id, _) => @hospitals.get(id)?.account
+    :rank_doctors(id, _) | :keep_doctors(id) => @hospitals.get(id)?.account
+    :keep_hospitals(id) | :keep_pairs(id) => @doctors.get(id)?.account
     :rank_hospitals(id, _) | :rank_pairs(id, _) | :name_partner(id, _) | :drop_partner(id) =>
       @doctors.get(id)?.account
     else => none
@@ -102,7 +119,7 @@ pub fn Ledger.apply(edit self, step: Step) -> Int {
       ranking = if @hospitals.get(id) is some(was) and was.account == account {
         was.ranking
       } else {
-        []
+        none
       }
 
       @hospitals[id] = Hospital { region, capacity, account, name, ranking }
@@ -160,9 +177,45 @@ pub fn Ledger.apply(edit self, step: Step) -> Int {
       if not @doctors.has(id) { return 404 }
       @part(id)
     }
+    :keep_doctors(id) => {
+      if not @hospitals.has(id) { return 404 }
+      was = @before.hospitals.get(id) else return 409
+      if was.account != @hospitals[id].account { return 409 }
+      @hospitals[id].ranking = (was.ranking else return 409).filter(doctor => @doctors.has(doctor))
+    }
+    :keep_hospitals(id) => {
+      if not @doctors.has(id) { return 404 }
+      was = @before.doctors.get(id) else return 409
+      if was.account != @doctors[id].account { return 409 }
+      @doctors[id].ranking =
+        (was.ranking else return 409).filter(hospital => @hospitals.has(hospital))
+    }
+    :keep_pairs(id) => {
+      if not @doctors.has(id) { return 404 }
+      couple: List<Text> = [id, @partner_of(id) else return 409]
+      was = @before.joint_rankings.first_where(it => it.doctors.sorted() == couple.sorted())
+        else return 409
+      readers = couple.map(doctor => @before.doctors[doctor].account)
+      if not couple.all(doctor => readers.has(@doctors[doctor].account)) { return 409 }
+      choices = was.choices.filter(pair => pair.all(hospital => @hospitals.has(hospital)))
+      @drop_joint_ranking(id)
+      @joint_rankings.push(Applicant { doctors: was.doctors, choices })
+    }
   }
 
-  204
+  if step.is_keeping() { 200 } else { 204 }
+}
+
+// The steps that would seal each ranking as it stands. A couple has one from each partner's side.
+pub fn Ledger.rankings(self) -> List<Step> {
+  var steps = @hospitals.filter_map((id, it) => some(Step.rank_doctors(id, try it.ranking)))
+  steps.append(@doctors.filter_map((id, it) => some(Step.rank_hospitals(id, try it.ranking))))
+  for Applicant { doctors, choices } in @joint_rankings {
+    steps.push(:rank_pairs(doctors[0], choices))
+    steps.push(:rank_pairs(doctors[1], choices.map(pair => pair.reversed())))
+  }
+
+  steps
 }
 
 fn Ledger.partner_of(self, id: Str) -> Text? {
@@ -191,7 +244,7 @@ pub fn Ledger.entries(self) -> Entries {
   var hospitals = Map<Text, referee.Hospital>(), applicants = @joint_rankings
   for id, hospital in @hospitals {
     var ranks = Map<Text, Int>()
-    for rank, doctor in hospital.ranking { ranks[doctor] = rank }
+    for rank, doctor in hospital.ranking else [] { ranks[doctor] = rank }
     hospitals[id] = referee.Hospital { region: hospital.region, capacity: hospital.capacity, ranks }
   }
 
@@ -199,7 +252,7 @@ pub fn Ledger.entries(self) -> Entries {
     if @partner_of(id) is not none { continue }
     applicants.push(Applicant {
       doctors: [id],
-      choices: doctor.ranking.map(hospital => [hospital]),
+      choices: (doctor.ranking else []).map(hospital => [hospital]),
     })
   }
 
@@ -238,7 +291,8 @@ pub fn random_steps(edit rng: random.Rng) -> List<Step> {
   steps
 }
 
-// Changes of every kind to a later round, with some more posts and latecomers. Everyone then seals.
+// Changes of every kind to a later round, with some more posts and latecomers. Everyone then seals,
+// and some ask to keep their earlier rankings instead.
 pub fn Ledger.later_steps(self, edit rng: random.Rng) -> List<Step> {
   var steps = List<Step>(), planned = copy self
   for _ in 0..rng.below(12) { steps.append(random_change(edit rng)) }
@@ -261,6 +315,9 @@ pub fn Ledger.later_steps(self, edit rng: random.Rng) -> List<Step> {
     if planned.partner_of(id) is not none { steps.push(rank_pairs(edit rng, id, hospitals)) }
   }
 
+  var keeps = hospitals.map(id => Step.keep_doctors(id))
+  for id in doctors { keeps.append([:keep_hospitals(id), :keep_pairs(id)]) }
+  steps.append(keeps.filter(_ => rng.below(3) == 0))
   steps
 }
 
@@ -292,6 +349,7 @@ fn random_change(edit rng: random.Rng) -> List<Step> {
     [:drop_partner(doctor)],
     [:name_partner(doctor, other), :name_partner(other, doctor)],
     form_couple(edit rng, doctor, other),
+    [:keep_doctors(hospital), :keep_hospitals(doctor), :keep_pairs(doctor)],
   ]
   changes[rng.below(changes.size)]
 }

@@ -1104,7 +1104,8 @@ test "neither partner can keep a joint ranking that a new account would then rea
 
 // ## Results against all that was sent
 
-// A step's path within its match, and the body to PUT there. One with no body is a DELETE.
+// A step's path within its match, and the body to PUT there. One with no body is a DELETE, unless
+// it keeps the ranking at that path.
 fn request_for(step: Step) -> (Text, Text?) {
   match step {
     :put_region(id, cap) => ("regions/{id}", json.object().put("cap", cap).finish())
@@ -1121,11 +1122,15 @@ fn request_for(step: Step) -> (Text, Text?) {
     :name_partner(id, partner) =>
       ("doctors/{id}/partner", json.object().put("partner", partner).finish())
     :drop_partner(id) => ("doctors/{id}/partner", none)
+    :keep_doctors(id) => ("hospitals/{id}/ranking", none)
+    :keep_hospitals(id) => ("doctors/{id}/ranking", none)
+    :keep_pairs(id) => ("doctors/{id}/joint-ranking", none)
   }
 }
 
 fn send(client: TestClient, url: Str, step: Step) -> Reply {
   (path, body) = request_for(step)
+  if step.is_keeping() { return client.post("{url}/{path}/keep", "") }
   client.put("{url}/{path}", body else return client.delete("{url}/{path}"))
 }
 
@@ -1213,6 +1218,14 @@ fn expect_filled(listing: Reply, sent: Ledger) {
   }
 }
 
+// Every ranking reads back as the ledger has it.
+fn expect_rankings(clients: Map<Text, TestClient>, url: Str, sent: Ledger) {
+  for step in sent.rankings() {
+    (path, body) = request_for(step)
+    expect some(clients[sent.sender(step)].get("{url}/{path}").body) == body
+  }
+}
+
 test "each of three rounds follows from all that was sent, and leaves the earlier ones as they were"
     with scenarios {
   var rng = random.new(each(0..100))
@@ -1226,9 +1239,15 @@ test "each of three rounds follows from all that was sent, and leaves the earlie
       url = "/matches/{id}"
       steps = if at == 0 { ledger.random_steps(edit rng) } else { sent.later_steps(edit rng) }
       for step in steps {
-        expect send(clients[sent.sender(step)], url, step).status() == sent.apply(step)
+        reply = send(clients[sent.sender(step)], url, step)
+        expect reply.status() == sent.apply(step)
+        if reply.status() == 200 {
+          path = request_for(step).0
+          expect sent.rankings().any(sealed => request_for(sealed) == (path, some(reply.body)))
+        }
       }
 
+      expect_rankings(clients, url, sent)
       expect planner.post("{url}/close", "").status() == 202
       expect becomes_true(20m, () => planner.get("{url}/result").status() == 200)
       report = checked_report(clients, url, sent)
