@@ -229,8 +229,17 @@ test "no hospital or other doctor can tell that Ann has ranked, or what" with sc
       outsiders: [officer, bo],
       () => ann.put("/matches/2027/doctors/ann/ranking", ranking("hospitals", "royal")),
     )
-    for outsider in [officer, bo] { _ = outsider.put(anns_pairs, joint_ranking("royal+hill")) }
+    for outsider in [officer, bo] {
+      _ = outsider.put(anns_pairs, joint_ranking("royal+hill"))
+      ask_to_keep(outsider, [
+        "hospitals/royal/ranking", "doctors/ann/ranking", "doctors/ann/joint-ranking",
+      ])
+    }
   })
+}
+
+fn ask_to_keep(client: TestClient, paths: [Str]) {
+  for path in paths { _ = client.post("/matches/2027/{path}/keep", "") }
 }
 
 // ## Couples
@@ -1102,6 +1111,39 @@ test "neither partner can keep a joint ranking that a new account would then rea
   })
 }
 
+test "a keeping that races a closing counts if it's accepted, and not otherwise" with scenarios {
+  with_server(() => {
+    year = set_up_keeping()
+    year.send("b", [:rank_doctors("hill", ["bo", "di", "ed"]), own_hospital("hill", 3)])
+    statuses = simulate(only: [], () => tasks.map_index(3, at => match at {
+      0 => year.keep("bo", bos_ranking).status()
+      1 => year.keep("di", dis_pairs).status()
+      else => year.planner().post("/matches/b/close", "").status()
+    }))
+
+    expect becomes_true(20m, () => year.get("planner", "b/result").status() == 200)
+    expect (statuses, placements_in(year.get("planner", "b/result"))) is (
+      [200, 200, 202],
+      "bo:hill di:hill ed:hill",
+    )
+      | ([200, 409, 202], "bo:hill")
+      | ([409, 200, 202], "di:hill ed:hill")
+      | ([409, 409, 202], "")
+  })
+}
+
+test "whatever fails, a ranking is kept whole or stays as it was" with scenarios {
+  with_server(() => {
+    year = set_up_keeping()
+    year.send("b", [:rank_doctors("royal", ["ed"])])
+    reply = simulate(() => year.keep("royal", royals_ranking))
+    expect becomes_true(20m, () => year.get("royal", royals_ranking).end is :status(200))
+    shown = year.get("royal", royals_ranking).body
+    expect shown == ranking("doctors", "cy bo di ed")
+      or (reply.end is not :status(200) and shown == ranking("doctors", "ed"))
+  })
+}
+
 // ## Results against all that was sent
 
 // A step's path within its match, and the body to PUT there. One with no body is a DELETE, unless
@@ -1414,6 +1456,12 @@ fn seal_in_secret(edit worlds: two_worlds.Worlds, sealer: Sealer) -> Cast {
   )
   expect reply.status() == 204
 
+  for outsider in outsiders {
+    ask_to_keep(outsider, [
+      "hospitals/mercy/ranking", "doctors/cy/ranking", "doctors/bo/joint-ranking",
+    ])
+  }
+
   for entry in ["doctors/di", "hospitals/annex", "regions/isles"] {
     _ = outsiders[1].delete("/matches/2027/{entry}")
     expect planner.delete("/matches/2027/{entry}").status() == 204
@@ -1476,6 +1524,42 @@ test "a later round tells nothing of an earlier one's rankings, even to an entry
     expect planner.put("/matches/b/hospitals/mercy", taken_over).status() == 204
     expect planner.post("/matches/b/close", "").status() == 202
     expect becomes_true(20m, () => planner.get("/matches/b/result").status() == 200)
+  })
+}
+
+test "keeping tells nothing of a ranking to others, even to an entry's new account" with scenarios {
+  set_time_limit(5m)
+  (owner, path, first, second) = match each(Sealer.all) {
+    :hospital =>
+      ("hill", "hospitals/hill/ranking", ranking("doctors", "ann"), ranking("doctors", "cy ann"))
+    :single =>
+      ("bo", "doctors/bo/ranking", ranking("hospitals", "royal"), ranking("hospitals", "hill park"))
+    :couple => ("di", "doctors/di/joint-ranking", joint_ranking(""), joint_ranking("park+hill"))
+  }
+
+  two_worlds.run(with_server, except: writes, worlds => {
+    year = set_up_year()
+    (sealer, url) = (year.clients[owner], "/matches/a/{path}")
+    reply = worlds.secretly_either(
+      sealer,
+      [year.planner()],
+      () => sealer.put(url, first),
+      () => sealer.put(url, second),
+    )
+    expect reply.status() == 204
+    expect placements_in(year.move_on("a", "b")) == "ann:royal"
+    expect year.keep(owner, "b/{path}").status() == 200
+
+    // The planner takes over Hill, Bo and Ed, and Di agrees to be a couple again.
+    year.send("b", [:put_hospital("hill", "all", 2, "planner", "hill")])
+    for id in ["bo", "ed"] { year.send("b", [:put_doctor(id, "planner", id)]) }
+    year.send("b", [:name_partner("di", "ed")])
+    expect send(year.planner(), "/matches/b", :name_partner("ed", "di")).status() == 204
+    _ = year.keep("di", dis_pairs)
+    for taken in ["b/hospitals/hill/ranking", bos_ranking, eds_pairs] {
+      _ = year.keep("planner", taken)
+      _ = year.get("planner", taken)
+    }
   })
 }
 
