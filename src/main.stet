@@ -11,6 +11,8 @@
 //   entries in line with the earlier results, and closing.stet claims it of each new result.
 // - Someone else reads a ranking. The claim below lists the ways to open one, and privacy.stet
 //   proves that no GET depends on one.
+// - A kept ranking gains anything, changes its order or reaches an entry's new account.
+//   keeping.stet has claims against each.
 // - Someone else writes a ranking or names a partner, a removed id passes to someone else, or a
 //   closed match changes. rules.stet refuses those, whichever route tries.
 //
