@@ -42,7 +42,7 @@ The city's cap rules out their first pair, so the result is:
 
 ## Later rounds
 
-Once a match is published, a planner can open a round that follows it, and so on. It begins with the same regions and hospitals, and the doctors and couples who were left without a post. Everyone seals afresh. Earlier postings are final, and each `cap` and `capacity` is a total for all the rounds.
+Once a match is published, a planner can open a round that follows it, and so on. It begins with the same regions and hospitals, and the doctors and couples who were left without a post. It has no rankings, so everyone seals afresh or keeps their last one. Earlier postings are final, and each `cap` and `capacity` is a total for all the rounds.
 
 Latecomers can be entered under new ids. The service knows a doctor only by their id, so **planners are trusted not to give one person two ids.** Here is a second round for the match above, with a latecomer and one more post at Hill:
 
@@ -67,6 +67,12 @@ Royal has an empty post, but Ann holds the city's one place. With `earlier`, the
      "regions":[{"id":"city","cap":1,"placed":1},{"id":"rural","cap":null,"placed":2}],"complaints":[],
      "earlier":[{"doctor":"d1","hospital":"royal","match":"2027"},{"doctor":"d2","hospital":"hill","match":"2027"}]}
 
+### Keeping a ranking
+
+A hospital, a doctor or a couple can seal its ranking from the round just before again, by a POST with no body to that ranking's path with `/keep` added. Those who aren't in this round, such as the doctors who were placed, are left out, and latecomers aren't added. It replaces any ranking that was sealed in this round, and the reply shows what's left.
+
+If there's none to keep, the reply is 409 `nothing_to_keep`. **An entry that a planner has given to a new account gets that too,** and so does its couple, since keeping would show that account someone else's ranking. They have to seal afresh.
+
 ## Routes
 
 `…` stands for `/matches/:match`. Rankings begin with the most wanted.
@@ -85,10 +91,13 @@ Royal has an empty post, but Ann holds the city's one place. With `earlier`, the
 | | `GET …/result` | Placements, vacancies and complaints |
 | A hospital | `GET …/hospitals/:id/applicants` | Every enrolled doctor |
 | | `PUT` or `GET` `…/hospitals/:id/ranking` | Its ranking |
+| | `POST …/hospitals/:id/ranking/keep` | Keeping its ranking from the round before |
 | | `GET …/hospitals/:id/postings` | Its new doctors, and those from `earlier` rounds |
 | A doctor | `PUT` or `GET` `…/doctors/:id/ranking` | A ranking such as `{"hospitals":["royal","hill"]}` |
+| | `POST …/doctors/:id/ranking/keep` | Keeping their ranking from the round before |
 | | `PUT` or `DELETE` `…/doctors/:id/partner` | Joining or leaving a couple |
 | | `PUT` or `GET` `…/doctors/:id/joint-ranking` | The couple's pairs, from this doctor's side |
+| | `POST …/doctors/:id/joint-ranking/keep` | Keeping the couple's pairs from the round before |
 | | `GET …/doctors/:id/posting` | Their hospital, or null |
 
 A complaint has the postings that are `wanted`, and a `ground`: `outranks`, `vacancy` or `move_within_region`. NOTES.md says exactly when one is justified.
@@ -114,16 +123,17 @@ A complaint has the postings that are `wanted`, and a `ground`: `outranks`, `vac
 - A removed doctor's or hospital's id comes back only with the name and the account that it had when it was last removed, in that round or an earlier one. That leaves out ids that a release without this rule removed, and a planner can still edit an entry that's in the match.
 - Only a planner sets up or closes a match. A ranking is sealed, or a partner named, only by an account that acts for that hospital, doctor or couple, except that a couple is carried into the next round. Naming a partner lapses if the couple parts, or either doctor's account changes. Planners are trusted to say which accounts those are.
 - A hospital's or a doctor's ranking is read back only by the account that sealed it, and a couple's only by one of the two. The only other code that can open one is the closing's.
+- A kept ranking is the one from the round just before, in the same order, less just the doctors, hospitals or pairs that aren't in this round. Keeping changes only that ranking, and a refusal changes nothing. It succeeds exactly when the caller may seal that ranking, there's one to keep, and every account that could then read it could already read the earlier one. That each route passes on its own caller and path, and what it replies, is only tested.
 - What's in a stored ranking makes no difference to the reply or refusal that anyone else gets from a GET, even a planner. That covers the routes listed in src/privacy.stet, and trusts their handlers to pass on the real caller. It doesn't cover timing, that a ranking exists, or what the closing works out from it.
 
 **Only tested:**
 - That a valid request is accepted and stored as it was sent, with a couple's pairs the right way round. Also that the closing's job files each result under its own match, the regions in the report, and the JSON of each reply. For these, 300 drawn matches go through the server, and a referee that shares no code with it checks each report against all that was sent (test/support/referee.stet).
-- The `filled`, `follows` and `earlier` that a later round shows, and that every GET of an earlier round gives the same reply afterwards. For these, 100 drawn years of three rounds go through the server and the referee, beside tests of fixed cases. Also that a later round's replies give away nothing of an earlier one's rankings beyond its placements.
+- The `filled`, `follows` and `earlier` that a later round shows, and that every GET of an earlier round gives the same reply afterwards. For these, 100 drawn years of three rounds go through the server and the referee, beside tests of fixed cases. Those years also keep rankings, and read each one back. Also that a later round's replies give away nothing of someone else's earlier ranking beyond the placements.
 - That a write with a field left out is refused, so that a cap changes only when a planner states it.
-- That writes give away nothing of a ranking, and that a stable result gives away no more than its placements do.
+- That writes give away nothing of someone else's ranking, and that a stable result gives away no more than its placements do.
 - That the search finds a stable result if there is one. It does in each of the tests' 3,000 small matches, but it missed one in 39 of 100,000, and often none exists.
 - That a closed match gets its result, and that a round opens whole or not at all, despite crashes, disk faults and racing requests.
-- Size. A match of 10,000 doctors takes a few seconds (test/national.stet). The largest allowed, in which 2,000 hospitals each rank 20,000 doctors, takes 25 seconds with a memory limit of 4 GB (slow/largest.stet). The referee checks both. The largest closings need about 1 GB beyond the stored data, and one that runs out is retried until the server is given more (`STET_MEMORY`). A round of 20,000 doctors opens in about 0.2 seconds, during which other writes wait (test/largest_rounds.stet).
+- Size. A match of 10,000 doctors takes a few seconds (test/national.stet). The largest allowed, in which 2,000 hospitals each rank 20,000 doctors, takes 25 seconds with a memory limit of 4 GB (slow/largest.stet). The referee checks both. The largest closings need about 1 GB beyond the stored data, and one that runs out is retried until the server is given more (`STET_MEMORY`). A round of 20,000 doctors opens in about 0.2 seconds, during which other writes wait (test/largest_rounds.stet). A ranking of 20,000 doctors is kept in about 25 ms (test/largest_kept.stet).
 - That few doctors are passed over. That's tested with 12 posts at each hospital and 4% of the doctors in couples, and with large hospitals in capped regions (test/capped_city.stet, test/largest_capped_city.stet and 24 smaller drawn markets).
 
 ## Limits of the search
