@@ -105,30 +105,48 @@ A complaint has the postings that are `wanted`, and a `ground`: `outranks`, `vac
 ## What's proved, and what isn't
 
 **Checked on every closing.** The search itself isn't proved. Its answer is published only if it passes a check, and that check is proved to let nothing through unless:
-- Each couple has a pair from its own list or nothing, and each single doctor has a hospital from theirs or nothing. Nobody has two posts.
+- Each couple has a pair from its own list or nothing, and each single doctor has a hospital from theirs or nothing.
 - Each hospital ranked the doctors that it gets.
 - No hospital or region is over its cap, counting the earlier rounds' doctors too.
-- Nobody whom an earlier round placed is placed again.
+- Nobody has two posts, counting the earlier rounds too.
 
-**Checked on every change:** a match's limits on its regions, hospitals and doctors, and that no two rounds follow the same one.
+**Checked on every change:** a match keeps to its limits on regions, hospitals and doctors, and no two rounds follow the same one.
 
-**Proved,** taking the store's own code on trust:
-- The search and the checks are given just the caps and rankings that are stored for that match, as src/entries.stet defines them. In a later round, each cap is its total less the earlier rounds' postings there. Of a hospital's ranking, they get the doctors who asked for it. No doctor applies twice.
-- A result lists every doctor and couple that has a justified complaint, as src/promises.stet defines it, and nobody else. Each is listed once, with their best such choice and its ground, except that any other ground comes before `move_within_region`. So that one is never given to someone who has another complaint, or who has no post.
-- A `vacancy` or `move_within_region` complaint asks for at least one hospital that the same report lists among its vacancies. That isn't so of results from releases without this rule.
-- The planners' report has the stored result's placements and all of its complaints, and says stable only if there are none. It has the right unplaced doctors, and the right number of empty posts at each hospital, counting all the rounds so far. Doctors and hospitals are told their postings from the same result.
-- No route changes a match's entries once it has closed, or replaces its result.
-- A later round follows a published one. The copying that fills it gives it exactly that round's regions, hospitals, unplaced doctors and their couples, and no ranking or other naming. That the route always does this copying is only tested.
-- No route carries a doctor whom a round placed into the next, or enters their id in any later one. Nor does any set a total below what the earlier rounds filled, or remove a hospital that they placed anyone at, or move it to another region.
-- A removed doctor's or hospital's id comes back only with the name and the account that it had when it was last removed, in that round or an earlier one. That leaves out ids that a release without this rule removed, and a planner can still edit an entry that's in the match.
-- Only a planner sets up or closes a match. A ranking is sealed, or a partner named, only by an account that acts for that hospital, doctor or couple, except that a couple is carried into the next round. Naming a partner lapses if the couple parts, or either doctor's account changes. Planners are trusted to say which accounts those are.
-- A hospital's or a doctor's ranking is read back only by the account that sealed it, and a couple's only by one of the two. The only other code that can open one is the closing's.
-- A kept ranking is the one from the round just before, in the same order, less just the doctors, hospitals or pairs that aren't in this round. Keeping changes only that ranking, and a refusal changes nothing. It succeeds exactly when the caller may seal that ranking, there's one to keep, and every account that could then read it could already read the earlier one. That each route passes on its own caller and path, and what it replies, is only tested.
-- What's in a stored ranking makes no difference to the reply or refusal that anyone else gets from a GET, even a planner. That covers the routes listed in src/privacy.stet, and trusts their handlers to pass on the real caller. It doesn't cover timing, that a ranking exists, or what the closing works out from it.
+**Proved of a result:**
+- It's worked out from just the caps and rankings that are stored for that match, less the places that earlier rounds filled.
+- It lists every doctor and couple that has a justified complaint, and nobody else. NOTES.md says when one is justified, and src/promises.stet is the exact definition.
+- Each is listed once, with the best choice that would accept them, and its ground. But any other ground comes before `move_within_region`, so that one is given only to someone who has a post and no complaint on another ground.
+- A `vacancy` or `move_within_region` complaint asks for at least one hospital that the same report lists among its vacancies.
+- The planners' report has the result's placements and all its complaints, and says stable only if there are no complaints. It has the right unplaced doctors, and the right number of empty posts at each hospital.
+- Doctors and hospitals are told their postings from the same result.
+
+**Proved of a match and its rounds:**
+- Only a planner sets up or closes a match.
+- Once a match has closed, its entries never change, and its result is never replaced.
+- A later round follows a published one. It begins with exactly that round's regions, hospitals, unplaced doctors and their couples, and no rankings. The copying is proved, but that opening a round always does it is only tested.
+- A doctor who has been placed is in no later round.
+- No cap is set below what the earlier rounds filled. A hospital where they placed anyone can't be removed, or moved to another region.
+- A removed doctor's or hospital's id comes back only with the name and the account that it had when it was last removed.
+
+**Proved of rankings and couples:**
+- Only an account that acts for a hospital, a doctor or a couple seals its ranking.
+- Only a doctor's own account names their partner, though a couple carries over into the next round. The naming lapses if the couple parts, or either doctor's account changes.
+- A ranking is read back only by the account that sealed it, or for a couple by either partner's. The only other code that can open one is the closing's.
+- What's in a ranking makes no difference to the reply that anyone else gets from a GET, even a planner. That covers the routes listed in src/privacy.stet. It doesn't hide timing, that a ranking exists, or what the result shows: a complaint tells planners one of the complainant's choices.
+- A kept ranking is the one from the round just before, in the same order. It leaves out just the doctors and hospitals that aren't in this round, and any pair with such a hospital.
+- Keeping changes only that ranking, and a refusal changes nothing.
+- Keeping succeeds exactly when the caller may seal that ranking, there's one to keep, and no new account would get to read it.
+
+**Where all these proofs stop:**
+- They know a doctor or a hospital only by its id, and **trust planners to say whom an id stands for.** While a match is open, a planner can change an entry's name or account, or a hospital's region, and it keeps its place in other people's rankings. A planner can also give an entry to their own account, which deletes its ranking unread, and then seal another for it.
+- They trust the libraries that store the data and sign people in.
+- They don't cover what an older release saved. Its results stay as they were published, and an id that it removed may come back as someone else.
 
 **Only tested:**
-- That a valid request is accepted and stored as it was sent, with a couple's pairs the right way round. Also that the closing's job files each result under its own match, the regions in the report, and the JSON of each reply. For these, 300 drawn matches go through the server, and a referee that shares no code with it checks each report against all that was sent (test/support/referee.stet).
-- The `filled`, `follows` and `earlier` that a later round shows, and that every GET of an earlier round gives the same reply afterwards. For these, 100 drawn years of three rounds go through the server and the referee, beside tests of fixed cases. Those years also keep rankings, and read each one back. Also that a later round's replies give away nothing of someone else's earlier ranking beyond the placements.
+- That each route acts for its real caller, on the match and the entry in its path. Also that only planners read the report and the roll, and that a doctor or a hospital reads only its own postings.
+- That a valid request is accepted and stored as it was sent, with a couple's pairs the right way round. Also that each result is filed under its own match, and that the report's regions and the JSON of each reply are right. For these, 300 drawn matches go through the server, and a referee that shares no code with it checks each report against all that was sent (test/support/referee.stet).
+- That a later round shows the right `filled`, `follows` and `earlier`, that keeping replies with what was kept, and that every GET of an earlier round gives the same reply afterwards. For these, 100 drawn years of three rounds go through the server and the referee, beside tests of fixed cases.
+- That a later round gives away nothing of someone else's earlier ranking beyond the placements.
 - That a write with a field left out is refused, so that a cap changes only when a planner states it.
 - That writes give away nothing of someone else's ranking, and that a stable result gives away no more than its placements do.
 - That the search finds a stable result if there is one. It does in each of the tests' 3,000 small matches, but it missed one in 39 of 100,000, and often none exists.
