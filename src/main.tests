@@ -470,6 +470,86 @@ test "whatever fails, a match whose closing was accepted gets its result" with s
   })
 }
 
+// ## A partner's new account
+
+// Ann ranked only Island, and then she and Bo became a couple who want only Royal.
+fn set_up_royal_couple() -> Cast {
+  (planner, officer) = (log_in("planner"), sign_up("officer"))
+  _ = open_match(planner)
+  (ann, bo) = (enroll(planner, "ann"), enroll(planner, "bo"))
+  put(planner, "regions/all", `{"cap":null}`)
+  for (id, capacity) in [("royal", 2), ("island", 1)] {
+    put(planner, "hospitals/{id}", hospital_entry("all", capacity, "officer"))
+    put(officer, "hospitals/{id}/ranking", ranking("doctors", "ann bo"))
+  }
+
+  put(ann, "doctors/ann/ranking", ranking("hospitals", "island"))
+  name_partner(ann, "bo")
+  name_partner(bo, "ann")
+  put(ann, "doctors/ann/joint-ranking", joint_ranking("royal+royal"))
+  Cast { planner, officer, ann, bo, cy: sign_up("cy") }
+}
+
+// Closes the match, and returns its placements, as in "ann:royal bo:royal".
+fn placements_at_closing(planner: TestClient) -> Text {
+  _ = close(planner)
+  wait_for_result(planner)
+  report = json.decode<referee.Report>(planner.get("/matches/2027/result").body)
+  report.placements.map(it => "{it.doctor}:{it.hospital}").join(" ")
+}
+
+type Afterwards = does_nothing | rejoins | ranks_again
+
+test "a partner's new account leaves both without a ranking, until they seal again" with scenarios {
+  afterwards = each(Afterwards.all)
+  with_server(() => {
+    Cast { planner, ann, cy: new_bo, .. } = set_up_royal_couple()
+    put(planner, "doctors/bo", doctor_entry("Dr bo", "cy"))
+    expect planner.get("/matches/2027/roll").json_at("doctors")
+      == `[{"id":"ann","name":"Dr ann","account":"ann","has_ranking":false},`
+        + `{"id":"bo","name":"Dr bo","account":"cy","has_ranking":false}]`
+    expect ann.get("/matches/2027/doctors/ann/ranking").status() == 404
+
+    put(new_bo, "doctors/bo/partner", `{"partner":"ann"}`)
+    put(new_bo, "doctors/bo/ranking", ranking("hospitals", "royal"))
+    match afterwards {
+      :does_nothing => expect placements_at_closing(planner) == "bo:royal"
+      :rejoins => {
+        name_partner(ann, "bo")
+        put(ann, "doctors/ann/joint-ranking", joint_ranking("royal+royal"))
+        expect placements_at_closing(planner) == "ann:royal bo:royal"
+      }
+      :ranks_again => {
+        put(ann, "doctors/ann/ranking", ranking("hospitals", "island"))
+        expect placements_at_closing(planner) == "ann:island bo:royal"
+      }
+    }
+  })
+}
+
+type BosChange = leaves | is_removed | is_renamed | leaves_and_gets_new_account
+
+test "a doctor's own ranking outlasts every other change to their partner" with scenarios {
+  change = each(BosChange.all)
+  with_server(() => {
+    Cast { planner, ann, bo, .. } = set_up_royal_couple()
+    match change {
+      :leaves => expect bo.delete("/matches/2027/doctors/bo/partner").status() == 204
+      :is_removed => expect planner.delete("/matches/2027/doctors/bo").status() == 204
+      :is_renamed => put(planner, "doctors/bo", doctor_entry("Bo Kim", "bo"))
+      :leaves_and_gets_new_account => {
+        expect bo.delete("/matches/2027/doctors/bo/partner").status() == 204
+        name_partner(ann, "bo")
+        put(planner, "doctors/bo", doctor_entry("Dr bo", "cy"))
+      }
+    }
+
+    expect ann.get("/matches/2027/doctors/ann/ranking").body == ranking("hospitals", "island")
+    expect placements_at_closing(planner)
+      == if change == :is_renamed { "ann:royal bo:royal" } else { "ann:island" }
+  })
+}
+
 // ## Removed ids
 
 fn expect_id_used(planner: TestClient, path: Str, body: Str) {
