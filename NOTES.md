@@ -1,7 +1,7 @@
 # Notes
 
 ## Open questions
-- Should an entry that a planner has given to another account be able to keep its ranking from the round before? Keeping would show that ranking to the new account, which may be the planner's own, against rules 5 and 12. So for now it gets 409 `nothing_to_keep`, and has to seal afresh. The same goes for both partners of a couple, if either has such an account.
+None.
 
 ## Rules that must always hold
 1. A couple gets a pair from its own list, or neither partner is placed.
@@ -18,6 +18,7 @@
 12. Nothing done in a later round changes what an earlier round shows to anyone, or reveals a ranking sealed there.
 13. A kept ranking is in the same order as the earlier one, and has nothing that the earlier one lacked.
 14. Keeping changes only that one ranking, and a refusal changes nothing.
+15. When a change of account parts a couple, neither is posted from a ranking unless it's sealed or kept after that change.
 
 ## Other rules
 - A complaint is justified if the doctor or couple could give up what they hold and take a choice that they ranked higher, with every cap kept. Each newcomer takes an empty post, or replaces one doctor at that hospital whom it ranks below all of its newcomers. A partner who would stay at their hospital counts as a newcomer there. The post of a replaced doctor's partner isn't counted as free.
@@ -36,7 +37,7 @@
 - A removed doctor's or hospital's id comes back only with the exact name and the account that it had when it was last removed, in this round or an earlier one. It has then lost its own ranking and its partner, but counts again in other people's rankings. Any other valid entry under that id gets 409 `id_used`, whether or not anyone ranked it. That doesn't cover regions, editing an entry that's in the match, or ids that were removed by a release without this rule.
 - A hospital that seals nothing accepts nobody. A doctor or a couple that seals nothing stays unplaced.
 - Two doctors are a couple while each names the other. Either may replace the joint ranking, which is deleted when they part. Parting ends both namings, so it takes both to be a couple again. Their own rankings are kept, but don't count while they're a couple.
-- One account may act for several doctors or hospitals. Removing an entry, or giving it to another account, deletes its ranking and parts its couple.
+- One account may act for several doctors or hospitals. Removing an entry, or giving it to another account, deletes its ranking and parts its couple. A new account deletes the other partner's own ranking too, but a removal doesn't.
 - Sealing isn't encryption. Whoever can read the data folder can read the rankings.
 - One address gets 600 sign-ups an hour. Behind a proxy, set `STET_BEHIND_PROXY=https`, or all callers count as one address.
 - An account can't be deleted or renamed, and its password can't be reset. A planner can give its entries to a new one while the match is open.

@@ -68,6 +68,12 @@ pub State is saved_state.Stored {
     )
     proved require parted_for_good
 
+    starts_afresh = tx.keeps_rule(
+      "when a change of account parts a couple, neither is left with a ranking",
+      new_accounts_leave_no_ranking(before, after),
+    )
+    proved require starts_afresh
+
     sealed_by_couple = tx.keeps_rule(
       "a joint ranking is sealed by its couple, and lasts as long as they do",
       couples_own_rankings(before, after, tx.user_id),
@@ -229,7 +235,10 @@ fn hospitals_own_rankings(before: State, after: State, actor: Str) -> Bool {
 fn doctors_own_rankings(before: State, after: State, actor: Str) -> Bool {
   by_owner = after.doctor_rankings.all_changes(before.doctor_rankings, (key, _, new) => {
     account = after.doctors.get(key)?.account.id
-    sealed = new else return account != before.doctors.get(key)?.account.id
+    sealed = new
+      else return account != before.doctors.get(key)?.account.id
+        or (before.partner_of(key) is some(partner)
+          and has_new_account(before, after, (key.0, partner)))
     sealed.owner == actor and account == some(sealed.owner)
   })
 
@@ -282,6 +291,24 @@ fn consent_ends_with_couple(before: State, after: State) -> Bool {
     partner = before.partner_of(key) else return true
     new == some(partner) or after.partners.get((key.0, partner)) != some(key.1)
   })
+}
+
+// Neither chose to part, so a ranking from when they were single could post them apart.
+fn new_accounts_leave_no_ranking(before: State, after: State) -> Bool {
+  after.doctors.all_changes(before.doctors, (key, _, _) => {
+    partner = before.partner_of(key) else return true
+    has_any = after.doctor_rankings.has(key)
+      or after.doctor_rankings.has((key.0, partner))
+      or after.joint_rankings.has(couple_key(key, partner))
+    not (has_new_account(before, after, key) and has_any)
+  })
+}
+
+// The doctor stays in the match, under another account.
+fn has_new_account(before: State, after: State, doctor: InMatch) -> Bool {
+  before.doctors.get(doctor) is some(was)
+    and after.doctors.get(doctor) is some(now)
+    and was.account.id != now.account.id
 }
 
 fn couples_own_rankings(before: State, after: State, actor: Str) -> Bool {

@@ -190,6 +190,24 @@ test "when a doctor's account goes, so does consent in both directions" {
   })
 }
 
+test "a partner's own ranking goes if the other gets a new account, and only then" {
+  (is_couple, is_removed, drops_ranking) = (each(false, true), each(false, true), each(false, true))
+  var before = match_at(:open)
+  seal(edit before, :single, "ann")
+  if not is_couple { before.partners.remove(("m", "bo")) }
+  expect (drops_ranking == (is_couple and not is_removed))
+    == is_allowed(before, "planner", state => {
+      state.partners.clear()
+      state.doctors.put(("m", "bo"), doctor("cy"))
+      if is_removed {
+        state.doctors.remove(("m", "bo"))
+        state.removed_doctors.put(("m", "bo"), doctor("bo").identity())
+      }
+
+      if drops_ranking { state.doctor_rankings.remove(("m", "ann")) }
+    })
+}
+
 test "when a couple parts, consent ends in both directions" {
   (drops_anns, drops_bos) = (each(false, true), each(false, true))
   expect (drops_anns == drops_bos) == is_allowed(match_at(:open), "planner", state => {
