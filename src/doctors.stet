@@ -37,6 +37,12 @@ fn enroll(
     }
 
     if state.doctors.get((match_id, doctor))?.account.id != some(account.id) {
+      // Neither chose to part, so the partner's ranking from when they were single mustn't count.
+      if state.doctors.has((match_id, doctor))
+          and state.partner_of((match_id, doctor)) is some(partner) {
+        state.doctor_rankings.remove((match_id, partner))
+      }
+
       clear_choices(edit state, (match_id, doctor))
     }
 

@@ -132,7 +132,10 @@ pub fn Ledger.apply(edit self, step: Step) -> Int {
 
       _ = @removed_doctors.swap_remove(id)
       if @doctors.get(id)?.account != some(account) {
-        if @doctors.has(id) and @partner_of(id) is some(partner) { @doctors[partner].ranking = none }
+        if @doctors.has(id) and @partner_of(id) is some(partner) {
+          @doctors[partner].ranking = none
+        }
+
         @forget_partner(id)
         @doctors[id] = Doctor { account, name }
       }
