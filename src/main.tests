@@ -4,6 +4,7 @@ import random
 import tasks
 import server/access_test { Customer }
 import server/request_search
+import server/rules
 import server/scenarios {
   Reply, TestClient, anonymous, as_user, becomes_true, kill, power_loss, start, wait,
 }
@@ -112,6 +113,73 @@ fn set_up_match() -> Cast {
     planner,
     officer,
   }
+}
+
+// ## Accounts
+
+fn send_login(path: Str, name: Str, password: Str) -> Reply {
+  anonymous().post(path, json.object().put("name", name).put("password", password).finish())
+}
+
+// Leaves the server stopped, with an account that was added whatever its name.
+fn add_as_an_older_release(name: Str, password: Str, role: Int = 0) {
+  kill()
+  scenarios.main_host().run_function(() => {
+    with saved_state.Store = database.open() {
+      hash = members.hash_password(password, database)
+      database.change(rules.no_caller(), (_, tx) => {
+        member = members.add_account(edit tx, name, hash, database)
+        members.set_role(edit tx, member.id, role, members.allowed_by_app(), database)
+      })
+    }
+  })
+}
+
+fn expect_told_to_join_again(planner: TestClient, account: Str) {
+  put(planner, "regions/all", `{"cap":null}`)
+  for refusal in [
+    planner.put("/matches/2027/doctors/ann", doctor_entry("Ann Lee", account)),
+    planner.put("/matches/2027/hospitals/royal", hospital_entry("all", 1, account)),
+  ] {
+    expect refusal.status() == 400 and refusal.text_at("field") == "account"
+    expect refusal.text_at("message").contains("join under a name without an @")
+  }
+}
+
+test "nobody joins under a name with an @, and planners are told so" with scenarios {
+  name = each("ann.lee@example.org", "hr@royal", "@")
+  with_open_match(() => {
+    refusal = send_login("/join", name, "a long password")
+    expect refusal.status() == 400 and refusal.text_at("error") == "bad_name"
+    expect refusal.text_at("message").contains("@")
+    expect send_login("/login", name, "a long password").status() == 401
+
+    planner = log_in("planner")
+    expect_told_to_join_again(planner, name)
+    expect send_login("/join", "ann.lee", "a long password").status() == 200
+    put(planner, "doctors/ann", doctor_entry("Ann Lee", "ann.lee"))
+  })
+}
+
+test "an account that already has an @ logs in, but has to join again to take part" with scenarios {
+  name = "ann.lee@example.org"
+  with_open_match(() => {
+    add_as_an_older_release(name, "a long password")
+    start([])
+    expect send_login("/login", name, "a long password").status() == 200
+    expect send_login("/join", name, "a long password").text_at("error") == "bad_name"
+    expect_told_to_join_again(log_in("planner"), name)
+  })
+}
+
+test "a planner's name may have an @" with scenarios {
+  name = "planner@example.org"
+  with_server(() => {
+    start(["PLANNER_NAME={name}"])
+    planner = as_user("mailed").with_login(send_login("/login", name, "planner password"))
+    expect open_match(planner).status() == 201
+    put(planner, "doctors/ann", doctor_entry("Ann Lee", name))
+  })
 }
 
 // ## Setting up
