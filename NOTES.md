@@ -19,6 +19,7 @@ None.
 13. A kept ranking is in the same order as the earlier one, and has nothing that the earlier one lacked.
 14. Keeping changes only that one ranking, and a refusal changes nothing.
 15. When a change of account parts a couple, neither is posted from a ranking unless it's sealed or kept after that change.
+16. Any account that joins can be entered as a doctor or a hospital.
 
 ## Other rules
 - A complaint is justified if the doctor or couple could give up what they hold and take a choice that they ranked higher, with every cap kept. Each newcomer takes an empty post, or replaces one doctor at that hospital whom it ranks below all of its newcomers. A partner who would stay at their hospital counts as a newcomer there. The post of a replaced doctor's partner isn't counted as free.
@@ -39,6 +40,7 @@ None.
 - Two doctors are a couple while each names the other. Either may replace the joint ranking, which is deleted when they part. Parting ends both namings, so it takes both to be a couple again. Their own rankings are kept, but don't count while they're a couple.
 - One account may act for several doctors or hospitals. Removing an entry, or giving it to another account, deletes its ranking and parts its couple. A new account deletes the other partner's own ranking too, but a removal doesn't.
 - Sealing isn't encryption. Whoever can read the data folder can read the rankings.
+- Joining under a name that has an `@` gets 400 `bad_name`, even if it's taken. Accounts that already have one still log in, and `PLANNER_NAME` may have one. If a planner enters such a name and it can't be used, the 400 says to join under one without an `@`.
 - One address gets 600 sign-ups an hour. Behind a proxy, set `STET_BEHIND_PROXY=https`, or all callers count as one address.
 - An account can't be deleted or renamed, and its password can't be reset. A planner can give its entries to a new one while the match is open.
 - Ids are 1 to 32 lower-case letters, digits or hyphens, names have up to 100 characters, and a cap is at most 1,000,000. A match has up to 500 regions, 2,000 hospitals and 20,000 doctors. A doctor ranks up to 100 hospitals, and a couple up to 200 pairs.

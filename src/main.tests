@@ -172,6 +172,55 @@ test "an account that already has an @ logs in, but has to join again to take pa
   })
 }
 
+// Pieces that might be trimmed, folded, normalized, escaped or taken for part of an address.
+const name_pieces: List<Text> = [
+  "ann",
+  "Lee",
+  "example.org",
+  "7",
+  " ",
+  ".",
+  "-",
+  "+",
+  ":",
+  "/",
+  "%40",
+  "\"",
+  "@",
+  "＠",
+  "é",
+  "e\u{301}",
+  "İ",
+  "ß",
+  "李",
+  "🩺",
+  "\u{200d}",
+  "\u{3000}",
+  "twenty-one-characters",
+]
+
+test "whoever can join can be entered as a doctor and as a hospital" with scenarios {
+  var rng = random.new(each(0..10))
+  with_open_match(() => {
+    planner = log_in("planner")
+    put(planner, "regions/all", `{"cap":null}`)
+    for at in 0..30 {
+      pieces = List.filled_by(1 + rng.below(4), _ => name_pieces[rng.below(name_pieces.size)])
+      name = pieces.join("")
+      joined = send_login("/join", name, "a long password")
+      if joined.status() != 200 {
+        expect joined.text_at("error") is "bad_name" | "taken"
+        continue
+      }
+
+      put(planner, "doctors/{at}", doctor_entry("Doctor", name))
+      put(planner, "hospitals/{at}", hospital_entry("all", 1, name))
+      own = as_user("member-{at}").with_login(joined).get("/matches/2027/me")
+      expect own.text_at("doctors.0.id") == "{at}" and own.text_at("hospitals.0.id") == "{at}"
+    }
+  })
+}
+
 test "a planner's name may have an @" with scenarios {
   name = "planner@example.org"
   with_server(() => {
