@@ -1,6 +1,7 @@
 // Signing up and logging in. Anyone may have an account, but it has no part in a match until a
 // planner gives it one.
 import error
+import server/account
 import server/http { Anyone, NoLimit, Request, Response, SignedIn }
 import server/members
 import server/saved_state { Tx }
@@ -19,6 +20,17 @@ pub fn add_routes(edit router: http.Router<Text>) {
 
 // server/members limits the rate of these two itself.
 fn join(_: Anyone<NoLimit>, request: Request) -> Response {
+  // The sign-up has its own refusal for a name that can't be read.
+  name = account.text_in(request, "name") catch _ { "" }
+
+  // The library won't look up an address until it's confirmed, which takes mail.
+  if name.has('@') {
+    fail error.bad_request(
+      "a name can't have an @, so it can't be an email address",
+      code: "bad_name",
+    )
+  }
+
   members.sign_up_by_name(request, database)
 }
 
@@ -32,6 +44,16 @@ fn log_out(caller: SignedIn<Text>, request: Request) -> Response {
 
 // The account that a planner has named.
 pub fn named(tx: Tx, name: Str) -> Account {
-  member = error.check_field("account", tx.members.by_name(name), "hasn't signed up")
+  found = tx.members.by_name(name)
+  member = if name.has('@') {
+    error.check_field(
+      "account",
+      found,
+      "can't be used, so they need to join under a name without an @",
+    )
+  } else {
+    error.check_field("account", found, "hasn't signed up")
+  }
+
   Account { id: member.id, name: member.name }
 }
