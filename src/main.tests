@@ -231,6 +231,66 @@ test "a planner's name may have an @" with scenarios {
   })
 }
 
+// ## A planner's password
+
+fn restart_with(name: Str, password: Str) {
+  start(["PLANNER_NAME={name}", "PLANNER_PASSWORD={password}"])
+}
+
+fn log_in_with(name: Str, password: Str) -> TestClient {
+  reply = send_login("/login", name, password)
+  expect reply.status() == 200
+  as_user("member").with_login(reply)
+}
+
+// This is 200 for a planner, 403 for any other account, and 401 once the token has ended.
+fn roll_status(client: TestClient) -> Int { client.get("/matches/2027/roll").status() }
+
+test "a start with a new password replaces that planner's, and ends only their sessions"
+    with scenarios {
+  with_open_match(() => {
+    restart_with("second", "second password")
+    (leaked, second, ann) = (log_in("planner"), log_in("second"), sign_up("ann"))
+    restart_with("planner", "a new password")
+    expect send_login("/login", "planner", "planner password").status() == 401
+    renewed = log_in_with("planner", "a new password")
+    expect [leaked, renewed, second, ann].map(roll_status) == [401, 200, 200, 403]
+
+    start([])
+    restart_with("", "")
+    expect [leaked, renewed, second, ann].map(roll_status) == [401, 200, 200, 403]
+  })
+}
+
+test "a start with an invalid password, or an ordinary account's name, changes nothing"
+    with scenarios {
+  with_open_match(() => {
+    (planner, ann) = (log_in("planner"), sign_up("ann"))
+    since = scenarios.checkpoint()
+    restart_with("planner", "x")
+    expect since.was_logged("PLANNER_PASSWORD: it has to be 8 to 4096 characters")
+    expect [planner, log_in("planner")].map(roll_status) == [200, 200]
+
+    restart_with("ann", "not her password")
+    expect send_login("/login", "ann", "not her password").status() == 401
+    expect [ann, log_in("ann")].map(roll_status) == [403, 403]
+  })
+}
+
+test "the password of a planner from an older release is replaced too" with scenarios {
+  password = each("elder password", "a new password")
+  with_open_match(() => {
+    add_as_an_older_release("elder", "elder password", planner_role)
+    restart_with("elder", password)
+    expect send_login("/login", "elder", "elder password").status()
+      == if password == "elder password" { 200 } else { 401 }
+
+    elder = log_in_with("elder", password)
+    start([])
+    expect roll_status(elder) == 200
+  })
+}
+
 // ## Setting up
 
 test "a planner enters regions and hospitals, which everyone may see" with scenarios {
