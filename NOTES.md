@@ -20,6 +20,7 @@ None.
 14. Keeping changes only that one ranking, and a refusal changes nothing.
 15. When a change of account parts a couple, neither is posted from a ranking unless it's sealed or kept after that change.
 16. Any account that joins can be entered as a doctor or a hospital.
+17. Once a planner's password is replaced, neither the old one nor any token from it works. No start affects an account that isn't a planner's.
 
 ## Other rules
 - A complaint is justified if the doctor or couple could give up what they hold and take a choice that they ranked higher, with every cap kept. Each newcomer takes an empty post, or replaces one doctor at that hospital whom it ranks below all of its newcomers. A partner who would stay at their hospital counts as a newcomer there. The post of a replaced doctor's partner isn't counted as free.
@@ -42,7 +43,8 @@ None.
 - Sealing isn't encryption. Whoever can read the data folder can read the rankings.
 - Joining under a name that has an `@` gets 400 `bad_name`, even if it's taken. Accounts that already have one still log in, and `PLANNER_NAME` may have one. If a planner enters such a name and it can't be used, the 400 says to join under one without an `@`.
 - One address gets 600 sign-ups an hour. Behind a proxy, set `STET_BEHIND_PROXY=https`, or all callers count as one address.
-- An account can't be deleted or renamed, and its password can't be reset. A planner can give its entries to a new one while the match is open.
+- An account can't be deleted or renamed, and only a planner's password can be replaced. A planner can give its entries to a new one while the match is open.
+- A start that gives an existing planner a different password replaces it, and ends their sessions. The same password changes nothing, except that it ends the sessions once of a planner whom a release without this rule added. An invalid or missing password is logged, and changes nothing. If a valid one can't be checked or saved, the server doesn't start.
 - Ids are 1 to 32 lower-case letters, digits or hyphens, names have up to 100 characters, and a cap is at most 1,000,000. A match has up to 500 regions, 2,000 hospitals and 20,000 doctors. A doctor ranks up to 100 hospitals, and a couple up to 200 pairs.
 
 ### Later rounds

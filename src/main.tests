@@ -291,6 +291,82 @@ test "the password of a planner from an older release is replaced too" with scen
   })
 }
 
+// The passwords that have been given for one account with the latest last, and its tokens.
+data Credentials {
+  status: Int,
+  passwords: List<Text>,
+  live: List<TestClient>,
+  ended: List<TestClient> = [],
+}
+
+test "after any run of starts, a planner has just their last valid password and its tokens"
+    with scenarios {
+  var rng = random.new(each(0..12))
+  names: List<Text> = ["planner", "PLANNER", "mailed@example.org", "ann", ""]
+  valid: List<Text> = ["planner password", "Planner password", "planner password "]
+  invalid: List<Text> = ["x", "password", "planner password\n", ""]
+  with_open_match(() => {
+    var accounts = Map<Text, Credentials>.of_pairs([
+      (
+        "planner",
+        Credentials { status: 200, passwords: ["planner password"], live: [log_in("planner")] },
+      ),
+      ("ann", Credentials { status: 403, passwords: ["ann password"], live: [sign_up("ann")] }),
+    ])
+    for _ in 0..8 {
+      is_valid = rng.below(4) > 0
+      name = names[rng.below(names.size)]
+      password = if is_valid {
+        valid[rng.below(valid.size)]
+      } else {
+        invalid[rng.below(invalid.size)]
+      }
+
+      if rng.below(2) == 0 { power_loss() }
+      restart_with(name, password)
+      if is_valid and name is not "ann" | "" {
+        edit given = accounts.get_or_insert(name.lower_ascii(), Credentials {
+          status: 200,
+          passwords: [],
+          live: [],
+        })
+
+        if given.passwords.last() != some(password) {
+          given.ended.append(replace(edit given.live, []))
+        }
+
+        given.passwords.push(password)
+      }
+
+      for account, edit known in accounts {
+        current = known.passwords.last() else panic("it was added with one")
+        for other in known.passwords + [password] {
+          if other != current { expect send_login("/login", account, other).status() != 200 }
+        }
+
+        known.live.push(log_in_with(account, current))
+        expect known.live.all(client => roll_status(client) == known.status)
+        expect known.ended.all(client => roll_status(client) == 401)
+      }
+    }
+  })
+}
+
+test "whatever fails during a start, a planner's password is replaced before anyone is served"
+    with scenarios {
+  with_open_match(() => {
+    leaked = log_in("planner")
+    kill()
+    simulate(() => {
+      restart_with("planner", "a new password")
+      expect leaked.get("/matches/2027/roll").end is not :status(200)
+    })
+
+    expect [leaked, log_in_with("planner", "a new password")].map(roll_status) == [401, 200]
+    expect send_login("/login", "planner", "planner password").status() == 401
+  })
+}
+
 // ## Setting up
 
 test "a planner enters regions and hospitals, which everyone may see" with scenarios {
