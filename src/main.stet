@@ -35,6 +35,7 @@ import ./doctors
 import ./hospitals
 import ./keeping
 import ./matches
+import ./planners
 import ./privacy
 import ./rankings
 import ./results
@@ -77,7 +78,7 @@ fn main() {
   // Check the settings first, since opening the data may upgrade it, and that can't be undone.
   http_config.validate(host)
   with saved_state.Store = database.open() {
-    members.add_admin_from_env("PLANNER_NAME", "PLANNER_PASSWORD", database, planner_role)
+    planners.set_up()
     cores.each(config.core_count(port), _ => {
       http.serve(
         host,

@@ -19,6 +19,7 @@ pub State is saved_state.Stored {
       doctor_rankings: _,
       joint_rankings: _,
       outcomes: _,
+      planner_passwords: _,
     } = after
 
     planned = tx.keeps_rule(
@@ -101,6 +102,13 @@ pub State is saved_state.Stored {
       placed_doctors_stay_out(before, after),
     )
     proved require posted_once
+
+    by_operator = tx.keeps_rule(
+      "no account changes the record of planners' passwords",
+      tx.user_id == ""
+        or after.planner_passwords.all_changes(before.planner_passwords, (_, _, _) => false),
+    )
+    proved require by_operator
 
     // A request can break this one, and then gets 409 with the message.
     tx.guard_rule(

@@ -133,6 +133,10 @@ pub type State {
   pub joint_rankings: store.Table<CoupleKey, Private<PairList>> = store.Table(),
 
   pub outcomes: store.Table<Text, Outcome> = store.Table(),  // by match
+
+  // By account, a hash of the password that a start last gave a planner. The library keeps its own
+  // hash to itself, so this is how a later start can tell whether it has a different one.
+  pub planner_passwords: store.Table<Text, Text> = store.Table(),
 }
 
 pub State is store.Tables

@@ -54,6 +54,13 @@ test "not even a planner changes a match that has closed" {
     == (step == :add_match)
 }
 
+test "no account changes the record of planners' passwords" {
+  account = each("planner", "ann", "")
+  expect (account == "") == is_allowed(match_at(:open), account, state => {
+    state.planner_passwords.put("planner", "a hash")
+  })
+}
+
 test "every hospital is in one of its match's regions" {
   before = match_at(:open)
   expect not is_allowed(before, "planner", state => state.regions.remove(("m", "city")))
