@@ -1,8 +1,10 @@
 // These tests run the real server on a simulated network, disk and clock.
+import error
 import json
 import random
 import tasks
 import server/access_test { Customer }
+import server/jobs
 import server/request_search
 import server/rules
 import server/scenarios {
@@ -720,6 +722,53 @@ test "whatever fails, a match whose closing was accepted gets its result" with s
 
     wait_for_result(cast.planner)
     expect cast.postings() == `"mercy" "hill" "royal"`
+  })
+}
+
+// A scene has no memory limit, so this stands in for a server whose every closing runs out.
+data FailingClosings {}
+FailingClosings is jobs.Queue { name = "closings" }
+
+// Returns how many closings have failed.
+fn fail_closings_for(time: Duration) -> Int {
+  scenarios.main_host().run_function(() => {
+    with saved_state.Store = database.open() {
+      options = jobs.Options { give_up: :not_ever }
+      _ = tasks.race(
+        () => FailingClosings {}.run_calls(
+          database,
+          :exact,
+          _ => fail error.other("out of memory"),
+          options,
+        ),
+        () => { _ = tasks.sleep(time) },
+      )
+      database.jobs().stuck(FailingClosings {}).size
+    }
+  })
+}
+
+test "a start tries every unfinished closing at once, however long it has failed" with scenarios {
+  failing_for = each(20s, 17m, 10h)
+  with_server(() => {
+    cast = set_up_rankings()
+    _ = open_match(cast.planner, "other")
+
+    // The disk is slow, so that the power fails before either result is saved.
+    scenarios.set_disk_fault(:slow(2s))
+    _ = tasks.map(["2027", "other"], id => cast.planner.post("/matches/{id}/close", ""))
+    power_loss()
+    scenarios.set_disk_fault(:ok)
+    expect fail_closings_for(failing_for) == 2
+
+    start([])
+    expect becomes_true(2s, () => not cast.planner.get("/matches").body.contains("closed"))
+    expect cast.postings() == `"mercy" "hill" "royal"`
+
+    report = cast.planner.get("/matches/2027/result").body
+    start([])
+    wait(20m)
+    expect cast.planner.get("/matches/2027/result").body == report
   })
 }
 
