@@ -34,6 +34,7 @@ None.
 - The lottery, which is drawn at closing, decides which hospitals of a full region get its places.
 - A region that's sent without `cap` gets 400, whether it's new or not. `{"cap":null}` means no cap.
 - A match closes when a planner closes it, and can't be reopened or deleted.
+- A closing that fails is tried again, after waits that grow to ten minutes. Every start tries each unfinished one at once, in turn, however often it has failed.
 - Until then a ranking can be replaced, and an empty one withdraws. Rankings have no ties or repeats, and name only those who are in the match. Anyone who is removed later is skipped, unless their id is back by closing.
 - Every pair on a couple's list has a post for both partners.
 - A removed doctor's or hospital's id comes back only with the exact name and the account that it had when it was last removed, in this round or an earlier one. It has then lost its own ranking and its partner, but counts again in other people's rankings. Any other valid entry under that id gets 409 `id_used`, whether or not anyone ranked it. That doesn't cover regions, editing an entry that's in the match, or ids that were removed by a release without this rule.

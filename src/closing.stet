@@ -5,6 +5,7 @@ import json { Json }
 import tasks
 import server/http { Accepted, Reply, Request, Response, Staff }
 import server/jobs { Queue }
+import server/rules
 import server/saved_state { Tx }
 import server/verbs { Verbs }
 import ./entries { earlier_postings, is_as_entered }
@@ -27,7 +28,17 @@ const job_options = jobs.Options {
 
 pub fn add_routes(edit router: http.Router<Text>) {
   router.write("POST /matches/:match_id/close", close)
-  router.background(() => Closings {}.run(database, :exact, work_out, publish, job_options))
+  router.background(() => run_closings())
+}
+
+// The wait after a failed try outlasts a restart, which may have brought the memory that it lacked.
+fn run_closings() {
+  database.change(rules.no_caller(), (_, tx) => {
+    tx.allow_when_full()
+    Closings {}.retry_all_now(edit tx)
+  })
+
+  Closings {}.run(database, :exact, work_out, publish, job_options)
 }
 
 data Progress is Json { stage: Stage, follows: Text? }
