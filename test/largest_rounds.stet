@@ -5,7 +5,7 @@ import exec
 import json { Json }
 import tasks
 import web
-import ./support/country { account, codes, put }
+import ./support/country { account, put }
 import ./support/referee
 
 const doctors = 20_000
@@ -52,7 +52,7 @@ fn set_up_first_round(api: web.Client) {
 // Each hospital ranks ten doctors, who list only that hospital.
 fn seal(api: web.Client, round: Int, first: Int) {
   tasks.each_index(hospitals, max_tasks: 32, id => {
-    ranking = json.object().put("doctors", codes(List.filled_by(10, at => first + id * 10 + at)))
+    ranking = json.object().put("doctors", List.filled_by(10, at => "{first + id * 10 + at}"))
     put(api, "/matches/{round}/hospitals/{id}/ranking", ranking.finish())
   })
 

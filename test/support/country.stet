@@ -65,7 +65,10 @@ fn invent_country(scale: Scale) -> Country {
   Country { doctors: scale.doctors, caps, capacity: 12, applicants, listed_by, rankings }
 }
 
-pub fn codes(numbers: [Int]) -> List<Text> { numbers.map(number => "{number}") }
+// Every id is as long as the limits allow, since those take the most memory.
+fn code(number: Int) -> Text { number.zero_pad(32) }
+
+pub fn codes(numbers: [Int]) -> List<Text> { numbers.map(code) }
 
 // ## Entering it
 
@@ -82,24 +85,24 @@ pub fn put(api: web.Client, path: Url, body: Str) {
 
 fn enter(api: web.Client, country: Country) {
   tasks.each_index(country.caps.size, max_tasks: 32, id => {
-    put(api, "/matches/m/regions/{id}", json.object().put("cap", country.caps[id]).finish())
+    put(api, "/matches/m/regions/{code(id)}", json.object().put("cap", country.caps[id]).finish())
   })
 
   tasks.each_index(country.doctors, max_tasks: 32, id => {
-    put(api, "/matches/m/doctors/{id}", json.encode(DoctorEntry { name: "Doctor {id}", account }))
+    put(api, "/matches/m/doctors/{code(id)}", json.encode(DoctorEntry { name: "Doctor {id}", account }))
   })
 
   tasks.each_index(country.rankings.size, max_tasks: 8, id => {
     entry = HospitalEntry {
       name: "Hospital {id}",
-      region: "{id % country.caps.size}",
+      region: code(id % country.caps.size),
       capacity: country.capacity,
       account,
     }
 
-    put(api, "/matches/m/hospitals/{id}", json.encode(entry))
+    put(api, "/matches/m/hospitals/{code(id)}", json.encode(entry))
     ranking = json.object().put("doctors", codes(country.rankings[id])).finish()
-    put(api, "/matches/m/hospitals/{id}/ranking", ranking)
+    put(api, "/matches/m/hospitals/{code(id)}/ranking", ranking)
   })
 
   tasks.each_index(country.applicants.size, max_tasks: 32, at => apply(api, country.applicants[at]))
@@ -123,17 +126,17 @@ fn apply(api: web.Client, applicant: Applicant) {
 // To save memory, this leaves out the ranks of doctors who didn't ask for the hospital.
 pub fn Country.entries(self) -> Entries {
   var caps = Map<Text, Int?>(), hospitals = Map<Text, referee.Hospital>()
-  for region, cap in @caps { caps["{region}"] = cap }
+  for region, cap in @caps { caps[code(region)] = cap }
   for id, ranking in @rankings {
     var ranks = Map<Text, Int>()
     for rank, doctor in ranking {
-      if @listed_by[id].has(doctor) { ranks["{doctor}"] = rank }
+      if @listed_by[id].has(doctor) { ranks[code(doctor)] = rank }
     }
 
-    hospitals["{id}"] = referee.Hospital { region: "{id % @caps.size}", capacity: @capacity, ranks }
+    hospitals[code(id)] = referee.Hospital { region: code(id % @caps.size), capacity: @capacity, ranks }
   }
 
-  doctors = List.filled_by(@doctors, id => "{id}")
+  doctors = List.filled_by(@doctors, code)
   Entries { caps, hospitals, doctors, applicants: @applicants }
 }
 
@@ -211,8 +214,9 @@ pub fn report_on(country: Country, memory: Str, time_limit: Duration) -> Report 
   _ = api.get("/matches/m/roll")
   _ = api.get("/matches/m/me")
   _ = api.get("/matches/m/hospitals")
-  for page in ["applicants", "ranking", "postings"] { _ = api.get("/matches/m/hospitals/0/{page}") }
-  for page in ["joint-ranking", "posting"] { _ = api.get("/matches/m/doctors/1/{page}") }
+  for page in ["applicants", "ranking", "postings"] { _ = api.get("/matches/m/hospitals/{code(0)}/{page}") }
+  own = if country.applicants[0].doctors.size == 2 { "joint-ranking" } else { "ranking" }
+  for page in [own, "posting"] { _ = api.get("/matches/m/doctors/{code(0)}/{page}") }
 
   if exec.stop(server, :term, 30s) is not :exited(0) { panic("the server didn't stop cleanly") }
   report
