@@ -46,6 +46,7 @@ None.
 - One address gets 600 sign-ups an hour. Behind a proxy, set `STET_BEHIND_PROXY=https`, or all callers count as one address.
 - An account can't be deleted or renamed, and only a planner's password can be replaced. A planner can give its entries to a new one while the match is open.
 - A start that gives an existing planner a different password replaces it, and ends their sessions. The same password changes nothing, except that it ends the sessions once of a planner whom a release without this rule added. An invalid or missing password is logged, and changes nothing. If a valid one can't be checked or saved, the server doesn't start.
+- The largest match that the limits allow closes in 4 GB, whatever the length of its ids.
 - Ids are 1 to 32 lower-case letters, digits or hyphens, names have up to 100 characters, and a cap is at most 1,000,000. A match has up to 500 regions, 2,000 hospitals and 20,000 doctors. A doctor ranks up to 100 hospitals, and a couple up to 200 pairs.
 
 ### Later rounds

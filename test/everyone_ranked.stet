@@ -1,5 +1,8 @@
 // A hospital can't tell who has asked for it, so each may well rank every doctor. A server that has
 // room to store those rankings has to be able to close the match too.
+//
+// The largest match ranks about six times as many, and is promised to close in 4 GB. This has a
+// smaller share of that, since the other lists here are short.
 import ./support/country { Scale }
 
 fn main() {
@@ -9,6 +12,6 @@ fn main() {
     hospitals_listed: 12,
     pairs_listed: 30,
     ranks_everyone: true,
-    memory: "768M",
+    memory: "384M",
   })
 }

@@ -12,6 +12,7 @@ import ./referee { Applicant, Entries, Report }
 pub data Scale {
   doctors: Size,
   regions: Size,
+  couple_every: Size = 50,  // A couple begins at each multiple of this, so 2 puts everyone in one.
   hospitals_listed: Size,
   pairs_listed: Size,
   ranks_everyone: Bool,
@@ -36,11 +37,11 @@ pub data Country {
   rankings: List<List<Int>>,
 }
 
-fn invent_country(scale: Scale) -> Country {
+pub fn invent_country(scale: Scale) -> Country {
   var rng = random.new(2027), applicants = List<Applicant>(), next = 0
   var listed_by = List.filled(scale.hospitals(), Set<Int>())
   while next < scale.doctors {
-    is_couple = next % 50 == 0
+    is_couple = next % scale.couple_every == 0
     doctors: List<Int> = if is_couple { [next, next + 1] } else { [next] }
     var choices = Set<List<Text>>()
     while choices.size < if is_couple { scale.pairs_listed } else { scale.hospitals_listed } {
