@@ -69,11 +69,12 @@ pub spec fn has_sealed_ranks(
 ) -> Bool {
   sealed = state.hospital_rankings.row(hospital) else return ranks.is_empty()
   sealed.read(private_rows.read_as(sealed.owner)) is some(doctors)
-    and (every rank, doctor in doctors {
+    and (every rank, packed in doctors {
+      doctor = packed.code()
       is_asking = applicants.any(applicant => applicant.asks_for(doctor, hospital.1))
       ranks.get(doctor) == if is_asking { some(rank) } else { none }
     })
-    and every doctor, _ in ranks { doctors.any(ranked => ranked == doctor) }
+    and every doctor, _ in ranks { doctors.any(ranked => ranked.code() == doctor) }
 }
 
 pub spec fn has_entered_applicants(applicants: [Applicant], state: State, match_id: Text) -> Bool {

@@ -36,7 +36,7 @@ fn keep_doctors(edit state: State, writer: Viewer, hospital: InMatch) {
     state.round_before(hospital.0) is some(round)
       and contents((old state).hospital_rankings.row((round, hospital.1))) is some(was)
       and contents(state.hospital_rankings.row(hospital)) is some(now)
-      and now == was.filter(id => state.doctors.row((hospital.0, id)) is not none)
+      and now == was.filter(id => state.doctors.row((hospital.0, id.code())) is not none)
       and is_thinned_from(now, was)
   }
 
@@ -55,8 +55,8 @@ fn keep_doctors(edit state: State, writer: Viewer, hospital: InMatch) {
 
   ranked = writer.unseal(earlier)
   prove contents(some(earlier)) is some(was) and identical(was, ranked)
-  kept = thinned(ranked, doctor => state.doctors.has((hospital.0, doctor)))
-  prove kept == ranked.filter(id => state.doctors.row((hospital.0, id)) is not none)
+  kept = thinned(ranked, doctor => state.doctors.has((hospital.0, doctor.code())))
+  prove kept == ranked.filter(id => state.doctors.row((hospital.0, id.code())) is not none)
   state.hospital_rankings.put(hospital, Private(writer.id(), kept))
 }
 

@@ -5,7 +5,8 @@ import server/http { Request, Response, SignedIn }
 import server/private_rows { Private }
 import server/verbs { Verbs }
 import ./access
-import ./state { database, DoctorList, HospitalList, State }
+import ./packing { PackedCode }
+import ./state { Code, database, DoctorList, has_no_repeats, HospitalList, State }
 
 pub fn add_routes(edit router: http.Router<Text>) {
   // There's room to rank every doctor.
@@ -18,7 +19,9 @@ pub fn add_routes(edit router: http.Router<Text>) {
   router.read("GET /matches/:match_id/doctors/:doctor/ranking", show_to_doctor)
 }
 
-pub data HospitalRanking is Json { doctors: DoctorList }
+type Doctors = List<Code> where has_no_repeats(it), "must not repeat a doctor"
+
+pub data HospitalRanking is Json { doctors: Doctors }
 
 fn seal_for_hospital(
   caller: SignedIn<Text>,
@@ -34,7 +37,8 @@ fn seal_for_hospital(
       error.check(state.doctors.has((match_id, doctor)), "doctors[{at}] isn't in this match")
     }
 
-    state.hospital_rankings.put((match_id, hospital), Private(tx.user_id, ranking.doctors))
+    packed = DoctorList(ranking.doctors.map(doctor => PackedCode(doctor)))
+    state.hospital_rankings.put((match_id, hospital), Private(tx.user_id, packed))
     http.empty(204)
   })
 }
@@ -55,7 +59,7 @@ pub fn of_hospital(
   hospital: Str,
 ) -> HospitalRanking {
   sealed = error.found(state.hospital_rankings.get((match_id, hospital)))
-  HospitalRanking { doctors: access.viewer_for(caller).unseal(sealed) }
+  HospitalRanking { doctors: access.viewer_for(caller).unseal(sealed).map(doctor => doctor.code()) }
 }
 
 pub data DoctorRanking is Json { hospitals: HospitalList }

@@ -8,6 +8,7 @@ import server/store
 import ./entries { earlier_postings }
 import ./market { Posting }
 import ./outcome { Outcome }
+import ./packing { PackedCode }
 
 pub const planner_role = 1
 
@@ -27,7 +28,7 @@ pub type Name = Text
 pub type Cap = Int where 0 <= it <= 1_000_000
 
 // Rankings begin with the most wanted, and have no ties.
-pub type DoctorList = List<Code> where has_no_repeats(it), "must not repeat a doctor"
+pub type DoctorList = List<PackedCode> where has_no_repeats(it)
 
 pub type HospitalList = List<Code>
   where it.size <= 100 and has_no_repeats(it), "must have at most 100 hospitals, all different"

@@ -2,6 +2,7 @@
 import server/private_rows { Private }
 import ./entries { has_entered_applicants, has_entered_caps, has_entered_hospitals, is_entered }
 import ./market { Applicant, has_each_doctor_once, Hospital, Market }
+import ./packing
 import ./state { couple_key, InMatch, State }
 
 pub fn market_for(state: State, match_id: Str) -> Market {
@@ -140,7 +141,10 @@ fn ranks_of(
 
   var ranks = Map<Text, Size>()
   if state.hospital_rankings.get(hospital) is some(sealed) {
-    for rank, doctor in unseal(sealed) {
+    ranking = unseal(sealed)
+    proof packing.has_each_code_once(ranking)
+    for rank, packed in ranking {
+      doctor = packed.code()
       if is_asker(askers, doctor, hospital.1) { ranks[doctor] = rank }
     }
   }

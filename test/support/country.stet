@@ -90,7 +90,10 @@ fn enter(api: web.Client, country: Country) {
   })
 
   tasks.each_index(country.doctors, max_tasks: 32, id => {
-    put(api, "/matches/m/doctors/{code(id)}", json.encode(DoctorEntry { name: "Doctor {id}", account }))
+    put(api, "/matches/m/doctors/{code(id)}", json.encode(DoctorEntry {
+      name: "Doctor {id}",
+      account,
+    }))
   })
 
   tasks.each_index(country.rankings.size, max_tasks: 8, id => {
@@ -134,7 +137,11 @@ pub fn Country.entries(self) -> Entries {
       if @listed_by[id].has(doctor) { ranks[code(doctor)] = rank }
     }
 
-    hospitals[code(id)] = referee.Hospital { region: code(id % @caps.size), capacity: @capacity, ranks }
+    hospitals[code(id)] = referee.Hospital {
+      region: code(id % @caps.size),
+      capacity: @capacity,
+      ranks,
+    }
   }
 
   doctors = List.filled_by(@doctors, code)
@@ -215,7 +222,10 @@ pub fn report_on(country: Country, memory: Str, time_limit: Duration) -> Report 
   _ = api.get("/matches/m/roll")
   _ = api.get("/matches/m/me")
   _ = api.get("/matches/m/hospitals")
-  for page in ["applicants", "ranking", "postings"] { _ = api.get("/matches/m/hospitals/{code(0)}/{page}") }
+  for page in ["applicants", "ranking", "postings"] {
+    _ = api.get("/matches/m/hospitals/{code(0)}/{page}")
+  }
+
   own = if country.applicants[0].doctors.size == 2 { "joint-ranking" } else { "ranking" }
   for page in [own, "posting"] { _ = api.get("/matches/m/doctors/{code(0)}/{page}") }
 
