@@ -30,7 +30,7 @@ None.
 - A complaint's ground is `outranks` if everyone who moves can replace a doctor. Otherwise it's `move_within_region` if an empty post that's needed is in a full region, and `vacancy` if not.
 - Each complainant is listed once, with the best choice that would accept them. But a `move_within_region` is listed only for someone who has no complaint on another ground, so ignoring those hides nobody else. Planners learn that much of the rankings, and whatever the placements imply.
 - The search tries up to 20 orders, or fewer if it uses up a fixed amount of work. The best result has the fewest complainants, counting first those whose ground isn't `move_within_region`. If that leaves any of those, 30 more rounds try to mend it, and the best of all is published. They don't count as orders.
-- A match with large hospitals in a capped region should fill the region, and leave fewer than one `outranks` complaint for every 100 doctors.
+- A match with large hospitals in a capped region should fill the region, and leave fewer than one `outranks` complaint for every 100 doctors. That bar doesn't cover a match where nearly everyone is in a couple.
 - The lottery, which is drawn at closing, decides which hospitals of a full region get its places.
 - A region that's sent without `cap` gets 400, whether it's new or not. `{"cap":null}` means no cap.
 - A match closes when a planner closes it, and can't be reopened or deleted.
@@ -39,8 +39,8 @@ None.
 - Every pair on a couple's list has a post for both partners.
 - A removed doctor's or hospital's id comes back only with the exact name and the account that it had when it was last removed, in this round or an earlier one. It has then lost its own ranking and its partner, but counts again in other people's rankings. Any other valid entry under that id gets 409 `id_used`, whether or not anyone ranked it. That doesn't cover regions, editing an entry that's in the match, or ids that were removed by a release without this rule.
 - A hospital that seals nothing accepts nobody. A doctor or a couple that seals nothing stays unplaced.
-- Two doctors are a couple while each names the other. Either may replace the joint ranking, which is deleted when they part. Parting ends both namings, so it takes both to be a couple again. Their own rankings are kept, but don't count while they're a couple.
-- One account may act for several doctors or hospitals. Removing an entry, or giving it to another account, deletes its ranking and parts its couple. A new account deletes the other partner's own ranking too, but a removal doesn't.
+- Two doctors are a couple while each names the other. Either may replace the joint ranking, which is deleted when they part. Parting ends both namings, so it takes both to be a couple again. Their own rankings don't count while they're a couple, and count again if either ends it or one is removed.
+- One account may act for several doctors or hospitals. Removing an entry, or giving it to another account, deletes its ranking and parts its couple. A new account deletes the other partner's own ranking too.
 - Sealing isn't encryption. Whoever can read the data folder can read the rankings.
 - Joining under a name that has an `@` gets 400 `bad_name`, even if it's taken. Accounts that already have one still log in, and `PLANNER_NAME` may have one. If a planner enters such a name and it can't be used, the 400 says to join under one without an `@`.
 - One address gets 600 sign-ups an hour. Behind a proxy, set `STET_BEHIND_PROXY=https`, or all callers count as one address.

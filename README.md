@@ -9,7 +9,7 @@ At closing it runs rounds of provisional offers in an order drawn by lot, and wi
     stet build
     PLANNER_NAME=ministry PLANNER_PASSWORD='a long password' tmp/main
 
-That adds a planner's account, and each start with a new name adds another. It listens on 127.0.0.1:8080 (`HOST`, `PORT`) and keeps its data in data/ (`DATA`). Here is a whole match, for one couple:
+That adds a planner's account, and each start with a new name adds another. **To replace a planner's password, start with their name and the new one,** which also ends their sessions. An invalid password is logged, and changes nothing. The server listens on 127.0.0.1:8080 (`HOST`, `PORT`) and keeps its data in data/ (`DATA`). Here is a whole match, for one couple:
 
     api() { curl -s -X "$2" "127.0.0.1:8080$3" ${1:+--oauth2-bearer "$1"} ${4:+--json "$4"}; }
     token() { api "" POST "$1" '{"name":"'$2'","password":"a long password"}' | sed 's/.*"token":"\([^"]*\)".*/\1/'; }
@@ -39,6 +39,17 @@ The city's cap rules out their first pair, so the result is:
      "placements":[{"doctor":"d1","hospital":"royal"},{"doctor":"d2","hospital":"hill"}],"unplaced":[],
      "vacancies":[{"hospital":"royal","region":"city","posts":1}],
      "regions":[{"id":"city","cap":1,"placed":1},{"id":"rural","cap":null,"placed":1}],"complaints":[]}
+
+## Memory
+
+**The largest match closes in 4 GB** (`STET_MEMORY=4G`), whatever the length of its ids. **Allow 2 GB more for each later round of that size,** or other such match, since earlier ones stay in memory and the server uses only three quarters of its limit. These were measured with ids of 32 characters and every list full:
+
+| 20,000 doctors | A round's stored data | Its closing, on top | One round closed in | With a second as large |
+|-|-:|-:|-:|-:|
+| All single | 1.1 GB | 0.7 GB | 4 GB | 4 GB, barely |
+| All in couples | 1.3 GB | 1.3 GB | 4 GB | 5 GB |
+
+A closing that runs out says so in the log, and is retried. Restart with more, and it's tried again at once.
 
 ## Later rounds
 
@@ -79,7 +90,7 @@ If there's none to keep, the reply is 409 `nothing_to_keep`. **An entry that a p
 
 | Who | Route | For |
 |-|-|-|
-| Anyone | `POST /join`, `POST /login`, `GET /healthz` | An account, and a bearer token |
+| Anyone | `POST /join`, `POST /login`, `GET /healthz` | An account, and a bearer token. Nobody can join under a name with an `@` |
 | Any account | `GET /matches` | Each match's stage: `open`, `closed` or `published`, and which round it `follows` |
 | | `GET …/hospitals` | The regions and hospitals, with their caps and what earlier rounds `filled` |
 | | `GET …/me` | The doctors and hospitals that the account acts for |
@@ -113,7 +124,7 @@ A complaint has the postings that are `wanted`, and a `ground`: `outranks`, `vac
 **Checked on every change:** a match keeps to its limits on regions, hospitals and doctors, and no two rounds follow the same one.
 
 **Proved of a result:**
-- It's worked out from just the caps and rankings that are stored for that match, less the places that earlier rounds filled.
+- It's worked out from just the caps and rankings that are stored for that match, less the places that earlier rounds filled. The ids in a hospital's ranking are packed to save memory, and each unpacks to the id that it was.
 - It lists every doctor and couple that has a justified complaint, and nobody else. NOTES.md says when one is justified, and src/promises.stet is the exact definition.
 - Each is listed once, with the best choice that would accept them, and its ground. But any other ground comes before `move_within_region`, so that one is given only to someone who has a post and no complaint on another ground.
 - A `vacancy` or `move_within_region` complaint asks for at least one hospital that the same report lists among its vacancies.
@@ -131,6 +142,7 @@ A complaint has the postings that are `wanted`, and a `ground`: `outranks`, `vac
 **Proved of rankings and couples:**
 - Only an account that acts for a hospital, a doctor or a couple seals its ranking.
 - Only a doctor's own account names their partner, though a couple carries over into the next round. The naming lapses if the couple parts, or either doctor's account changes.
+- When a change of account parts a couple, it leaves neither with a ranking. So any that counts at closing was sealed or kept afterwards.
 - A ranking is read back only by the account that sealed it, or for a couple by either partner's. The only other code that can open one is the closing's.
 - What's in a ranking makes no difference to the reply that anyone else gets from a GET, even a planner. That covers the routes listed in src/privacy.stet. It doesn't hide timing, that a ranking exists, or what the result shows: a complaint tells planners one of the complainant's choices.
 - A kept ranking is the one from the round just before, in the same order. It leaves out just the doctors and hospitals that aren't in this round, and any pair with such a hospital.
@@ -147,11 +159,13 @@ A complaint has the postings that are `wanted`, and a `ground`: `outranks`, `vac
 - That a valid request is accepted and stored as it was sent, with a couple's pairs the right way round. Also that each result is filed under its own match, and that the report's regions and the JSON of each reply are right. For these, 300 drawn matches go through the server, and a referee that shares no code with it checks each report against all that was sent (test/support/referee.stet).
 - That a later round shows the right `filled`, `follows` and `earlier`, that keeping replies with what was kept, and that every GET of an earlier round gives the same reply afterwards. For these, 100 drawn years of three rounds go through the server and the referee, beside tests of fixed cases.
 - That a later round gives away nothing of someone else's earlier ranking beyond the placements.
+- That a start replaces just the named planner's password, and that the old one and its tokens then stop working, despite crashes and disk faults.
+- That whoever can join can be entered as a doctor or a hospital. That's tried on 300 odd names.
 - That a write with a field left out is refused, so that a cap changes only when a planner states it.
 - That writes give away nothing of someone else's ranking, and that a stable result gives away no more than its placements do.
 - That the search finds a stable result if there is one. It does in each of the tests' 3,000 small matches, but it missed one in 39 of 100,000, and often none exists.
-- That a closed match gets its result, and that a round opens whole or not at all, despite crashes, disk faults and racing requests.
-- Size. A match of 10,000 doctors takes a few seconds (test/national.stet). The largest allowed, in which 2,000 hospitals each rank 20,000 doctors, takes 25 seconds with a memory limit of 4 GB (slow/largest.stet). The referee checks both. The largest closings need about 1 GB beyond the stored data, and one that runs out is retried until the server is given more (`STET_MEMORY`). A round of 20,000 doctors opens in about 0.2 seconds, during which other writes wait (test/largest_rounds.stet). A ranking of 20,000 doctors is kept in about 25 ms (test/largest_kept.stet).
+- That a closed match gets its result, and that a round opens whole or not at all, despite crashes, disk faults and racing requests. Also that every start tries each unfinished closing at once.
+- Size. A match of 10,000 doctors takes a few seconds (test/national.stet). The largest allowed, in which 2,000 hospitals each rank 20,000 doctors, closes with a memory limit of 4 GB, even with ids of 32 characters (the scripts in slow/). It takes about 10 seconds, or one to four minutes if everyone is in a couple. The referee checks both sizes. A round of 20,000 doctors opens in about 0.2 seconds, during which other writes wait (test/largest_rounds.stet). A ranking of 20,000 doctors is kept in about 25 ms (test/largest_kept.stet).
 - That few doctors are passed over. That's tested with 12 posts at each hospital and 4% of the doctors in couples, and with large hospitals in capped regions (test/capped_city.stet, test/largest_capped_city.stet and 24 smaller drawn markets).
 
 ## Limits of the search

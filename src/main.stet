@@ -13,6 +13,9 @@
 //   proves that no GET depends on one.
 // - A kept ranking gains anything, changes its order or reaches an entry's new account.
 //   keeping.stet has claims against each.
+// - A couple that a new account has parted is posted from older rankings. rules.stet refuses to
+//   leave either partner with one.
+// - A planner's replaced password still works. planners.stet saves the new one before any serving.
 // - Someone else writes a ranking or names a partner, a removed id passes to someone else, or a
 //   closed match changes. rules.stet refuses those, whichever route tries.
 //
