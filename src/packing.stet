@@ -1,6 +1,5 @@
 // The form in which hospitals' rankings hold doctors' ids. The largest match has 40 million of
 // those, which as Texts would leave its closing no room.
-import arrays
 import ./state { Code, has_no_repeats }
 
 // Each word holds three characters, as digits in base 40.
@@ -29,9 +28,18 @@ pub PackedCode is Shown, FromText {
 fn pack(code: Code) -> Words {
   claim every at in 0..33 { character_at(result, at) == (code.bytes.get(at) else ' ') }
 
-  arrays.filled_by(at => {
-    digit_at(code, 3 * at) * 1_600 + digit_at(code, 3 * at + 1) * 40 + digit_at(code, 3 * at + 2)
-  })
+  var words: Words = [0; 11]
+  for at in 0..11 {
+    invariant every done in 0..at { words[done] == word_at(code, done) }
+
+    words[at] = word_at(code, at)
+  }
+
+  words
+}
+
+fn word_at(code: Code, at: Int) -> u16 {
+  digit_at(code, 3 * at) * 1_600 + digit_at(code, 3 * at + 1) * 40 + digit_at(code, 3 * at + 2)
 }
 
 fn digit_at(code: Code, at: Int) -> u16 {
@@ -59,7 +67,13 @@ fn unpack(words: Words) -> Text {
     if words == pack(code) { result == code }
   }
 
-  padded: [u8; 33] = arrays.filled_by(at => character_at(words, at))
+  var padded: [u8; 33] = [0; 33]
+  for at in 0..33 {
+    invariant every done in 0..at { padded[done] == character_at(words, done) }
+
+    padded[at] = character_at(words, at)
+  }
+
   padded.trim_end().utf8() else panic("the alphabet is ASCII")
 }
 
