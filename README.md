@@ -9,7 +9,7 @@ At closing it runs rounds of provisional offers in an order drawn by lot, and wi
     stet build
     PLANNER_NAME=ministry PLANNER_PASSWORD='a long password' tmp/main
 
-That adds a planner's account, and each start with a new name adds another. **To replace a planner's password, start with their name and the new one,** which also ends their sessions. An invalid password is logged, and changes nothing. The server listens on 127.0.0.1:8080 (`HOST`, `PORT`) and keeps its data in data/ (`DATA`). Here is a whole match, for one couple:
+That adds a planner's account, and each start with a new name adds another. **To replace a planner's password, start with their name and the new one,** which also ends their sessions. An invalid or missing password is logged, and changes nothing. The server listens on 127.0.0.1:8080 (`HOST`, `PORT`) and keeps its data in data/ (`DATA`). Sealing isn't encryption, so whoever can read that folder can read the rankings. Here is a whole match, for one couple:
 
     api() { curl -s -X "$2" "127.0.0.1:8080$3" ${1:+--oauth2-bearer "$1"} ${4:+--json "$4"}; }
     token() { api "" POST "$1" '{"name":"'$2'","password":"a long password"}' | sed 's/.*"token":"\([^"]*\)".*/\1/'; }

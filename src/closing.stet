@@ -90,14 +90,14 @@ fn are_all_new(state: State, match_id: Str, placed: [Posting]) -> Bool {
   placed.all(posting => not posted.has(posting.doctor))
 }
 
-// Rule 10 of NOTES.md, between this round and the earlier ones.
+// Rule 2 of NOTES.md, between this round and the earlier ones.
 spec fn has_no_second_post(state: State, match_id: Text, placed: [Posting]) -> Bool {
   every posting in placed {
     earlier_postings(state, match_id).all(earlier => earlier.doctor != posting.doctor)
   }
 }
 
-// Rule 11, in terms of the totals that planners entered, and not of what the market was given.
+// Rule 3, in terms of the totals that planners entered, and not of what the market was given.
 spec fn keeps_totals(state: State, match_id: Text, placed: [Posting]) -> Bool {
   in_all_rounds = earlier_postings(state, match_id) + placed
   (every id: Text {

@@ -174,7 +174,7 @@ fn thinned<T: Copy + Equal>(ranking: [T], stays: fn(T) -> Bool) -> List<T> {
 
 // ## For proofs
 
-// Rule 13 of NOTES.md: `kept` is `earlier` with some places struck out, and nothing else changed.
+// Rule 10 of NOTES.md: `kept` is `earlier` with some places struck out, and nothing else changed.
 spec fn is_thinned_from<T: Exact>(kept: [T], earlier: [T]) -> Bool {
   last = earlier.last() else return kept.is_empty()
   rest = earlier[..earlier.size - 1]
