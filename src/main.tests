@@ -14,7 +14,7 @@ import server/two_worlds
 import /test/support/referee
 import ./ledger { Ledger, Step }
 
-fn with_server(scenario: fn()) {
+pub fn with_server(scenario: fn()) {
   scenarios.run(
     main,
     settings: ["PLANNER_NAME=planner", "PLANNER_PASSWORD=planner password"],
@@ -33,22 +33,6 @@ fn log_in(name: Str) -> TestClient {
 
 fn open_match(client: TestClient, id: Str = "2027") -> Reply {
   client.post("/matches", json.object().put("id", id).put("name", "First postings").finish())
-}
-
-test "only a planner opens a match, and it survives a crash" with scenarios {
-  with_server(() => {
-    (planner, ann) = (log_in("planner"), sign_up("ann"))
-    expect open_match(anonymous()).status() == 401
-    expect open_match(ann).status() == 403
-    expect open_match(planner, "Not a code").status() == 400
-    expect open_match(planner).status() == 201
-    expect open_match(planner).status() == 409
-
-    kill()
-    start([])
-    expect ann.get("/matches").json_at("matches")
-      == `[{"id":"2027","name":"First postings","stage":"open"}]`
-  })
 }
 
 fn hospital_entry(region: Str, capacity: Int, account: Str, name: Str = "General") -> Text {
@@ -366,67 +350,6 @@ test "whatever fails during a start, a planner's password is replaced before any
 
     expect [leaked, log_in_with("planner", "a new password")].map(roll_status) == [401, 200]
     expect send_login("/login", "planner", "planner password").status() == 401
-  })
-}
-
-// ## Setting up
-
-test "a planner enters regions and hospitals, which everyone may see" with scenarios {
-  with_server(() => {
-    (planner, ann) = (log_in("planner"), sign_up("ann"))
-    expect planner.put("/matches/2027/regions/city", `{"cap":2}`).status() == 404
-    _ = open_match(planner)
-    expect planner.put("/matches/2027/regions/city", `{"cap":-1}`).status() == 400
-    put(planner, "regions/city", `{"cap":2}`)
-    put(planner, "regions/rural", `{"cap":null}`)
-
-    royal = "/matches/2027/hospitals/royal"
-    expect planner.put(royal, hospital_entry("moon", 3, "ann")).text_at("field") == "region"
-    expect planner.put(royal, hospital_entry("city", 3, "nobody")).text_at("field") == "account"
-    put(planner, "hospitals/royal", hospital_entry("city", 3, "ann"))
-
-    listing = ann.get("/matches/2027/hospitals")
-    expect listing.json_at("regions") == `[{"id":"city","cap":2},{"id":"rural","cap":null}]`
-    expect listing.json_at("hospitals")
-      == `[{"id":"royal","name":"General","region":"city","capacity":3}]`
-
-    expect planner.delete("/matches/2027/regions/city").status() == 409
-    expect planner.delete(royal).status() == 204
-    expect planner.delete(royal).status() == 404
-    expect planner.delete("/matches/2027/regions/city").status() == 204
-  })
-}
-
-test "a region's cap has to be stated, though it may be null" with scenarios {
-  with_server(() => {
-    planner = log_in("planner")
-    _ = open_match(planner)
-    put(planner, "regions/city", `{"cap":1}`)
-    for region in ["city", "new"] {
-      refusal = planner.put("/matches/2027/regions/{region}", `{}`)
-      expect refusal.status() == 400 and refusal.text_at("field") == "cap"
-    }
-
-    expect planner.get("/matches/2027/hospitals").json_at("regions") == `[{"id":"city","cap":1}]`
-
-    put(planner, "regions/city", `{"cap":null}`)
-    expect planner.get("/matches/2027/hospitals").json_at("regions") == `[{"id":"city","cap":null}]`
-  })
-}
-
-test "planners and hospitals see who is enrolled, and doctors see only themselves" with scenarios {
-  with_server(() => {
-    Cast { planner, officer, ann, cy, .. } = set_up_match()
-    expect planner.delete("/matches/2027/doctors/cy").status() == 204
-
-    expect planner.get("/matches/2027/roll").text_at("doctors.1.account") == "bo"
-    expect officer.get("/matches/2027/hospitals/hill/applicants").json_at("doctors")
-      == `[{"id":"ann","name":"Dr ann"},{"id":"bo","name":"Dr bo"}]`
-    expect officer.get("/matches/2027/me").int_at("hospitals.size") == 3
-    expect ann.get("/matches/2027/me").int_at("doctors.size") == 1
-    expect cy.get("/matches/2027/me").body == `{"doctors":[],"hospitals":[]}`
-    expect ann.get("/matches/2027/roll").status() == 403
-    expect ann.get("/matches/2027/hospitals/hill/applicants").status() == 404
   })
 }
 
@@ -849,69 +772,6 @@ test "a doctor's own ranking outlasts every other change to their partner" with 
     expect ann.get("/matches/2027/doctors/ann/ranking").body == ranking("hospitals", "island")
     expect placements_at_closing(planner)
       == if change == :is_renamed { "ann:royal bo:royal" } else { "ann:island" }
-  })
-}
-
-// ## Removed ids
-
-fn expect_id_used(planner: TestClient, path: Str, body: Str) {
-  refusal = planner.put("/matches/2027/{path}", body)
-  expect refusal.status() == 409 and refusal.text_at("error") == "id_used"
-}
-
-test "a removed hospital's id can't go to another hospital in that match" with scenarios {
-  with_server(() => {
-    Cast { planner, officer, ann, .. } = set_up_match()
-    put(planner, "hospitals/h1", hospital_entry("rural", 1, "officer", "Royal"))
-    put(planner, "hospitals/h2", hospital_entry("rural", 1, "officer", "Hill"))
-    put(ann, "doctors/ann/ranking", ranking("hospitals", "h1 h2"))
-    put(officer, "hospitals/h2/ranking", ranking("doctors", "ann"))
-    expect planner.delete("/matches/2027/hospitals/h1").status() == 204
-
-    far = hospital_entry("rural", 1, "officer", "Far")
-    for _ in 0..2 {
-      expect_id_used(planner, "hospitals/h1", far)
-      expect_id_used(planner, "hospitals/h1", hospital_entry("rural", 1, "bo", "Royal"))
-      kill()
-      start([])
-    }
-
-    _ = close(planner)
-    wait_for_result(planner)
-    expect ann.get("/matches/2027/doctors/ann/posting").text_at("hospital") == "h2"
-
-    _ = open_match(planner, "2028")
-    expect planner.put("/matches/2028/regions/rural", `{"cap":null}`).status() == 204
-    expect planner.put("/matches/2028/hospitals/h1", far).status() == 204
-  })
-}
-
-test "a removed doctor's id and ranks come back only for that doctor" with scenarios {
-  with_server(() => {
-    Cast { planner, officer, ann, cy, .. } = set_up_match()
-    put(planner, "hospitals/h1", hospital_entry("rural", 1, "officer", "Royal"))
-    put(planner, "doctors/d1", doctor_entry("Ann", "ann"))
-    put(planner, "doctors/d2", doctor_entry("Cy", "cy"))
-    put(officer, "hospitals/h1/ranking", ranking("doctors", "d1 d2"))
-    put(cy, "doctors/d2/ranking", ranking("hospitals", "h1"))
-    expect planner.delete("/matches/2027/doctors/d1").status() == 204
-
-    expect_id_used(planner, "doctors/d1", doctor_entry("Bo", "bo"))
-    put(planner, "doctors/d1", doctor_entry("Ann", "ann"))
-    put(ann, "doctors/d1/ranking", ranking("hospitals", "h1"))
-    _ = close(planner)
-    wait_for_result(planner)
-    expect planner.get("/matches/2027/result").json_at("placements")
-      == `[{"doctor":"d1","hospital":"h1"}]`
-  })
-}
-
-test "an id that nobody ranked is refused in the same way" with scenarios {
-  with_server(() => {
-    planner = set_up_match().planner
-    put(planner, "doctors/d9", doctor_entry("Ann", "ann"))
-    expect planner.delete("/matches/2027/doctors/d9").status() == 204
-    expect_id_used(planner, "doctors/d9", doctor_entry("Di", "ann"))
   })
 }
 
