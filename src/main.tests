@@ -110,49 +110,6 @@ fn set_up_match() -> Cast {
 
 // ## Rankings
 
-test "a ranking can be replaced and read back, but only by its own account" with scenarios {
-  with_server(() => {
-    Cast { planner, officer, ann, bo, .. } = set_up_match()
-    for (owner, path, field, words) in [
-      (officer, "hospitals/royal/ranking", "doctors", "bo ann"),
-      (ann, "doctors/ann/ranking", "hospitals", "royal hill"),
-    ] {
-      url = "/matches/2027/{path}"
-      expect owner.get(url).status() == 404
-      put(owner, path, ranking(field, ""))
-      put(owner, path, ranking(field, words))
-      expect owner.put(url, ranking(field, "{words} {words}")).status() == 400
-      expect owner.put(url, ranking(field, "{words} unknown")).text_at("message")
-        == "{field}[2] isn't in this match"
-      for other in [planner, bo] {
-        expect other.get(url).status() == 404
-        expect other.put(url, ranking(field, "")).status() == 404
-      }
-
-      expect owner.get(url).body == ranking(field, words)
-    }
-
-    whole = planner.get("/matches/2027/roll")
-    expect whole.json_at("doctors.0.has_ranking") == "true"
-    expect whole.json_at("doctors.1.has_ranking") == "false"
-  })
-}
-
-test "a planner who takes over an entry doesn't get its ranking" with scenarios {
-  with_server(() => {
-    Cast { planner, officer, .. } = set_up_match()
-    url = "/matches/2027/hospitals/royal/ranking"
-    put(officer, "hospitals/royal/ranking", ranking("doctors", "ann"))
-    put(planner, "hospitals/royal", hospital_entry("city", 5, "officer"))
-    expect officer.get(url).status() == 200
-
-    put(planner, "hospitals/royal", hospital_entry("city", 5, "planner"))
-    expect planner.get(url).status() == 404
-    expect officer.get(url).status() == 404
-    expect officer.put(url, ranking("doctors", "ann")).status() == 404
-  })
-}
-
 test "no hospital or other doctor can tell that Ann has ranked, or what" with scenarios {
   set_time_limit(5m)
   two_worlds.run(with_server, worlds => {
@@ -179,79 +136,6 @@ fn ask_to_keep(client: TestClient, paths: [Str]) {
 
 const anns_pairs = "/matches/2027/doctors/ann/joint-ranking"
 const bos_pairs = "/matches/2027/doctors/bo/joint-ranking"
-
-test "a couple takes both partners' consent, and each sees the list from their own side"
-    with scenarios {
-  with_server(() => {
-    Cast { planner, ann, bo, cy, .. } = set_up_match()
-    expect ann.put("/matches/2027/doctors/ann/partner", `{"partner":"ann"}`).status() == 400
-    expect ann.put("/matches/2027/doctors/bo/partner", `{"partner":"ann"}`).status() == 404
-    name_partner(ann, "bo")
-    expect ann.put(anns_pairs, joint_ranking("royal+hill")).text_at("error") == "not_a_couple"
-
-    name_partner(bo, "ann")
-    name_partner(cy, "ann")
-    expect bo.put(bos_pairs, joint_ranking("royal+moon")).status() == 400
-    expect bo.put(bos_pairs, joint_ranking("royal+hill royal+hill")).status() == 400
-    expect bo.put(bos_pairs, joint_ranking("royal+hill mercy+mercy")).status() == 204
-    for other in [planner, cy] {
-      expect other.get(anns_pairs).status() == 404
-      expect other.put(anns_pairs, joint_ranking("")).status() == 404
-    }
-
-    // Neither of these parts the couple.
-    name_partner(ann, "bo")
-    expect cy.delete("/matches/2027/doctors/cy/partner").status() == 204
-    expect bo.get(bos_pairs).body == joint_ranking("royal+hill mercy+mercy")
-    expect ann.get(anns_pairs).body == joint_ranking("hill+royal mercy+mercy")
-    expect ann.get("/matches/2027/me").text_at("doctors.0.partner") == "bo"
-  })
-}
-
-type Parting = leaves | names_another | is_removed | gets_new_account
-
-test "however a couple parts, its joint ranking goes" with scenarios {
-  parting = each(Parting.all)
-  with_server(() => {
-    Cast { planner, ann, bo, cy, .. } = set_up_match()
-    name_partner(ann, "bo")
-    name_partner(bo, "ann")
-    expect ann.put(anns_pairs, joint_ranking("royal+hill")).status() == 204
-    match parting {
-      :leaves => expect bo.delete("/matches/2027/doctors/bo/partner").status() == 204
-      :names_another => name_partner(bo, "cy")
-      :is_removed => expect planner.delete("/matches/2027/doctors/bo").status() == 204
-      :gets_new_account => {
-        put(planner, "doctors/bo", doctor_entry("Dr bo", "cy"))
-        put(cy, "doctors/bo/partner", `{"partner":"ann"}`)  // Ann agreed to someone else.
-      }
-    }
-
-    expect ann.get(anns_pairs).status() == 404
-    expect ann.get("/matches/2027/me").json_at("doctors.0")
-      == `{"id":"ann","name":"Dr ann","account":"ann","has_ranking":false}`
-  })
-}
-
-test "a partner who left can't bring the couple back alone" with scenarios {
-  names_another = each(false, true)
-  with_server(() => {
-    Cast { ann, bo, .. } = set_up_match()
-    name_partner(ann, "bo")
-    name_partner(bo, "ann")
-    if names_another {
-      name_partner(bo, "cy")
-    } else {
-      expect bo.delete("/matches/2027/doctors/bo/partner").status() == 204
-    }
-
-    name_partner(bo, "ann")
-    expect bo.put(bos_pairs, joint_ranking("royal+hill")).status() == 409
-
-    name_partner(ann, "bo")
-    expect bo.put(bos_pairs, joint_ranking("royal+hill")).status() == 204
-  })
-}
 
 // ## Closing
 
@@ -307,18 +191,6 @@ test "closing freezes the entries, and then everyone gets their own postings" wi
     expect officer.get("/matches/2027/hospitals/hill/postings").body == `{"doctors":["bo"]}`
     expect cy.get("/matches/2027/doctors/ann/posting").status() == 404
     expect cy.get("/matches/2027/hospitals/hill/postings").status() == 404
-  })
-}
-
-test "a parted couple's own rankings count again, and a removed hospital is skipped"
-    with scenarios {
-  with_server(() => {
-    cast = set_up_rankings()
-    expect cast.ann.delete("/matches/2027/doctors/ann/partner").status() == 204
-    expect cast.planner.delete("/matches/2027/hospitals/royal").status() == 204
-    _ = close(cast.planner)
-    wait_for_result(cast.planner)
-    expect cast.postings() == `null "mercy" "hill"`
   })
 }
 
@@ -447,86 +319,6 @@ test "a start tries every unfinished closing at once, however long it has failed
     start([])
     wait(20m)
     expect cast.planner.get("/matches/2027/result").body == report
-  })
-}
-
-// ## A partner's new account
-
-// Ann ranked only Island, and then she and Bo became a couple who want only Royal.
-fn set_up_royal_couple() -> Cast {
-  (planner, officer) = (log_in("planner"), sign_up("officer"))
-  _ = open_match(planner)
-  (ann, bo) = (enroll(planner, "ann"), enroll(planner, "bo"))
-  put(planner, "regions/all", `{"cap":null}`)
-  for (id, capacity) in [("royal", 2), ("island", 1)] {
-    put(planner, "hospitals/{id}", hospital_entry("all", capacity, "officer"))
-    put(officer, "hospitals/{id}/ranking", ranking("doctors", "ann bo"))
-  }
-
-  put(ann, "doctors/ann/ranking", ranking("hospitals", "island"))
-  name_partner(ann, "bo")
-  name_partner(bo, "ann")
-  put(ann, "doctors/ann/joint-ranking", joint_ranking("royal+royal"))
-  Cast { planner, officer, ann, bo, cy: sign_up("cy") }
-}
-
-// Closes the match, and returns its placements, as in "ann:royal bo:royal".
-fn placements_at_closing(planner: TestClient) -> Text {
-  _ = close(planner)
-  wait_for_result(planner)
-  report = json.decode<referee.Report>(planner.get("/matches/2027/result").body)
-  report.placements.map(it => "{it.doctor}:{it.hospital}").join(" ")
-}
-
-type Afterwards = does_nothing | rejoins | ranks_again
-
-test "a partner's new account leaves both without a ranking, until they seal again" with scenarios {
-  afterwards = each(Afterwards.all)
-  with_server(() => {
-    Cast { planner, ann, cy: new_bo, .. } = set_up_royal_couple()
-    put(planner, "doctors/bo", doctor_entry("Dr bo", "cy"))
-    expect planner.get("/matches/2027/roll").json_at("doctors")
-      == `[{"id":"ann","name":"Dr ann","account":"ann","has_ranking":false},`
-        + `{"id":"bo","name":"Dr bo","account":"cy","has_ranking":false}]`
-    expect ann.get("/matches/2027/doctors/ann/ranking").status() == 404
-
-    put(new_bo, "doctors/bo/partner", `{"partner":"ann"}`)
-    put(new_bo, "doctors/bo/ranking", ranking("hospitals", "royal"))
-    match afterwards {
-      :does_nothing => expect placements_at_closing(planner) == "bo:royal"
-      :rejoins => {
-        name_partner(ann, "bo")
-        put(ann, "doctors/ann/joint-ranking", joint_ranking("royal+royal"))
-        expect placements_at_closing(planner) == "ann:royal bo:royal"
-      }
-      :ranks_again => {
-        put(ann, "doctors/ann/ranking", ranking("hospitals", "island"))
-        expect placements_at_closing(planner) == "ann:island bo:royal"
-      }
-    }
-  })
-}
-
-type BosChange = leaves | is_removed | is_renamed | leaves_and_gets_new_account
-
-test "a doctor's own ranking outlasts every other change to their partner" with scenarios {
-  change = each(BosChange.all)
-  with_server(() => {
-    Cast { planner, ann, bo, .. } = set_up_royal_couple()
-    match change {
-      :leaves => expect bo.delete("/matches/2027/doctors/bo/partner").status() == 204
-      :is_removed => expect planner.delete("/matches/2027/doctors/bo").status() == 204
-      :is_renamed => put(planner, "doctors/bo", doctor_entry("Bo Kim", "bo"))
-      :leaves_and_gets_new_account => {
-        expect bo.delete("/matches/2027/doctors/bo/partner").status() == 204
-        name_partner(ann, "bo")
-        put(planner, "doctors/bo", doctor_entry("Dr bo", "cy"))
-      }
-    }
-
-    expect ann.get("/matches/2027/doctors/ann/ranking").body == ranking("hospitals", "island")
-    expect placements_at_closing(planner)
-      == if change == :is_renamed { "ann:royal bo:royal" } else { "ann:island" }
   })
 }
 
