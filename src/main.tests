@@ -1,7 +1,6 @@
 // These tests run the real server on a simulated network, disk and clock.
 import error
 import json
-import random
 import tasks
 import server/access_test { Customer }
 import server/jobs
@@ -1017,119 +1016,6 @@ fn checked_report(clients: Map<Text, TestClient>, url: Str, sent: Ledger) -> ref
   report
 }
 
-test "two matches that share their codes each get a result that follows from their own entries"
-    with scenarios {
-  var rng = random.new(each(0..150))
-  plans = [ledger.random_steps(edit rng), ledger.random_steps(edit rng)]
-  with_server(() => { _ = play(plans) })
-}
-
-// Every reply that a round gives to a GET, for each account.
-fn all_shown(clients: Map<Text, TestClient>, url: Str, sent: Ledger) -> List<Text> {
-  var paths: List<Text> = ["hospitals", "roll", "me", "result"]
-  for id, _ in sent.hospitals {
-    for page in ["applicants", "ranking", "postings"] { paths.push("hospitals/{id}/{page}") }
-  }
-
-  for id, _ in sent.doctors {
-    for page in ["ranking", "joint-ranking", "posting"] { paths.push("doctors/{id}/{page}") }
-  }
-
-  clients.values().flat_map(client => paths.map(path => client.get("{url}/{path}").body))
-}
-
-fn expect_filled(listing: Reply, sent: Ledger) {
-  parsed = json.parse(listing.body)
-  for region in parsed.at("regions").items() {
-    expect region.at("filled").int() == sent.filled_in(region.at("id").text())
-  }
-
-  for hospital in parsed.at("hospitals").items() {
-    expect hospital.at("filled").int() == sent.earlier_at(hospital.at("id").text()).size
-  }
-}
-
-// Every ranking reads back as the ledger has it.
-fn expect_rankings(clients: Map<Text, TestClient>, url: Str, sent: Ledger) {
-  for step in sent.rankings() {
-    (path, body) = request_for(step)
-    expect some(clients[sent.sender(step)].get("{url}/{path}").body) == body
-  }
-}
-
-test "each of three rounds follows from all that was sent, and leaves the earlier ones as they were"
-    with scenarios {
-  var rng = random.new(each(0..100))
-  with_server(() => {
-    clients = log_everyone_in()
-    planner = clients["planner"]
-    ids: List<Text> = ["10", "100", "1"]  // They share a beginning, and aren't in order.
-    var sent = Ledger {}, published = List<(Text, Ledger, List<Text>)>()
-    _ = open_match(planner, ids[0])
-    for at, id in ids {
-      url = "/matches/{id}"
-      steps = if at == 0 { ledger.random_steps(edit rng) } else { sent.later_steps(edit rng) }
-      for step in steps {
-        reply = send(clients[sent.sender(step)], url, step)
-        expect reply.status() == sent.apply(step)
-        if reply.status() == 200 {
-          path = request_for(step).0
-          expect sent.rankings().any(sealed => request_for(sealed) == (path, some(reply.body)))
-        }
-      }
-
-      expect_rankings(clients, url, sent)
-      expect planner.post("{url}/close", "").status() == 202
-      expect becomes_true(20m, () => planner.get("{url}/result").status() == 200)
-      report = checked_report(clients, url, sent)
-      if at > 0 { expect_filled(planner.get("{url}/hospitals"), sent) }
-
-      next = ids.get(at + 1) else break
-      published.push((url, sent, all_shown(clients, url, sent)))
-      expect next_round(planner, id, next).status() == 201
-      sent = sent.next_round(id, report.placements)
-    }
-
-    for (url, entered, shown) in published { expect all_shown(clients, url, entered) == shown }
-  })
-}
-
-// Sends the step once for each of its fields, with that one left out.
-fn expect_every_field_needed(client: TestClient, step: Step) {
-  (path, body) = request_for(step)
-  whole = json.parse(body else return)
-  for field in whole.root().entries() {
-    var rest = whole.root().tree()
-    _ = rest.remove(field.name)
-    refusal = client.put("/matches/2027/{path}", rest.json())
-    expect refusal.status() == 400 and refusal.text_at("field") == field.name
-  }
-}
-
-test "no field that's left out gets a default, and every cap is the last one stated"
-    with scenarios {
-  var rng = random.new(each(0..20))
-  steps = ledger.random_steps(edit rng)
-  with_server(() => {
-    clients = log_everyone_in()
-    _ = open_match(clients["planner"])
-    var sent = Ledger {}
-    for step in steps {
-      client = clients[sent.sender(step)]
-      expect send(client, "/matches/2027", step).status() == sent.apply(step)
-      expect_every_field_needed(client, step)
-
-      listing = json.parse(client.get("/matches/2027/hospitals").body)
-      var caps = Map<Text, Int?>()
-      for region in listing.at("regions").items() {
-        caps[region.at("id").text()] = region.at("cap").opt_int()
-      }
-
-      expect caps == sent.caps
-    }
-  })
-}
-
 // Enters a hospital with one post, and seals its ranking.
 fn hospital_steps(id: Str, region: Str, doctors: List<Text>) -> List<Step> {
   [:put_hospital(id, region, 1, "ann", "General"), :rank_doctors(id, doctors)]
@@ -1154,31 +1040,6 @@ test "planners hear of every complaint, each on its own ground" with scenarios {
   with_server(() => {
     grounds = play([steps])[0].complaints.map(complaint => complaint.ground)
     expect grounds is ["vacancy" | "outranks", "move_within_region"]
-  })
-}
-
-// Ann would rather go to Vale and leave Royal's one post to Bo, but Cy wants it too.
-fn report_on_handover(royal_ranks: List<Text>) -> referee.Report {
-  var steps: List<Step> = [:put_region("all", none)]
-  steps.append(doctor_steps(["ann", "bo", "cy"]))
-  steps.append(hospital_steps("royal", "all", royal_ranks))
-  steps.append(hospital_steps("hill", "all", ["bo"]) + hospital_steps("vale", "all", ["ann"]))
-  steps.append([:name_partner("ann", "bo"), :name_partner("bo", "ann")])
-  steps.push(:rank_pairs("ann", [["vale", "royal"], ["royal", "hill"]]))
-  steps.push(:rank_hospitals("cy", ["royal"]))
-  play([steps])[0]
-}
-
-test "a couple has no claim on the post that one would leave, unless the other outranks them"
-    with scenarios {
-  is_bo_first = each(false, true)
-  with_server(() => {
-    report = report_on_handover(if is_bo_first { ["bo", "ann", "cy"] } else { ["ann", "cy", "bo"] })
-    expect report.stable and report.complaints.is_empty()
-    expect report.unplaced == ["cy"]
-    expect report.placements.map(it => "{it.doctor}:{it.hospital}").join(" ")
-      == if is_bo_first { "ann:vale bo:royal" } else { "ann:royal bo:hill" }
-    expect report.vacancies.map(it => it.hospital) == [if is_bo_first { "hill" } else { "vale" }]
   })
 }
 

@@ -1,8 +1,12 @@
-// How a couple forms and parts, and what each way of parting does to its rankings.
+// How a couple forms, what it has a claim on, and what each way of parting does to its rankings.
 import server/scenarios
+import ../ledger { Step }
 import ../main { with_server }
 import ./fixtures { postings_told, set_up_match, set_up_rankings }
-import ./helpers { doctor, hospital, joint_ranking, open_match, placements_in, ranking, TestMatch }
+import ./helpers {
+  doctor, hospital, joint_ranking, one_post_hospital, open_match, placements_in, ranking, TestMatch,
+}
+import ./refereed { refereed_report }
 
 with scenarios
 
@@ -35,6 +39,32 @@ test "a couple takes both partners' consent, and each sees the list from their o
     expect round.get("bo", bos_pairs).body == joint_ranking("royal+hill mercy+mercy")
     expect round.get("ann", anns_pairs).body == joint_ranking("hill+royal mercy+mercy")
     expect round.get("ann", "me").text_at("doctors.0.partner") == "bo"
+  })
+}
+
+// Ann would rather go to Vale and leave Royal's one post to Bo, but Cy wants it too.
+fn handover(royal_ranks: List<Text>) -> List<Step> {
+  var steps: List<Step> = [:put_region("all", none)]
+  for id in ["ann", "bo", "cy"] { steps.push(doctor(id, "bo")) }
+  steps.append(one_post_hospital("royal", "all", royal_ranks))
+  steps.append(one_post_hospital("hill", "all", ["bo"]) + one_post_hospital("vale", "all", ["ann"]))
+  steps.append([:name_partner("ann", "bo"), :name_partner("bo", "ann")])
+  steps.push(:rank_pairs("ann", [["vale", "royal"], ["royal", "hill"]]))
+  steps.push(:rank_hospitals("cy", ["royal"]))
+  steps
+}
+
+test "a couple has no claim on the post that one would leave, unless the other outranks them" {
+  is_bo_first = each(false, true)
+  steps = handover(if is_bo_first { ["bo", "ann", "cy"] } else { ["ann", "cy", "bo"] })
+  with_server(() => {
+    report = refereed_report(steps)
+    expect report.json_at("stable") == "true" and report.json_at("complaints") == "[]"
+    expect report.json_at("unplaced") == `["cy"]`
+    expect placements_in(report)
+      == if is_bo_first { "ann:vale bo:royal" } else { "ann:royal bo:hill" }
+    expect report.int_at("vacancies.size") == 1
+    expect report.text_at("vacancies.0.hospital") == if is_bo_first { "hill" } else { "vale" }
   })
 }
 

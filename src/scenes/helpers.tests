@@ -95,6 +95,11 @@ pub fn hospital(id: Str, region: Str, capacity: Int, account: Str, name: Str = "
 // Unless another is given, the account has the same name as the id.
 pub fn doctor(id: Str, account: Str? = none) -> Step { :put_doctor(id, account else id, "Dr {id}") }
 
+// Enters a hospital with one post under the account "ann", and seals its ranking.
+pub fn one_post_hospital(id: Str, region: Str, ranks: List<Text>) -> List<Step> {
+  [hospital(id, region, 1, "ann"), :rank_doctors(id, ranks)]
+}
+
 // A step's path within its match, and the body to PUT there. One with no body is a DELETE, unless
 // it keeps the ranking at that path.
 pub fn request_for(step: Step) -> (Text, Text?) {
