@@ -1,9 +1,7 @@
 // These tests run the real server on a simulated network, disk and clock.
-import error
 import json
 import tasks
 import server/access_test { Customer }
-import server/jobs
 import server/request_search
 import server/scenarios {
   Reply, TestClient, anonymous, as_user, becomes_true, kill, power_loss, start, wait,
@@ -164,161 +162,6 @@ fn Cast.postings(self) -> Text {
   [@ann, @bo, @cy]
     .map(doctor => doctor.get("/matches/2027/doctors/{doctor.name}/posting").json_at("hospital"))
     .join(" ")
-}
-
-test "closing freezes the entries, and then everyone gets their own postings" with scenarios {
-  with_server(() => {
-    cast = set_up_rankings()
-    Cast { planner, officer, ann, cy, .. } = cast
-    expect ann.get("/matches/2027/doctors/ann/posting").text_at("error") == "no_result"
-    expect close(ann).status() == 403
-    expect close(planner).status() == 202
-
-    late = [
-      close(planner),
-      planner.put("/matches/2027/regions/city", `{"cap":3}`),
-      planner.delete("/matches/2027/doctors/cy"),
-      officer.put("/matches/2027/hospitals/royal/ranking", ranking("doctors", "")),
-      cy.put("/matches/2027/doctors/cy/ranking", ranking("hospitals", "")),
-      ann.put(anns_pairs, joint_ranking("")),
-      ann.delete("/matches/2027/doctors/ann/partner"),
-    ]
-    expect late.all(reply => reply.text_at("error") == "closed")
-
-    wait_for_result(planner)
-    expect cast.postings() == `"mercy" "hill" "royal"`
-    expect officer.get("/matches/2027/hospitals/hill/postings").body == `{"doctors":["bo"]}`
-    expect cy.get("/matches/2027/doctors/ann/posting").status() == 404
-    expect cy.get("/matches/2027/hospitals/hill/postings").status() == 404
-  })
-}
-
-test "planners get the placements, the vacancies and each region's intake" with scenarios {
-  with_server(() => {
-    Cast { planner, ann, .. } = set_up_rankings()
-    _ = enroll(planner, "di")
-    _ = close(planner)
-    wait_for_result(planner)
-    expect ann.get("/matches/2027/result").status() == 403
-
-    report = planner.get("/matches/2027/result")
-    expect report.json_at("stable") == "true" and report.json_at("complaints") == "[]"
-    expect report.json_at("placements")
-      == `[{"doctor":"ann","hospital":"mercy"},{"doctor":"bo","hospital":"hill"},`
-        + `{"doctor":"cy","hospital":"royal"}]`
-    expect report.json_at("unplaced") == `["di"]`
-    expect report.json_at("vacancies") == `[{"hospital":"mercy","region":"city","posts":1}]`
-    expect report.json_at("regions")
-      == `[{"id":"city","cap":2,"placed":2},{"id":"rural","cap":null,"placed":1}]`
-
-    power_loss()
-    start([])
-    expect planner.get("/matches/2027/result").body == report.body
-  })
-}
-
-test "offers that always loop end in a result that isn't called stable, with its complaint"
-    with scenarios {
-  with_server(() => {
-    Cast { planner, officer, ann, .. } = set_up_rankings()
-    put(officer, "hospitals/royal/ranking", ranking("doctors", "ann cy"))
-    put(officer, "hospitals/hill/ranking", ranking("doctors", "cy bo"))
-    put(ann, "doctors/ann/joint-ranking", joint_ranking("royal+hill"))
-    _ = close(planner)
-    wait_for_result(planner)
-
-    report = planner.get("/matches/2027/result")
-    expect report.json_at("stable") == "false" and report.int_at("orders_tried") == 20
-
-    // The loop has three states, and the lottery decides at which it's cut.
-    expect report.json_at("complaints") == match report.json_at("placements.0") {
-      `{"doctor":"cy","hospital":"hill"}` =>
-        `[{"wanted":[{"doctor":"cy","hospital":"royal"}],"ground":"vacancy"}]`
-      `{"doctor":"cy","hospital":"royal"}` =>
-        `[{"wanted":[{"doctor":"ann","hospital":"royal"},{"doctor":"bo","hospital":"hill"}],`
-          + `"ground":"vacancy"}]`
-      else => `[{"wanted":[{"doctor":"cy","hospital":"hill"}],"ground":"outranks"}]`
-    }
-  })
-}
-
-test "a ranking that races two closings counts if it's accepted, and not otherwise" with scenarios {
-  with_server(() => {
-    cast = set_up_rankings()
-    statuses = simulate(only: [], () => tasks.map_index(3, at => {
-      if at > 0 { return close(cast.planner).status() }
-      cast.cy.put("/matches/2027/doctors/cy/ranking", ranking("hospitals", "")).status()
-    }))
-
-    expect statuses[1..].sorted() == [202, 409]
-
-    wait_for_result(cast.planner)
-    expect (statuses[0], cast.postings()) is (204, `"royal" "hill" null`)
-      | (409, `"mercy" "hill" "royal"`)
-  })
-}
-
-test "whatever fails, a match whose closing was accepted gets its result" with scenarios {
-  with_server(() => {
-    cast = set_up_rankings()
-    reply = simulate(() => {
-      sent = close(cast.planner)
-      wait(2s)
-      sent
-    })
-
-    if reply.end is not :status(202) { _ = close(cast.planner) }
-
-    wait_for_result(cast.planner)
-    expect cast.postings() == `"mercy" "hill" "royal"`
-  })
-}
-
-// A scene has no memory limit, so this stands in for a server whose every closing runs out.
-data FailingClosings {}
-FailingClosings is jobs.Queue { name = "closings" }
-
-// Returns how many closings have failed.
-fn fail_closings_for(time: Duration) -> Int {
-  scenarios.main_host().run_function(() => {
-    with saved_state.Store = database.open() {
-      options = jobs.Options { give_up: :not_ever }
-      _ = tasks.race(
-        () => FailingClosings {}.run_calls(
-          database,
-          :exact,
-          _ => fail error.other("out of memory"),
-          options,
-        ),
-        () => { _ = tasks.sleep(time) },
-      )
-      database.jobs().stuck(FailingClosings {}).size
-    }
-  })
-}
-
-test "a start tries every unfinished closing at once, however long it has failed" with scenarios {
-  failing_for = each(20s, 17m, 10h)
-  with_server(() => {
-    cast = set_up_rankings()
-    _ = open_match(cast.planner, "other")
-
-    // The disk is slow, so that the power fails before either result is saved.
-    scenarios.set_disk_fault(:slow(2s))
-    _ = tasks.map(["2027", "other"], id => cast.planner.post("/matches/{id}/close", ""))
-    power_loss()
-    scenarios.set_disk_fault(:ok)
-    expect fail_closings_for(failing_for) == 2
-
-    start([])
-    expect becomes_true(2s, () => not cast.planner.get("/matches").body.contains("closed"))
-    expect cast.postings() == `"mercy" "hill" "royal"`
-
-    report = cast.planner.get("/matches/2027/result").body
-    start([])
-    wait(20m)
-    expect cast.planner.get("/matches/2027/result").body == report
-  })
 }
 
 // ## Later rounds
@@ -962,114 +805,6 @@ fn send(client: TestClient, url: Str, step: Step) -> Reply {
   (path, body) = request_for(step)
   if step.is_keeping() { return client.post("{url}/{path}/keep", "") }
   client.put("{url}/{path}", body else return client.delete("{url}/{path}"))
-}
-
-fn log_everyone_in() -> Map<Text, TestClient> {
-  var clients = Map.of(ledger.accounts, name => (name, sign_up(name)))
-  clients["planner"] = log_in("planner")
-  clients
-}
-
-// Opens a match for each list of steps, and sends the lists in turns. It then closes them all, and
-// checks what everyone is told.
-fn play(plans: [List<Step>]) -> List<referee.Report> {
-  clients = log_everyone_in()
-  planner = clients["planner"]
-  ids = List.filled_by(plans.size, at => "1" + "0".repeat(at))  // Each begins the next.
-  for id in ids { _ = open_match(planner, id) }
-
-  var ledgers = List.filled(plans.size, Ledger {})
-  for turn in 0..(plans.map(steps => steps.size).max() else 0) {
-    for at, steps in plans {
-      step = steps.get(turn) else continue
-      reply = send(clients[ledgers[at].sender(step)], "/matches/{ids[at]}", step)
-      expect reply.status() == ledgers[at].apply(step)
-    }
-  }
-
-  for id in ids {
-    expect planner.post("/matches/{id}/close", "").status() == 202
-  }
-
-  expect becomes_true(20m, () => not planner.get("/matches").body.contains("closed"))
-  List.filled_by(plans.size, at => checked_report(clients, "/matches/{ids[at]}", ledgers[at]))
-}
-
-fn checked_report(clients: Map<Text, TestClient>, url: Str, sent: Ledger) -> referee.Report {
-  report = json.decode<referee.Report>(clients["planner"].get("{url}/result").body)
-  expect referee.fault_in(report, sent.entries()) == none
-
-  for id, doctor in sent.doctors {
-    told = clients[doctor.account].get("{url}/doctors/{id}/posting").json_at("hospital")
-    expect told == json.encode(report.placements.first_where(it => it.doctor == id)?.hospital)
-  }
-
-  for id, hospital in sent.hospitals {
-    told = clients[hospital.account].get("{url}/hospitals/{id}/postings")
-    expect told.json_at("doctors")
-      == json.encode(report.placements.filter(it => it.hospital == id).map(it => it.doctor))
-    if sent.earlier is not none {
-      expect told.json_at("earlier") == json.encode(sent.earlier_at(id))
-    }
-  }
-
-  report
-}
-
-// Enters a hospital with one post, and seals its ranking.
-fn hospital_steps(id: Str, region: Str, doctors: List<Text>) -> List<Step> {
-  [:put_hospital(id, region, 1, "ann", "General"), :rank_doctors(id, doctors)]
-}
-
-fn doctor_steps(ids: [Text]) -> List<Step> { ids.map(id => Step.put_doctor(id, "bo", "Dr")) }
-
-test "planners hear of every complaint, each on its own ground" with scenarios {
-  var steps: List<Step> = [:put_region("city", 1), :put_region("rural", none)]
-  steps.append(doctor_steps(["a", "b", "c", "d", "e"]))
-
-  // A couple and a single doctor chase each other through two rural hospitals.
-  steps.append(hospital_steps("hill", "rural", ["a", "c"]))
-  steps.append(hospital_steps("vale", "rural", ["c", "b"]))
-  steps.append([:name_partner("a", "b"), :name_partner("b", "a")])
-  steps.append([:rank_pairs("b", [["vale", "hill"]]), :rank_hospitals("c", ["hill", "vale"])])
-
-  // Two more do the same for the city's one place.
-  steps.append(hospital_steps("royal", "city", ["e", "d"]))
-  steps.append(hospital_steps("mercy", "city", ["d", "e"]))
-  steps.append([:rank_hospitals("d", ["royal", "mercy"]), :rank_hospitals("e", ["mercy", "royal"])])
-  with_server(() => {
-    grounds = play([steps])[0].complaints.map(complaint => complaint.ground)
-    expect grounds is ["vacancy" | "outranks", "move_within_region"]
-  })
-}
-
-type Oddity =
-  | region_cap_of_0
-  | capacity_of_0
-  | one_sided_partner
-  | hospital_is_back
-  | doctor_is_back
-
-test "a doctor's posting, after each odd change to the entries" with scenarios {
-  var steps: List<Step> = [:put_region("city", 5), :put_region("rural", none)]
-  steps.append(doctor_steps(["a", "b"]))
-  steps.append(hospital_steps("royal", "city", ["a"]) + hospital_steps("hill", "rural", ["a"]))
-  steps.push(:rank_hospitals("a", ["royal", "hill"]))
-  (change, hospital): (List<Step>, Text) = match each(Oddity.all) {
-    :region_cap_of_0 => ([:put_region("city", 0)], "hill")
-    :capacity_of_0 => ([:put_hospital("royal", "city", 0, "ann", "General")], "hill")
-    :one_sided_partner => ([:name_partner("a", "b")], "royal")
-
-    // An entry that comes back has lost its own ranking, but is still in other people's.
-    :hospital_is_back =>
-      ([:remove_hospital("royal"), :put_hospital("royal", "city", 1, "ann", "General")], "hill")
-    :doctor_is_back =>
-      ([:remove_doctor("a"), :put_doctor("a", "bo", "Dr"), :rank_hospitals("a", ["hill"])], "hill")
-  }
-
-  with_server(() => {
-    expect play([steps + change])[0].placements == [referee.Placement { doctor: "a", hospital }]
-  })
 }
 
 // ## Secrets

@@ -156,7 +156,7 @@ pub fn TestMatch.wait_for_result(self) -> ignorable Reply {
   report
 }
 
-fn TestMatch.stage(self) -> Text {
+pub fn TestMatch.stage(self) -> Text {
   listing = json.parse(@clients["planner"].get("/matches").body)
   for listed in listing.at("matches").items() {
     if listed.at("id").text() == @id { return listed.at("stage").text() }
