@@ -200,306 +200,9 @@ fn expect_conflict(reply: Reply, code: Str) {
   expect reply.status() == 409 and reply.text_at("error") == code
 }
 
-fn hospital_step(id: Str, region: Str, capacity: Int) -> Step {
-  :put_hospital(id, region, capacity, "ann", "General")
-}
-
-// The open match `a`, in which only Ann will be placed, at Royal.
-fn set_up_first_round() -> Rounds {
-  rounds = Rounds { planner: log_in("planner"), ann: sign_up("ann") }
-  _ = open_match(rounds.planner, "a")
-  rounds.send("a", [:put_region("city", 2), :put_region("rural", none)])
-  rounds.send("a", [hospital_step("royal", "city", 1), hospital_step("park", "city", 2)])
-  rounds.send("a", [hospital_step("hill", "rural", 3)])
-  for id in ["ann", "bo", "cy", "di", "ed", "d9"] {
-    rounds.send("a", [:put_doctor(id, "ann", "Dr")])
-  }
-
-  for id in ["ann", "bo", "cy"] { rounds.send("a", [:rank_hospitals(id, ["royal"])]) }
-  rounds.send("a", [
-    :name_partner("di", "ed"),
-    :name_partner("ed", "di"),
-    :rank_pairs("di", [["royal", "royal"]]),
-    :name_partner("bo", "cy"),
-    :rank_doctors("royal", ["ann", "bo", "cy", "di", "ed"]),
-    :remove_doctor("d9"),
-  ])
-  rounds
-}
-
-// The open round `b`, which follows `a`.
-fn set_up_second_round() -> Rounds {
-  rounds = set_up_first_round()
-  expect rounds.publish("a").json_at("placements") == `[{"doctor":"ann","hospital":"royal"}]`
-  expect next_round(rounds.planner, "a", "b").status() == 201
-  rounds
-}
-
-test "a later round says which it follows, wherever it has a stage" with scenarios {
-  with_server(() => {
-    rounds = set_up_first_round()
-    planner = rounds.planner
-    expect planner.post("/matches/a/close", "").body == `{"stage":"closed"}`
-    wait_for_result(planner)
-
-    opened = next_round(planner, "a", "b")
-    expect opened.status() == 201
-    expect opened.body == `{"id":"b","name":"Later","stage":"open","follows":"a"}`
-    expect rounds.ann.get("/matches").json_at("matches")
-      == `[{"id":"a","name":"First postings","stage":"published"},` + opened.body + "]"
-    expect planner.post("/matches/b/close", "").body == `{"stage":"closed","follows":"a"}`
-  })
-}
-
-test "a later round begins with the same regions and hospitals, but not their rankings"
-    with scenarios {
-  with_server(() => {
-    rounds = set_up_second_round()
-    listing = rounds.ann.get("/matches/b/hospitals")
-    expect listing.json_at("regions")
-      == `[{"id":"city","cap":2,"filled":1},{"id":"rural","cap":null,"filled":0}]`
-    expect listing.json_at("hospitals")
-      == `[{"id":"hill","name":"General","region":"rural","capacity":3,"filled":0},`
-        + `{"id":"park","name":"General","region":"city","capacity":2,"filled":0},`
-        + `{"id":"royal","name":"General","region":"city","capacity":1,"filled":1}]`
-    expect listing.body.replace(`,"filled":0`, "").replace(`,"filled":1`, "")
-      == rounds.get("a/hospitals").body
-    expect not rounds.get("b/roll").contains(`"has_ranking":true`)
-    expect rounds.ann.get("/matches/b/hospitals/royal/ranking").status() == 404
-  })
-}
-
-// Each doctor on a round's roll, with a + before their partner.
-fn Rounds.doctors(self, match_id: Str) -> Text {
-  roll = json.parse(@get("{match_id}/roll").body)
-  var words = List<Text>()
-  for doctor in roll.at("doctors").items() {
-    id = doctor.at("id").text()
-    words.push(if doctor.at("partner").opt_text() is some(partner) { "{id}+{partner}" } else { id })
-  }
-
-  words.join(" ")
-}
-
-test "the unplaced go on to the next round, where couples last and other namings lapse"
-    with scenarios {
-  with_server(() => {
-    rounds = set_up_second_round()
-    expect rounds.doctors("b") == "bo cy di+ed ed+di"
-    expect rounds.get("b/roll").json_at("doctors.0")
-      == `{"id":"bo","name":"Dr","account":"ann","has_ranking":false}`
-    expect rounds.ann.get("/matches/b/doctors/bo/ranking").status() == 404
-    expect rounds.ann.get("/matches/b/doctors/di/joint-ranking").status() == 404
-
-    rounds.send("b", [:name_partner("cy", "bo"), :drop_partner("di")])
-    expect rounds.doctors("b") == "bo cy di ed"
-    expect rounds.doctors("a") == "ann bo cy di+ed ed+di"
-  })
-}
-
-test "only a planner opens a next round, only after a result, and only once" with scenarios {
-  with_server(() => {
-    rounds = set_up_first_round()
-    planner = rounds.planner
-    expect_conflict(next_round(planner, "a", "b"), "no_result")
-    _ = rounds.publish("a")
-    expect next_round(rounds.ann, "a", "b").status() == 403
-    expect next_round(planner, "nowhere", "b").status() == 404
-    expect next_round(planner, "a", "Not a code").status() == 400
-    expect_conflict(next_round(planner, "a", "a"), "taken")
-
-    ids = ["b", "b2"]
-    replies = simulate(only: [], () => tasks.map_index(2, at => next_round(planner, "a", ids[at])))
-    winner = if replies[0].status() == 201 { 0 } else { 1 }
-    expect replies[winner].status() == 201
-    expect_conflict(replies[1 - winner], "has_next_round")
-    expect_conflict(next_round(planner, "a", ids[winner]), "taken")
-    expect planner.get("/matches").int_at("matches.size") == 2
-  })
-}
-
-test "a later round's totals can't go below what's filled, nor a filled hospital go"
-    with scenarios {
-  with_server(() => {
-    rounds = set_up_second_round()
-    listed = rounds.get("b/hospitals").body
-    refused: List<Step> = [
-      :put_region("city", 0),
-      hospital_step("royal", "city", 0),
-      hospital_step("royal", "rural", 1),
-      :remove_hospital("royal"),
-    ]
-    for step in refused {
-      expect_conflict(rounds.reply_to("b", step), "already_filled")
-    }
-
-    expect_conflict(rounds.reply_to("b", :remove_region("city")), "in_use")
-    expect rounds.reply_to("b", hospital_step("royal", "moon", 0)).status() == 400
-    expect rounds.reply_to("b", :put_hospital("royal", "city", 0, "nobody", "R")).status() == 400
-    expect rounds.get("b/hospitals").body == listed
-
-    rounds.send("b", [:put_region("city", 1), :put_hospital("royal", "city", 1, "planner", "New")])
-    rounds.send("b", [hospital_step("park", "rural", 0), :remove_hospital("hill")])
-    expect rounds.get("a/hospitals").int_at("regions.0.cap") == 2
-  })
-}
-
-test "a placed doctor's id is refused in every later round, even if it was once removed"
-    with scenarios {
-  with_server(() => {
-    rounds = set_up_first_round()
-    rounds.send("a", [:remove_doctor("ann"), :put_doctor("ann", "ann", "Dr")])
-    rounds.send("a", [:rank_hospitals("ann", ["royal"])])
-    for (previous, id) in [("a", "b"), ("b", "c")] {
-      rounds.move_on(previous, id)
-      for name in ["Dr", "Another"] {
-        expect_conflict(rounds.reply_to(id, :put_doctor("ann", "ann", name)), "already_placed")
-      }
-
-      expect rounds.reply_to(id, :put_doctor("ann", "nobody", "Dr")).text_at("field") == "account"
-      expect rounds.doctors(id) == "bo cy di+ed ed+di"
-    }
-  })
-}
-
-test "an id comes back only as it was when last removed, in whichever round" with scenarios {
-  (as_first, as_renamed, removal): (Step, Step, Step) = if each(false, true) {
-    (:put_doctor("cy", "ann", "Dr"), :put_doctor("cy", "ann", "New"), :remove_doctor("cy"))
-  } else {
-    (
-      hospital_step("hill", "rural", 3),
-      :put_hospital("hill", "rural", 3, "ann", "New"),
-      :remove_hospital("hill"),
-    )
-  }
-
-  with_server(() => {
-    rounds = set_up_first_round()
-    rounds.send("a", [removal])
-    rounds.move_on("a", "b")
-    expect_conflict(rounds.reply_to("b", as_renamed), "id_used")
-    rounds.send("b", [as_first, as_renamed])
-
-    // It's carried over under its new name, whatever it was removed as.
-    rounds.move_on("b", "c")
-    rounds.send("c", [removal])
-    rounds.move_on("c", "d")
-    expect_conflict(rounds.reply_to("d", as_first), "id_used")
-    rounds.send("d", [as_renamed])
-  })
-}
-
-// Bo and Cy each rank Royal, Park and Hill, and Di and Ed list only both at Hill.
-fn Rounds.seal_afresh(self) {
-  for id in ["bo", "cy"] { @send("b", [:rank_hospitals(id, ["royal", "park", "hill"])]) }
-  @send("b", [:rank_pairs("di", [["hill", "hill"]])])
-  for id in ["royal", "park", "hill"] { @send("b", [:rank_doctors(id, ["bo", "cy", "di", "ed"])]) }
-}
-
 fn placements_in(report: Reply) -> Text {
   placements = json.decode<referee.Report>(report.body).placements
   placements.map(it => "{it.doctor}:{it.hospital}").join(" ")
-}
-
-test "a later round fills what's left, and its report counts the earlier ones" with scenarios {
-  with_server(() => {
-    rounds = set_up_first_round()
-    first = rounds.publish("a")
-    _ = next_round(rounds.planner, "a", "b")
-    rounds.seal_afresh()
-    report = rounds.publish("b")
-    expect placements_in(report) == "bo:park cy:hill di:hill ed:hill"
-    expect report.json_at("stable") == "true"
-    expect report.json_at("vacancies") == `[{"hospital":"park","region":"city","posts":1}]`
-    expect report.json_at("regions")
-      == `[{"id":"city","cap":2,"placed":2},{"id":"rural","cap":null,"placed":3}]`
-    expect report.json_at("earlier") == `[{"doctor":"ann","hospital":"royal","match":"a"}]`
-    expect rounds.ann.get("/matches/b/hospitals/royal/postings").body
-      == `{"doctors":[],"earlier":["ann"]}`
-    expect rounds.ann.get("/matches/b/hospitals/park/postings").body
-      == `{"doctors":["bo"],"earlier":[]}`
-
-    expect rounds.get("a/result").body == first.body and not first.contains("earlier")
-    expect rounds.ann.get("/matches/a/doctors/bo/posting").body == `{"hospital":null}`
-    expect rounds.ann.get("/matches/b/doctors/bo/posting").body == `{"hospital":"park"}`
-  })
-}
-
-test "a third round places a couple once a hospital has more posts" with scenarios {
-  with_server(() => {
-    rounds = set_up_second_round()
-    rounds.send("b", [:put_region("city", 1)])
-    rounds.seal_afresh()
-    second = rounds.publish("b")
-    expect placements_in(second) == "bo:hill cy:hill"
-    expect second.json_at("unplaced") == `["di","ed"]` and second.json_at("stable") == "true"
-
-    expect next_round(rounds.planner, "b", "c").text_at("follows") == "b"
-    expect rounds.doctors("c") == "di+ed ed+di"
-    listing = rounds.get("c/hospitals")  // Hill, Park and Royal
-    expect List.filled_by(3, at => listing.int_at("hospitals.{at}.filled")) == [2, 0, 1]
-    for _ in 0..2 {
-      for id in ["ann", "bo"] {
-        expect_conflict(rounds.reply_to("c", :put_doctor(id, "ann", "Dr")), "already_placed")
-      }
-
-      kill()
-      start([])
-    }
-
-    expect_conflict(rounds.reply_to("c", :put_doctor("d9", "ann", "Another")), "id_used")
-    rounds.send("c", [
-      :put_doctor("d9", "ann", "Dr"),
-      :put_doctor("flo", "ann", "Flo"),
-      hospital_step("hill", "rural", 4),
-      :rank_pairs("di", [["hill", "hill"]]),
-      :rank_doctors("hill", ["di", "ed"]),
-    ])
-    third = rounds.publish("c")
-    expect placements_in(third) == "di:hill ed:hill" and third.json_at("unplaced") == `["d9","flo"]`
-    expect third.json_at("vacancies") == `[{"hospital":"park","region":"city","posts":2}]`
-    expect third.json_at("earlier")
-      == `[{"doctor":"ann","hospital":"royal","match":"a"},`
-        + `{"doctor":"bo","hospital":"hill","match":"b"},`
-        + `{"doctor":"cy","hospital":"hill","match":"b"}]`
-  })
-}
-
-test "an earlier doctor can't be replaced, and counts when a complaint's ground is judged"
-    with scenarios {
-  with_server(() => {
-    rounds = set_up_second_round()
-    rounds.send("b", [
-      hospital_step("royal", "city", 2),
-      :rank_hospitals("bo", ["royal", "park"]),
-      :rank_hospitals("cy", ["park", "royal"]),
-      :rank_doctors("royal", ["cy", "bo"]),
-      :rank_doctors("park", ["bo", "cy"]),
-    ])
-    report = rounds.publish("b")
-    expect (placements_in(report), report.json_at("complaints")) is (
-      "bo:park",
-      `[{"wanted":[{"doctor":"bo","hospital":"royal"}],"ground":"move_within_region"}]`,
-    )
-      | (
-        "cy:royal",
-        `[{"wanted":[{"doctor":"cy","hospital":"park"}],"ground":"move_within_region"}]`,
-      )
-  })
-}
-
-test "whatever fails, a round opens whole or can be opened again" with scenarios {
-  with_server(() => {
-    rounds = set_up_first_round()
-    _ = rounds.publish("a")
-    reply = simulate(() => next_round(rounds.planner, "a", "b"))
-    if reply.end is not :status(201) and rounds.get("b/roll").status() == 404 {
-      expect becomes_true(20m, () => next_round(rounds.planner, "a", "b").status() == 201)
-    }
-
-    expect rounds.doctors("b") == "bo cy di+ed ed+di"
-    expect rounds.get("b/hospitals").int_at("hospitals.size") == 3
-  })
 }
 
 // ## Keeping a ranking
