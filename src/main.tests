@@ -196,10 +196,6 @@ fn Rounds.move_on(self, previous: Str, id: Str) {
   expect next_round(@planner, previous, id).status() == 201
 }
 
-fn expect_conflict(reply: Reply, code: Str) {
-  expect reply.status() == 409 and reply.text_at("error") == code
-}
-
 fn placements_in(report: Reply) -> Text {
   placements = json.decode<referee.Report>(report.body).placements
   placements.map(it => "{it.doctor}:{it.hospital}").join(" ")
@@ -242,12 +238,6 @@ fn Year.keep(self, account: Str, path: Str) -> Reply {
 
 fn Year.get(self, account: Str, path: Str) -> Reply { @clients[account].get("/matches/{path}") }
 
-fn Year.expect_kept(self, account: Str, path: Str, body: Str) {
-  reply = @keep(account, path)
-  expect reply.status() == 200 and reply.body == body
-  expect @get(account, path).body == body
-}
-
 fn own_hospital(id: Str, capacity: Int) -> Step { :put_hospital(id, "all", capacity, id, id) }
 fn own_doctor(id: Str) -> Step { :put_doctor(id, id, id) }
 
@@ -274,209 +264,10 @@ fn set_up_year() -> Year {
   year
 }
 
-// The open round `b`, which follows `a`.
-fn set_up_keeping() -> Year {
-  year = set_up_year()
-  expect placements_in(year.move_on("a", "b")) == "ann:royal"
-  year
-}
-
 const royals_ranking = "b/hospitals/royal/ranking"
 const bos_ranking = "b/doctors/bo/ranking"
 const dis_pairs = "b/doctors/di/joint-ranking"
 const eds_pairs = "b/doctors/ed/joint-ranking"
-
-test "a hospital keeps its ranking without the placed or the latecomers, and can replace it"
-    with scenarios {
-  with_server(() => {
-    year = set_up_keeping()
-    year.send("b", [own_doctor("flo")])
-    year.expect_kept("royal", royals_ranking, ranking("doctors", "cy bo di ed"))
-
-    kill()
-    start([])
-    expect year.get("royal", royals_ranking).body == ranking("doctors", "cy bo di ed")
-    expect year.get("royal", "a/hospitals/royal/ranking").body
-      == ranking("doctors", "ann cy bo di ed")
-    whole = year.get("planner", "b/roll")
-    expect whole.body.count(`"has_ranking":true`) == 1
-    expect whole.json_at("hospitals.2")
-      == `{"id":"royal","name":"royal","account":"royal","has_ranking":true}`
-
-    year.send("b", [:rank_doctors("royal", ["flo"])])
-    expect year.get("royal", royals_ranking).body == ranking("doctors", "flo")
-  })
-}
-
-test "a kept ranking has the hospitals that are in the round at that moment, full or not"
-    with scenarios {
-  with_server(() => {
-    year = set_up_keeping()
-    year.send("b", [:remove_hospital("park")])
-    year.expect_kept("bo", bos_ranking, ranking("hospitals", "royal hill"))
-    year.expect_kept("ed", eds_pairs, joint_ranking("royal+hill hill+hill"))
-    expect year.get("di", dis_pairs).body == joint_ranking("hill+royal hill+hill")
-
-    year.send("b", [own_hospital("park", 2)])
-    expect year.get("bo", bos_ranking).body == ranking("hospitals", "royal hill")
-    year.expect_kept("bo", bos_ranking, ranking("hospitals", "royal park hill"))
-  })
-}
-
-test "keeping replaces a ranking even with an empty one, but a refusal leaves it" with scenarios {
-  with_server(() => {
-    year = set_up_keeping()
-    year.send("b", [:rank_doctors("hill", ["bo"]), :rank_doctors("park", ["bo"])])
-    year.expect_kept("hill", "b/hospitals/hill/ranking", ranking("doctors", ""))
-    expect_conflict(year.keep("park", "b/hospitals/park/ranking"), "nothing_to_keep")
-    expect year.get("park", "b/hospitals/park/ranking").body == ranking("doctors", "bo")
-
-    _ = year.move_on("b", "c")
-    year.expect_kept("hill", "c/hospitals/hill/ranking", ranking("doctors", ""))
-  })
-}
-
-test "kept rankings count at closing, and only the round just before can be kept from"
-    with scenarios {
-  with_server(() => {
-    year = set_up_keeping()
-    year.send("b", [own_hospital("royal", 2), :rank_doctors("hill", ["bo", "di", "ed"])])
-    year.expect_kept("royal", royals_ranking, ranking("doctors", "cy bo di ed"))
-    year.expect_kept("bo", bos_ranking, ranking("hospitals", "royal park hill"))
-    year.expect_kept("cy", "b/doctors/cy/ranking", ranking("hospitals", "royal"))
-    report = year.move_on("b", "c")
-    expect placements_in(report) == "bo:hill cy:royal"
-    expect report.json_at("unplaced") == `["di","ed"]` and report.json_at("stable") == "true"
-    expect_conflict(year.keep("royal", royals_ranking), "closed")
-
-    year.expect_kept("royal", "c/hospitals/royal/ranking", ranking("doctors", "di ed"))
-    expect_conflict(year.keep("di", "c/doctors/di/joint-ranking"), "nothing_to_keep")
-  })
-}
-
-test "keeping is refused as sealing is, and then if there's nothing to keep" with scenarios {
-  with_server(() => {
-    year = set_up_keeping()
-    expect anonymous().post("/matches/{royals_ranking}/keep", "").status() == 401
-    for other in ["bo", "planner"] { expect year.keep(other, royals_ranking).status() == 404 }
-    expect year.keep("cy", bos_ranking).status() == 404
-    expect year.keep("ann", "b/doctors/ann/ranking").status() == 404  // She isn't in this round.
-    expect year.keep("royal", "nowhere/hospitals/royal/ranking").status() == 404
-    expect year.keep("bo", "a/hospitals/royal/ranking").status() == 404
-    expect_conflict(year.keep("royal", "a/hospitals/royal/ranking"), "closed")
-    expect_conflict(year.keep("bo", "a/doctors/bo/ranking"), "closed")
-    expect year.keep("ed", dis_pairs).status() == 404
-    expect_conflict(year.keep("bo", "a/doctors/bo/joint-ranking"), "closed")
-    expect_conflict(year.keep("bo", "b/doctors/bo/joint-ranking"), "not_a_couple")
-
-    year.send("b", [own_doctor("flo")])
-    expect_conflict(year.keep("flo", "b/doctors/flo/ranking"), "nothing_to_keep")
-
-    _ = open_match(year.planner(), "first")
-    year.send("first", [:put_region("all", none), own_hospital("royal", 1), own_doctor("bo")])
-    year.send("first", [:rank_doctors("royal", ["bo"])])
-    expect_conflict(year.keep("royal", "first/hospitals/royal/ranking"), "nothing_to_keep")
-    expect year.get("royal", "first/hospitals/royal/ranking").body == ranking("doctors", "bo")
-  })
-}
-
-test "an entry's new account can't keep its ranking, or tell if it had one" with scenarios {
-  heir = each("planner", "flo")
-  with_server(() => {
-    year = set_up_keeping()
-    for id in ["royal", "park"] { year.send("b", [:put_hospital(id, "all", 2, heir, id)]) }
-    year.send("b", [:put_doctor("bo", heir, "bo")])
-    never_sealed = year.keep(heir, "b/hospitals/park/ranking")
-    for (account, path) in [("royal", royals_ranking), ("bo", bos_ranking)] {
-      refusal = year.keep(heir, path)
-      expect_conflict(refusal, "nothing_to_keep")
-      expect refusal.text_at("message") == never_sealed.text_at("message")
-      expect year.get(heir, path).status() == 404
-      expect year.keep(account, path).status() == 404
-    }
-
-    // The accounts that sealed them can, once they have their entries back.
-    year.send("b", [
-      own_hospital("royal", 1),
-      own_doctor("bo"),
-      :remove_doctor("bo"),
-      own_doctor("bo"),
-    ])
-    year.expect_kept("royal", royals_ranking, ranking("doctors", "cy bo di ed"))
-    year.expect_kept("bo", bos_ranking, ranking("hospitals", "royal park hill"))
-  })
-}
-
-test "a joint ranking is kept only by the same two doctors, even if they parted meanwhile"
-    with scenarios {
-  with_server(() => {
-    year = set_up_keeping()
-    year.send("b", [:name_partner("di", "bo"), :name_partner("bo", "di")])
-    expect_conflict(year.keep("di", dis_pairs), "nothing_to_keep")
-    expect_conflict(year.keep("ed", eds_pairs), "not_a_couple")
-
-    // Bo's own ranking doesn't count while he's in a couple, but he may seal it.
-    year.expect_kept("bo", bos_ranking, ranking("hospitals", "royal park hill"))
-
-    year.send("b", [:name_partner("di", "ed"), :name_partner("ed", "di")])
-    year.expect_kept("di", dis_pairs, joint_ranking("royal+park hill+royal hill+hill"))
-  })
-}
-
-test "neither partner can keep a joint ranking that a new account would then read" with scenarios {
-  // Di and Ed's accounts in `b`. Their own two can both read it in `a`.
-  (for_di, for_ed) = (each("di", "ed", "planner"), each("di", "ed", "planner"))
-  with_server(() => {
-    year = set_up_keeping()
-    year.send("b", [:put_doctor("di", for_di, "di"), :put_doctor("ed", for_ed, "ed")])
-    expect send(year.clients[for_di], "/matches/b", :name_partner("di", "ed")).status() == 204
-    expect send(year.clients[for_ed], "/matches/b", :name_partner("ed", "di")).status() == 204
-    for (account, path, pairs) in [
-      (for_di, dis_pairs, "royal+park hill+royal hill+hill"),
-      (for_ed, eds_pairs, "park+royal royal+hill hill+hill"),
-    ] {
-      if for_di == "planner" or for_ed == "planner" {
-        expect_conflict(year.keep(account, path), "nothing_to_keep")
-        expect year.get(account, path).status() == 404
-      } else {
-        year.expect_kept(account, path, joint_ranking(pairs))
-      }
-    }
-  })
-}
-
-test "a keeping that races a closing counts if it's accepted, and not otherwise" with scenarios {
-  with_server(() => {
-    year = set_up_keeping()
-    year.send("b", [:rank_doctors("hill", ["bo", "di", "ed"]), own_hospital("hill", 3)])
-    statuses = simulate(only: [], () => tasks.map_index(3, at => match at {
-      0 => year.keep("bo", bos_ranking).status()
-      1 => year.keep("di", dis_pairs).status()
-      else => year.planner().post("/matches/b/close", "").status()
-    }))
-
-    expect becomes_true(20m, () => year.get("planner", "b/result").status() == 200)
-    expect (statuses, placements_in(year.get("planner", "b/result"))) is (
-      [200, 200, 202],
-      "bo:hill di:hill ed:hill",
-    )
-      | ([200, 409, 202], "bo:hill")
-      | ([409, 200, 202], "di:hill ed:hill")
-      | ([409, 409, 202], "")
-  })
-}
-
-test "whatever fails, a ranking is kept whole or stays as it was" with scenarios {
-  with_server(() => {
-    year = set_up_keeping()
-    year.send("b", [:rank_doctors("royal", ["ed"])])
-    reply = simulate(() => year.keep("royal", royals_ranking))
-    expect becomes_true(20m, () => year.get("royal", royals_ranking).end is :status(200))
-    shown = year.get("royal", royals_ranking).body
-    expect shown == ranking("doctors", "cy bo di ed")
-      or (reply.end is not :status(200) and shown == ranking("doctors", "ed"))
-  })
-}
 
 // ## Results against all that was sent
 

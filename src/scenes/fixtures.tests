@@ -37,3 +37,23 @@ pub fn set_up_rankings() -> TestMatch {
 pub fn postings_told(round: TestMatch) -> Text {
   ["ann", "bo", "cy"].map(id => round.get(id, "doctors/{id}/posting").json_at("hospital")).join(" ")
 }
+
+// The open match `a`, in which only Ann will be placed, at Royal. Each doctor and hospital has an
+// account with the same name as its id, and Flo has only an account.
+pub fn set_up_own_accounts() -> TestMatch {
+  a = open_match(["royal", "park", "hill", "ann", "bo", "cy", "di", "ed", "flo"], "a")
+  a.plan([:put_region("all", none)])
+  for (id, capacity) in [("royal", 1), ("park", 2), ("hill", 2)] {
+    a.plan([hospital(id, "all", capacity, id)])
+  }
+
+  for id in ["ann", "bo", "cy", "di", "ed"] { a.plan([doctor(id)]) }
+  a.send("royal", [:rank_doctors("royal", ["ann", "cy", "bo", "di", "ed"])])
+  a.send("hill", [:rank_doctors("hill", ["ann"])])
+  a.send("ann", [:rank_hospitals("ann", ["royal"])])
+  a.send("cy", [:rank_hospitals("cy", ["royal"])])
+  a.send("bo", [:rank_hospitals("bo", ["royal", "park", "hill"])])
+  a.form_couple("di", "ed")
+  a.send("di", [:rank_pairs("di", [["royal", "park"], ["hill", "royal"], ["hill", "hill"]])])
+  a
+}
