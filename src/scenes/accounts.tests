@@ -1,4 +1,4 @@
-// Joining and logging in, and a planner's password.
+// Joining, logging in and out, and a planner's password.
 import random
 import server/members
 import server/rules
@@ -7,7 +7,7 @@ import server/scenarios { TestClient, as_user, kill, power_loss, start }
 import ../main { with_open_match, with_server }
 import ../state { database, planner_role }
 import ./helpers {
-  ask_to_open, doctor, hospital, log_in, open_match, send_login, sign_up, TestMatch,
+  ask_to_open, doctor, expect_invalid, hospital, log_in, open_match, send_login, sign_up, TestMatch,
 }
 
 with scenarios
@@ -26,13 +26,25 @@ fn add_as_an_older_release(name: Str, password: Str, role: Int = 0) {
   })
 }
 
+test "logging out ends just that session, for good" {
+  with_server(() => {
+    (first, second) = (sign_up("ann"), log_in("ann"))
+    expect first.post("/logout", "").status() == 204
+    expect [first, second].map(client => client.get("/matches").status()) == [401, 200]
+
+    kill()
+    start([])
+    expect [first, second].map(client => client.get("/matches").status()) == [401, 200]
+  })
+}
+
 // ## Names
 
 fn expect_told_to_join_again(round: TestMatch, account: Str) {
   round.plan([:put_region("all", none)])
   for entry in [doctor("ann", account), hospital("royal", "all", 1, account)] {
     refusal = round.reply_to("planner", entry)
-    expect refusal.status() == 400 and refusal.text_at("field") == "account"
+    expect_invalid(refusal, "account")
     expect refusal.text_at("message").contains("join under a name without an @")
   }
 }

@@ -8,7 +8,7 @@ import ../ledger { Step }
 import ../main { with_server }
 import ../state { database }
 import ./fixtures { postings_told, set_up_rankings }
-import ./helpers { doctor, hospital, one_post_hospital, placements_in, sign_up }
+import ./helpers { doctor, hospital, one_post_hospital, open_match, placements_in, sign_up }
 import ./refereed { refereed_report }
 
 with scenarios
@@ -59,6 +59,16 @@ test "planners get the placements, the vacancies and each region's intake" {
     power_loss()
     start([])
     expect round.get("planner", "result").body == report.body
+  })
+}
+
+test "a match with no entries gets an empty result, and so does its next round" {
+  fields = `"stable":true,"orders_tried":1,"placements":[],"unplaced":[],"vacancies":[],`
+    + `"regions":[],"complaints":[]`
+  with_server(() => {
+    round = open_match([])
+    expect round.publish().body == `{` + fields + `}`
+    expect round.next_round("next").publish().body == `{` + fields + `,"earlier":[]}`
   })
 }
 

@@ -4,7 +4,8 @@ import ../ledger { Step }
 import ../main { with_server }
 import ./fixtures { postings_told, set_up_match, set_up_rankings }
 import ./helpers {
-  doctor, hospital, joint_ranking, one_post_hospital, open_match, placements_in, ranking, TestMatch,
+  doctor, expect_invalid, hospital, joint_ranking, one_post_hospital, open_match, placements_in,
+  ranking, TestMatch,
 }
 import ./refereed { refereed_report }
 
@@ -141,10 +142,10 @@ test "a parted couple's own rankings count again, and a removed hospital is skip
 }
 
 // Ann ranked only Island, and then she and Bo became a couple who want only Royal.
-fn set_up_royal_couple() -> TestMatch {
+fn set_up_royal_couple(posts_at_royal: Int = 2) -> TestMatch {
   round = open_match(["officer", "ann", "bo", "cy"])
   round.plan([doctor("ann"), doctor("bo"), :put_region("all", none)])
-  for (id, capacity) in [("royal", 2), ("island", 1)] {
+  for (id, capacity) in [("royal", posts_at_royal), ("island", 1)] {
     round.plan([hospital(id, "all", capacity, "officer")])
     round.send("officer", [:rank_doctors(id, ["ann", "bo"])])
   }
@@ -190,5 +191,40 @@ test "a doctor's own ranking outlasts every other change to their partner" {
     expect round.get("ann", anns_ranking).body == ranking("hospitals", "island")
     expect placements_in(round.publish())
       == if change == :is_renamed { "ann:royal bo:royal" } else { "ann:island" }
+  })
+}
+
+test "neither the same account in capitals nor a refused one parts a couple" {
+  with_server(() => {
+    round = set_up_royal_couple()
+    round.plan([doctor("bo", "BO")])
+    expect_invalid(round.reply_to("planner", doctor("bo", "nobody")), "account")
+
+    expect round.get("planner", "roll").json_at("doctors")
+      == `[{"id":"ann","name":"Dr ann","account":"ann","partner":"bo","has_ranking":true},`
+        + `{"id":"bo","name":"Dr bo","account":"bo","partner":"ann","has_ranking":true}]`
+    expect round.get("ann", anns_ranking).body == ranking("hospitals", "island")
+    expect placements_in(round.publish()) == "ann:royal bo:royal"
+  })
+}
+
+test "a partner's new account deletes a kept ranking, but it can be kept again" {
+  island = ranking("hospitals", "island")
+  with_server(() => {
+    first = set_up_royal_couple(posts_at_royal: 1)
+    expect placements_in(first.publish()) == ""
+
+    second = first.next_round("second")
+    expect second.keep("ann", anns_ranking).status() == 200
+    change_bo(second, :gets_new_account)
+    expect second.get("ann", anns_ranking).status() == 404
+    expect first.get("ann", anns_ranking).body == island
+
+    kept = second.keep("ann", anns_ranking)
+    expect kept.status() == 200 and kept.body == island
+    expect second.keep("officer", "hospitals/island/ranking").status() == 200
+    report = second.publish()
+    expect placements_in(report) == "ann:island"
+    expect report.json_at("unplaced") == `["bo"]` and report.json_at("stable") == "true"
   })
 }

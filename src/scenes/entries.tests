@@ -2,7 +2,9 @@
 import server/scenarios { anonymous, kill, start }
 import ../main { with_server }
 import ./fixtures { set_up_match }
-import ./helpers { ask_to_open, expect_conflict, hospital, log_in, open_match, sign_up, TestMatch }
+import ./helpers {
+  ask_to_open, expect_conflict, expect_invalid, hospital, log_in, open_match, sign_up, TestMatch,
+}
 
 with scenarios
 
@@ -53,14 +55,28 @@ test "a region's cap has to be stated, though it may be null" {
     round = open_match([])
     round.plan([:put_region("city", 1)])
     for region in ["city", "new"] {
-      refusal = round.put("planner", "regions/{region}", `{}`)
-      expect refusal.status() == 400 and refusal.text_at("field") == "cap"
+      expect_invalid(round.put("planner", "regions/{region}", `{}`), "cap")
     }
 
     expect round.get("planner", "hospitals").json_at("regions") == `[{"id":"city","cap":1}]`
 
     round.plan([:put_region("city", none)])
     expect round.get("planner", "hospitals").json_at("regions") == `[{"id":"city","cap":null}]`
+  })
+}
+
+test "a match has at most 500 regions, and a cap is at most 1,000,000" {
+  with_server(() => {
+    round = open_match([])
+    for at in 0..500 { round.plan([:put_region("{at}", none)]) }
+    one_more = round.reply_to("planner", :put_region("new", none))
+    expect_conflict(one_more, "conflict")
+    expect one_more.text_at("message") == "the match has as many of those as it can take"
+
+    round.plan([:put_region("0", 1_000_000)])
+    expect_invalid(round.reply_to("planner", :put_region("0", 1_000_001)), "cap")
+
+    round.plan([:remove_region("1"), :put_region("new", none)])
   })
 }
 

@@ -138,6 +138,10 @@ pub fn joint_ranking(words: Str) -> Text {
   `{"pairs":[` + pairs.join(",") + `]}`
 }
 
+pub fn expect_invalid(reply: Reply, field: Str) {
+  expect reply.status() == 400 and reply.text_at("field") == field
+}
+
 pub fn expect_conflict(reply: Reply, code: Str) {
   expect reply.status() == 409 and reply.text_at("error") == code
 }

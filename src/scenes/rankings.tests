@@ -1,8 +1,10 @@
-// Sealing the ranking of a hospital or a single doctor, and reading it back.
-import server/scenarios
+// Sealing a ranking and reading it back, and what one may hold.
+import server/scenarios { kill, start }
 import ../main { with_server }
 import ./fixtures { set_up_match }
-import ./helpers { hospital, ranking }
+import ./helpers {
+  doctor, expect_invalid, hospital, joint_ranking, open_match, placements_in, ranking,
+}
 
 with scenarios
 
@@ -44,5 +46,59 @@ test "a planner who takes over an entry doesn't get its ranking" {
     expect round.get("planner", path).status() == 404
     expect round.get("officer", path).status() == 404
     expect round.reply_to("officer", :rank_doctors("royal", ["ann"])).status() == 404
+  })
+}
+
+test "a doctor ranks at most 100 hospitals, and a couple at most 200 pairs" {
+  ids = List.filled_by(101, at => "h{at}")
+  pairs = ids.flat_map(own => ids[..2].map(partner => "{own}+{partner}"))
+  with_server(() => {
+    round = open_match(["ann", "bo"])
+    round.plan([:put_region("all", none), doctor("ann"), doctor("bo")])
+    round.plan(ids.map(id => hospital(id, "all", 1, "planner")))
+    round.form_couple("ann", "bo")
+
+    for (path, field, longest, too_long) in [
+      (
+        "doctors/ann/ranking",
+        "hospitals",
+        ranking("hospitals", ids[..100].join(" ")),
+        ranking("hospitals", ids.join(" ")),
+      ),
+      (
+        "doctors/ann/joint-ranking",
+        "pairs",
+        joint_ranking(pairs[..200].join(" ")),
+        joint_ranking(pairs[..201].join(" ")),
+      ),
+    ] {
+      expect round.put("ann", path, longest).status() == 204
+      expect_invalid(round.put("ann", path, too_long), field)
+      expect round.get("ann", path).body == longest
+    }
+  })
+}
+
+// A hospital's ranking packs its ids, so these have the first and the last characters and sizes.
+test "a hospital's ranking tells the most alike ids apart, and refuses a repeat or a longer one" {
+  ids: List<Text> = ["a-", "-", "z".repeat(32), "a", "z".repeat(31), "00", "0"]
+  with_server(() => {
+    round = open_match(["ann"])
+    round.plan([:put_region("all", none), hospital("royal", "all", 3, "ann")])
+    round.plan(ids.map(id => doctor(id, "ann")))
+    for id in ids { round.send("ann", [:rank_hospitals(id, ["royal"])]) }
+    round.send("ann", [:rank_doctors("royal", ids)])
+
+    repeated = round.reply_to("ann", :rank_doctors("royal", ["a", "a-", "a"]))
+    expect_invalid(repeated, "doctors")
+    expect repeated.text_at("message") == "doctors: must not repeat a doctor"
+    expect_invalid(round.reply_to("ann", :rank_doctors("royal", ["z".repeat(33)])), "doctors[0]")
+
+    kill()
+    start([])
+    expect round.get("ann", "hospitals/royal/ranking").body == ranking("doctors", ids.join(" "))
+    report = round.publish()
+    expect report.json_at("stable") == "true"
+    expect placements_in(report) == "-:royal a-:royal {"z".repeat(32)}:royal"
   })
 }

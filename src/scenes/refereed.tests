@@ -6,7 +6,7 @@ import server/scenarios { Reply }
 import /test/support/referee
 import ../ledger { Ledger, Step }
 import ../main { with_server }
-import ./helpers { open_match, request_for, TestMatch }
+import ./helpers { expect_invalid, open_match, request_for, TestMatch }
 
 with scenarios
 
@@ -139,8 +139,7 @@ fn expect_every_field_needed(round: TestMatch, account: Str, step: Step) {
   for field in whole.root().entries() {
     var rest = whole.root().tree()
     _ = rest.remove(field.name)
-    refusal = round.put(account, path, rest.json())
-    expect refusal.status() == 400 and refusal.text_at("field") == field.name
+    expect_invalid(round.put(account, path, rest.json()), field.name)
   }
 }
 
