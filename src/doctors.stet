@@ -27,26 +27,20 @@ fn enroll(
     state.check_open(match_id)
     account = accounts.named(tx, entry.account)
     row = Doctor { name: entry.name, account }
-    if state.was_placed_earlier((match_id, doctor)) {
+    key: InMatch = (match_id, doctor)
+    if state.was_placed_earlier(key) {
       fail error.conflict("an earlier round placed that doctor", code: "already_placed")
     }
 
-    if not state.doctors.has((match_id, doctor)) {
-      removed = state.last_removed(state.removed_doctors, (match_id, doctor))
-      check_same_as_removed(removed, row.identity())
-    }
-
-    if state.doctors.get((match_id, doctor))?.account.id != some(account.id) {
-      // Neither chose to part, so the partner's ranking from when they were single mustn't count.
-      if state.doctors.has((match_id, doctor))
-          and state.partner_of((match_id, doctor)) is some(partner) {
-        state.doctor_rankings.remove((match_id, partner))
+    match state.doctors.get(key) {
+      some(was) => if was.account.id != account.id { clear_for_new_account(edit state, key) }
+      none => {
+        check_same_as_removed(state.last_removed(state.removed_doctors, key), row.identity())
+        clear_choices(edit state, key)
       }
-
-      clear_choices(edit state, (match_id, doctor))
     }
 
-    state.doctors.put((match_id, doctor), row)
+    state.doctors.put(key, row)
     http.empty(204)
   })
 }
@@ -60,6 +54,13 @@ fn remove(planner: Staff<Text>, request: Request, match_id: Str, doctor: Str) ->
     state.doctors.remove((match_id, doctor))
     http.empty(204)
   })
+}
+
+// A new account parts a couple without either's choosing to. So the partner's ranking from when
+// they were single goes too, or it could post the two apart.
+fn clear_for_new_account(edit state: State, doctor: InMatch) {
+  if state.partner_of(doctor) is some(partner) { state.doctor_rankings.remove((doctor.0, partner)) }
+  clear_choices(edit state, doctor)
 }
 
 // Whoever acts for this doctor next inherits no ranking, and nobody's consent to be their partner.

@@ -42,16 +42,22 @@ pub State is saved_state.Stored {
 
     never_reassigned = tx.keeps_rule(
       "a removed id comes back only with the name and the account that it had",
-      hospitals_keep_ids(before, after) and doctors_keep_ids(before, after),
+      removed_ids_come_back_alike(before, after),
     )
     proved require never_reassigned
 
     sealed_by_owner = tx.keeps_rule(
-      "a ranking is sealed by its own account, and lasts as long as that acts for it",
+      "a ranking is sealed by its own account, and never passes to another",
       hospitals_own_rankings(before, after, tx.user_id)
         and doctors_own_rankings(before, after, tx.user_id),
     )
     proved require sealed_by_owner
+
+    never_dropped = tx.keeps_rule(
+      "a ranking is deleted only with its entry, or when that or its partner gets a new account",
+      rankings_go_only_with_accounts(before, after),
+    )
+    proved require never_dropped
 
     consented =
       tx.keeps_rule("only a doctor names their partner", couples_consent(before, after, tx))
@@ -190,51 +196,81 @@ fn is_carried_couple(before: State, after: State, doctor: InMatch) -> Bool {
 }
 
 // Otherwise a newcomer would inherit a place in other people's rankings.
-fn hospitals_keep_ids(before: State, after: State) -> Bool {
-  (was_removed, is_removed) = (before.removed_hospitals, after.removed_hospitals)
-  come_back_alike = after.hospitals.all_changes(before.hospitals, (key, previous, new) => {
+fn removed_ids_come_back_alike(before: State, after: State) -> Bool {
+  for_hospitals = keeps_ids(
+    before,
+    before.hospitals,
+    after.hospitals,
+    before.removed_hospitals,
+    after.removed_hospitals,
+    hospital => hospital.identity(),
+  )
+  for_doctors = keeps_ids(
+    before,
+    before.doctors,
+    after.doctors,
+    before.removed_doctors,
+    after.removed_doctors,
+    doctor => doctor.identity(),
+  )
+  for_hospitals and for_doctors
+}
+
+fn keeps_ids<Entry: Copy + Owned + Equal, By: store.Indexes<InMatch, Entry>>(
+  before: State,
+  was_entered: store.Table<InMatch, Entry, store.InMemory, By>,
+  is_entered: store.Table<InMatch, Entry, store.InMemory, By>,
+  was_removed: store.Table<InMatch, Identity>,
+  is_removed: store.Table<InMatch, Identity>,
+  identity: fn(Entry) -> Identity,
+) -> Bool {
+  come_back_alike = is_entered.all_changes(was_entered, (key, previous, new) => {
     match (previous, new) {
-      (some(gone), none) => is_removed.get(key) == some(gone.identity())
+      (some(gone), none) => is_removed.get(key) == some(identity(gone))
       (none, some(added)) =>
-        (before.last_removed(was_removed, key) else return true) == added.identity()
+        (before.last_removed(was_removed, key) else return true) == identity(added)
       else => true
     }
   })
 
   only_by_removal = is_removed.all_changes(was_removed, (key, _, _) => {
-    before.hospitals.has(key) and not after.hospitals.has(key)
+    was_entered.has(key) and not is_entered.has(key)
   })
 
   come_back_alike and only_by_removal
 }
 
-fn doctors_keep_ids(before: State, after: State) -> Bool {
-  (was_removed, is_removed) = (before.removed_doctors, after.removed_doctors)
-  come_back_alike = after.doctors.all_changes(before.doctors, (key, previous, new) => {
-    match (previous, new) {
-      (some(gone), none) => is_removed.get(key) == some(gone.identity())
-      (none, some(added)) =>
-        (before.last_removed(was_removed, key) else return true) == added.identity()
-      else => true
-    }
-  })
+// What a change does to the account that acts for a doctor or a hospital. In every case but
+// `unchanged`, whoever acts for it afterwards must inherit nothing.
+type AccountChange =
+  | unchanged
+  | entered  // The entry is new to this round, whether a planner entered it or it was carried over.
+  | removed
+  | replaced  // The entry stays, under another account.
 
-  only_by_removal = is_removed.all_changes(was_removed, (key, _, _) => {
-    before.doctors.has(key) and not after.doctors.has(key)
-  })
+fn account_change(was: Account?, now: Account?) -> AccountChange {
+  before = was else return if now is none { :unchanged } else { :entered }
+  after = now else return :removed
+  if before.id == after.id { :unchanged } else { :replaced }
+}
 
-  come_back_alike and only_by_removal
+fn hospital_account_change(before: State, after: State, hospital: InMatch) -> AccountChange {
+  account_change(before.hospitals.get(hospital)?.account, after.hospitals.get(hospital)?.account)
+}
+
+fn doctor_account_change(before: State, after: State, doctor: InMatch) -> AccountChange {
+  account_change(before.doctors.get(doctor)?.account, after.doctors.get(doctor)?.account)
 }
 
 fn hospitals_own_rankings(before: State, after: State, actor: Str) -> Bool {
   by_owner = after.hospital_rankings.all_changes(before.hospital_rankings, (key, _, new) => {
-    account = after.hospitals.get(key)?.account.id
-    sealed = new else return account != before.hospitals.get(key)?.account.id
-    sealed.owner == actor and account == some(sealed.owner)
+    sealed = new else return true
+    sealed.owner == actor and after.hospitals.get(key)?.account.id == some(sealed.owner)
   })
 
   none_inherited = after.hospitals.all_changes(before.hospitals, (key, previous, new) => {
-    previous?.account.id == new?.account.id or not after.hospital_rankings.has(key)
+    account_change(previous?.account, new?.account) == :unchanged
+      or not after.hospital_rankings.has(key)
   })
 
   by_owner and none_inherited
@@ -242,19 +278,31 @@ fn hospitals_own_rankings(before: State, after: State, actor: Str) -> Bool {
 
 fn doctors_own_rankings(before: State, after: State, actor: Str) -> Bool {
   by_owner = after.doctor_rankings.all_changes(before.doctor_rankings, (key, _, new) => {
-    account = after.doctors.get(key)?.account.id
-    sealed = new
-      else return account != before.doctors.get(key)?.account.id
-        or (before.partner_of(key) is some(partner)
-          and has_new_account(before, after, (key.0, partner)))
-    sealed.owner == actor and account == some(sealed.owner)
+    sealed = new else return true
+    sealed.owner == actor and after.acts_for(actor, key)
   })
 
   none_inherited = after.doctors.all_changes(before.doctors, (key, previous, new) => {
-    previous?.account.id == new?.account.id or not after.doctor_rankings.has(key)
+    account_change(previous?.account, new?.account) == :unchanged
+      or not after.doctor_rankings.has(key)
   })
 
   by_owner and none_inherited
+}
+
+// This says when a ranking may go. `new_accounts_leave_no_ranking` says that a partner's has to.
+fn rankings_go_only_with_accounts(before: State, after: State) -> Bool {
+  of_hospitals = after.hospital_rankings.all_changes(before.hospital_rankings, (key, _, new) => {
+    new is not none or hospital_account_change(before, after, key) != :unchanged
+  })
+
+  of_doctors = after.doctor_rankings.all_changes(before.doctor_rankings, (key, _, new) => {
+    if new is not none or doctor_account_change(before, after, key) != :unchanged { return true }
+    partner = before.partner_of(key) else return false
+    doctor_account_change(before, after, (key.0, partner)) == :replaced
+  })
+
+  of_hospitals and of_doctors
 }
 
 // Either partner may part a couple. So may a planner, as by removing one of them, but only the two
@@ -269,7 +317,7 @@ fn couples_consent(before: State, after: State, tx: Tx) -> Bool {
   })
 
   none_inherited = after.doctors.all_changes(before.doctors, (key, previous, new) => {
-    previous?.account.id == new?.account.id
+    account_change(previous?.account, new?.account) == :unchanged
       or not after.partners.has(key)
       or is_carried_couple(before, after, key)
   })
@@ -285,7 +333,7 @@ fn partners_are_enrolled(before: State, after: State) -> Bool {
   })
 
   partners_stay = after.doctors.all_changes(before.doctors, (key, previous, new) => {
-    previous?.account.id == new?.account.id
+    account_change(previous?.account, new?.account) == :unchanged
       or after.partners.count_by(it => it.named, key) == 0
       or source_of(before, after, key) is not none  // A round opens with couples' namings alone.
   })
@@ -303,20 +351,13 @@ fn consent_ends_with_couple(before: State, after: State) -> Bool {
 
 // Neither chose to part, so a ranking from when they were single could post them apart.
 fn new_accounts_leave_no_ranking(before: State, after: State) -> Bool {
-  after.doctors.all_changes(before.doctors, (key, _, _) => {
+  after.doctors.all_changes(before.doctors, (key, previous, new) => {
+    if account_change(previous?.account, new?.account) != :replaced { return true }
     partner = before.partner_of(key) else return true
-    has_any = after.doctor_rankings.has(key)
-      or after.doctor_rankings.has((key.0, partner))
-      or after.joint_rankings.has(couple_key(key, partner))
-    not (has_new_account(before, after, key) and has_any)
+    not after.doctor_rankings.has(key)
+      and not after.doctor_rankings.has((key.0, partner))
+      and not after.joint_rankings.has(couple_key(key, partner))
   })
-}
-
-// The doctor stays in the match, under another account.
-fn has_new_account(before: State, after: State, doctor: InMatch) -> Bool {
-  before.doctors.get(doctor) is some(was)
-    and after.doctors.get(doctor) is some(now)
-    and was.account.id != now.account.id
 }
 
 fn couples_own_rankings(before: State, after: State, actor: Str) -> Bool {
@@ -334,10 +375,6 @@ fn couples_own_rankings(before: State, after: State, actor: Str) -> Bool {
   })
 
   by_couple and ends_with_couple
-}
-
-pub fn State.acts_for(self, actor: Str, doctor: InMatch) -> Bool {
-  @doctors.get(doctor) is some(row) and row.account.id == actor
 }
 
 fn moves_forward(before: State, after: State) -> Bool {

@@ -168,6 +168,10 @@ pub fn check_same_as_removed(removed: Identity?, entering: Identity) {
   }
 }
 
+pub fn State.acts_for(self, account_id: Str, doctor: InMatch) -> Bool {
+  @doctors.get(doctor) is some(row) and row.account.id == account_id
+}
+
 // Returns none unless the two have named each other.
 pub fn State.partner_of(self, doctor: InMatch) -> Text? {
   claim if result is some(partner) {
