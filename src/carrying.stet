@@ -1,5 +1,6 @@
 // What a later round begins with.
-import ./state { InMatch, State }
+import server/store
+import ./state { InMatch, rows_in, State }
 
 // Copies entries from the round before into one that has just been added.
 // allow(slow-guard): it only counts rows, once for each round.
@@ -26,9 +27,11 @@ pub fn carry_over(edit state: State, previous: Str, next: Str) {
     }
   }
 
-  copy_regions(edit state, previous, next)
-  copy_hospitals(edit state, previous, next)
-  copy_unplaced(edit state, previous, next)
+  posted = Set.of(state.placed_in(previous).map(posting => posting.doctor))
+  copy_rows(edit state.regions, previous, next, except: Set())
+  copy_rows(edit state.hospitals, previous, next, except: Set())
+  copy_rows(edit state.doctors, previous, next, except: posted)
+  if not has_every_region(state, next) { panic("every hospital has its region") }
   copy_couples(edit state, previous, next)
 }
 
@@ -62,103 +65,43 @@ fn has_no_entries(state: State, match_id: Str) -> Bool {
     and state.joint_rankings.count_under(match_id) == 0
 }
 
-fn copy_regions(edit state: State, previous: Str, next: Str) {
-  proved require every id: Text { state.regions.row((next, id)) is none }
-  claim identical(state, State { ..old state, regions: state.regions })
+// Gives the next round a copy of each row of the previous one, except those with these ids.
+fn copy_rows<Row: Copy + Owned + Equal, By: store.Indexes<InMatch, Row>>(
+  edit table: store.Table<InMatch, Row, store.InMemory, By>,
+  previous: Str,
+  next: Str,
+  except: Set<Text>,
+) {
+  proved require every id: Text { table.row((next, id)) is none }
   claim every round: Text, id: Text {
-    state.regions.row((round, id))
-      == (old state).regions.row((if round == next { previous } else { round }, id))
+    is_copied = round == next and not except.has(id)
+    table.row((round, id)) == (old table).row((if is_copied { previous } else { round }, id))
   }
 
-  rows = state.regions.all().under(previous).to_list()
-  prove every row in rows {
-    row.0.0 == previous and state.regions.row(row.0) == some(row.1)
-  }
-
-  prove every id: Text {
-    state.regions.row((previous, id)) is none or rows.any(row => row.0 == (previous, id))
-  }
-
-  for at, ((_, id), region) in rows {
-    invariant identical(state, State { ..old state, regions: state.regions })
-    invariant every key: InMatch {
-      is_copied = key.0 == next and rows[..at].any(row => row.0.1 == key.1)
-      state.regions.row(key)
-        == (old state).regions.row(if is_copied { (copy previous, key.1) } else { key })
-    }
-
-    state.regions.insert((next, id), region)
-  }
-}
-
-fn copy_hospitals(edit state: State, previous: Str, next: Str) {
-  proved require every id: Text { state.hospitals.row((next, id)) is none }
-  claim identical(state, State { ..old state, hospitals: state.hospitals })
-  claim every round: Text, id: Text {
-    state.hospitals.row((round, id))
-      == (old state).hospitals.row((if round == next { previous } else { round }, id))
-  }
-
-  claim every id: Text {
-    if state.hospitals.row((next, id)) is some(row) {
-      state.regions.row((next, row.region)) is not none
-    }
-  }
-
-  rows = state.hospitals.all().under(previous).to_list()
-  prove every row in rows {
-    row.0.0 == previous and state.hospitals.row(row.0) == some(row.1)
-  }
-
-  prove every id: Text {
-    state.hospitals.row((previous, id)) is none or rows.any(row => row.0 == (previous, id))
-  }
-
-  for at, ((_, id), hospital) in rows {
-    invariant identical(state, State { ..old state, hospitals: state.hospitals })
-    invariant every key: InMatch {
-      is_copied = key.0 == next and rows[..at].any(row => row.0.1 == key.1)
-      state.hospitals.row(key)
-        == (old state).hospitals.row(if is_copied { (copy previous, key.1) } else { key })
-    }
-
-    invariant every row in rows[..at] { state.regions.row((next, row.1.region)) is not none }
-
-    if not state.regions.has((next, hospital.region)) { panic("every hospital has its region") }
-    state.hospitals.insert((next, id), hospital)
-  }
-}
-
-fn copy_unplaced(edit state: State, previous: Str, next: Str) {
-  proved require every id: Text { state.doctors.row((next, id)) is none }
-  claim identical(state, State { ..old state, doctors: state.doctors })
-  claim state.outcomes.row(previous) is some(decided) and every round: Text, id: Text {
-    is_copied = round == next and decided.placed.all(posting => posting.doctor != id)
-    state.doctors.row((round, id))
-      == (old state).doctors.row((if is_copied { previous } else { round }, id))
-  }
-
-  posted = Set.of(state.placed_in(previous).map(posting => posting.doctor))
-  rows = state.doctors.all().under(previous).to_list()
-  prove every row in rows {
-    row.0.0 == previous and state.doctors.row(row.0) == some(row.1)
-  }
-
-  prove every id: Text {
-    state.doctors.row((previous, id)) is none or rows.any(row => row.0 == (previous, id))
-  }
-
-  for at, ((_, id), doctor) in rows {
-    invariant identical(state, State { ..old state, doctors: state.doctors })
+  rows = rows_in(table, previous)
+  for at, ((_, id), row) in rows {
     invariant every key: InMatch {
       is_copied =
-        key.0 == next and not posted.has(key.1) and rows[..at].any(row => row.0.1 == key.1)
-      state.doctors.row(key)
-        == (old state).doctors.row(if is_copied { (copy previous, key.1) } else { key })
+        key.0 == next and not except.has(key.1) and rows[..at].any(done => done.0.1 == key.1)
+      table.row(key) == (old table).row(if is_copied { (copy previous, key.1) } else { key })
     }
 
-    if not posted.has(id) { state.doctors.insert((next, id), doctor) }
+    if not except.has(id) { table.insert((next, id), row) }
   }
+}
+
+// The rules keep this true of the round before, but a proof starts from any rows.
+fn has_every_region(state: State, match_id: Str) -> Bool {
+  claim if result {
+    every id: Text {
+      if state.hospitals.row((match_id, id)) is some(hospital) {
+        state.regions.row((match_id, hospital.region)) is not none
+      }
+    }
+  }
+
+  rows_in(state.hospitals, match_id)
+    .all(((_, hospital)) => { state.regions.has((match_id, hospital.region)) })
 }
 
 // A naming that wasn't returned is left behind.

@@ -4,7 +4,9 @@ import json { Json }
 import server/http { Request, Response, SignedIn, Staff }
 import server/verbs { Verbs }
 import ./accounts
-import ./state { Cap, check_same_as_removed, Code, database, Hospital, Name, Region, State }
+import ./state {
+  Cap, check_same_as_removed, Code, database, Hospital, Name, Region, rows_in, State,
+}
 
 pub fn add_routes(edit router: http.Router<Text>) {
   router.write("PUT /matches/:match_id/regions/:region", put_region)
@@ -122,13 +124,13 @@ pub fn listing(state: State, match_id: Str) -> Listing {
   earlier = state.placed_earlier(match_id)
 
   by_region = earlier.group_by(posting => posting.region)
-  regions = state.regions.all().under(match_id).to_list().map((((_, id), row)) => {
+  regions = rows_in(state.regions, match_id).map((((_, id), row)) => {
     filled: Int = by_region.get(id)?.size else 0
     ListedRegion { id, cap: row.cap, filled: if is_later { some(some(filled)) } else { none } }
   })
 
   by_hospital = earlier.group_by(posting => posting.hospital)
-  hospitals = state.hospitals.all().under(match_id).to_list().map((((_, id), row)) => {
+  hospitals = rows_in(state.hospitals, match_id).map((((_, id), row)) => {
     filled: Int? = if is_later { by_hospital.get(id)?.size else 0 } else { none }
     ListedHospital { id, name: row.name, region: row.region, capacity: row.capacity, filled }
   })

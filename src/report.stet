@@ -4,7 +4,7 @@ import ./entries { earlier_postings, is_as_entered }
 import ./market { Market, Posting }
 import ./outcome { Outcome }
 import ./promises
-import ./state { InMatch, State }
+import ./state { InMatch, rows_in, State }
 
 pub type Report {
   stable: Bool,
@@ -144,15 +144,7 @@ fn vacancies(state: State, match_id: Str, placed: [Posting]) -> List<Vacancy> {
     (by_hospital.get(id)?.size else 0) == placed.count(posting => posting.hospital == id)
   }
 
-  rows = state.hospitals.all().under(match_id).to_list()
-  prove every row in rows {
-    row.0.0 == match_id and state.hospitals.row(row.0) == some(row.1)
-  }
-
-  prove every id: Text {
-    state.hospitals.row((match_id, id)) is none or rows.any(row => row.0 == (match_id, id))
-  }
-
+  rows = rows_in(state.hospitals, match_id)
   rows.filter_map((((_, id), hospital)) => {
     posts = hospital.capacity - (by_hospital.get(id)?.size else 0)
     if posts == 0 { none } else { Vacancy { hospital: id, region: hospital.region, posts } }
@@ -161,7 +153,7 @@ fn vacancies(state: State, match_id: Str, placed: [Posting]) -> List<Vacancy> {
 
 fn intakes(state: State, match_id: Str, placed: [Posting]) -> List<RegionIntake> {
   by_region = placed.group_by(posting => posting.region)
-  state.regions.all().under(match_id).to_list().map((((_, id), region)) => {
+  rows_in(state.regions, match_id).map((((_, id), region)) => {
     RegionIntake { id, cap: region.cap, placed: by_region.get(id)?.size else 0 }
   })
 }

@@ -85,6 +85,20 @@ pub fn Doctor.identity(self) -> Identity {
 // The id of a match, and that of something in it.
 pub type InMatch = (Text, Text)
 
+// The rows that a table has for one match, in the order of their ids.
+pub fn rows_in<Row: Copy + Owned + Equal, By: store.Indexes<InMatch, Row>>(
+  table: store.Table<InMatch, Row, store.InMemory, By>,
+  match_id: Str,
+) -> List<(InMatch, Row)> {
+  // Each is a row of that match, and none is missed. Proofs about a whole match start from these.
+  claim every row in result { row.0.0 == match_id and table.row(row.0) == some(row.1) }
+  claim every id: Text {
+    table.row((match_id, id)) is none or result.any(row => row.0 == (match_id, id))
+  }
+
+  table.all().under(match_id).to_list()
+}
+
 pub data HospitalIndexes { region: store.Index<InMatch>, account: store.Index<InMatch> }
 
 pub HospitalIndexes is store.Indexes<InMatch, Hospital> {

@@ -3,7 +3,7 @@ import server/private_rows { Private }
 import ./entries { has_entered_applicants, has_entered_caps, has_entered_hospitals, is_entered }
 import ./market { Applicant, has_each_doctor_once, Hospital, Market }
 import ./packing
-import ./state { couple_key, InMatch, State }
+import ./state { couple_key, InMatch, rows_in, State }
 
 pub fn market_for(state: State, match_id: Str) -> Market {
   require state.stage_of(match_id) == some(:closed)
@@ -27,15 +27,7 @@ fn caps_in(state: State, match_id: Str) -> Map<Text, Size> {
   }
 
   var caps = Map<Text, Size>()
-  rows = state.regions.all().under(match_id).to_list()
-  prove every row in rows {
-    row.0.0 == match_id and state.regions.row(row.0) == some(row.1)
-  }
-
-  prove every id: Text {
-    state.regions.row((match_id, id)) is none or rows.any(row => row.0 == (match_id, id))
-  }
-
+  rows = rows_in(state.regions, match_id)
   for at, (key, region) in rows {
     invariant every id, cap in caps { entries.is_entered_cap(cap, state, (match_id, id)) }
     invariant every row in rows[..at] { row.1.cap is none or caps.has(row.0.1) }
@@ -57,15 +49,7 @@ fn hospitals_in(state: State, match_id: Str, applicants: [Applicant]) -> Map<Tex
   }
 
   var hospitals = Map<Text, Hospital>()
-  rows = state.hospitals.all().under(match_id).to_list()
-  prove every row in rows {
-    row.0.0 == match_id and state.hospitals.row(row.0) == some(row.1)
-  }
-
-  prove every id: Text {
-    state.hospitals.row((match_id, id)) is none or rows.any(row => row.0 == (match_id, id))
-  }
-
+  rows = rows_in(state.hospitals, match_id)
   for at, (key, hospital) in rows {
     invariant every id, each in hospitals {
       entries.is_entered_hospital(each, applicants, state, (match_id, id))
