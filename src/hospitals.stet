@@ -7,6 +7,7 @@ import ./accounts
 import ./state {
   Cap, check_same_as_removed, Code, database, Hospital, Name, Region, rows_in, State,
 }
+import ./tally { Tally }
 
 pub fn add_routes(edit router: http.Router<Text>) {
   router.write("PUT /matches/:match_id/regions/:region", put_region)
@@ -123,15 +124,15 @@ pub fn listing(state: State, match_id: Str) -> Listing {
   is_later = state.round_before(match_id) is not none
   earlier = state.placed_earlier(match_id)
 
-  by_region = earlier.group_by(posting => posting.region)
+  by_region = Tally.by_region(earlier)
   regions = rows_in(state.regions, match_id).map((((_, id), row)) => {
-    filled: Int = by_region.get(id)?.size else 0
-    ListedRegion { id, cap: row.cap, filled: if is_later { some(some(filled)) } else { none } }
+    filled: Int?? = if is_later { some(some(by_region.of(id))) } else { none }
+    ListedRegion { id, cap: row.cap, filled }
   })
 
-  by_hospital = earlier.group_by(posting => posting.hospital)
+  by_hospital = Tally.by_hospital(earlier)
   hospitals = rows_in(state.hospitals, match_id).map((((_, id), row)) => {
-    filled: Int? = if is_later { by_hospital.get(id)?.size else 0 } else { none }
+    filled: Int? = if is_later { by_hospital.of(id) } else { none }
     ListedHospital { id, name: row.name, region: row.region, capacity: row.capacity, filled }
   })
 

@@ -5,6 +5,7 @@ import ./market { Market, Posting }
 import ./outcome { Outcome }
 import ./promises
 import ./state { InMatch, rows_in, State }
+import ./tally { Tally }
 
 pub type Report {
   stable: Bool,
@@ -139,23 +140,17 @@ spec fn are_the_vacancies(
 fn vacancies(state: State, match_id: Str, placed: [Posting]) -> List<Vacancy> {
   claim are_the_vacancies(result, state, match_id, placed)
 
-  by_hospital = placed.group_by(posting => posting.hospital)
-  prove every id: Text {
-    (by_hospital.get(id)?.size else 0) == placed.count(posting => posting.hospital == id)
-  }
-
-  rows = rows_in(state.hospitals, match_id)
-  rows.filter_map((((_, id), hospital)) => {
-    posts = hospital.capacity - (by_hospital.get(id)?.size else 0)
+  filled = Tally.by_hospital(placed)
+  rows_in(state.hospitals, match_id).filter_map((((_, id), hospital)) => {
+    posts = hospital.capacity - filled.of(id)
     if posts == 0 { none } else { Vacancy { hospital: id, region: hospital.region, posts } }
   })
 }
 
 fn intakes(state: State, match_id: Str, placed: [Posting]) -> List<RegionIntake> {
-  by_region = placed.group_by(posting => posting.region)
-  rows_in(state.regions, match_id).map((((_, id), region)) => {
-    RegionIntake { id, cap: region.cap, placed: by_region.get(id)?.size else 0 }
-  })
+  filled = Tally.by_region(placed)
+  rows_in(state.regions, match_id)
+    .map((((_, id), region)) => { RegionIntake { id, cap: region.cap, placed: filled.of(id) } })
 }
 
 fn earlier_placements(state: State, match_id: Str) -> List<EarlierPlacement>? {

@@ -4,6 +4,7 @@ import ./entries { has_entered_applicants, has_entered_caps, has_entered_hospita
 import ./market { Applicant, has_each_doctor_once, Hospital, Market }
 import ./packing
 import ./state { couple_key, InMatch, rows_in, State }
+import ./tally { Tally }
 
 pub fn market_for(state: State, match_id: Str) -> Market {
   require state.stage_of(match_id) == some(:closed)
@@ -20,19 +21,14 @@ pub fn market_for(state: State, match_id: Str) -> Market {
 fn caps_in(state: State, match_id: Str) -> Map<Text, Size> {
   claim has_entered_caps(result, state, match_id)
 
-  filled = state.placed_earlier(match_id).group_by(posting => posting.region)
-  prove every id: Text {
-    (filled.get(id)?.size else 0)
-      == entries.earlier_postings(state, match_id).count(it => it.region == id)
-  }
-
+  filled = Tally.by_region(state.placed_earlier(match_id))
   var caps = Map<Text, Size>()
   rows = rows_in(state.regions, match_id)
   for at, (key, region) in rows {
     invariant every id, cap in caps { entries.is_entered_cap(cap, state, (match_id, id)) }
     invariant every row in rows[..at] { row.1.cap is none or caps.has(row.0.1) }
 
-    if region.cap is some(cap) { caps[key.1] = cap - (filled.get(key.1)?.size else 0) }
+    if region.cap is some(cap) { caps[key.1] = cap - filled.of(key.1) }
   }
 
   caps
@@ -42,12 +38,7 @@ fn hospitals_in(state: State, match_id: Str, applicants: [Applicant]) -> Map<Tex
   claim has_entered_hospitals(result, applicants, state, match_id)
 
   askers = askers_by_hospital(applicants)
-  filled = state.placed_earlier(match_id).group_by(posting => posting.hospital)
-  prove every id: Text {
-    (filled.get(id)?.size else 0)
-      == entries.earlier_postings(state, match_id).count(it => it.hospital == id)
-  }
-
+  filled = Tally.by_hospital(state.placed_earlier(match_id))
   var hospitals = Map<Text, Hospital>()
   rows = rows_in(state.hospitals, match_id)
   for at, (key, hospital) in rows {
@@ -59,7 +50,7 @@ fn hospitals_in(state: State, match_id: Str, applicants: [Applicant]) -> Map<Tex
 
     hospitals[key.1] = Hospital {
       region: hospital.region,
-      capacity: hospital.capacity - (filled.get(key.1)?.size else 0),
+      capacity: hospital.capacity - filled.of(key.1),
       ranks: ranks_of(state, key, askers, applicants),
     }
   }
