@@ -2,7 +2,7 @@
 
 An HTTP service that matches new doctors to hospitals from sealed rankings. It keeps couples' choices together and caps the intake of popular regions.
 
-At closing it runs rounds of provisional offers in an order drawn by lot, and withdraws both partners when either is displaced. If the offers loop, it tries a new order. If the best result still passes someone over, further rounds mend it with a cutoff in each hospital's ranking. A separate check then looks for justified complaints, and the result is called stable only if there are none.
+At closing it runs passes of provisional offers in an order drawn by lot, and withdraws both partners when either is displaced. If the offers loop, it tries a new order. If the best result still passes someone over, further passes mend it with a cutoff in each hospital's ranking. A separate check then looks for justified complaints, and the result is called stable only if there are none.
 
 ## Running it
 

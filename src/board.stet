@@ -1,5 +1,5 @@
 // Who holds which provisional offer, and how hospitals answer a request. Names are replaced by
-// numbers here, since each round goes through every list.
+// numbers here, since each pass goes through every list.
 part of offers
 
 data Post { hospital: Size, region: Size, rank: Size }

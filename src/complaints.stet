@@ -1,5 +1,5 @@
 // The stability check. It looks only at the rankings and the placements, and trusts nothing that
-// the rounds of offers worked out.
+// the search worked out.
 import ./market { Market, Posting }
 import ./promises {
   are_the_complaints, is_justified, is_true_complaint, is_within_caps, stands_for,

@@ -1,4 +1,4 @@
-// Rounds that mend a result in which doctors were passed over. Each hospital has a cutoff in its
+// Passes that mend a result in which doctors were passed over. Each hospital has a cutoff in its
 // ranking, and takes nobody below that, even for an empty post. If everyone holds the best choice
 // that the cutoffs admit, nobody outranks anyone.
 //
@@ -14,7 +14,7 @@ pub fn Cutoffs.new(board: Board) -> Cutoffs {
   Cutoffs { ranks: board.hospitals.map(it => it.holders.last().map(last => last.rank + 1) else 0) }
 }
 
-pub fn Cutoffs.run_round(edit self, edit board: Board, order: [Size], transfers: Transfers) {
+pub fn Cutoffs.run_pass(edit self, edit board: Board, order: [Size], transfers: Transfers) {
   // At first each hospital of a full region keeps to the share that it has. Otherwise a popular one
   // loses places to the others, and everyone there then wants to move to its empty posts.
   capacities = board.hospitals.map(hospital => hospital.capacity)
@@ -92,7 +92,7 @@ fn Cutoffs.lower(
     }
 
     // If there's room here, it's a couple that lacks a second post, and it waits for the next
-    // round.
+    // pass.
     if board.room_at(hospital, region) == 0 {
       @ranks[hospital] = rank
       return false

@@ -1,20 +1,21 @@
-// Rounds of provisional offers, after Roth and Peranson. They only propose, and what they end with
-// is checked before anyone sees it.
+// Passes of provisional offers, after Roth and Peranson. SPEC.md calls them rounds, but here a
+// round is one of a year's matches. They only propose, and what they end with is checked before
+// anyone sees it.
 part board, cutoffs
 
 import random
 import ./market { Market }
 
-// Offers that keep giving an applicant the same choice are in a loop, which a round cuts here.
+// Offers that keep giving an applicant the same choice are in a loop, which a pass cuts here.
 const max_repeats = 30
 
-// How often in a round a couple may leave one pair for a better one. That cuts most loops sooner,
+// How often in a pass a couple may leave one pair for a better one. That cuts most loops sooner,
 // and at a point where the couple still has posts.
 const max_moves_up = 2
 
 // Where most applicants are couples, each move sets off more than one other. So after this many
-// steps a round leaves emptied posts for the next one.
-const max_steps_per_round = 300_000_000
+// steps a pass leaves emptied posts for the next one.
+const max_steps_per_pass = 300_000_000
 
 // Returns an order for the applicants, and draws the order in which a region's hospitals are asked
 // to use a place that has come free.
@@ -27,23 +28,24 @@ pub fn Board.draw_lots(edit self, edit lottery: random.Rng) -> List<Size> {
 
 // Each applicant in turn takes the best choice that will have it, and all that follows from that
 // is settled before the next one's turn. Returns its steps, which are the list entries it read.
-pub fn Board.run_round(
+pub fn Board.run_pass(
   edit self,
   order: [Size],
   transfers: Transfers,
-  max_steps: Int = max_steps_per_round,
+  max_steps: Int = max_steps_per_pass,
 ) -> ignorable Int {
-  var round = Round { max_steps }
+  var pass = Pass { max_steps }
   for applicant in order {
     @has_applied[applicant] = true
-    round.apply(edit self, applicant, transfers)
-    round.settle(edit self)
+    pass.apply(edit self, applicant, transfers)
+    pass.settle(edit self)
   }
 
-  round.steps
+  pass.steps
 }
 
-type Round {
+// One pass through all the applicants.
+type Pass {
   max_steps: Int,
   steps: Int = 0,
   acceptances: Map<(Size, Size), Int> = Map(),  // by applicant and choice
@@ -53,9 +55,9 @@ type Round {
   regions_to_fill: List<Size> = [],
 }
 
-// Empty posts go to their best candidates before the displaced look for new ones. The other way
-// round, the displaced take posts that they're about to lose, and a large match never settles.
-fn Round.settle(edit self, edit board: Board) {
+// Empty posts go to their best candidates before the displaced look for new ones. Otherwise the
+// displaced take posts that they're about to lose, and a large match never settles.
+fn Pass.settle(edit self, edit board: Board) {
   loop {
     if @hospitals_to_fill.pop() is some(hospital) {
       @recruit(edit board, hospital)
@@ -73,7 +75,7 @@ fn Round.settle(edit self, edit board: Board) {
 }
 
 // The applicant goes down its list, as far as what it holds, until it's accepted.
-fn Round.apply(edit self, edit board: Board, applicant: Size, transfers: Transfers) {
+fn Pass.apply(edit self, edit board: Board, applicant: Size, transfers: Transfers) {
   for choice in 0..board.preferred_count(applicant) {
     @steps += 1
     if @offer(board, applicant, choice, transfers) is some(replacements) {
@@ -84,7 +86,7 @@ fn Round.apply(edit self, edit board: Board, applicant: Size, transfers: Transfe
 
 // The hospital calls the best candidate that it would take and who would come. It leaves out those
 // who haven't applied yet, or the result would favor the hospitals' wishes over the doctors'.
-fn Round.recruit(edit self, edit board: Board, hospital: Size) {
+fn Pass.recruit(edit self, edit board: Board, hospital: Size) {
   if @steps >= @max_steps { return }
   candidates = board.hospitals[hospital].candidates
   best = candidates.find_where(candidate => {
@@ -99,7 +101,7 @@ fn Round.recruit(edit self, edit board: Board, hospital: Size) {
   @apply(edit board, applicant, :refused)
 }
 
-fn Round.offer(
+fn Pass.offer(
   self,
   board: Board,
   applicant: Size,
@@ -115,7 +117,7 @@ fn Round.offer(
   replacements
 }
 
-fn Round.accept(
+fn Pass.accept(
   edit self,
   edit board: Board,
   applicant: Size,

@@ -4,9 +4,9 @@ import ./samples { couple, hospital, market_of, single, small_market }
 
 fn in_order(market: Market) -> List<Size> { List.filled_by(market.applicants.size, at => at) }
 
-fn after_a_round(market: Market) -> Text {
+fn after_a_pass(market: Market) -> Text {
   var board = Board(market)
-  board.run_round(in_order(market), :refused)
+  board.run_pass(in_order(market), :refused)
   placement.place(market, board.picks())
     .map(posting => "{posting.doctor}:{posting.hospital}")
     .join(" ")
@@ -22,7 +22,7 @@ test "when one partner is displaced both are withdrawn, and the post they left i
     ],
     [couple("ann", "bo", "royal+mercy hill+hill"), single("cy", "mercy"), single("di", "royal")],
   )
-  expect after_a_round(market) == "ann:hill bo:hill cy:mercy di:royal"
+  expect after_a_pass(market) == "ann:hill bo:hill cy:mercy di:royal"
 }
 
 test "a region's cap sends the lowest-ranked doctor to a rural post" {
@@ -31,7 +31,7 @@ test "a region's cap sends the lowest-ranked doctor to a rural post" {
     [hospital("royal", "city", 3, "cy bo ann"), hospital("hill", "rural", 3, "ann bo cy")],
     ["ann", "bo", "cy"].map(doctor => single(doctor, "gone royal hill")),
   )
-  expect after_a_round(market) == "ann:hill bo:royal cy:royal"
+  expect after_a_pass(market) == "ann:hill bo:royal cy:royal"
 }
 
 test "a couple that replaces a couple displaces nobody else" {
@@ -40,16 +40,16 @@ test "a couple that replaces a couple displaces nobody else" {
     [hospital("royal", "city", 3, "ann bo eve cy di")],
     [single("eve", "royal"), couple("cy", "di", "royal+royal"), couple("ann", "bo", "royal+royal")],
   )
-  expect after_a_round(market) == "eve:royal ann:royal bo:royal"
+  expect after_a_pass(market) == "eve:royal ann:royal bo:royal"
 }
 
-test "of two stable results, a round gives the one that the doctors prefer" {
+test "of two stable results, a pass gives the one that the doctors prefer" {
   market = market_of(
     [],
     [hospital("royal", "city", 1, "bo ann"), hospital("hill", "rural", 1, "ann bo")],
     [single("ann", "royal hill"), single("bo", "hill royal")],
   )
-  expect after_a_round(market) == "ann:royal bo:hill"
+  expect after_a_pass(market) == "ann:royal bo:hill"
 }
 
 test "a place that a couple leaves in a full region goes to another of its hospitals" {
@@ -62,35 +62,35 @@ test "a place that a couple leaves in a full region goes to another of its hospi
     ],
     [couple("ann", "bo", "royal+hill"), single("cy", "mercy"), single("di", "hill")],
   )
-  expect after_a_round(market) == "cy:mercy di:hill"
+  expect after_a_pass(market) == "cy:mercy di:hill"
 }
 
-test "without couples or regional caps, one round is stable" {
+test "without couples or regional caps, one pass is stable" {
   for seed in 0..2_000 {
     market = small_market(seed, has_couples: false, has_caps: false)
     var board = Board(market)
-    board.run_round(in_order(market), :refused)
+    board.run_pass(in_order(market), :refused)
     expect complaints.find(market, placement.place(market, board.picks())).is_empty()
   }
 }
 
-test "every round keeps the caps, and one that starts with no complaints changes nothing" {
+test "every pass keeps the caps, and one that starts with no complaints changes nothing" {
   for seed in 0..3_000 {
     market = small_market(seed)
     var board = Board(market)
     for _ in 0..5 {
       before = board.picks()
       is_stable = complaints.find(market, placement.place(market, before)).is_empty()
-      board.run_round(in_order(market), :allowed)
+      board.run_pass(in_order(market), :allowed)
       if is_stable { expect board.picks() == before }
     }
   }
 }
 
-// A board on which one round of offers has run, and has left its emptied posts unfilled.
+// A board on which one pass of offers has run, and has left its emptied posts unfilled.
 fn unsettled_board(market: Market) -> Board {
   var board = Board(market)
-  board.run_round(in_order(market), :allowed, max_steps: 0)
+  board.run_pass(in_order(market), :allowed, max_steps: 0)
   board
 }
 
@@ -109,13 +109,13 @@ test "once cutoffs have displaced all whom they will, nobody outranks anyone" {
   expect mended > 0
 }
 
-test "every round of cutoffs keeps the lists and the caps, and leaves the capacities as they were" {
+test "every pass of cutoffs keeps the lists and the caps, and leaves the capacities as they were" {
   for seed in 0..3_000 {
     market = small_market(seed)
     var board = unsettled_board(market), cutoffs = Cutoffs(board)
     capacities = board.hospitals.map(it => it.capacity)
     for transfers in Transfers.all {
-      cutoffs.run_round(edit board, in_order(market), transfers)
+      cutoffs.run_pass(edit board, in_order(market), transfers)
       _ = placement.place(market, board.picks())
       expect board.hospitals.map(it => it.capacity) == capacities
     }

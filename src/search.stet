@@ -1,4 +1,4 @@
-// Runs rounds of offers until nobody has a complaint, and starts again in a new order if they loop.
+// Runs passes of offers until nobody has a complaint, and starts again in a new order if they loop.
 // With couples or regional caps there may be no stable result, so it keeps the best that it sees.
 // If that passes anyone over, it tries to mend it.
 import random
@@ -6,10 +6,10 @@ import ./market { Market }
 import ./offers { Board, Cutoffs, Transfers }
 
 const max_orders = 20
-const max_rounds_per_phase = 6
-const max_mending_rounds_per_phase = 15
+const max_passes_per_phase = 6
+const max_mending_passes_per_phase = 15
 
-// No round of offers starts after this many steps. A clock would make the result depend on the
+// No pass of offers starts after this many steps. A clock would make the result depend on the
 // machine.
 const max_steps_in_all = 1_000_000_000
 
@@ -30,7 +30,7 @@ pub fn propose(market: Market, seed: Int, max_steps: Int = max_steps_in_all) -> 
     orders_tried += 1
   }
 
-  var best = search.best else panic("a round was run")
+  var best = search.best else panic("a pass was run")
   if best.complainants.0 > 0 { mend(edit best, empty, edit lottery) }
   Proposal { picks: best.picks, orders_tried }
 }
@@ -41,8 +41,8 @@ fn mend(edit best: Standing, take board: Board, edit lottery: random.Rng) {
   board.hold_all(best.picks)
   var cutoffs = Cutoffs(board)
   for transfers in phases {
-    for _ in 0..max_mending_rounds_per_phase {
-      cutoffs.run_round(edit board, order, transfers)
+    for _ in 0..max_mending_passes_per_phase {
+      cutoffs.run_pass(edit board, order, transfers)
       standing = Standing(board)
       if standing.complainants < best.complainants { best = standing }
     }
@@ -55,11 +55,11 @@ fn Search.is_over(self) -> Bool {
   @best is some(best) and (best.complainants == (0, 0) or @steps_left <= 0)
 }
 
-// Runs rounds until one ends as an earlier one did.
+// Runs passes until one ends as an earlier one did.
 fn Search.run_phase(edit self, edit board: Board, order: [Size], transfers: Transfers) {
   var seen = List<List<Size?>>()
-  while seen.size < max_rounds_per_phase and not @is_over() {
-    @steps_left -= board.run_round(order, transfers)
+  while seen.size < max_passes_per_phase and not @is_over() {
+    @steps_left -= board.run_pass(order, transfers)
     standing = Standing(board)
     if seen.has(standing.picks) { return }
     seen.push(standing.picks)
@@ -68,7 +68,7 @@ fn Search.run_phase(edit self, edit board: Board, order: [Size], transfers: Tran
   }
 }
 
-// How things stand after a round. `complainants` first counts those who are passed over, which is
+// How things stand after a pass. `complainants` first counts those who are passed over, which is
 // any complaint but a move within a region, and then counts them all.
 type Standing { picks: List<Size?>, complainants: (Int, Int) }
 

@@ -35,7 +35,7 @@ test "the search counts complainants, and those who are passed over, as the chec
     market = small_market(seed)
     var board = Board(market)
     for applicant in 0..market.applicants.size {
-      board.run_round([applicant], :refused)
+      board.run_pass([applicant], :refused)
       found = complaints.find(market, placement.place(market, board.picks()))
       expect board.complainant_count(:allowed) == found.size
       expect board.complainant_count(:refused)
@@ -73,7 +73,7 @@ test "in small markets a stable result is found if there is one, though it may t
   expect found_by_retry > 0
 }
 
-test "a search or a round that runs out of steps still keeps the lists and the caps" {
+test "a search or a pass that runs out of steps still keeps the lists and the caps" {
   for seed in 0..500 {
     market = small_market(seed)
     proposal = propose(market, seed, max_steps: 0)
@@ -82,7 +82,7 @@ test "a search or a round that runs out of steps still keeps the lists and the c
 
     var board = Board(market), lottery = random.new(seed)
     order = board.draw_lots(edit lottery)
-    board.run_round(order, :refused, max_steps: 0)
+    board.run_pass(order, :refused, max_steps: 0)
     _ = placement.place(market, board.picks())
   }
 }
