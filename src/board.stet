@@ -19,7 +19,10 @@ data Region { cap: Size?, intake: Int = 0, hospitals: List<Size> = [] }
 // For each post of a choice, whether its hospital lets its lowest-ranked doctor go to make room.
 type Replacements = [Bool; 2]
 
-const fewest_first: [Replacements] = [[false, false], [true, false], [false, true], [true, true]]
+// The ways to make room for a choice. Those that let the fewest doctors go come first, so that an
+// empty post is used before anyone is displaced. A single doctor has no second post.
+const ways_for_one: [Replacements] = [[false, false], [true, false]]
+const ways_for_two: [Replacements] = [[false, false], [true, false], [false, true], [true, true]]
 
 // Whether an applicant may take an empty post in a full region, by giving up a place there.
 pub type Transfers = refused | allowed
@@ -83,8 +86,21 @@ pub fn Board.picks(self) -> List<Size?> {
   )
 }
 
-// How many applicants would be accepted somewhere that they prefer.
-pub fn Board.complainant_count(self, transfers: Transfers) -> Int {
+// How many applicants would be accepted somewhere that they prefer. Fewer is better, and
+// `passed_over` is compared first.
+pub data Complainants {
+  passed_over: Int,  // those with any complaint but a move within a region
+  in_all: Int,
+}
+
+pub Complainants is Ordered
+
+// A move within a region is just what takes a transfer, so refusing transfers leaves those out.
+pub fn Board.complainants(self) -> Complainants {
+  Complainants { passed_over: @count_accepted(:refused), in_all: @count_accepted(:allowed) }
+}
+
+fn Board.count_accepted(self, transfers: Transfers) -> Int {
   var count = 0
   for applicant in 0..@held.size {
     for choice in 0..@preferred_count(applicant) {
@@ -116,7 +132,8 @@ fn Board.answer(self, applicant: Size, choice: Size, transfers: Transfers) -> Re
     if is_below_all and not @has_empty_post(post, transfers) { return none }
   }
 
-  fewest_first[..1 << wanted.size].first_where(replacements => {
+  ways = if wanted.size == 1 { ways_for_one } else { ways_for_two }
+  ways.first_where(replacements => {
     @has_room(applicant, wanted, replacements, transfers)
       and @outranks(applicant, wanted, replacements)
   })

@@ -6,12 +6,13 @@
 // than it settles. Here all displacing comes before any refilling, and each can go only one way.
 part of offers
 
-// For each hospital, the best rank that it doesn't admit.
-pub type Cutoffs { ranks: List<Size> }
+// A hospital's depth is how many places at the top of its ranking it admits. Ranks count from 0, so
+// it admits those that are less than its depth.
+pub type Cutoffs { depths: List<Size> }
 
 // Each hospital begins by admitting down to the lowest doctor that it holds.
 pub fn Cutoffs.new(board: Board) -> Cutoffs {
-  Cutoffs { ranks: board.hospitals.map(it => it.holders.last().map(last => last.rank + 1) else 0) }
+  Cutoffs { depths: board.hospitals.map(it => it.holders.last().map(last => last.rank + 1) else 0) }
 }
 
 pub fn Cutoffs.run_pass(edit self, edit board: Board, order: [Size], transfers: Transfers) {
@@ -33,11 +34,11 @@ pub fn Cutoffs.run_pass(edit self, edit board: Board, order: [Size], transfers: 
 }
 
 fn Cutoffs.admit(self, wanted: [Post]) -> Bool {
-  wanted.all(post => post.rank < @ranks[post.hospital])
+  wanted.all(post => post.rank < @depths[post.hospital])
 }
 
-// Everyone takes the best choice that admits them, and a hospital that's then over a cap raises its
-// cutoff past its lowest doctor. This ends because cutoffs only rise.
+// Everyone takes the best choice that admits them, and a hospital that's then over a cap cuts its
+// depth to leave out its lowest doctor. This ends because depths only shrink.
 fn Cutoffs.displace(edit self, edit board: Board, order: [Size]) {
   var waiting = order.reversed()
   while waiting.pop() is some(applicant) {
@@ -48,7 +49,7 @@ fn Cutoffs.displace(edit self, edit board: Board, order: [Size]) {
     for post in copy board.posts_of(applicant) {
       while board.held[applicant] is not none and board.room_at(post.hospital, post.region) < 0 {
         lowest = board.hospitals[post.hospital].holders.last() else panic("it holds the applicant")
-        @ranks[post.hospital] = lowest.rank
+        @depths[post.hospital] = lowest.rank
         waiting.push(lowest.applicant)
         _ = board.withdraw(lowest.applicant)
       }
@@ -64,24 +65,24 @@ fn Cutoffs.refill(edit self, edit board: Board, transfers: Transfers) {
     has_moved = false
     for region in 0..board.regions.size {
       for hospital in copy board.regions[region].hospitals {
-        while @lower(edit board, hospital, region, transfers) { has_moved = true }
+        while @admit_next(edit board, hospital, region, transfers) { has_moved = true }
       }
     }
   }
 }
 
-// Lowers a hospital's cutoff to the next candidate who would come, and returns whether they did.
-fn Cutoffs.lower(
+// Extends a hospital's depth to the next candidate who would come, and returns whether they did.
+fn Cutoffs.admit_next(
   edit self,
   edit board: Board,
   hospital: Size,
   region: Size,
   transfers: Transfers,
 ) -> Bool {
-  start = board.hospitals[hospital].candidates.partition_point(it => it.rank < @ranks[hospital])
+  start = board.hospitals[hospital].candidates.partition_point(it => it.rank < @depths[hospital])
   for at in start..board.hospitals[hospital].candidates.size {
     Candidate { rank, applicant, choice } = board.hospitals[hospital].candidates[at]
-    @ranks[hospital] = rank + 1
+    @depths[hospital] = rank + 1
     if choice >= board.preferred_count(applicant) { continue }
     wanted = board.lists[applicant][choice].posts
     if not @admit(wanted) { continue }
@@ -94,7 +95,7 @@ fn Cutoffs.lower(
     // If there's room here, it's a couple that lacks a second post, and it waits for the next
     // pass.
     if board.room_at(hospital, region) == 0 {
-      @ranks[hospital] = rank
+      @depths[hospital] = rank
       return false
     }
   }

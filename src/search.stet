@@ -3,7 +3,7 @@
 // If that passes anyone over, it tries to mend it.
 import random
 import ./market { Market }
-import ./offers { Board, Cutoffs, Transfers }
+import ./offers { Board, Complainants, Cutoffs, Transfers }
 
 const max_orders = 20
 const max_passes_per_phase = 6
@@ -31,7 +31,7 @@ pub fn propose(market: Market, seed: Int, max_steps: Int = max_steps_in_all) -> 
   }
 
   var best = search.best else panic("a pass was run")
-  if best.complainants.0 > 0 { mend(edit best, empty, edit lottery) }
+  if best.complainants.passed_over > 0 { mend(edit best, empty, edit lottery) }
   Proposal { picks: best.picks, orders_tried }
 }
 
@@ -52,7 +52,7 @@ fn mend(edit best: Standing, take board: Board, edit lottery: random.Rng) {
 type Search { steps_left: Int, best: Standing? = none }
 
 fn Search.is_over(self) -> Bool {
-  @best is some(best) and (best.complainants == (0, 0) or @steps_left <= 0)
+  @best is some(best) and (best.complainants.in_all == 0 or @steps_left <= 0)
 }
 
 // Runs passes until one ends as an earlier one did.
@@ -68,13 +68,9 @@ fn Search.run_phase(edit self, edit board: Board, order: [Size], transfers: Tran
   }
 }
 
-// How things stand after a pass. `complainants` first counts those who are passed over, which is
-// any complaint but a move within a region, and then counts them all.
-type Standing { picks: List<Size?>, complainants: (Int, Int) }
+// How things stand after a pass.
+type Standing { picks: List<Size?>, complainants: Complainants }
 
 fn Standing.new(board: Board) -> Standing {
-  Standing {
-    picks: board.picks(),
-    complainants: (board.complainant_count(:refused), board.complainant_count(:allowed)),
-  }
+  Standing { picks: board.picks(), complainants: board.complainants() }
 }

@@ -37,11 +37,15 @@ test "the search counts complainants, and those who are passed over, as the chec
     for applicant in 0..market.applicants.size {
       board.run_pass([applicant], :refused)
       found = complaints.find(market, placement.place(market, board.picks()))
-      expect board.complainant_count(:allowed) == found.size
-      expect board.complainant_count(:refused)
-        == found.count(it => it.ground != :move_within_region)
+      passed_over = found.count(it => it.ground != :move_within_region)
+      expect board.complainants() == Complainants { passed_over, in_all: found.size }
     }
   }
+}
+
+test "passing fewer over is better, however many would like to move" {
+  expect Complainants { passed_over: 0, in_all: 9 } < Complainants { passed_over: 1, in_all: 1 }
+  expect Complainants { passed_over: 1, in_all: 1 } < Complainants { passed_over: 1, in_all: 2 }
 }
 
 // Tries every way to place the applicants from `next` on.
