@@ -21,12 +21,12 @@ fn keep_for_hospital(
   hospital: Str,
 ) -> Response {
   database.write(request, caller, (state, tx) => {
-    keep_doctors(edit state, access.writer_for(tx), (match_id, hospital))
+    keep_hospital_ranking(edit state, access.writer_for(tx), (match_id, hospital))
     Reply.respond(rankings.of_hospital(state, caller, match_id, hospital))
   })
 }
 
-fn keep_doctors(edit state: State, writer: Viewer, hospital: InMatch) {
+fn keep_hospital_ranking(edit state: State, writer: Viewer, hospital: InMatch) {
   claim succeeds
     == old (state.hospitals.row(hospital)?.account.id == some(writer.id())
       and state.stage_of(hospital.0) == some(:open)
@@ -57,6 +57,8 @@ fn keep_doctors(edit state: State, writer: Viewer, hospital: InMatch) {
   prove contents(some(earlier)) is some(was) and identical(was, ranked)
   kept = thinned(ranked, doctor => state.doctors.has((hospital.0, doctor.code())))
   prove kept == ranked.filter(id => state.doctors.row((hospital.0, id.code())) is not none)
+
+  // allow(slow-guard): it looks once for repeats, as sealing the same ranking would.
   state.hospital_rankings.put(hospital, Private(writer.id(), kept))
 }
 
@@ -67,12 +69,12 @@ fn keep_for_doctor(
   doctor: Str,
 ) -> Response {
   database.write(request, caller, (state, tx) => {
-    keep_hospitals(edit state, access.writer_for(tx), (match_id, doctor))
+    keep_doctor_ranking(edit state, access.writer_for(tx), (match_id, doctor))
     Reply.respond(rankings.of_doctor(state, caller, match_id, doctor))
   })
 }
 
-fn keep_hospitals(edit state: State, writer: Viewer, doctor: InMatch) {
+fn keep_doctor_ranking(edit state: State, writer: Viewer, doctor: InMatch) {
   claim succeeds
     == old (state.doctors.row(doctor)?.account.id == some(writer.id())
       and state.stage_of(doctor.0) == some(:open)
@@ -102,6 +104,8 @@ fn keep_hospitals(edit state: State, writer: Viewer, doctor: InMatch) {
   prove contents(some(earlier)) is some(was) and identical(was, ranked)
   kept = thinned(ranked, hospital => state.hospitals.has((doctor.0, hospital)))
   prove kept == ranked.filter(id => state.hospitals.row((doctor.0, id)) is not none)
+
+  // allow(slow-guard): it looks once for repeats, among at most 100 hospitals.
   state.doctor_rankings.put(doctor, Private(writer.id(), kept))
 }
 
@@ -112,12 +116,12 @@ fn keep_for_couple(
   doctor: Str,
 ) -> Response {
   database.write(request, caller, (state, tx) => {
-    keep_pairs(edit state, access.writer_for(tx), (match_id, doctor))
+    keep_joint_ranking(edit state, access.writer_for(tx), (match_id, doctor))
     Reply.respond(couples.joint_ranking(state, caller, match_id, doctor))
   })
 }
 
-fn keep_pairs(edit state: State, writer: Viewer, doctor: InMatch) {
+fn keep_joint_ranking(edit state: State, writer: Viewer, doctor: InMatch) {
   claim succeeds
     == old (state.doctors.row(doctor)?.account.id == some(writer.id())
       and state.stage_of(doctor.0) == some(:open)

@@ -15,12 +15,12 @@ pub type Step =
   | rank_pairs(doctor: Text, pairs: List<List<Text>>)
   | name_partner(doctor: Text, partner: Text)
   | drop_partner(doctor: Text)
-  | keep_doctors(hospital: Text)
-  | keep_hospitals(doctor: Text)
-  | keep_pairs(doctor: Text)
+  | keep_for_hospital(hospital: Text)
+  | keep_for_doctor(doctor: Text)
+  | keep_for_couple(doctor: Text)
 
 pub fn Step.is_keeping(self) -> Bool {
-  self is :keep_doctors(_) | :keep_hospitals(_) | :keep_pairs(_)
+  self is :keep_for_hospital(_) | :keep_for_doctor(_) | :keep_for_couple(_)
 }
 
 pub fn Step.is_planning(self) -> Bool {
@@ -90,8 +90,8 @@ pub fn Ledger.filled_in(self, region: Str) -> Int {
 // Who should send this step. It's the planner for an entry that isn't there.
 pub fn Ledger.sender(self, step: Step) -> Text {
   account = match step {
-    :rank_doctors(id, _) | :keep_doctors(id) => @hospitals.get(id)?.account
-    :keep_hospitals(id) | :keep_pairs(id) => @doctors.get(id)?.account
+    :rank_doctors(id, _) | :keep_for_hospital(id) => @hospitals.get(id)?.account
+    :keep_for_doctor(id) | :keep_for_couple(id) => @doctors.get(id)?.account
     :rank_hospitals(id, _) | :rank_pairs(id, _) | :name_partner(id, _) | :drop_partner(id) =>
       @doctors.get(id)?.account
     else => none
@@ -181,20 +181,20 @@ pub fn Ledger.apply(edit self, step: Step) -> Int {
       if not @doctors.has(id) { return 404 }
       @part(id)
     }
-    :keep_doctors(id) => {
+    :keep_for_hospital(id) => {
       if not @hospitals.has(id) { return 404 }
       was = @before.hospitals.get(id) else return 409
       if was.account != @hospitals[id].account { return 409 }
       @hospitals[id].ranking = (was.ranking else return 409).filter(doctor => @doctors.has(doctor))
     }
-    :keep_hospitals(id) => {
+    :keep_for_doctor(id) => {
       if not @doctors.has(id) { return 404 }
       was = @before.doctors.get(id) else return 409
       if was.account != @doctors[id].account { return 409 }
       @doctors[id].ranking =
         (was.ranking else return 409).filter(hospital => @hospitals.has(hospital))
     }
-    :keep_pairs(id) => {
+    :keep_for_couple(id) => {
       if not @doctors.has(id) { return 404 }
       couple: List<Text> = [id, @partner_of(id) else return 409]
       was = @before.joint_rankings.first_where(it => it.doctors.sorted() == couple.sorted())
@@ -319,8 +319,8 @@ pub fn Ledger.later_steps(self, edit rng: random.Rng) -> List<Step> {
     if planned.partner_of(id) is not none { steps.push(rank_pairs(edit rng, id, hospitals)) }
   }
 
-  var keeps = hospitals.map(id => Step.keep_doctors(id))
-  for id in doctors { keeps.append([:keep_hospitals(id), :keep_pairs(id)]) }
+  var keeps = hospitals.map(id => Step.keep_for_hospital(id))
+  for id in doctors { keeps.append([:keep_for_doctor(id), :keep_for_couple(id)]) }
   steps.append(keeps.filter(_ => rng.below(3) == 0))
   steps
 }
@@ -353,7 +353,7 @@ fn random_change(edit rng: random.Rng) -> List<Step> {
     [:drop_partner(doctor)],
     [:name_partner(doctor, other), :name_partner(other, doctor)],
     form_couple(edit rng, doctor, other),
-    [:keep_doctors(hospital), :keep_hospitals(doctor), :keep_pairs(doctor)],
+    [:keep_for_hospital(hospital), :keep_for_doctor(doctor), :keep_for_couple(doctor)],
   ]
   changes[rng.below(changes.size)]
 }

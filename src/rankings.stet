@@ -6,7 +6,7 @@ import server/private_rows { Private }
 import server/verbs { Verbs }
 import ./access
 import ./packing { PackedCode }
-import ./state { Code, database, DoctorList, has_no_repeats, HospitalList, State }
+import ./state { database, DoctorList, HospitalList, SentDoctorList, State }
 
 pub fn add_routes(edit router: http.Router<Text>) {
   // There's room to rank every doctor.
@@ -19,9 +19,7 @@ pub fn add_routes(edit router: http.Router<Text>) {
   router.read("GET /matches/:match_id/doctors/:doctor/ranking", show_to_doctor)
 }
 
-type Doctors = List<Code> where has_no_repeats(it), "must not repeat a doctor"
-
-pub data HospitalRanking is Json { doctors: Doctors }
+pub data HospitalRanking is Json { doctors: SentDoctorList }
 
 fn seal_for_hospital(
   caller: SignedIn<Text>,
@@ -59,6 +57,8 @@ pub fn of_hospital(
   hospital: Str,
 ) -> HospitalRanking {
   sealed = error.found(state.hospital_rankings.get((match_id, hospital)))
+
+  // allow(slow-guard): it checks each unpacked id once, and the reply has to list them all anyway.
   HospitalRanking { doctors: access.viewer_for(caller).unseal(sealed).map(doctor => doctor.code()) }
 }
 

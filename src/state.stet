@@ -28,7 +28,11 @@ pub type Name = Text
 pub type Cap = Int where 0 <= it <= 1_000_000
 
 // Rankings begin with the most wanted, and have no ties.
+//
+// A hospital's has two forms, since only it is long enough to be worth packing. It's stored as a
+// DoctorList. Requests and replies have plain ids, so that a refusal says what's wrong with one.
 pub type DoctorList = List<PackedCode> where has_no_repeats(it)
+pub type SentDoctorList = List<Code> where has_no_repeats(it), "must not repeat a doctor"
 
 pub type HospitalList = List<Code>
   where it.size <= 100 and has_no_repeats(it), "must have at most 100 hospitals, all different"

@@ -121,9 +121,9 @@ pub fn request_for(step: Step) -> (Text, Text?) {
     :name_partner(id, partner) =>
       ("doctors/{id}/partner", json.object().put("partner", partner).finish())
     :drop_partner(id) => ("doctors/{id}/partner", none)
-    :keep_doctors(id) => ("hospitals/{id}/ranking", none)
-    :keep_hospitals(id) => ("doctors/{id}/ranking", none)
-    :keep_pairs(id) => ("doctors/{id}/joint-ranking", none)
+    :keep_for_hospital(id) => ("hospitals/{id}/ranking", none)
+    :keep_for_doctor(id) => ("doctors/{id}/ranking", none)
+    :keep_for_couple(id) => ("doctors/{id}/joint-ranking", none)
   }
 }
 
