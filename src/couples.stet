@@ -97,7 +97,7 @@ pub fn joint_ranking(
   JointRanking { pairs: turned.map(pair => Pair { own: pair.0, partner: pair.1 }) }
 }
 
-// Pairs are stored as the partner with the lower code sees them. This converts in both directions.
+// Pairs are stored as the partner with the lower id sees them. This converts in both directions.
 fn turned_for(doctor: Str, partner: Str, pair: (Text, Text)) -> (Text, Text) {
   if doctor < partner { pair } else { (pair.1, pair.0) }
 }

@@ -23,15 +23,6 @@ pub fn Step.is_keeping(self) -> Bool {
   self is :keep_for_hospital(_) | :keep_for_doctor(_) | :keep_for_couple(_)
 }
 
-pub fn Step.is_planning(self) -> Bool {
-  self is :put_region(..)
-    | :put_hospital(..)
-    | :put_doctor(..)
-    | :remove_region(_)
-    | :remove_hospital(_)
-    | :remove_doctor(_)
-}
-
 pub data Hospital {
   region: Text,
   capacity: Int,
@@ -265,27 +256,25 @@ pub fn Ledger.entries(self) -> Entries {
 
 // ## Drawing steps
 
-// Regions, hospitals and doctors share their codes, and one code begins another.
-const region_codes: List<Text> = ["1", "10"]
-const hospital_codes: List<Text> = ["1", "10", "2", "3"]
-const doctor_codes: List<Text> = ["1", "10", "2", "3", "4", "5"]
+// Regions, hospitals and doctors share their ids, and one id begins another.
+const region_ids: List<Text> = ["1", "10"]
+const hospital_ids: List<Text> = ["1", "10", "2", "3"]
+const doctor_ids: List<Text> = ["1", "10", "2", "3", "4", "5"]
 pub const accounts: List<Text> = ["ann", "bo"]
 const names: List<Text> = ["Lee", "Kim"]
 
 // A whole match with two couples, and then changes of every kind, some of which are refused.
 pub fn random_steps(edit rng: random.Rng) -> List<Step> {
-  var steps = region_codes.map(id => put_region(edit rng, id))
-  for id in hospital_codes { steps.push(put_hospital(edit rng, id)) }
-  for id in doctor_codes { steps.push(put_doctor(edit rng, id)) }
-  for id in hospital_codes {
-    steps.push(:rank_doctors(id, most_of(edit rng, doctor_codes)))
+  var steps = region_ids.map(id => put_region(edit rng, id))
+  for id in hospital_ids { steps.push(put_hospital(edit rng, id)) }
+  for id in doctor_ids { steps.push(put_doctor(edit rng, id)) }
+  for id in hospital_ids { steps.push(:rank_doctors(id, most_of(edit rng, doctor_ids))) }
+
+  for id in doctor_ids {
+    steps.push(:rank_hospitals(id, most_of(edit rng, hospital_ids)))
   }
 
-  for id in doctor_codes {
-    steps.push(:rank_hospitals(id, most_of(edit rng, hospital_codes)))
-  }
-
-  var shuffled = doctor_codes
+  var shuffled = doctor_ids
   rng.shuffle(edit shuffled)
   for couple in shuffled[..4].chunks(2) {
     steps.append(form_couple(edit rng, couple[0], couple[1]))
@@ -300,7 +289,7 @@ pub fn random_steps(edit rng: random.Rng) -> List<Step> {
 pub fn Ledger.later_steps(self, edit rng: random.Rng) -> List<Step> {
   var steps = List<Step>(), planned = copy self
   for _ in 0..rng.below(12) { steps.append(random_change(edit rng)) }
-  for id in most_of(edit rng, region_codes) {
+  for id in most_of(edit rng, region_ids) {
     steps.push(:put_region(id, max(@filled_in(id) + rng.below(5) - 1, 0)))
   }
 
@@ -326,11 +315,11 @@ pub fn Ledger.later_steps(self, edit rng: random.Rng) -> List<Step> {
 }
 
 fn random_change(edit rng: random.Rng) -> List<Step> {
-  (region, hospital) = (one_of(edit rng, region_codes), one_of(edit rng, hospital_codes))
-  (doctor, other) = (one_of(edit rng, doctor_codes), one_of(edit rng, doctor_codes))
+  (region, hospital) = (one_of(edit rng, region_ids), one_of(edit rng, hospital_ids))
+  (doctor, other) = (one_of(edit rng, doctor_ids), one_of(edit rng, doctor_ids))
   enroll = put_doctor(edit rng, doctor)
-  rank_doctors = Step.rank_doctors(hospital, most_of(edit rng, doctor_codes))
-  rank_hospitals = Step.rank_hospitals(doctor, most_of(edit rng, hospital_codes))
+  rank_doctors = Step.rank_doctors(hospital, most_of(edit rng, doctor_ids))
+  rank_hospitals = Step.rank_hospitals(doctor, most_of(edit rng, hospital_ids))
   changes: List<List<Step>> = [
     [put_region(edit rng, region)],
     [put_hospital(edit rng, hospital)],
@@ -364,7 +353,7 @@ fn put_region(edit rng: random.Rng, id: Text) -> Step {
 
 fn put_hospital(edit rng: random.Rng, id: Text) -> Step {
   (account, name) = (one_of(edit rng, accounts), one_of(edit rng, names))
-  :put_hospital(id, one_of(edit rng, region_codes), rng.below(4), account, name)
+  :put_hospital(id, one_of(edit rng, region_ids), rng.below(4), account, name)
 }
 
 fn put_doctor(edit rng: random.Rng, id: Text) -> Step {
@@ -386,7 +375,7 @@ fn form_couple(edit rng: random.Rng, one: Text, other: Text) -> List<Step> {
   [:name_partner(one, other), :name_partner(other, one), rank_pairs(edit rng, one)]
 }
 
-fn rank_pairs(edit rng: random.Rng, doctor: Text, hospitals: [Text] = hospital_codes) -> Step {
+fn rank_pairs(edit rng: random.Rng, doctor: Text, hospitals: [Text] = hospital_ids) -> Step {
   var pairs = List<List<Text>>()
   for own in hospitals {
     for other in hospitals { pairs.push([own, other]) }
@@ -395,7 +384,7 @@ fn rank_pairs(edit rng: random.Rng, doctor: Text, hospitals: [Text] = hospital_c
   :rank_pairs(doctor, most_of(edit rng, pairs))
 }
 
-fn one_of(edit rng: random.Rng, codes: [Text]) -> Text { codes[rng.below(codes.size)] }
+fn one_of(edit rng: random.Rng, ids: [Text]) -> Text { ids[rng.below(ids.size)] }
 
 fn most_of<T: Copy>(edit rng: random.Rng, items: [T]) -> List<T> {
   var kept = items.filter(_ => rng.below(6) > 0)

@@ -28,7 +28,7 @@ pub fn Applicant.choice_count(self) -> Size {
   }
 }
 
-// The doctor under whose code it applies.
+// The doctor under whose id it applies.
 pub spec fn Applicant.lead(self) -> Text {
   match self {
     :single(doctor, _) | :couple(doctor, _, _) => doctor

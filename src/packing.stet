@@ -5,11 +5,11 @@ import ./state { Code, has_no_repeats }
 // Each word holds three characters, as digits in base 40.
 type Words = [u16; 11]
 
-// The character that each digit stands for. Spaces fill the places after a code's end. No code
+// The character that each digit stands for. Spaces fill the places after an id's end. No id
 // has the last three, which are there so that different words always read differently.
 const alphabet: [u8] = " -0123456789abcdefghijklmnopqrstuvwxyzABC"
 
-// A Code in 22 bytes, whatever its length. It's saved as its text.
+// An id in 22 bytes, whatever its length. It's saved as its text.
 pub type PackedCode { words: Words }
 
 pub fn PackedCode.new(code: Code) -> PackedCode {
@@ -79,8 +79,8 @@ fn unpack(words: Words) -> Text {
 
 // ## For proofs
 
-// A ranking that repeats no packed code has no doctor twice.
-pub proof fn has_each_code_once(ranking: [PackedCode]) {
+// A ranking that repeats no packed id has no doctor twice.
+pub proof fn has_each_id_once(ranking: [PackedCode]) {
   require has_no_repeats(ranking)
   claim ranking.all_distinct(packed => packed.code())
 

@@ -17,7 +17,8 @@ const max_regions = 500
 const max_hospitals = 2_000
 const max_doctors = 20_000
 
-// What a planner calls a match, a region, a hospital or a doctor. It appears in paths.
+// The id that a planner gives a match, a region, a hospital or a doctor. It appears in paths. The
+// type isn't called Id, because saved/ records it under this name.
 pub type Code = Text
   where 1 <= it.size <= 32 and it.bytes.all(byte => byte is 'a'..='z' | '0'..='9' | '-'),
     "must be 1 to 32 lower-case letters, digits or hyphens"
@@ -37,7 +38,7 @@ pub type SentDoctorList = List<Code> where has_no_repeats(it), "must not repeat 
 pub type HospitalList = List<Code>
   where it.size <= 100 and has_no_repeats(it), "must have at most 100 hospitals, all different"
 
-// Each pair begins with the hospital of the partner whose code is lower.
+// Each pair begins with the hospital of the partner whose id is lower.
 pub type PairList = List<(Text, Text)>
 
 pub fn has_no_repeats<T: Key + Copy>(items: [T]) -> Bool { Set.of(items).size == items.size }
@@ -124,7 +125,7 @@ pub PartnerIndexes is store.Indexes<InMatch, Code> {
   fn add_keys(edit self, key: InMatch, partner: Code) { @named.add((key.0, partner)) }
 }
 
-// A match, and the codes of two doctors with the lower first.
+// A match, and the ids of two doctors with the lower first.
 pub type CoupleKey = (Text, Text, Text)
 
 pub fn couple_key(doctor: InMatch, partner: Str) -> CoupleKey {

@@ -117,7 +117,7 @@ fn ranks_of(
   var ranks = Map<Text, Size>()
   if state.hospital_rankings.get(hospital) is some(sealed) {
     ranking = unseal(sealed)
-    proof packing.has_each_code_once(ranking)
+    proof packing.has_each_id_once(ranking)
     for rank, packed in ranking {
       doctor = packed.code()
       if is_asker(askers, doctor, hospital.1) { ranks[doctor] = rank }
@@ -156,7 +156,7 @@ fn applicants_in(state: State, match_id: Str) -> List<Applicant> {
   applicants
 }
 
-// Returns none if there's no ranking to apply with. A couple applies once, under its lower code,
+// Returns none if there's no ranking to apply with. A couple applies once, under its lower id,
 // and its partners' own rankings don't count.
 fn applicant_for(state: State, doctor: InMatch) -> Applicant? {
   proved require state.doctors.row(doctor) is not none
