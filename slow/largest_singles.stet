@@ -1,7 +1,7 @@
 // As many single doctors and hospitals as the limits allow, with full lists drawn at random, get a
 // stable result in the memory that README.md gives.
 import random
-import /test/support/country { codes, Country }
+import /test/support/country { long_ids, Country }
 import /test/support/referee { Applicant }
 
 const doctors = 20_000
@@ -19,8 +19,8 @@ fn main() {
     listed = shuffled(edit rng, hospitals)
     for hospital in listed[..100] { listed_by[hospital].add(doctor) }
     Applicant {
-      doctors: codes([doctor]),
-      choices: listed[..100].map(hospital => codes([hospital])),
+      doctors: long_ids([doctor]),
+      choices: listed[..100].map(hospital => long_ids([hospital])),
     }
   })
 

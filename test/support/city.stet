@@ -1,7 +1,7 @@
 // Matches with a few large hospitals in capped regions, where people broadly agree on which
 // hospitals and doctors are the best.
 import random
-import ./country { codes, Country }
+import ./country { long_ids, Country }
 import ./referee { Applicant }
 
 pub data Shape {
@@ -22,13 +22,17 @@ pub fn invent(shape: Shape, seed: Int) -> Country {
     if next < doctors * shape.percent_in_couples / 100 {
       var pairs = Set<List<Text>>()
       for at in order {
-        pairs.extend([codes([at, at]), codes([at, rng.below(hospitals)])])
+        pairs.extend([long_ids([at, at]), long_ids([at, rng.below(hospitals)])])
       }
 
-      applicants.push(Applicant { doctors: codes([next, next + 1]), choices: pairs.keys() })
+      applicants.push(Applicant { doctors: long_ids([next, next + 1]), choices: pairs.keys() })
       next += 2
     } else {
-      applicants.push(Applicant { doctors: codes([next]), choices: order.map(at => codes([at])) })
+      applicants.push(Applicant {
+        doctors: long_ids([next]),
+        choices: order.map(at => long_ids([at])),
+      })
+
       next += 1
     }
   }

@@ -1,13 +1,10 @@
 // Runs a country's match through the built server, kills it just after closing, and checks the
 // result against the rankings that were sent. It needs PROGRAM, PORT and URL, and an empty folder.
 import client
-import exec
-import json { Json }
 import random
-import settings
 import tasks
-import web
 import ./referee { Applicant, Entries, Report }
+import ./server { Match, Pair }
 
 pub data Scale {
   doctors: Size,
@@ -26,7 +23,7 @@ fn Scale.cap(self, region: Int) -> Int? {
   if region % 3 == 0 { @hospitals() / @regions * 9 } else { none }
 }
 
-// Every code here is a number, and the hospitals are dealt to the regions in turn. `listed_by` has
+// Every id here is a number, and the hospitals are dealt to the regions in turn. `listed_by` has
 // the doctors who asked for each hospital.
 pub data Country {
   doctors: Size,
@@ -48,10 +45,10 @@ pub fn invent_country(scale: Scale) -> Country {
       // Hospitals with low numbers are the popular ones.
       choice = doctors.map(_ => min(rng.below(scale.hospitals()), rng.below(scale.hospitals())))
       for at, hospital in choice { listed_by[hospital].add(doctors[at]) }
-      choices.add(codes(choice))
+      choices.add(long_ids(choice))
     }
 
-    applicants.push(Applicant { doctors: codes(doctors), choices: choices.keys() })
+    applicants.push(Applicant { doctors: long_ids(doctors), choices: choices.keys() })
     next += doctors.size
   }
 
@@ -67,62 +64,38 @@ pub fn invent_country(scale: Scale) -> Country {
 }
 
 // Every id is as long as the limits allow, since those take the most memory.
-fn code(number: Int) -> Text { number.zero_pad(32) }
+pub fn long_id(number: Int) -> Text { number.zero_pad(32) }
 
-pub fn codes(numbers: [Int]) -> List<Text> { numbers.map(code) }
+pub fn long_ids(numbers: [Int]) -> List<Text> { numbers.map(long_id) }
 
 // ## Entering it
 
-data HospitalEntry is Json { name: Text, region: Text, capacity: Int, account: Text }
-data DoctorEntry is Json { name: Text, account: Text }
-data Pair is Json { own: Text, partner: Text }
+fn enter(round: Match, country: Country) {
+  tasks.each_index(country.caps.size, max_tasks: 32, at => {
+    round.put_region(long_id(at), country.caps[at])
+  })
 
-// One account acts for everyone, since sign-ups from one address are limited.
-pub const account = "ministry"
+  round.put_doctors(List.filled_by(country.doctors, long_id), "A new doctor")
+  tasks.each_index(country.rankings.size, max_tasks: 8, at => {
+    region = long_id(at % country.caps.size)
+    round.put_hospital(long_id(at), "Hospital {at}", region, country.capacity)
+    round.seal(server.hospital_ranking(long_id(at), long_ids(country.rankings[at])))
+  })
 
-pub fn put(api: web.Client, path: Url, body: Str) {
-  _ = api.request(path, web.Request { method: "PUT", body: :bytes("application/json", body) })
+  tasks.each_index(country.applicants.size, max_tasks: 32, at => {
+    apply(round, country.applicants[at])
+  })
 }
 
-fn enter(api: web.Client, country: Country) {
-  tasks.each_index(country.caps.size, max_tasks: 32, id => {
-    put(api, "/matches/m/regions/{code(id)}", json.object().put("cap", country.caps[id]).finish())
-  })
-
-  tasks.each_index(country.doctors, max_tasks: 32, id => {
-    put(api, "/matches/m/doctors/{code(id)}", json.encode(DoctorEntry {
-      name: "Doctor {id}",
-      account,
-    }))
-  })
-
-  tasks.each_index(country.rankings.size, max_tasks: 8, id => {
-    entry = HospitalEntry {
-      name: "Hospital {id}",
-      region: code(id % country.caps.size),
-      capacity: country.capacity,
-      account,
-    }
-
-    put(api, "/matches/m/hospitals/{code(id)}", json.encode(entry))
-    ranking = json.object().put("doctors", codes(country.rankings[id])).finish()
-    put(api, "/matches/m/hospitals/{code(id)}/ranking", ranking)
-  })
-
-  tasks.each_index(country.applicants.size, max_tasks: 32, at => apply(api, country.applicants[at]))
-}
-
-fn apply(api: web.Client, applicant: Applicant) {
+fn apply(round: Match, applicant: Applicant) {
   first = applicant.doctors[0]
-  second = applicant.doctors.get(1) else {
-    ranking = json.object().put("hospitals", applicant.choices.map(choice => choice[0])).finish()
-    return put(api, "/matches/m/doctors/{first}/ranking", ranking)
+  if applicant.doctors.get(1) is some(second) {
+    round.form_couple(first, second)
+    pairs = applicant.choices.map(choice => Pair { own: choice[0], partner: choice[1] })
+    round.seal(server.joint_ranking(first, pairs))
+  } else {
+    round.seal(server.doctor_ranking(first, applicant.choices.map(choice => choice[0])))
   }
-
-  put(api, "/matches/m/doctors/{first}/partner", json.object().put("partner", second).finish())
-  put(api, "/matches/m/doctors/{second}/partner", json.object().put("partner", first).finish())
-  pairs = applicant.choices.map(choice => Pair { own: choice[0], partner: choice[1] })
-  put(api, "/matches/m/doctors/{first}/joint-ranking", json.object().put("pairs", pairs).finish())
 }
 
 // ## Checking the result
@@ -130,21 +103,21 @@ fn apply(api: web.Client, applicant: Applicant) {
 // To save memory, this leaves out the ranks of doctors who didn't ask for the hospital.
 pub fn Country.entries(self) -> Entries {
   var caps = Map<Text, Int?>(), hospitals = Map<Text, referee.Hospital>()
-  for region, cap in @caps { caps[code(region)] = cap }
+  for region, cap in @caps { caps[long_id(region)] = cap }
   for id, ranking in @rankings {
     var ranks = Map<Text, Int>()
     for rank, doctor in ranking {
-      if @listed_by[id].has(doctor) { ranks[code(doctor)] = rank }
+      if @listed_by[id].has(doctor) { ranks[long_id(doctor)] = rank }
     }
 
-    hospitals[code(id)] = referee.Hospital {
-      region: code(id % @caps.size),
+    hospitals[long_id(id)] = referee.Hospital {
+      region: long_id(id % @caps.size),
       capacity: @capacity,
       ranks,
     }
   }
 
-  doctors = List.filled_by(@doctors, code)
+  doctors = List.filled_by(@doctors, long_id)
   Entries { caps, hospitals, doctors, applicants: @applicants }
 }
 
@@ -158,61 +131,22 @@ fn check_quality(scale: Scale, report: Report) {
   if passed_over > scale.doctors / 1_000 { panic("too many doctors were passed over") }
 }
 
-// ## Running the server
-
-data Session is Json { token: Text }
-
-pub fn start(memory: Str) -> exec.Child {
-  program = settings.program("PROGRAM") else panic("PROGRAM isn't set")
-  options = exec.Start {
-    output: :pipe,
-    env: [
-      exec.Variable { name: "PLANNER_NAME", value: account },
-      exec.Variable { name: "PLANNER_PASSWORD", value: "a long password" },
-      exec.Variable { name: "STET_MEMORY", value: memory },
-    ],
-    overrides: exec.any_environment(),
-  }
-
-  :started(server) = exec.start(program, options) else panic("the server didn't start")
-  if Exec.stream(server, :output)?.next() is none { panic("the server didn't start") }
-  server
-}
-
-pub fn log_in() -> web.Client {
-  url = settings.url("URL") else panic("URL isn't set")
-  var api = web.Client { site: web.site(url) }
-  login = json.object().put("name", account).put("password", "a long password").finish()
-  api.auth = web.bearer_from_secret(api.post_json<Session>("/login", login).token, url)
-  api
-}
-
-pub fn wait_for_result(api: web.Client, match_id: Str, time_limit: Duration) -> Report {
-  deadline = Clock.monotonic() + time_limit
-  while api.send("/matches/{match_id}/result", web.Request {}).status() == some(409) {
-    if Clock.monotonic() > deadline { panic("no result came") }
-    _ = tasks.sleep(200ms)
-  }
-
-  api.get_json<Report>("/matches/{match_id}/result")
-}
-
 pub fn run(scale: Scale) {
   check_quality(scale, report_on(invent_country(scale), scale.memory, 10m))
 }
 
 // Returns the report once the referee has passed it. The time limit is on the closing.
 pub fn report_on(country: Country, memory: Str, time_limit: Duration) -> Report {
-  var server = start(memory)
-  api = log_in()
-  _ = api.post("/matches", :json(`{"id":"m","name":"National"}`))
-  with Http = client.new_pool() { enter(api, country) }
-  _ = api.post("/matches/m/close", :empty)
-  _ = exec.stop(server, :kill, 0s)
+  var process = server.start(memory)
+  api = server.log_in()
+  round = server.open_match(api, "m")
+  with Http = client.new_pool() { enter(round, country) }
+  round.close()
+  server.kill(process)
 
   killed_at = Clock.monotonic()
-  server = start(memory)
-  report = wait_for_result(api, "m", time_limit)
+  process = server.start(memory)
+  report = round.wait_for_result(time_limit)
   Console.print("the result came {Clock.monotonic() - killed_at} after the kill")
   if referee.fault_in(report, country.entries()) is some(fault) {
     Console.print(fault)
@@ -223,12 +157,12 @@ pub fn report_on(country: Country, memory: Str, time_limit: Duration) -> Report 
   _ = api.get("/matches/m/me")
   _ = api.get("/matches/m/hospitals")
   for page in ["applicants", "ranking", "postings"] {
-    _ = api.get("/matches/m/hospitals/{code(0)}/{page}")
+    _ = api.get("/matches/m/hospitals/{long_id(0)}/{page}")
   }
 
   own = if country.applicants[0].doctors.size == 2 { "joint-ranking" } else { "ranking" }
-  for page in [own, "posting"] { _ = api.get("/matches/m/doctors/{code(0)}/{page}") }
+  for page in [own, "posting"] { _ = api.get("/matches/m/doctors/{long_id(0)}/{page}") }
 
-  if exec.stop(server, :term, 30s) is not :exited(0) { panic("the server didn't stop cleanly") }
+  server.stop(process)
   report
 }
