@@ -1,6 +1,7 @@
 // The closing that takes the most memory. It's the largest match with everyone in a couple, since
 // 200 pairs name twice as many posts for each doctor as a single doctor's list does.
-import /test/support/country { Scale }
+import /test/support/nation { Scale }
+import /test/support/trial
 
 fn main() {
   scale = Scale {
@@ -10,8 +11,7 @@ fn main() {
     hospitals_listed: 100,
     pairs_listed: 200,
     ranks_everyone: true,
-    memory: "4G",
   }
 
-  _ = country.report_on(country.invent_country(scale), scale.memory, 10m)
+  _ = trial.refereed_report(nation.invent(scale), "4G", 10m)
 }

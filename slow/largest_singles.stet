@@ -1,8 +1,9 @@
 // As many single doctors and hospitals as the limits allow, with full lists drawn at random, get a
 // stable result in the memory that README.md gives.
 import random
-import /test/support/country { long_ids, Country }
+import /test/support/country { Country, long_ids }
 import /test/support/referee { Applicant }
+import /test/support/trial
 
 const doctors = 20_000
 const hospitals = 2_000
@@ -26,5 +27,5 @@ fn main() {
 
   rankings = List.filled_by(hospitals, _ => shuffled(edit rng, doctors))
   largest = Country { doctors, caps: [none], capacity: 10, applicants, listed_by, rankings }
-  if not country.report_on(largest, "4G", 1m).stable { panic("the result should be stable") }
+  if not trial.refereed_report(largest, "4G", 1m).stable { panic("the result should be stable") }
 }

@@ -1,4 +1,4 @@
 // 15 hospitals of 280 posts in one capped region, with a fifth of the doctors in couples.
-import ./support/city
+import ./support/trial
 
-fn main() { city.run(doctors: 4_000, cap: 3_570) }
+fn main() { trial.check_city(doctors: 4_000, expected_placed: 3_570) }

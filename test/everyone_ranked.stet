@@ -3,15 +3,17 @@
 //
 // The largest match ranks about six times as many, and is promised to close in 4 GB. This has a
 // smaller share of that, since the other lists here are short.
-import ./support/country { Scale }
+import ./support/nation { Scale }
+import ./support/trial
 
 fn main() {
-  country.run(Scale {
+  scale = Scale {
     doctors: 8_000,
     regions: 20,
     hospitals_listed: 12,
     pairs_listed: 30,
     ranks_everyone: true,
-    memory: "384M",
-  })
+  }
+
+  trial.check_nation(scale, memory: "384M")
 }

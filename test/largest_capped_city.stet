@@ -1,4 +1,4 @@
 // 15 hospitals of 1,400 posts in one capped region, with a fifth of the doctors in couples.
-import ./support/city
+import ./support/trial
 
-fn main() { city.run(doctors: 20_000, cap: 17_850) }
+fn main() { trial.check_city(doctors: 20_000, expected_placed: 17_850) }

@@ -1,13 +1,15 @@
 // A match of an ordinary size.
-import ./support/country { Scale }
+import ./support/nation { Scale }
+import ./support/trial
 
 fn main() {
-  country.run(Scale {
+  scale = Scale {
     doctors: 10_000,
     regions: 25,
     hospitals_listed: 12,
     pairs_listed: 30,
     ranks_everyone: false,
-    memory: "256M",
-  })
+  }
+
+  trial.check_nation(scale, memory: "256M")
 }

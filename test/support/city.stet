@@ -1,7 +1,7 @@
-// Matches with a few large hospitals in capped regions, where people broadly agree on which
+// Invents matches with a few large hospitals in capped regions, where people broadly agree on which
 // hospitals and doctors are the best.
 import random
-import ./country { long_ids, Country }
+import ./country { Country, long_ids }
 import ./referee { Applicant }
 
 pub data Shape {
@@ -53,16 +53,4 @@ pub fn invent(shape: Shape, seed: Int) -> Country {
 fn best_first(edit rng: random.Rng, worth: [F64], deviation: F64) -> List<Int> {
   scores = worth.map(it => it + deviation * rng.normal())
   List<Int>.filled_by(worth.size, at => at).sorted_by(at => -scores[at])
-}
-
-// Closes such a match on the built server. It has to fill its one region within two minutes, and
-// leave fewer than one `outranks` complaint for every 100 doctors.
-pub fn run(doctors: Size, cap: Int) {
-  report = country.report_on(invent(Shape { doctors }, 2027), "256M", 2m)
-  outranks = report.complaints.count(complaint => complaint.ground == "outranks")
-  Console.print(
-    "{report.placements.size} placed, {report.complaints.size} complaints, {outranks} outranks"
-  )
-  if report.placements.size != cap { panic("the region isn't full") }
-  if outranks * 100 >= doctors { panic("too many doctors were passed over") }
 }
