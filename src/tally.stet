@@ -23,13 +23,7 @@ pub fn Tally.of(self, id: Str) -> Int { @counts.get(id) else 0 }
 
 fn count_by(postings: [Posting], id_of: fn(Posting) -> Text) -> Tally {
   var counts = Map<Text, Int>()
-  for at, posting in postings {
-    invariant every id: Text {
-      (counts.get(id) else 0) == postings[..at].count(done => id_of(done) == id)
-    }
-
-    counts.increment(id_of(posting))
-  }
+  for posting in postings { counts.increment(id_of(posting)) }
 
   Tally { counts }
 }

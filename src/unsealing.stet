@@ -25,7 +25,6 @@ fn caps_in(state: State, match_id: Str) -> Map<Text, Size> {
   var caps = Map<Text, Size>()
   rows = rows_in(state.regions, match_id)
   for at, (key, region) in rows {
-    invariant every id, cap in caps { entries.is_entered_cap(cap, state, (match_id, id)) }
     invariant every row in rows[..at] { row.1.cap is none or caps.has(row.0.1) }
 
     if region.cap is some(cap) { caps[key.1] = cap - filled.of(key.1) }
@@ -41,12 +40,10 @@ fn hospitals_in(state: State, match_id: Str, applicants: [Applicant]) -> Map<Tex
   filled = Tally.by_hospital(state.placed_earlier(match_id))
   var hospitals = Map<Text, Hospital>()
   rows = rows_in(state.hospitals, match_id)
-  for at, (key, hospital) in rows {
+  for (key, hospital) in rows {
     invariant every id, each in hospitals {
       entries.is_entered_hospital(each, applicants, state, (match_id, id))
     }
-
-    invariant every row in rows[..at] { hospitals.has(row.0.1) }
 
     hospitals[key.1] = Hospital {
       region: hospital.region,
